@@ -1,0 +1,85 @@
+// How hot a transformer gets in an hour, and how much load that allows.
+//
+// The top oil moves slowly toward the ambient plus a rise that follows the losses. The winding's
+// hot spot moves quickly toward a further rise above the oil. Both grow with the load's square.
+
+// A percentage of the nameplate rating. Loading guides go no higher than twice the nameplate.
+pub type Load = Int where 0 <= it <= 200
+
+// In degrees Celsius. This is wider than the records on Earth, and refuses markers such as -9999.
+pub type Ambient = F64 where -90.0 <= it <= 70.0
+
+pub type Celsius = F64 where -90.0 <= it <= 250.0
+pub type Rise = F64 where 1.0 <= it <= 150.0
+pub type LossRatio = F64 where 0.1 <= it <= 100.0
+pub type OilMinutes = Int where 30 <= it <= 1440
+
+// The share of a gap in temperature that is still there an hour later.
+pub type Lag = F64 where 0.1 <= it <= 0.99
+
+// This is for a time constant of 10 minutes. Real windings are at least that quick.
+const winding_lag = 0.0025
+
+pub data Transformer {
+  oil_rise: Rise,         // top oil above ambient, at the nameplate load
+  winding_rise: Rise,     // hot spot above top oil, at the nameplate load
+  loss_ratio: LossRatio,  // load losses at the nameplate load, over no-load losses
+  oil_lag: Lag,
+  oil_limit: Celsius,
+  hot_spot_limit: Celsius,
+  max_load: Load,
+}
+
+// `oil` is a temperature, and not a rise above the ambient, so that the oil doesn't cool at once
+// when the air does. `winding` is the hot spot's rise above the oil.
+pub data Heat { oil: F64, winding: F64 }
+Heat is vector
+
+fn Heat.times(self, other: Heat) -> Heat {
+  Heat { oil: @oil * other.oil, winding: @winding * other.winding }
+}
+
+pub table Limit | label: Str {
+  top_oil       | "top oil"
+  hot_spot      | "hot spot"
+  max_load      | "maximum load"
+}
+
+pub fn oil_lag(time_constant: OilMinutes) -> Lag { (-60.0 / F64(time_constant)).exp() }
+
+// Returns the rises that this load would reach if it were held for ever.
+fn Transformer.settled_rises(self, load: Load) -> Heat {
+  idle_rise = @oil_rise / (1.0 + @loss_ratio)
+  at_nameplate = Heat { oil: @oil_rise - idle_rise, winding: @winding_rise }
+  Heat { oil: idle_rise, winding: 0.0 } + at_nameplate * (F64(load * load) / 10_000.0)
+}
+
+fn Transformer.after_hour(self, start: Heat, ambient: Ambient, load: Load) -> Heat {
+  target = Heat { oil: ambient, winding: 0.0 } + @settled_rises(load)
+  lag = Heat { oil: @oil_lag, winding: winding_lag }
+  start * lag + target * (1.0 - lag)
+}
+
+// Returns a limit that an hour at this load would pass.
+fn Transformer.broken_limit(self, start: Heat, ambient: Ambient, load: Load) -> Limit? {
+  end = @after_hour(start, ambient, load)
+
+  // The winding heats within minutes, while oil that is cooling is still near where it started.
+  peak_oil = max(start.oil, end.oil)
+  if not (peak_oil <= @oil_limit) { return :top_oil }
+  if not (peak_oil <= @hot_spot_limit - end.winding) { return :hot_spot }
+  none
+}
+
+// Returns the largest load that passes no limit in this hour, or 0 if there's none.
+fn Transformer.allowable_load(self, start: Heat, ambient: Ambient) -> Load {
+  claim result <= @max_load
+  claim result == 0 or @broken_limit(start, ambient, result) is none
+  claim every load in result + 1..=@max_load { @broken_limit(start, ambient, load) is not none }
+
+  for load in reverse 1..@max_load + 1 {
+    if @broken_limit(start, ambient, load) is none { return load }
+  }
+
+  0
+}
