@@ -83,3 +83,56 @@ fn Transformer.allowable_load(self, start: Heat, ambient: Ambient) -> Load {
 
   0
 }
+
+// Returns the most heat that an hour within the limits can leave behind.
+//
+// This isn't just the heat at the allowable load. That is rounded down to a whole percent, so a
+// hotter hour could leave cooler oil, and so raise the next hour's allowance. Here a load that
+// would pass a limit counts as having reached it.
+fn Transformer.hottest_after(self, start: Heat, ambient: Ambient) -> Heat {
+  var oil = @after_hour(start, ambient, 0).oil
+  for load in 1..@max_load + 1 {
+    end = @after_hour(start, ambient, load)
+    oil = max(oil, min(end.oil, min(@oil_limit, @hot_spot_limit - end.winding)))
+  }
+
+  Heat { oil, winding: @after_hour(start, ambient, @max_load).winding }
+}
+
+// Only the oil is measured, so the winding is taken to be as hot as it's ever allowed to get.
+fn Transformer.starting_heat(self, oil: Celsius) -> Heat {
+  Heat { oil, winding: @settled_rises(@max_load).winding }
+}
+
+// `limit` is what keeps the load from being any larger.
+pub data Allowance { load: Load, limit: Limit }
+
+fn Transformer.allowance(self, start: Heat, ambient: Ambient) -> Allowance {
+  load = @allowable_load(start, ambient)
+  if load == @max_load { return Allowance { load, limit: :max_load } }
+
+  limit = @broken_limit(start, ambient, load + 1) else panic("a larger load passes a limit")
+  Allowance { load, limit }
+}
+
+// Returns an allowance for each hour. Each holds even if the earlier ones were used in full.
+pub fn Transformer.schedule(self, start_oil: Celsius, ambients: [Ambient]) -> List<Allowance> {
+  var heat = @starting_heat(start_oil), allowances = List<Allowance>()
+  for ambient in ambients {
+    allowances.push(@allowance(heat, ambient))
+    heat = @hottest_after(heat, ambient)
+  }
+
+  allowances
+}
+
+// Returns the position of the lowest allowance, which is one that can be held through every hour.
+// The earliest wins a tie.
+pub fn limiting_hour(allowances: [Allowance]) -> Size {
+  require not allowances.is_empty()
+  claim result < allowances.size
+  claim every allowance in allowances { allowances[result].load <= allowance.load }
+  claim every hour in 0..result { allowances[result].load < allowances[hour].load }
+
+  allowances.find_min_by(allowance => allowance.load) else panic("there is an hour")
+}

@@ -44,3 +44,71 @@ test "oil that starts over its limit allows no load" {
 }
 
 test "every time constant has a lag" { expect 0.0 < oil_lag(each(30, 1440)) < 1.0 }
+
+// ## Schedules
+
+fn loads(transformer: Transformer, start_oil: Celsius, ambients: [Ambient]) -> List<Load> {
+  transformer.schedule(start_oil, ambients).map(allowance => allowance.load)
+}
+
+// At 30 degrees the hot spot settles at 41 + 69 * load * load, which is 140 at 119.8%.
+test "under steady air, the allowance falls to the steady rating" {
+  allowed = loads(typical, 60.0, List.filled(48, 30.0))
+  expect allowed[0] == 150 and allowed[47] == 119
+  expect allowed.reversed().is_sorted()
+}
+
+test "the first of the lowest hours is the one that limits" {
+  allowances = [120, 110, 110, 130].map(load => Allowance { load, limit: :hot_spot })
+  expect limiting_hour(allowances) == 1
+}
+
+// Generated transformers are mostly too odd to carry any load, so these vary a real one.
+data Case {
+  start_oil: StartOil,
+  oil_minutes: OilMinutes,
+  has_low_oil_limit: Bool,
+  hours: [Hour; 12],
+}
+
+data Hour { ambient: Mild, warming: Warming, held_back: Load }
+type StartOil = F64 where 20.0 <= it <= 100.0
+type Mild = F64 where -30.0 <= it <= 50.0
+type Warming = F64 where 0.0 <= it <= 20.0
+
+fn Case.transformer(self) -> Transformer {
+  oil_limit = if @has_low_oil_limit { 100.0 } else { 110.0 }
+  Transformer { ..typical, oil_lag: oil_lag(@oil_minutes), oil_limit }
+}
+
+fn Case.ambients(self) -> List<Ambient> { @hours.map(hour => hour.ambient) }
+
+test "hotter hours never raise any hour's allowance" (case: Case) {
+  cooler = loads(case.transformer(), case.start_oil, case.ambients())
+  warmed: List<Ambient> = case.hours.map(hour => hour.ambient + hour.warming)
+  for hour, load in loads(case.transformer(), case.start_oil, warmed) {
+    expect load <= cooler[hour]
+  }
+}
+
+// This integrates the loading guide's equations a minute at a time, and shares no code with the
+// model. It looks inside each hour, where the model only looks at the ends.
+test "within its schedule, a transformer is under its limits at every minute" (
+  case: Case,
+  is_fully_used: Bool,
+  is_winding_quick: Bool,
+) {
+  transformer = case.transformer()
+  winding_minutes = if is_winding_quick { 4.0 } else { 10.0 }
+  var oil: F64 = case.start_oil, winding = 25.0
+  for at, allowed in loads(transformer, case.start_oil, case.ambients()) {
+    hour = case.hours[at]
+    load = F64(if is_fully_used { allowed } else { max(allowed - hour.held_back, 0) }) / 100.0
+    oil_target = hour.ambient + 55.0 * (1.0 + 4.0 * load * load) / 5.0
+    for _ in 0..60 {
+      oil += (oil_target - oil) * (1.0 - (-1.0 / F64(case.oil_minutes)).exp())
+      winding += (25.0 * load * load - winding) * (1.0 - (-1.0 / winding_minutes).exp())
+      expect oil <= transformer.oil_limit + 1e-9 and oil + winding <= 140.0 + 1e-9
+    }
+  }
+}
