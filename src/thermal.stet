@@ -2,6 +2,7 @@
 //
 // The top oil moves slowly toward the ambient plus a rise that follows the losses. The winding's
 // hot spot moves quickly toward a further rise above the oil. Both grow with the load's square.
+part thermal_proofs
 
 // A percentage of the nameplate rating. Loading guides go no higher than twice the nameplate.
 pub type Load = Int where 0 <= it <= 200
@@ -49,6 +50,8 @@ pub fn oil_lag(time_constant: OilMinutes) -> Lag { (-60.0 / F64(time_constant)).
 
 // Returns the rises that this load would reach if it were held for ever.
 fn Transformer.settled_rises(self, load: Load) -> Heat {
+  claim -1000.0 <= result.oil <= 1000.0 and 0.0 <= result.winding <= 1000.0
+
   idle_rise = @oil_rise / (1.0 + @loss_ratio)
   at_nameplate = Heat { oil: @oil_rise - idle_rise, winding: @winding_rise }
   Heat { oil: idle_rise, winding: 0.0 } + at_nameplate * (F64(load * load) / 10_000.0)
@@ -90,8 +93,13 @@ fn Transformer.allowable_load(self, start: Heat, ambient: Ambient) -> Load {
 // hotter hour could leave cooler oil, and so raise the next hour's allowance. Here a load that
 // would pass a limit counts as having reached it.
 fn Transformer.hottest_after(self, start: Heat, ambient: Ambient) -> Heat {
+  claim identical(result.oil, hottest_oil(self, start, ambient, @max_load))
+  claim identical(result.winding, @after_hour(start, ambient, @max_load).winding)
+
   var oil = @after_hour(start, ambient, 0).oil
   for load in 1..@max_load + 1 {
+    invariant identical(oil, hottest_oil(self, start, ambient, load - 1))
+
     end = @after_hour(start, ambient, load)
     oil = max(oil, min(end.oil, min(@oil_limit, @hot_spot_limit - end.winding)))
   }
@@ -117,8 +125,21 @@ fn Transformer.allowance(self, start: Heat, ambient: Ambient) -> Allowance {
 
 // Returns an allowance for each hour. Each holds even if the earlier ones were used in full.
 pub fn Transformer.schedule(self, start_oil: Celsius, ambients: [Ambient]) -> List<Allowance> {
+  claim result.size == ambients.size
+  claim every hour in 0..ambients.size {
+    result[hour].load
+      == @allowable_load(assumed_heat(self, start_oil, ambients, hour), ambients[hour])
+  }
+
   var heat = @starting_heat(start_oil), allowances = List<Allowance>()
-  for ambient in ambients {
+  for hour, ambient in ambients {
+    invariant identical(heat, assumed_heat(self, start_oil, ambients, hour))
+    invariant allowances.size == hour
+    invariant every done in 0..hour {
+      allowances[done].load
+        == @allowable_load(assumed_heat(self, start_oil, ambients, done), ambients[done])
+    }
+
     allowances.push(@allowance(heat, ambient))
     heat = @hottest_after(heat, ambient)
   }
