@@ -25,6 +25,61 @@ pub proof fn hotter_never_allows_more(
   )
 }
 
+// Under any loads that keep within its schedule, a transformer ends each hour within its limits.
+// An hour that allows no load is left out, since it may be too hot even when it carries nothing.
+pub proof fn schedule_is_safe(
+  transformer: Transformer,
+  start_oil: Celsius,
+  ambients: [Ambient],
+  loads: [Load],
+  hour: Size,
+) {
+  require hour < ambients.size, loads.size == ambients.size
+  require every at in 0..loads.size {
+    loads[at] <= transformer.schedule(start_oil, ambients)[at].load
+  }
+
+  require transformer.schedule(start_oil, ambients)[hour].load > 0
+  claim is_within_limits(
+    transformer,
+    actual_heat(transformer, start_oil, ambients, loads, hour + 1),
+  )
+
+  assumed_heat_is_a_bound(transformer, start_oil, ambients, loads, hour)
+  assumed = assumed_heat(transformer, start_oil, ambients, hour)
+  actual = actual_heat(transformer, start_oil, ambients, loads, hour)
+  allowed = transformer.allowable_load(assumed, ambients[hour])
+  lighter_is_cooler(transformer, actual, assumed, ambients[hour], loads[hour], allowed)
+  cooler_is_within_limits(
+    transformer,
+    transformer.after_hour(actual, ambients[hour], loads[hour]),
+    transformer.after_hour(assumed, ambients[hour], allowed),
+  )
+}
+
+spec fn is_within_limits(transformer: Transformer, heat: Heat) -> Bool {
+  heat.oil <= transformer.oil_limit and heat.oil <= transformer.hot_spot_limit - heat.winding
+}
+
+// The heat at the start of an hour, after carrying these loads.
+spec fn actual_heat(
+  transformer: Transformer,
+  start_oil: Celsius,
+  ambients: [Ambient],
+  loads: [Load],
+  hour: Int,
+) -> Heat {
+  if hour <= 0 or hour > ambients.size or hour > loads.size {
+    return transformer.starting_heat(start_oil)
+  }
+
+  transformer.after_hour(
+    actual_heat(transformer, start_oil, ambients, loads, hour - 1),
+    ambients[hour - 1],
+    loads[hour - 1],
+  )
+}
+
 // The heat that a schedule assumes at the start of an hour.
 spec fn assumed_heat(
   transformer: Transformer,
@@ -143,5 +198,100 @@ proof fn assumed_heat_is_ordered(
       hotter[hour - 1],
       transformer.max_load,
     )
+  }
+}
+
+spec fn is_no_hotter(a: Heat, b: Heat) -> Bool { a.oil <= b.oil and a.winding <= b.winding }
+
+proof fn cooler_is_within_limits(transformer: Transformer, a: Heat, b: Heat) {
+  require is_no_hotter(a, b), is_within_limits(transformer, b)
+  claim is_within_limits(transformer, a)
+
+  prove transformer.hot_spot_limit - b.winding <= transformer.hot_spot_limit - a.winding
+}
+
+proof fn rises_are_ordered(transformer: Transformer, light: Load, heavy: Load) {
+  require light <= heavy
+  claim is_no_hotter(transformer.settled_rises(light), transformer.settled_rises(heavy))
+
+  prove light * light <= heavy * heavy
+  prove F64(light * light) / 10_000.0 <= F64(heavy * heavy) / 10_000.0
+  prove transformer.oil_rise - transformer.oil_rise / (1.0 + transformer.loss_ratio) >= 0.0
+}
+
+proof fn lighter_is_cooler(
+  transformer: Transformer,
+  a: Heat,
+  b: Heat,
+  ambient: Ambient,
+  light: Load,
+  heavy: Load,
+) {
+  require is_no_hotter(a, b), light <= heavy
+  claim is_no_hotter(
+    transformer.after_hour(a, ambient, light),
+    transformer.after_hour(b, ambient, heavy),
+  )
+
+  rises_are_ordered(transformer, light, heavy)
+  low = transformer.settled_rises(light)
+  high = transformer.settled_rises(heavy)
+  blend_is_ordered(a.oil, b.oil, ambient + low.oil, ambient + high.oil, transformer.oil_lag)
+  blend_is_ordered(a.winding, b.winding, 0.0 + low.winding, 0.0 + high.winding, winding_lag)
+}
+
+proof fn hottest_oil_is_a_bound(
+  transformer: Transformer,
+  start: Heat,
+  ambient: Ambient,
+  load: Load,
+  up_to: Load,
+) {
+  require is_no_hotter(start, start), load <= up_to
+  require load == 0 or is_within_limits(transformer, transformer.after_hour(start, ambient, load))
+  claim transformer.after_hour(start, ambient, load).oil
+    <= hottest_oil(transformer, start, ambient, up_to)
+
+  lighter_is_cooler(transformer, start, start, ambient, load, up_to)
+  if up_to > 0 {
+    hottest_oil_is_a_bound(
+      transformer,
+      start,
+      ambient,
+      if load < up_to { load } else { 0 },
+      up_to - 1,
+    )
+  }
+}
+
+proof fn assumed_heat_is_a_bound(
+  transformer: Transformer,
+  start_oil: Celsius,
+  ambients: [Ambient],
+  loads: [Load],
+  hour: Size,
+) {
+  require hour <= ambients.size, loads.size == ambients.size
+  require every at in 0..loads.size {
+    loads[at] <= transformer.allowable_load(
+      assumed_heat(transformer, start_oil, ambients, at),
+      ambients[at],
+    )
+  }
+
+  claim is_no_hotter(
+    actual_heat(transformer, start_oil, ambients, loads, hour),
+    assumed_heat(transformer, start_oil, ambients, hour),
+  )
+
+  if hour > 0 {
+    assumed_heat_is_a_bound(transformer, start_oil, ambients, loads, hour - 1)
+    actual = actual_heat(transformer, start_oil, ambients, loads, hour - 1)
+    assumed = assumed_heat(transformer, start_oil, ambients, hour - 1)
+    ambient = ambients[hour - 1]
+    allowed = transformer.allowable_load(assumed, ambient)
+    lighter_is_cooler(transformer, actual, assumed, ambient, loads[hour - 1], allowed)
+    lighter_is_cooler(transformer, actual, assumed, ambient, loads[hour - 1], transformer.max_load)
+    hottest_oil_is_a_bound(transformer, assumed, ambient, allowed, transformer.max_load)
   }
 }
