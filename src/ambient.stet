@@ -1,0 +1,106 @@
+// Turns a site's forecasts and observations into one ambient temperature for each hour.
+import json { Json }
+import ./thermal { Ambient }
+
+pub const hour_count = 48
+
+// A reading belongs to the hour that its time falls in. One with no temperature says nothing.
+pub data Reading is Json { time: Moment, celsius: Ambient? }
+pub data Readings is Json { forecast: List<Reading>, observations: List<Reading> }
+
+pub type Source = forecast | observed
+pub data Hour { start: Moment, celsius: Ambient, source: Source }
+
+// `incomplete` holds the start of each missing hour.
+pub type Outlook = complete(List<Hour>) | incomplete(List<Moment>)
+
+spec fn is_during(reading: Reading, start: Moment) -> Bool { 0s <= reading.time - start < 1h }
+
+spec fn has_reading(readings: [Reading], start: Moment) -> Bool {
+  any reading in readings { is_during(reading, start) and reading.celsius is not none }
+}
+
+// The temperature was reported for this hour, so it's no default.
+spec fn was_read(readings: [Reading], start: Moment, celsius: Ambient) -> Bool {
+  any reading in readings {
+    is_during(reading, start) and reading.celsius is some(reported) and reported == celsius
+  }
+}
+
+spec fn is_never_above(readings: [Reading], start: Moment, celsius: Ambient) -> Bool {
+  every reading in readings {
+    if is_during(reading, start) and reading.celsius is some(reported) { reported <= celsius }
+  }
+}
+
+spec fn is_missing(readings: Readings, start: Moment) -> Bool {
+  not has_reading(readings.forecast, start) and not has_reading(readings.observations, start)
+}
+
+spec fn is_hottest_reading(readings: Readings, hour: Hour) -> Bool {
+  source = if hour.source is :forecast { readings.forecast } else { readings.observations }
+  was_read(source, hour.start, hour.celsius)
+    and is_never_above(readings.forecast, hour.start, hour.celsius)
+    and is_never_above(readings.observations, hour.start, hour.celsius)
+}
+
+fn hottest(readings: [Reading], start: Moment) -> Ambient? {
+  claim (result is not none) == has_reading(readings, start)
+  claim if result is some(celsius) {
+    was_read(readings, start, celsius) and is_never_above(readings, start, celsius)
+  }
+
+  var found: Ambient? = none
+  for at, reading in readings {
+    invariant (found is not none) == has_reading(readings[..at], start)
+    invariant if found is some(celsius) {
+      was_read(readings[..at], start, celsius) and is_never_above(readings[..at], start, celsius)
+    }
+
+    if not (0s <= reading.time - start < 1h) { continue }
+    celsius = reading.celsius else continue
+    if found is some(so_far) and so_far >= celsius { continue }
+    found = celsius
+  }
+
+  found
+}
+
+fn Readings.hour(self, start: Moment) -> Hour? {
+  claim (result is none) == is_missing(self, start)
+  claim if result is some(hour) { hour.start == start and is_hottest_reading(self, hour) }
+
+  match (hottest(@forecast, start), hottest(@observations, start)) {
+    (some(forecast), some(observed)) if observed > forecast => Hour {
+      start,
+      celsius: observed,
+      source: :observed,
+    }
+    (some(forecast), _) => Hour { start, celsius: forecast, source: :forecast }
+    (none, some(observed)) => Hour { start, celsius: observed, source: :observed }
+    (none, none) => none
+  }
+}
+
+pub fn Readings.outlook(self, first_hour: Moment) -> Outlook {
+  claim (result is :incomplete(_)) == any at in 0..48 { is_missing(self, first_hour + 1h * at) }
+  claim if result is :complete(hours) {
+    hours.size == 48 and every at, hour in hours {
+      hour.start == first_hour + 1h * at and is_hottest_reading(self, hour)
+    }
+  }
+
+  var hours = List<Hour>(), missing = List<Moment>()
+  for at in 0..hour_count {
+    invariant if missing.is_empty() {
+      hours.size == at and every done, hour in hours {
+        hour.start == first_hour + 1h * done and is_hottest_reading(self, hour)
+      }
+    }
+
+    start = first_hour + 1h * at
+    if @hour(start) is some(hour) { hours.push(hour) } else { missing.push(start) }
+  }
+
+  if missing.is_empty() { :complete(hours) } else { :incomplete(missing) }
+}
