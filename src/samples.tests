@@ -1,0 +1,16 @@
+// Inputs that the tests of several modules share.
+import ./sites { Site }
+
+pub const header = "name,latitude,longitude,rating_mva,oil_rise_c,winding_rise_c,loss_ratio,"
+  + "oil_minutes,oil_limit_c,hot_spot_limit_c,max_load_percent,start_oil_c\n"
+
+// Site n is at latitude n, which is how a fake weather server tells them apart.
+pub fn site_list(count: Int) -> Text {
+  var text: Text = header
+  for n in 0..count { text.add("Site {n},{n},-3.5,40,55,25,4,180,110,140,150,60\n") }
+  text
+}
+
+pub fn some_sites(count: Int) -> List<Site> {
+  sites.parse(site_list(count)) catch e { panic("the sample is valid") }
+}

@@ -1,0 +1,66 @@
+// Reads the list of substations, which is a CSV file with a row for each.
+import csv
+import ./thermal { Celsius, LossRatio, OilMinutes, Rise, Transformer }
+
+pub type Mva = Decimal(3)
+type Rating = Mva where 0 < it <= 10_000
+type Name = Text where not it.is_blank(), "can't be blank"
+type Latitude = F64 where -90.0 <= it <= 90.0
+type Longitude = F64 where -180.0 <= it <= 180.0
+type MaxLoad = Int where 1 <= it <= 200
+
+pub data Site is csv.Csv {
+  name: Name,
+  latitude: Latitude,
+  longitude: Longitude,
+  rating_mva: Rating,
+  oil_rise_c: Rise,
+  winding_rise_c: Rise,
+  loss_ratio: LossRatio,
+  oil_minutes: OilMinutes,
+  oil_limit_c: Celsius,
+  hot_spot_limit_c: Celsius,
+  max_load_percent: MaxLoad,
+  start_oil_c: Celsius,
+}
+
+pub type ListError = no_sites | repeated_name(Text)
+
+ListError is Shown {
+  fn text(self) -> LogLine {
+    match self {
+      :no_sites => "it lists no sites"
+      :repeated_name(name) => "more than one site is named {name}"
+    }
+  }
+}
+
+pub fn parse(text: Str) -> List<Site> {
+  sites = csv.decode<Site>(text, ',')
+  if sites.is_empty() { fail ListError.no_sites }
+
+  // The report knows a site only by its name, so a planner could take one's table for the other's.
+  var names = Set<Text>()
+  for site in sites {
+    if not names.add(site.name.trim()) { fail ListError.repeated_name(site.name) }
+  }
+
+  sites
+}
+
+pub fn Site.transformer(self) -> Transformer {
+  Transformer {
+    oil_rise: @oil_rise_c,
+    winding_rise: @winding_rise_c,
+    loss_ratio: @loss_ratio,
+    oil_lag: thermal.oil_lag(@oil_minutes),
+    oil_limit: @oil_limit_c,
+    hot_spot_limit: @hot_spot_limit_c,
+    max_load: @max_load_percent,
+  }
+}
+
+// This rounds down, so that it never allows more than the percentage does.
+pub fn Site.mva_at(self, load: thermal.Load) -> Mva {
+  @rating_mva.mul_div(load, 100, :down) else panic("twice a rating fits")
+}

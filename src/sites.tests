@@ -1,0 +1,39 @@
+import ./samples { header, site_list }
+
+fn refusal(text: Str) -> Text {
+  _ = parse(text) catch e { return "{e}" }
+  "accepted"
+}
+
+test "each column reaches its place in the model" {
+  [site] = parse(header + "\"Mill, North\",51.5,-0.12,0.315,52,26,6,150,105,120,130,61.5\n")
+    else panic("there is one site")
+  expect site.name == "Mill, North" and site.latitude == 51.5 and site.longitude == -0.12
+  expect site.start_oil_c == 61.5
+  expect site.transformer() == Transformer {
+    oil_rise: 52.0,
+    winding_rise: 26.0,
+    loss_ratio: 6.0,
+    oil_lag: (-0.4).exp(),
+    oil_limit: 105.0,
+    hot_spot_limit: 120.0,
+    max_load: 130,
+  }
+
+  expect site.mva_at(125) == 0.393  // 0.39375 is rounded down.
+}
+
+test "a bad cell is refused by its line and column" {
+  message =
+    refusal(site_list(1) + "Mill,1,1,40,55,25,4,180,{each("", "hot", "NaN", "900")},140,150,60\n")
+  expect message.contains("oil_limit_c") and message.contains("line 3")
+}
+
+test "a column can't be left out" {
+  expect refusal(site_list(1).replace("start_oil_c", "note")).contains("start_oil_c")
+}
+
+test "an empty list and a repeated name are refused" {
+  expect refusal(header) == "it lists no sites"
+  expect refusal(site_list(2).replace("Site 1", "Site 0")) == `more than one site is named "Site 0"`
+}
