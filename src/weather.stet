@@ -12,12 +12,23 @@ import ./sites { Site }
 shared port Pace = rate_limit.Limiter
 
 // The server's limit, and how patient to be with it.
-pub data Terms { limit: rate_limit.WindowLimit, timeout: Duration } where limit.n >= 1
+pub data Terms {
+  limit: rate_limit.WindowLimit,
+  timeout: Duration,
+  attempts: Int,           // for each site
+  max_back_off: Duration,  // a longer one ends the fetch
+} where limit.n >= 1
 
 pub type Server { api: web.Client, terms: Terms }
 
 // Asking again may mend a site that `failed`, but not one that was `refused`.
-pub type Answer = readings(Readings) | failed(Text) | refused(Text)
+pub type Answer = readings(Readings) | failed(Text) | refused(Text) | not_asked
+
+// Why a fetch ended with requests still to make.
+pub type Stop = long_back_off(Duration) | interrupted
+
+// `answers` has one for each site, in order.
+pub data Fetched { answers: List<Answer>, stop: Stop? }
 
 pub fn Server.new(url: Url, terms: Terms) -> Server {
   // The client would resend a request that's lost on a reused connection, without taking a turn.
@@ -28,9 +39,20 @@ pub fn Server.new(url: Url, terms: Terms) -> Server {
 fn Server.send_in_turn(self, site: Site, first_hour: Moment) -> web.SendResult {
   rate_limit.wait_for_turn(Pace)
   @api.send(
-    "/hourly?latitude={site.latitude}&longitude={site.longitude}&from={time.format(first_hour)}&hours={ambient.hour_count}",
-    web.Request {},
+    "/hourly?latitude={site.latitude}&longitude={site.longitude}&from={time.format(first_hour)}",
+    web.Request { truncate_body: true },  // This keeps Retry-After if an error's body breaks off.
   )
+}
+
+// Returns the wait that a reply asks for. One that says "busy" and no more gets a whole window.
+fn requested_back_off(result: web.SendResult, now: Moment, window: Duration) -> Duration {
+  if result is :response(response) and response.retry_after(now, limit: forever) is some(wait) {
+    // Retry-After may be a date, and our clock may be ahead of the server's.
+    server_now = time.parse_http(response.header("date") else "", now) else return wait
+    return max(wait, response.retry_after(server_now, limit: forever) else wait)
+  }
+
+  if result.status() is some(429 | 503) { window } else { 0s }
 }
 
 fn answer_of(result: web.SendResult) -> Answer {
@@ -48,10 +70,31 @@ fn answer_of(result: web.SendResult) -> Answer {
   :readings(readings)
 }
 
-// Returns an answer for each site, in order.
-pub fn Server.fetch_all(self, sites: [Site], first_hour: Moment) -> List<Answer> {
+// Sites that failed are asked for again after all the others, which gives an outage time to pass.
+pub fn Server.fetch_all(self, sites: [Site], first_hour: Moment) -> Fetched {
+  claim result.answers.size == sites.size
+
+  var answers = List.filled(sites.size, Answer.not_asked), back_off = 0s
+
   // The server counts a request when it arrives, which may be as late as its timeout.
   with Pace = rate_limit.Limiter.new(@terms.limit, margin: @terms.timeout) {
-    sites.map(site => answer_of(@send_in_turn(site, first_hour)))
+    for _ in 0..@terms.attempts {
+      for at, site in sites {
+        if answers[at] is :readings(_) | :refused(_) { continue }
+        if back_off > @terms.max_back_off {
+          return Fetched { answers, stop: :long_back_off(back_off) }
+        }
+
+        result = @send_in_turn(site, first_hour) catch _ {
+          return Fetched { answers, stop: :interrupted }
+        }
+
+        back_off = requested_back_off(result, Clock.now(), @terms.limit.per)
+        Pace.pause(back_off)
+        answers[at] = answer_of(result)
+      }
+    }
   }
+
+  Fetched { answers, stop: none }
 }

@@ -7,13 +7,19 @@ import ./samples { some_sites }
 with fake_net, Http = client.new_pool(quiet: true)
 
 const first_hour = Moment.from_seconds(1_800_000_000)
-const three_a_minute = Terms { limit: rate_limit.WindowLimit { n: 3, per: 1m }, timeout: 10s }
+
+const three_a_minute = Terms {
+  limit: rate_limit.WindowLimit { n: 3, per: 1m },
+  timeout: 10s,
+  attempts: 4,
+  max_back_off: 15m,
+}
 
 const one_reading =
   `{"forecast":[{"time":"2027-01-15T08:00:00Z","celsius":31.5}],"observations":[]}`
 
 data Arrival { at_ms: Int, request: Text }
-data Run { answers: List<Answer>, arrivals: List<Arrival> }
+data Run { answers: List<Answer>, stop: Stop?, arrivals: List<Arrival> }
 
 // The server leaves the connection open, which invites the client to reuse it.
 fn reply(status: Int, headers: Str = "", body: Str = "", after_ms: Int = 20) -> List<Step> {
@@ -42,9 +48,10 @@ fn fetch(
       arrivals.push(Arrival { at_ms: event.at_ms, request })
       script(arrivals.size - 1)
     },
-    () => server.fetch_all(sites, first_hour) catch _ { panic("nothing cancels it") },
+    () => server.fetch_all(sites, first_hour),
   )
-  Run { answers: outcome.result else panic("the fetch didn't end"), arrivals }
+  fetched = outcome.result else panic("the fetch didn't end")
+  Run { answers: fetched.answers, stop: fetched.stop, arrivals }
 }
 
 // A request that arrives exactly a window after another counts as being in that window.
@@ -59,7 +66,7 @@ fn Run.fetched_count(self) -> Int { @answers.count(answer => answer is :readings
 test "a site is asked for by its place and hours" {
   run = fetch(1, script: _ => good_reply())
   expect run.arrivals[0].request.starts_with(
-    "GET /hourly?latitude=0&longitude=-3.5&from=2027-01-15T08%3A00%3A00.000Z&hours=48 HTTP/1.1"
+    "GET /hourly?latitude=0&longitude=-3.5&from=2027-01-15T08%3A00%3A00.000Z HTTP/1.1"
   )
   forecast: List<ambient.Reading> = [ambient.Reading { time: first_hour, celsius: 31.5 }]
   expect run.answers == [:readings(Readings { forecast, observations: [] })]
@@ -86,4 +93,92 @@ test "a reply that isn't readings is refused" {
   body = each("<html>", `{"forecast":[]}`, one_reading.replace("31.5", "-9999"))
   expect fetch(1, script: _ => reply(200, body: body)).answers is [:refused(reason)]
     and reason.starts_with("the reply can't be read")
+}
+
+// ## Back-offs and retries
+
+// Returns the time between the first request, which gets this response, and the second.
+fn quiet_ms_after(response: List<Step>) -> Int {
+  run = fetch(2, script: n => if n == 0 { response } else { good_reply() })
+  expect run.fetched_count() == 2
+  run.arrivals[1].at_ms - run.arrivals[0].at_ms
+}
+
+test "a back-off holds up every site, whatever the status" {
+  response = reply(each(429, 503, 200), "retry-after: 200\r\n", one_reading)
+  expect 200_020 <= quiet_ms_after(response) < 201_000
+}
+
+test "a busy reply that names no time gets a whole window" {
+  response = reply(each(429, 503), each("", "retry-after: soon\r\n"))
+  expect 60_020 <= quiet_ms_after(response) < 61_000
+}
+
+test "a back-off until a date is measured by the server's clock if that is behind ours" {
+  headers = "date: Sat, 01 Jan 2000 00:00:00 GMT\r\nretry-after: Sat, 01 Jan 2000 00:05:00 GMT\r\n"
+  expect 300_020 <= quiet_ms_after(reply(429, headers)) < 301_000
+}
+
+test "a back-off counts even if its body stalls or breaks off" {
+  head = test_peers.send(20, "HTTP/1.1 429 X\r\nretry-after: 200\r\ncontent-length: 99\r\n\r\nslow")
+  response: List<Step> = if each(false, true) { [head] } else { [head, Step { action: :close }] }
+  expect quiet_ms_after(response) >= 200_020
+}
+
+test "a back-off that is too long to wait for ends the fetch" {
+  run = fetch(3, script: n => if n == 0 {
+    good_reply()
+  } else {
+    reply(429, "retry-after: 200000\r\n")
+  })
+
+  expect run.arrivals.size == 2 and run.stop == :long_back_off(200_000s)
+  expect run.answers is [:readings(_), :failed(_), :not_asked]
+}
+
+test "a failure is tried again after the other sites, and a refusal isn't" {
+  run = fetch(2, script: n => reply(if n == 1 { 404 } else { 500 }))
+  expect run.arrivals.map(arrival => arrival.request.contains("latitude=0"))
+    == [true, false, true, true, true]
+  expect run.answers == [
+    :failed("the server answered with status 500"),
+    :refused("the server answered with status 404"),
+  ]
+}
+
+type Mood = good | slow | throttled(seconds: u8) | busy | broken | hangs_up | silent
+
+fn Mood.response(self) -> List<Step> {
+  match self {
+    :good => good_reply()
+    :slow => reply(200, body: one_reading, after_ms: 9_000)
+    :throttled(seconds) => reply(429, "retry-after: {seconds}\r\n", after_ms: 500)
+    :busy => reply(503)
+    :broken => reply(500)
+    :hangs_up => [Step { action: :close }]
+    :silent => []
+  }
+}
+
+type SmallLimit = Int where 1 <= it <= 4
+type DialMs = Int where 0 <= it <= 12_000
+
+test "whatever the server does, its limit and its back-offs are kept" (
+  moods: [Mood; 12],
+  dial_delays: [DialMs; 6],
+  n: SmallLimit,
+) {
+  terms = Terms { ..three_a_minute, limit: rate_limit.WindowLimit { n, per: 1m } }
+  dials = dial_delays.map(ms => fake_net.ConnectOutcome.delay(ms)) + [:delay(0)]
+  run = fetch(5, terms, dials, at => moods[at % 12].response())
+  expect run.most_in_any_window(60_000) <= n
+
+  delays_of_arrivals = dial_delays.filter(ms => ms < 10_000)
+  for at in 0..run.arrivals.size - 1 {
+    :throttled(seconds) = moods[at % 12] else continue
+
+    // No program can obey a reply that is sent after it has hung up. Sending takes 1 ms.
+    if delays_of_arrivals.get(at) is some(delay) and delay + 1 + 500 >= 10_000 { continue }
+    expect run.arrivals[at + 1].at_ms >= run.arrivals[at].at_ms + 500 + 1000 * Int(seconds)
+  }
 }
