@@ -1,0 +1,149 @@
+// Works out each site's outcome, and lays out the report that the planners read.
+import printf
+import time
+import unicode
+import ./ambient
+import ./sites { Site }
+import ./thermal { Allowance, Ambient }
+import ./weather
+
+data Row { hour: ambient.Hour, allowance: Allowance }
+type Outcome = rated(List<Row>) | incomplete(missing: List<Moment>) | not_fetched(reason: Text)
+data Entry { site: Site, outcome: Outcome }
+
+pub type Report { first_hour: Moment, entries: List<Entry>, stop: weather.Stop? }
+
+fn outcome_of(site: Site, answer: weather.Answer, first_hour: Moment) -> Outcome {
+  match answer {
+    :failed(reason) | :refused(reason) => :not_fetched(reason)
+    :not_asked => :not_fetched("the run stopped before its turn")
+    :readings(readings) => match readings.outlook(first_hour) {
+      :incomplete(missing) => :incomplete(missing)
+      :complete(hours) => :rated(rate(site, hours))
+    }
+  }
+}
+
+fn rate(site: Site, hours: [ambient.Hour]) -> List<Row> {
+  allowances = site.transformer().schedule(site.start_oil_c, hours.map(hour => hour.celsius))
+  List.filled_by(hours.size, at => Row { hour: hours[at], allowance: allowances[at] })
+}
+
+pub fn Report.new(sites: [Site], fetched: weather.Fetched, first_hour: Moment) -> Report {
+  require fetched.answers.size == sites.size
+
+  entries = List.filled_by(sites.size, at => Entry {
+    site: sites[at],
+    outcome: outcome_of(sites[at], fetched.answers[at], first_hour),
+  })
+
+  Report { first_hour, entries, stop: fetched.stop }
+}
+
+pub fn Report.has_every_table(self) -> Bool { @entries.all(entry => entry.outcome is :rated(_)) }
+
+// What needs attention comes first, then a line for each site, and then the tables.
+pub fn Report.text(self) -> Text {
+  var unfetched = List<List<Text>>(), incomplete = List<List<Text>>()
+  var summary = List<List<Text>>(), tables = ""
+  for entry in @entries {
+    site = entry.site
+    match entry.outcome {
+      :not_fetched(reason) => unfetched.push([site.name, reason])
+      :incomplete(missing) => incomplete.push([site.name, missing_text(missing)])
+      :rated(rows) => {
+        limiting = thermal.limiting_hour(rows.map(row => row.allowance))
+        row = rows[limiting]
+        summary.push([site.name, hour_text(row.hour.start)] + allowance_cells(site, row.allowance))
+        tables.add(site_table(site, rows, limiting))
+      }
+    }
+  }
+
+  var text = "Allowable load for the {ambient.hour_count} hours from {hour_text(@first_hour)} UTC\n"
+  text.add("{summary.size} rated, {incomplete.size} incomplete, {unfetched.size} not fetched\n")
+  if @stop is some(stop) { text.add("Stopped early: {stop_text(stop)}\n") }
+  if not unfetched.is_empty() { text.add(section("Not fetched", unfetched, [])) }
+  if not incomplete.is_empty() { text.add(section("Incomplete", incomplete, [])) }
+  if not summary.is_empty() {
+    headings: List<Text> = ["Site", "Limiting hour", "Load", "Overload", "MVA", "Limit"]
+    text.add(section("Allowance for all hours", [headings] + summary, [
+      :left,
+      :left,
+      :right,
+      :right,
+      :right,
+    ]))
+  }
+
+  text + tables
+}
+
+fn section(title: Str, rows: [List<Text>], alignments: [unicode.Align]) -> Text {
+  "\n{title}\n{unicode.format_table(rows, alignments)}"
+}
+
+fn site_table(site: Site, rows: [Row], limiting: Size) -> Text {
+  var lines: List<List<Text>> = [["Hour", "Ambient", "Source", "Load", "Overload", "MVA", "Limit"]]
+  for row in rows {
+    hour = row.hour
+    lines.push(
+      [hour_text(hour.start), celsius_text(hour.celsius), "{hour.source}"]
+        + allowance_cells(site, row.allowance)
+    )
+  }
+
+  lines[limiting + 1].push("<- limiting hour")
+
+  name = printf.replace_control_chars(site.name)
+  lowest = rows[limiting]
+  title =
+    "{name}: {lowest.allowance.load}% of {site.rating_mva.text().without_trailing_zeros()} MVA"
+  section("{title}, limited by {hour_text(lowest.hour.start)}", lines, [
+    :left,
+    :right,
+    :left,
+    :right,
+    :right,
+    :right,
+  ])
+}
+
+fn allowance_cells(site: Site, allowance: Allowance) -> List<Text> {
+  load = allowance.load
+  overload = if load > 100 { "+{load - 100}%" } else { "none" }
+  ["{load}%", overload, site.mva_at(load).text(), allowance.limit.label]
+}
+
+fn hour_text(start: Moment) -> Text {
+  "{time.date(start)} {time.time_of_day(start).hour.zero_pad(2)}:00"
+}
+
+// This never rounds, so an ambient can't appear to be below its forecast.
+fn celsius_text(celsius: Ambient) -> Text {
+  short = celsius.to_fixed(1)
+  if short.to_float() is some(shown) and shown == celsius { short } else { "{celsius}" }
+}
+
+// Hours that follow each other are shown as one range.
+fn missing_text(missing: [Moment]) -> Text {
+  var ranges = List<Text>()
+  for first in missing {
+    if missing.has(first - 1h) { continue }
+    var last = first
+    while missing.has(last + 1h) { last += 1h }
+    ranges.push(
+      if last == first { hour_text(first) } else { "{hour_text(first)} to {hour_text(last)}" }
+    )
+  }
+
+  "{missing.size.with_noun("hour", "hours")} missing: {ranges.join(", ")}"
+}
+
+fn stop_text(stop: weather.Stop) -> Text {
+  match stop {
+    :long_back_off(wait) =>
+      "the server asked for no requests for {wait}, which is over --max-back-off"
+    :interrupted => "the run was interrupted"
+  }
+}
