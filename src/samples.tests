@@ -7,7 +7,10 @@ pub const header = "name,latitude,longitude,rating_mva,oil_rise_c,winding_rise_c
 // Site n is at latitude n, which is how a fake weather server tells them apart.
 pub fn site_list(count: Int) -> Text {
   var text: Text = header
-  for n in 0..count { text.add("Site {n},{n},-3.5,40,55,25,4,180,110,140,150,60\n") }
+  for n in 0..count {
+    text.add("Site {n},{n},-3.5,40,55,25,4,180,110,140,150,60\n")
+  }
+
   text
 }
 

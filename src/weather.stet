@@ -4,6 +4,7 @@
 // few requests a minute, sending them side by side would gain nothing.
 import json
 import rate_limit
+import system
 import time
 import web
 import ./ambient { Readings }
@@ -70,6 +71,15 @@ fn answer_of(result: web.SendResult) -> Answer {
   :readings(readings)
 }
 
+// A fetch can take hours, so whoever runs it should see what's wrong before the report comes.
+fn log_progress(site: Site, answer: Answer, back_off: Duration) {
+  if answer is :failed(reason) | :refused(reason) {
+    Log.line("{site.name}: {system.unquoted_line(reason)}")
+  }
+
+  if back_off > 0s { Log.line("backing off for {back_off}") }
+}
+
 // Sites that failed are asked for again after all the others, which gives an outage time to pass.
 pub fn Server.fetch_all(self, sites: [Site], first_hour: Moment) -> Fetched {
   claim result.answers.size == sites.size
@@ -92,6 +102,7 @@ pub fn Server.fetch_all(self, sites: [Site], first_hour: Moment) -> Fetched {
         back_off = requested_back_off(result, Clock.now(), @terms.limit.per)
         Pace.pause(back_off)
         answers[at] = answer_of(result)
+        log_progress(site, answers[at], back_off)
       }
     }
   }
