@@ -11,6 +11,7 @@ import system
 import time
 import ./report { Report }
 import ./sites
+import ./turns
 import ./weather
 
 // Prints each substation's allowable load for the next 48 hours. Set WEATHER_URL to the server.
@@ -50,13 +51,37 @@ fn start_of_hour(now: Moment) -> Moment {
   time.date(now).start_of_day() + 1h * time.time_of_day(now).hour
 }
 
+fn fetch(
+  server: weather.Server,
+  site_list: [sites.Site],
+  first_hour: Moment,
+  cool_down: Duration,
+) -> weather.Fetched {
+  var turn = turns.begin(turns.state_folder(), cool_down) catch e {
+    fail Failure.cannot_start("{e}")
+  }
+
+  owed = turn.owed
+  wait = max(owed.back_off, owed.cool_down)
+  if wait > 0s {
+    Log.line("an earlier run has left a wait of {wait.round_up(1s)}")
+  }
+
+  fetched = with Http = client.new_pool(quiet: true) {
+    server.fetch_all(site_list, first_hour, owed, back_off => turn.record_back_off(back_off))
+  }
+
+  turn.end()
+  fetched
+}
+
 fn run(options: Options) -> u8 {
   server = weather_server(options.terms()) catch e { fail Failure.cannot_start("{e}") }
   text = io.read_text(options.sites.path()) catch e { fail Failure.cannot_start("{e}") }
   site_list = sites.parse(text) catch e { fail Failure.cannot_start("the list of sites: {e}") }
 
   first_hour = start_of_hour(Clock.now())
-  fetched = with Http = client.new_pool(quiet: true) { server.fetch_all(site_list, first_hour) }
+  fetched = fetch(server, site_list, first_hour, cool_down: options.window + options.timeout)
 
   outcome = Report.new(site_list, fetched, first_hour)
   io.write_stdout(outcome.text()) catch e { fail Failure.output_lost("the report was lost: {e}") }

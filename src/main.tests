@@ -1,9 +1,10 @@
 // These tests run the real main against a fake weather server, on a simulated machine. Each begins
 // on 2027-03-01 at 09:00 UTC.
 import json
+import tasks
 import server/scenarios {
   CommandResult, FakeResponse, PeerRequest, Peers, peer_address, run_command, set_peer,
-  start_command, wait, write_file,
+  set_peer_deadline, start_command, wait, write_file,
 }
 import ./ambient { Reading, Readings }
 import ./samples { site_list }
@@ -48,7 +49,7 @@ fn readings_response(first_hour: Moment, hours: Size) -> FakeResponse {
 }
 
 fn with_sites(count: Int, scene: fn()) {
-  variables: [Str] = ["WEATHER_URL={peer_address("weather")}"]
+  variables: [Str] = ["WEATHER_URL={peer_address("weather")}", "XDG_STATE_HOME=state"]
   scenarios.run(
     main,
     autostart: false,
@@ -120,5 +121,59 @@ test "a report that can't be written is a failure" {
     process = start_command(command)
     process.close_output()
     expect process.wait_for_exit(1m) == 3
+  })
+}
+
+// ## One run after another
+
+test "a second run leaves room for the first one's requests" {
+  with_sites(4, () => {
+    expect run_command(command).exit_code == 0
+    expect run_command(command).exit_code == 0
+  })
+}
+
+test "a back-off outlasts a run that is killed"
+    with Peers = Weather { back_offs: Map.of_pairs([(2, 10m)]) } {
+  with_sites(4, () => {
+    process = start_command(command)
+    wait(5s)
+    process.signal(:kill)
+    expect process.wait_for_exit(1s) is not none
+    expect run_command(command).exit_code == 0 and Peers.arrivals.size == 6
+  })
+}
+
+test "a back-off that ended one run keeps the next from asking"
+    with Peers = Weather { back_offs: Map.of_pairs([(2, each(1h, forever))]) } {
+  with_sites(4, () => {
+    expect run_command(command).stdout.contains("1 rated, 0 incomplete, 3 not fetched\nStopped")
+    wait(30m)
+    expect run_command(command).stdout.contains("0 rated, 0 incomplete, 4 not fetched\nStopped")
+    expect Peers.arrivals.size == 2
+  })
+}
+
+test "of two runs at once, one is refused" {
+  with_sites(7, () => {
+    runs = tasks.map_index(2, _ => run_command(command))
+    expect runs.map(run => run.exit_code).sorted() == [0, 2]
+    expect runs.any(run => run.stderr.contains("another run"))
+  })
+}
+
+test "a damaged record isn't taken for no record" {
+  with_sites(1, () => {
+    write_file("state/overload/pace.json", "\{")
+    run = run_command(command)
+    expect run.exit_code == 2 and run.stderr.contains("is damaged") and Peers.arrivals.is_empty()
+  })
+}
+
+test "whatever fails in one run, the limit holds and the next run works" {
+  with_sites(6, () => {
+    set_peer_deadline("weather", 10s)
+    _ = simulate(() => run_command(command))
+    expect run_command(command).exit_code == 0
   })
 }

@@ -20,6 +20,9 @@ pub data Terms {
   max_back_off: Duration,  // a longer one ends the fetch
 } where limit.n >= 1
 
+// The waits that an earlier run has left: for a back-off, and for its requests to stop counting.
+pub data Owed { back_off: Duration = 0s, cool_down: Duration = 0s }
+
 pub type Server { api: web.Client, terms: Terms }
 
 // Asking again may mend a site that `failed`, but not one that was `refused`.
@@ -81,13 +84,20 @@ fn log_progress(site: Site, answer: Answer, back_off: Duration) {
 }
 
 // Sites that failed are asked for again after all the others, which gives an outage time to pass.
-pub fn Server.fetch_all(self, sites: [Site], first_hour: Moment) -> Fetched {
+pub fn Server.fetch_all(
+  self,
+  sites: [Site],
+  first_hour: Moment,
+  owed: Owed,
+  on_back_off: fn(Duration),
+) -> Fetched {
   claim result.answers.size == sites.size
 
-  var answers = List.filled(sites.size, Answer.not_asked), back_off = 0s
+  var answers = List.filled(sites.size, Answer.not_asked), back_off = owed.back_off
 
   // The server counts a request when it arrives, which may be as late as its timeout.
   with Pace = rate_limit.Limiter.new(@terms.limit, margin: @terms.timeout) {
+    Pace.pause(max(owed.back_off, owed.cool_down))
     for _ in 0..@terms.attempts {
       for at, site in sites {
         if answers[at] is :readings(_) | :refused(_) { continue }
@@ -101,6 +111,7 @@ pub fn Server.fetch_all(self, sites: [Site], first_hour: Moment) -> Fetched {
 
         back_off = requested_back_off(result, Clock.now(), @terms.limit.per)
         Pace.pause(back_off)
+        if back_off > 0s { on_back_off(back_off) }
         answers[at] = answer_of(result)
         log_progress(site, answers[at], back_off)
       }

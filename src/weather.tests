@@ -48,7 +48,7 @@ fn fetch(
       arrivals.push(Arrival { at_ms: event.at_ms, request })
       script(arrivals.size - 1)
     },
-    () => server.fetch_all(sites, first_hour),
+    () => server.fetch_all(sites, first_hour, Owed {}, _ => {}),
   )
   fetched = outcome.result else panic("the fetch didn't end")
   Run { answers: fetched.answers, stop: fetched.stop, arrivals }
