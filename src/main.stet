@@ -7,6 +7,7 @@ import client
 import io
 import rate_limit
 import settings
+import sockets
 import system
 import time
 import ./report { Report }
@@ -67,8 +68,11 @@ fn fetch(
     Log.line("an earlier run has left a wait of {wait.round_up(1s)}")
   }
 
-  fetched = with Http = client.new_pool(quiet: true) {
-    server.fetch_all(site_list, first_hour, owed, back_off => turn.record_back_off(back_off))
+  // A fetch can take hours, so Ctrl-C still leads to a report of the sites that it has reached.
+  (fetched, _) = with Http = client.new_pool(quiet: true) {
+    sockets.until_signal([:int, :term], 5s, () => {
+      server.fetch_all(site_list, first_hour, owed, back_off => turn.record_back_off(back_off))
+    })
   }
 
   turn.end()

@@ -93,6 +93,17 @@ test "when the server is down, every site is listed as not fetched" {
   })
 }
 
+test "an interrupted run reports the sites that it has reached" {
+  with_sites(8, () => {
+    process = start_command(command)
+    wait(30s)
+    process.signal(each(:int, :term))
+    expect process.wait_for_exit(1s) == 1
+    expect process.stdout().contains("5 rated, 0 incomplete, 3 not fetched\nStopped early")
+    expect run_command(command).exit_code == 0
+  })
+}
+
 test "a mistake in the input is refused before any request" {
   with_sites(1, () => {
     write_file("bad.csv", site_list(1).replace(",40,", ",-40,"))

@@ -76,7 +76,7 @@ pub fn Turn.end(edit self) {
 
 // A failure here isn't worth the hours of fetching that giving up would lose.
 fn Turn.save(self) {
-  io.save(@file, json.encode(@record)) catch e {
+  as_cleanup(() => io.save(@file, json.encode(@record))) catch e {
     Log.line("the next run may not know how long to wait: {e}")
   }
 }
