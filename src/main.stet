@@ -15,6 +15,9 @@ import ./sites
 import ./turns
 import ./weather
 
+// Every request goes through the one function that waits for a turn.
+claim never uses network except [weather.Server.send_in_turn]
+
 // Prints each substation's allowable load for the next 48 hours. Set WEATHER_URL to the server.
 data Options {
   sites: cli.File,           // the substations and their ratings, as CSV

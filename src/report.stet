@@ -14,6 +14,15 @@ data Entry { site: Site, outcome: Outcome }
 pub type Report { first_hour: Moment, entries: List<Entry>, stop: weather.Stop? }
 
 fn outcome_of(site: Site, answer: weather.Answer, first_hour: Moment) -> Outcome {
+  // A site only gets figures from its own 48 hours, and is called incomplete if it lacks any.
+  claim match answer {
+    :readings(readings) => match readings.outlook(first_hour) {
+      :complete(hours) => result is :rated(rows) and identical(rows, rate(site, hours))
+      :incomplete(_) => result is :incomplete(_)
+    }
+    else => result is :not_fetched(_)
+  }
+
   match answer {
     :failed(reason) | :refused(reason) => :not_fetched(reason)
     :not_asked => :not_fetched("the run stopped before its turn")
@@ -25,12 +34,21 @@ fn outcome_of(site: Site, answer: weather.Answer, first_hour: Moment) -> Outcome
 }
 
 fn rate(site: Site, hours: [ambient.Hour]) -> List<Row> {
+  claim result.size == hours.size
+  claim every at, row in result {
+    row.hour == hours[at]
+      and row.allowance
+        == site.transformer().schedule(site.start_oil_c, hours.map(hour => hour.celsius))[at]
+  }
+
   allowances = site.transformer().schedule(site.start_oil_c, hours.map(hour => hour.celsius))
   List.filled_by(hours.size, at => Row { hour: hours[at], allowance: allowances[at] })
 }
 
 pub fn Report.new(sites: [Site], fetched: weather.Fetched, first_hour: Moment) -> Report {
   require fetched.answers.size == sites.size
+  claim result.entries.size == sites.size
+  claim every at, entry in result.entries { entry.site.name == sites[at].name }
 
   entries = List.filled_by(sites.size, at => Entry {
     site: sites[at],

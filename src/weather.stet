@@ -41,6 +41,9 @@ pub fn Server.new(url: Url, terms: Terms) -> Server {
 }
 
 fn Server.send_in_turn(self, site: Site, first_hour: Moment) -> web.SendResult {
+  claim before web.Client.send(_, _, _) { rate_limit.wait_for_turn returned _ }
+  claim web.Client.send.calls.size <= 1
+
   rate_limit.wait_for_turn(Pace)
   @api.send(
     "/hourly?latitude={site.latitude}&longitude={site.longitude}&from={time.format(first_hour)}",
