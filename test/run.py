@@ -1,0 +1,71 @@
+#!/usr/bin/env python3
+# Runs the built tool on 600 sites, against a real server that notes when each request arrives.
+import datetime
+import http.server
+import json
+import math
+import os
+import subprocess
+import threading
+import time
+import urllib.parse
+
+SITES, LIMIT, WINDOW_SECONDS = 600, 150, 1
+THROTTLED_REQUEST, BACK_OFF_SECONDS = 40, 2
+UNKNOWN_SITE, SHORT_SITE = 7, 8
+arrivals = []
+
+
+def readings(first_hour, hours):
+    def reading(at, celsius):
+        return {"time": (first_hour + datetime.timedelta(hours=at)).isoformat(), "celsius": celsius}
+
+    # Two days, of which the second is the hotter.
+    forecast = [reading(at, round(30 + at / 12 + 8 * math.sin(at * math.pi / 12), 1)) for at in range(hours)]
+    return {"forecast": forecast, "observations": [reading(0, 33.5)]}
+
+
+class Weather(http.server.BaseHTTPRequestHandler):
+    def do_GET(self):
+        arrivals.append(time.monotonic())
+        query = dict(urllib.parse.parse_qsl(urllib.parse.urlsplit(self.path).query))
+        site = round(float(query["latitude"]) * 10)
+        first_hour = datetime.datetime.fromisoformat(query["from"].replace("Z", "+00:00"))
+        if len(arrivals) == THROTTLED_REQUEST:
+            self.reply(429, {}, {"Retry-After": BACK_OFF_SECONDS})
+        elif site == UNKNOWN_SITE:
+            self.reply(404, {}, {})
+        else:
+            self.reply(200, readings(first_hour, 40 if site == SHORT_SITE else 48), {})
+
+    def reply(self, status, value, headers):
+        body = json.dumps(value).encode()
+        self.send_response(status)
+        for name, text in {**headers, "Content-Length": len(body)}.items():
+            self.send_header(name, str(text))
+        self.end_headers()
+        self.wfile.write(body)
+
+    def log_message(self, *_):
+        pass
+
+
+server = http.server.ThreadingHTTPServer(("127.0.0.1", int(os.environ["PORT"])), Weather)
+threading.Thread(target=server.serve_forever, daemon=True).start()
+
+with open("sites.csv", "w") as sites:
+    sites.write("name,latitude,longitude,rating_mva,oil_rise_c,winding_rise_c,loss_ratio,")
+    sites.write("oil_minutes,oil_limit_c,hot_spot_limit_c,max_load_percent,start_oil_c\n")
+    for n in range(SITES):
+        sites.write(f"Site {n},{n / 10},-3.5,40,55,25,4,180,110,140,200,60\n")
+
+settings = {"WEATHER_URL": f"http://127.0.0.1:{server.server_port}", "XDG_STATE_HOME": os.getcwd()}
+command = [os.environ["PROGRAM"], "sites.csv", "--limit", str(LIMIT), "--window", f"{WINDOW_SECONDS}s", "--timeout", "3s"]
+run = subprocess.run(command, env={**os.environ, **settings}, capture_output=True, text=True, timeout=120)
+
+assert run.returncode == 1, run.stderr
+assert f"{SITES - 2} rated, 1 incomplete, 1 not fetched" in run.stdout, run.stdout[:1000]
+assert run.stdout.count("<- limiting hour") == SITES - 2
+assert run.stdout.count("33.5  observed") == SITES - 2
+assert all(later - first > WINDOW_SECONDS for first, later in zip(arrivals, arrivals[LIMIT:]))
+assert arrivals[THROTTLED_REQUEST] - arrivals[THROTTLED_REQUEST - 1] >= BACK_OFF_SECONDS
