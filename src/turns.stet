@@ -63,8 +63,8 @@ pub fn begin(folder: Path, cool_down: Duration) -> Turn {
 }
 
 pub fn Turn.record_back_off(edit self, back_off: Duration) {
-  // The file keeps whole milliseconds, and no year after 9999.
-  until = min(Clock.now() + back_off + 1ms, Moment.from_ms(time.max_millis))
+  // The file can't hold a year after 9999.
+  until = min(Clock.now() + back_off, Moment.from_ms(time.max_millis))
   @record.back_off_until = max(@record.back_off_until, until)
   @save()
 }

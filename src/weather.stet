@@ -28,6 +28,8 @@ pub type Server { api: web.Client, terms: Terms }
 // Asking again may mend a site that `failed`, but not one that was `refused`.
 pub type Answer = readings(Readings) | failed(Text) | refused(Text) | not_asked
 
+fn Answer.is_final(self) -> Bool { self is :readings(_) | :refused(_) }
+
 // Why a fetch ended with requests still to make.
 pub type Stop = long_back_off(Duration) | interrupted
 
@@ -102,8 +104,9 @@ pub fn Server.fetch_all(
   with Pace = rate_limit.Limiter.new(@terms.limit, margin: @terms.timeout) {
     Pace.pause(max(owed.back_off, owed.cool_down))
     for _ in 0..@terms.attempts {
+      if answers.all(answer => answer.is_final()) { break }
       for at, site in sites {
-        if answers[at] is :readings(_) | :refused(_) { continue }
+        if answers[at].is_final() { continue }
         if back_off > @terms.max_back_off {
           return Fetched { answers, stop: :long_back_off(back_off) }
         }

@@ -146,6 +146,11 @@ test "a failure is tried again after the other sites, and a refusal isn't" {
   ]
 }
 
+test "attempts that aren't needed cost nothing" {
+  run = fetch(20, Terms { ..three_a_minute, attempts: Int.max_value() }, script: _ => good_reply())
+  expect run.arrivals.size == 20
+}
+
 type Mood = good | slow | throttled(seconds: u8) | busy | broken | hangs_up | silent
 
 fn Mood.response(self) -> List<Step> {
