@@ -18,3 +18,18 @@
 5. No request goes out during a back-off that the server asked for.
 6. A site with missing hours is reported as incomplete, and never filled with defaults.
 7. Every site is in the report, either with a table or with the reason that it has none.
+
+## Other rules
+- A reading counts for the hour that its time falls in, and one with a null temperature is ignored.
+- A temperature outside -90 to 70 °C makes the whole reply unreadable, so that site is not fetched.
+- Loads are whole percentages, and they and their MVA are rounded down.
+- A load of 0% means that no load is within the limits in that hour, as when the oil starts too hot.
+- One bad row in the list of sites, or an empty list, stops the run before any request.
+- Each request counts against the limit for `--window` plus `--timeout`, since it may arrive late.
+  We assume that none arrives after its timeout, and can't obey a back-off that's sent after it.
+- A 429 or 503 with no readable `Retry-After` is a back-off of one window.
+- A back-off over `--max-back-off` ends the fetch, and the remaining sites are listed as not fetched.
+- A site is asked for again, after all the others, if it got no whole reply or a 408, 429 or 5xx.
+  Any other status, or a whole reply that can't be read, is final. Redirects aren't followed.
+- A second run is refused while one is going on, and so is a run whose pace.json is damaged. One
+  record serves every `WEATHER_URL`.
