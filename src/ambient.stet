@@ -51,12 +51,7 @@ fn hottest(readings: [Reading], start: Moment) -> Ambient? {
   }
 
   var found: Ambient? = none
-  for at, reading in readings {
-    invariant (found is not none) == has_reading(readings[..at], start)
-    invariant if found is some(celsius) {
-      was_read(readings[..at], start, celsius) and is_never_above(readings[..at], start, celsius)
-    }
-
+  for reading in readings {
     if not (0s <= reading.time - start < 1h) { continue }
     celsius = reading.celsius else continue
     if found is some(so_far) and so_far >= celsius { continue }

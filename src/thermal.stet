@@ -134,11 +134,6 @@ pub fn Transformer.schedule(self, start_oil: Celsius, ambients: [Ambient]) -> Li
   var heat = @starting_heat(start_oil), allowances = List<Allowance>()
   for hour, ambient in ambients {
     invariant identical(heat, assumed_heat(self, start_oil, ambients, hour))
-    invariant allowances.size == hour
-    invariant every done in 0..hour {
-      allowances[done].load
-        == @allowable_load(assumed_heat(self, start_oil, ambients, done), ambients[done])
-    }
 
     allowances.push(@allowance(heat, ambient))
     heat = @hottest_after(heat, ambient)

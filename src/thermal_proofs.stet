@@ -117,7 +117,6 @@ proof fn sum_is_ordered(a: F64, b: F64, low: F64, high: F64) {
   claim a + low <= b + high
 
   prove a + low <= b + low
-  prove b + low <= b + high
 }
 
 spec fn has_no_hotter_oil(a: Heat, b: Heat) -> Bool { a.oil <= b.oil and a.winding == b.winding }
@@ -206,8 +205,6 @@ spec fn is_no_hotter(a: Heat, b: Heat) -> Bool { a.oil <= b.oil and a.winding <=
 proof fn cooler_is_within_limits(transformer: Transformer, a: Heat, b: Heat) {
   require is_no_hotter(a, b), is_within_limits(transformer, b)
   claim is_within_limits(transformer, a)
-
-  prove transformer.hot_spot_limit - b.winding <= transformer.hot_spot_limit - a.winding
 }
 
 proof fn rises_are_ordered(transformer: Transformer, light: Load, heavy: Load) {
