@@ -14,7 +14,7 @@ all 48 hours, and then each site's table:
 
     Mill Lane: 113% of 40 MVA, limited by 2027-01-08 14:00
     Hour              Ambient  Source    Load  Overload     MVA  Limit
-    2027-01-07 08:00     33.5  observed  149%      +49%  59.600  hot spot
+    2027-01-07 08:00     33.5  observed  150%      +50%  60.000  maximum load
     2027-01-07 09:00     32.2  forecast  134%      +34%  53.600  hot spot
     ...
     2027-01-08 14:00     40.5  forecast  113%      +13%  45.200  hot spot  <- limiting hour
@@ -43,7 +43,7 @@ A CSV file with all of these columns, as in examples/sites.csv. Temperatures are
 At a load K, where 1 is the nameplate, the oil heads for `ambient + oil_rise × (1 + R·K²) / (1 + R)`,
 where R is the loss ratio. The hot spot heads for `winding_rise × K²` above the oil, with a time
 constant of 10 minutes. These are the loading guides' equations with the exponents for directed oil
-flow. For other cooling they err on the safe side above 100%, and run a few degrees cool below it.
+flow. For other cooling they overstate the settled rises above 100%, and understate them below it.
 
 ## The weather server
 Each site takes one request, `GET $WEATHER_URL/hourly?latitude=…&longitude=…&from=TIME`. The reply

@@ -48,7 +48,10 @@ fn rate(site: Site, hours: [ambient.Hour]) -> List<Row> {
 pub fn Report.new(sites: [Site], fetched: weather.Fetched, first_hour: Moment) -> Report {
   require fetched.answers.size == sites.size
   claim result.entries.size == sites.size
-  claim every at, entry in result.entries { entry.site.name == sites[at].name }
+  claim every at, entry in result.entries {
+    identical(entry.site, sites[at])
+      and identical(entry.outcome, outcome_of(sites[at], fetched.answers[at], first_hour))
+  }
 
   entries = List.filled_by(sites.size, at => Entry {
     site: sites[at],
