@@ -21,7 +21,8 @@
 
 ## Other rules
 - A reading counts for the hour that its time falls in, and one with a null temperature is ignored.
-- A temperature outside -90 to 70 °C makes the whole reply unreadable, so that site is not fetched.
+- A reading with no `celsius` field, or a temperature outside -90 to 70 °C, makes the whole reply
+  unreadable, so that site is not fetched.
 - Loads are whole percentages, and they and their MVA are rounded down.
 - A load of 0% means that no load is within the limits in that hour, as when the oil starts too hot.
 - One bad row in the list of sites, or an empty list, stops the run before any request.

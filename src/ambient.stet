@@ -5,8 +5,21 @@ import ./thermal { Ambient }
 pub const hour_count = 48
 
 // A reading belongs to the hour that its time falls in. One with no temperature says nothing.
-pub data Reading is Json { time: Moment, celsius: Ambient? }
+pub data Reading { time: Moment, celsius: Ambient? }
 pub data Readings is Json { forecast: List<Reading>, observations: List<Reading> }
+
+// In JSON, only a null says that there's no temperature. A reading that lacks the field may have a
+// hotter temperature under another name, so it can't be passed over.
+data SentReading is Json { time: Moment, celsius: Ambient?? }
+  where celsius is not none, "has no celsius"
+
+pub Reading is StandIn {
+  fn stand_in(self) -> SentReading { SentReading { time: @time, celsius: some(@celsius) } }
+
+  fn from_stand_in(take sent: SentReading) -> Reading? {
+    Reading { time: sent.time, celsius: try sent.celsius }
+  }
+}
 
 pub type Source = forecast | observed
 pub data Hour { start: Moment, celsius: Ambient, source: Source }

@@ -95,6 +95,30 @@ test "a reply that isn't readings is refused" {
     and reason.starts_with("the reply can't be read")
 }
 
+fn answers_to(body: Str) -> List<Answer> { fetch(1, script: _ => reply(200, body: body)).answers }
+
+// `fields` come after the time.
+fn with_observation(fields: Str) -> Text {
+  one_reading.replace("[]", `[{"time":"2027-01-15T08:00:00Z"` + fields + "}]")
+}
+
+test "an observation whose temperature is absent or in doubt isn't passed over" {
+  fields = each(`,"temp":45`, "", `,"celsius":"45"`, `,"celsius":45,"celsius":20`)
+  expect answers_to(with_observation(fields)) is [:refused(reason)]
+    and reason.contains("observations[0]")
+    and reason.contains("celsius")
+}
+
+test "nor is a forecast's" {
+  expect answers_to(one_reading.replace("celsius", "temp")) is [:refused(reason)]
+    and reason.contains("forecast[0]")
+}
+
+test "a null temperature is no reading, and other fields are ignored" {
+  expect answers_to(with_observation(`,"celsius":null,"wind":3`)) is [:readings(readings)]
+    and readings.observations == [ambient.Reading { time: first_hour, celsius: none }]
+}
+
 // ## Back-offs and retries
 
 // Returns the time between the first request, which gets this response, and the second.
