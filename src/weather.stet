@@ -53,15 +53,47 @@ fn Server.send_in_turn(self, site: Site, first_hour: Moment) -> web.SendResult {
   )
 }
 
-// Returns the wait that a reply asks for. One that says "busy" and no more gets a whole window.
-fn requested_back_off(result: web.SendResult, now: Moment, window: Duration) -> Duration {
-  if result is :response(response) and response.retry_after(now, limit: forever) is some(wait) {
-    // Retry-After may be a date, and our clock may be ahead of the server's.
-    server_now = time.parse_http(response.header("date") else "", now) else return wait
-    return max(wait, response.retry_after(server_now, limit: forever) else wait)
+// Returns all that may be a value of this header. A reply can repeat it, and a proxy can join the
+// lines with commas. A date has a comma of its own, so each part is also tried with the next.
+fn header_values(response: web.Response, name: Str) -> List<Text> {
+  var values = List<Text>()
+  for line in response.headers.all(name) {
+    parts = line.split(',').list()
+    for at, piece in parts {
+      values.push(piece.trim())
+      if parts.get(at + 1) is some(next) { values.push("{piece},{next}".trim()) }
+    }
   }
 
-  if result.status() is some(429 | 503) { window } else { 0s }
+  values
+}
+
+// Reads one value of Retry-After. The library would read only a reply's first.
+fn wait_of(value: Str, now: Moment) -> Duration? {
+  alone = web.Response { status: 429, headers: web.Headers.of([("retry-after", value)]) }
+  alone.retry_after(now, limit: forever)
+}
+
+// Returns each readable wait that a reply names.
+fn named_waits(reply: web.SendResult, now: Moment) -> List<Duration> {
+  :response(response) = reply else return []
+
+  // Retry-After may be a date, and our clock may be ahead of the server's.
+  server_times = header_values(response, "date").filter_map(date => time.parse_http(date, now))
+  earliest = min(now, server_times.min() else now)
+  header_values(response, "retry-after").filter_map(value => wait_of(value, earliest))
+}
+
+// Returns the wait that a reply asks for. One that says "busy" and no more gets a whole window.
+fn requested_back_off(reply: web.SendResult, now: Moment, window: Duration) -> Duration {
+  claim every wait in named_waits(reply, now) { wait <= result }
+  claim if named_waits(reply, now).is_empty() {
+    result == if reply.status() is some(429 | 503) { window } else { 0s }
+  } else {
+    named_waits(reply, now).has(result)
+  }
+
+  named_waits(reply, now).max() else if reply.status() is some(429 | 503) { window } else { 0s }
 }
 
 fn answer_of(result: web.SendResult) -> Answer {

@@ -143,6 +143,29 @@ test "a back-off until a date is measured by the server's clock if that is behin
   expect 300_020 <= quiet_ms_after(reply(429, headers)) < 301_000
 }
 
+test "of several Retry-After values, on their own lines or joined, the longest is kept" {
+  values = each(
+    "1\r\nRetry-After: 300",
+    "300\r\nretry-after: 1",
+    "soon\r\nretry-after: 300",
+    "1, 300",
+    "1,300, 2",
+    "Sat, 01 Jan 2000 00:05:00 GMT, 1",
+    "Sat, 01 Jan 2000 00:00:01 GMT, Sat, 01 Jan 2000 00:05:00 GMT",
+  )
+  headers = "date: Sat, 01 Jan 2000 00:00:00 GMT\r\nretry-after: {values}\r\n"
+  expect 300_020 <= quiet_ms_after(reply(each(429, 200), headers, one_reading)) < 301_000
+}
+
+test "a back-off until a date is measured by our clock if that is the earliest" {
+  now = Moment.from_seconds(1_800_000_000)  // 2027-01-15 08:00
+  headers = web.Headers.of([
+    ("date", each("Fri, 15 Jan 2027 08:04:00 GMT", "today")),
+    ("retry-after", "Fri, 15 Jan 2027 08:05:00 GMT"),
+  ])
+  expect requested_back_off(:response(web.Response { status: 429, headers }), now, 1m) == 5m
+}
+
 test "a back-off counts even if its body stalls or breaks off" {
   head = test_peers.send(20, "HTTP/1.1 429 X\r\nretry-after: 200\r\ncontent-length: 99\r\n\r\nslow")
   response: List<Step> = if each(false, true) { [head] } else { [head, Step { action: :close }] }
