@@ -42,22 +42,49 @@ pub fn Server.new(url: Url, terms: Terms) -> Server {
   Server { api: web.Client { site: web.site(url), timeout: terms.timeout, network }, terms }
 }
 
-fn Server.send_in_turn(self, site: Site, first_hour: Moment) -> web.SendResult {
-  claim before web.Client.send(_, _, _) { rate_limit.wait_for_turn returned _ }
-  claim web.Client.send.calls.size <= 1
+// `headers` are there even if the body then broke off, since they may ask for a back-off.
+data Reply { outcome: web.SendResult, headers: web.Headers }
+
+fn Reply.of(take outcome: web.SendResult) -> Reply {
+  headers = if outcome is :response(response) { copy response.headers } else { web.Headers {} }
+  Reply { outcome, headers }
+}
+
+fn Server.send_in_turn(self, site: Site, first_hour: Moment) -> Reply {
+  claim before web.Client.open(_, _, _, _) { rate_limit.wait_for_turn returned _ }
+  claim web.Client.open.calls.size <= 1
 
   rate_limit.wait_for_turn(Pace)
-  @api.send(
+
+  // If a body breaks off, `send` drops the headers. `open` keeps those of a 2xx, and
+  // `truncate_body` those of an error.
+  var call = @api.open(
     "/hourly?latitude={site.latitude}&longitude={site.longitude}&from={time.format(first_hour)}",
-    web.Request { truncate_body: true },  // This keeps Retry-After if an error's body breaks off.
-  )
+    web.Request { truncate_body: true },
+    time_limit: @terms.timeout,
+  ) catch outcome {
+    return Reply.of(outcome)
+  }
+
+  var body = List<u8>(), piece = List<u8>()
+  loop {
+    has_more = call.next(edit piece) catch outcome {
+      return Reply { outcome, headers: call.response.headers }
+    }
+
+    if not has_more {
+      return Reply.of(:response(web.Response { ..call.response, body }))
+    }
+
+    body.extend(piece)
+  }
 }
 
 // Returns all that may be a value of this header. A reply can repeat it, and a proxy can join the
 // lines with commas. A date has a comma of its own, so each part is also tried with the next.
-fn header_values(response: web.Response, name: Str) -> List<Text> {
+fn header_values(headers: web.Headers, name: Str) -> List<Text> {
   var values = List<Text>()
-  for line in response.headers.all(name) {
+  for line in headers.all(name) {
     parts = line.split(',').list()
     for at, piece in parts {
       values.push(piece.trim())
@@ -75,25 +102,24 @@ fn wait_of(value: Str, now: Moment) -> Duration? {
 }
 
 // Returns each readable wait that a reply names.
-fn named_waits(reply: web.SendResult, now: Moment) -> List<Duration> {
-  :response(response) = reply else return []
-
+fn named_waits(headers: web.Headers, now: Moment) -> List<Duration> {
   // Retry-After may be a date, and our clock may be ahead of the server's.
-  server_times = header_values(response, "date").filter_map(date => time.parse_http(date, now))
+  server_times = header_values(headers, "date").filter_map(date => time.parse_http(date, now))
   earliest = min(now, server_times.min() else now)
-  header_values(response, "retry-after").filter_map(value => wait_of(value, earliest))
+  header_values(headers, "retry-after").filter_map(value => wait_of(value, earliest))
 }
 
 // Returns the wait that a reply asks for. One that says "busy" and no more gets a whole window.
-fn requested_back_off(reply: web.SendResult, now: Moment, window: Duration) -> Duration {
-  claim every wait in named_waits(reply, now) { wait <= result }
-  claim if named_waits(reply, now).is_empty() {
-    result == if reply.status() is some(429 | 503) { window } else { 0s }
+fn requested_back_off(reply: Reply, now: Moment, window: Duration) -> Duration {
+  claim every wait in named_waits(reply.headers, now) { wait <= result }
+  claim if named_waits(reply.headers, now).is_empty() {
+    result == if reply.outcome.status() is some(429 | 503) { window } else { 0s }
   } else {
-    named_waits(reply, now).has(result)
+    named_waits(reply.headers, now).has(result)
   }
 
-  named_waits(reply, now).max() else if reply.status() is some(429 | 503) { window } else { 0s }
+  named_waits(reply.headers, now).max()
+    else if reply.outcome.status() is some(429 | 503) { window } else { 0s }
 }
 
 fn answer_of(result: web.SendResult) -> Answer {
@@ -143,14 +169,14 @@ pub fn Server.fetch_all(
           return Fetched { answers, stop: :long_back_off(back_off) }
         }
 
-        result = @send_in_turn(site, first_hour) catch _ {
+        reply = @send_in_turn(site, first_hour) catch _ {
           return Fetched { answers, stop: :interrupted }
         }
 
-        back_off = requested_back_off(result, Clock.now(), @terms.limit.per)
+        back_off = requested_back_off(reply, Clock.now(), @terms.limit.per)
         Pace.pause(back_off)
         if back_off > 0s { on_back_off(back_off) }
-        answers[at] = answer_of(result)
+        answers[at] = answer_of(reply.outcome)
         log_progress(site, answers[at], back_off)
       }
     }

@@ -163,13 +163,34 @@ test "a back-off until a date is measured by our clock if that is the earliest" 
     ("date", each("Fri, 15 Jan 2027 08:04:00 GMT", "today")),
     ("retry-after", "Fri, 15 Jan 2027 08:05:00 GMT"),
   ])
-  expect requested_back_off(:response(web.Response { status: 429, headers }), now, 1m) == 5m
+  throttled = Reply.of(:response(web.Response { status: 429, headers }))
+  expect requested_back_off(throttled, now, 1m) == 5m
 }
 
 test "a back-off counts even if its body stalls or breaks off" {
-  head = test_peers.send(20, "HTTP/1.1 429 X\r\nretry-after: 200\r\ncontent-length: 99\r\n\r\nslow")
+  status = each(429, 500, 200)
+  head =
+    test_peers.send(20, "HTTP/1.1 {status} X\r\nretry-after: 200\r\ncontent-length: 99\r\n\r\nslow")
   response: List<Step> = if each(false, true) { [head] } else { [head, Step { action: :close }] }
   expect quiet_ms_after(response) >= 200_020
+}
+
+test "a body that comes in pieces is read whole, but only until the timeout" {
+  gap_ms = each(3_000, 6_000)
+  run = fetch(1, script: _ => [
+    test_peers.send(20, "HTTP/1.1 200 X\r\ncontent-length: {one_reading.size}\r\n\r\n"),
+    test_peers.send(gap_ms, one_reading[..20]),
+    test_peers.send(gap_ms, one_reading[20..]),
+  ])
+  expect run.fetched_count() == if 2 * gap_ms < 10_000 { 1 } else { 0 }
+}
+
+test "a body that has no length and is cut short is asked for again" {
+  run = fetch(1, script: n => [
+    test_peers.send(20, "HTTP/1.1 200 X\r\n\r\n" + one_reading.first_bytes(20 + 100 * n)),
+    Step { action: :close },
+  ])
+  expect run.arrivals.size == 2 and run.fetched_count() == 1
 }
 
 test "a back-off that is too long to wait for ends the fetch" {
