@@ -18,6 +18,18 @@ import ./weather
 // Every request goes through the one function that waits for a turn.
 claim never uses network except [weather.Server.send_in_turn]
 
+// No request goes out until this run holds the lock, and has read what the last one left.
+claim before weather.Server.fetch_all(_, _, _, owed, _) {
+  any turns.begin(_, _) returned turn { turn.owed == owed }
+}
+
+// Each back-off is handed to the record for the next run, before any more requests.
+claim before weather.Server.send_in_turn(_, _, _) {
+  after weather.requested_back_off(_, _, _) returned wait {
+    wait <= 0s or any turns.Turn.record_back_off(_, recorded) returned _ { recorded >= wait }
+  }
+}
+
 // Prints each substation's allowable load for the next 48 hours. Set WEATHER_URL to the server.
 data Options {
   sites: cli.File,           // the substations and their ratings, as CSV

@@ -165,6 +165,21 @@ test "a back-off that ended one run keeps the next from asking"
   })
 }
 
+test "without XDG_STATE_HOME, runs allow for each other through the home folder" {
+  variables: [Str] = ["WEATHER_URL={peer_address("weather")}", "HOME=home"]
+  scenarios.run(
+    main,
+    autostart: false,
+    settings: variables,
+    files: [("sites.csv", site_list(4))],
+    () => {
+      expect run_command(command).exit_code == 0
+      expect run_command(command).exit_code == 0
+      expect scenarios.read_file("home/.local/state/overload/pace.json") is not none
+    },
+  )
+}
+
 test "of two runs at once, one is refused" {
   with_sites(7, () => {
     runs = tasks.map_index(2, _ => run_command(command))

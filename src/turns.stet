@@ -35,6 +35,13 @@ pub fn state_folder() -> Path fails settings.Invalid {
 
 // `cool_down` is how long the server may go on counting a request.
 fn Record.owed(self, now: Moment, cool_down: Duration) -> Owed {
+  claim result.back_off >= @back_off_until - now
+  claim if @ended is some(ended) and ended <= now {
+    now - ended + result.cool_down >= cool_down
+  } else {
+    result.cool_down >= cool_down
+  }
+
   // A run that was killed may have sent a request a moment ago. So may one that ended "later than
   // now", before the clock was put back.
   since_last_request = if @ended is some(ended) { max(now - ended, 0s) } else { 0s }

@@ -146,6 +146,17 @@ fn log_progress(site: Site, answer: Answer, back_off: Duration) {
   if back_off > 0s { Log.line("backing off for {back_off}") }
 }
 
+// The server counts a request when it arrives, which may be as late as its timeout.
+fn Terms.limiter(self) -> rate_limit.Limiter {
+  claim before rate_limit.Limiter.new(limit, margin) { limit == @limit and margin == @timeout }
+
+  rate_limit.Limiter.new(@limit, margin: @timeout)
+}
+
+spec fn was_paused_for(wait: Duration) -> Bool {
+  any rate_limit.Limiter.pause(_, pause) returned _ { pause >= wait }
+}
+
 // Sites that failed are asked for again after all the others, which gives an outage time to pass.
 pub fn Server.fetch_all(
   self,
@@ -156,10 +167,25 @@ pub fn Server.fetch_all(
 ) -> Fetched {
   claim result.answers.size == sites.size
 
+  // One limiter counts every request, by the server's own limit.
+  claim Terms.limiter.calls.size <= 1
+
+  // Before any request, the limiter is paused for what an earlier run left, and for every back-off.
+  claim before Server.send_in_turn(_, _, _) {
+    was_paused_for(owed.back_off) and was_paused_for(owed.cool_down)
+  }
+
+  claim before Server.send_in_turn(_, _, _) {
+    after Server.send_in_turn(_, _, _) returned reply {
+      any requested_back_off(seen, _, window) returned wait {
+        identical(seen, reply) and window == @terms.limit.per and was_paused_for(wait)
+      }
+    }
+  }
+
   var answers = List.filled(sites.size, Answer.not_asked), back_off = owed.back_off
 
-  // The server counts a request when it arrives, which may be as late as its timeout.
-  with Pace = rate_limit.Limiter.new(@terms.limit, margin: @terms.timeout) {
+  with Pace = @terms.limiter() {
     Pace.pause(max(owed.back_off, owed.cool_down))
     for _ in 0..@terms.attempts {
       if answers.all(answer => answer.is_final()) { break }
