@@ -30,6 +30,13 @@ claim before weather.Server.send_in_turn(_, _, _) {
   }
 }
 
+// The report is made from what was fetched, for the same sites and hours.
+claim before Report.new(listed, fetched, first_hour) {
+  any weather.Server.fetch_all(_, asked, from_hour, _, _) returned got {
+    identical(asked, listed) and from_hour == first_hour and identical(got, fetched)
+  }
+}
+
 // Prints each substation's allowable load for the next 48 hours. Set WEATHER_URL to the server.
 data Options {
   sites: cli.File,           // the substations and their ratings, as CSV

@@ -8,6 +8,7 @@ import server/scenarios {
 }
 import ./ambient { Reading, Readings }
 import ./samples { site_list }
+import ./thermal
 
 with scenarios
 
@@ -132,6 +133,91 @@ test "a report that can't be written is a failure" {
     process = start_command(command)
     process.close_output()
     expect process.wait_for_exit(1m) == 3
+  })
+}
+
+// ## Sites that differ
+
+// No two have the same value in any rating. Ash and Birch share a latitude, Birch and Cedar a
+// longitude, and Ash and Fir a place.
+const varied_sites = samples.header + """
+  Ash,1,2,40,55,25,4,180,110,140,150,60
+  Birch,1,3,25,52,26,6,150,105,120,130,72.5
+  Unknown,9,9,31,50,24,3,100,104,131,135,50
+  Cedar,4,3,90,49,29,7,90,115,145,170,55
+  Gappy,8,8,12,51,23,2,110,103,132,145,51
+  Elm,2,1,0.315,60,18,5,240,95,150,200,35
+  Fir,1,2,63,45,33,9,60,100,125,140,80
+  """
+
+// Each place has its own temperatures, and its own hottest hour.
+fn celsius_at(latitude: F64, longitude: F64, hour: Int) -> F64 {
+  latitude * 3.0 + longitude + (F64(hour) + latitude * 5.0 + longitude * 2.0) % 24.0
+}
+
+shared type Climates { is_failing: [Bool; 7], asked: Size = 0 }
+
+Climates is Peers {
+  fn respond(edit self, request: PeerRequest) -> FakeResponse {
+    @asked += 1
+    if @is_failing.get(@asked - 1) == true { return FakeResponse { status: 500 } }
+
+    first_hour = time.parse(request.query.get("from") else "") else panic("there is a time")
+    latitude = (request.query.get("latitude") else "").to_float() else panic("there is a place")
+    longitude = (request.query.get("longitude") else "").to_float() else panic("there is a place")
+    if latitude == 9.0 { return FakeResponse { status: 404 } }
+
+    forecast = List.filled_by(if latitude == 8.0 { 47 } else { 48 }, at => Reading {
+      time: first_hour + 1h * at,
+      celsius: celsius_at(latitude, longitude, at),
+    })
+
+    FakeResponse { body: json.encode(Readings { forecast, observations: [] }) }
+  }
+}
+
+// Returns a site's line in the summary and its table, with one space between columns.
+fn expected_text(site: sites.Site) -> (Text, Text) {
+  ambients: List<thermal.Ambient> =
+    List.filled_by(48, at => celsius_at(site.latitude, site.longitude, at))
+  allowances = site.transformer().schedule(site.start_oil_c, ambients)
+  lowest = allowances.map(allowance => allowance.load).min() else panic("there are hours")
+
+  var summary = "", title = "", rows = ""
+  for at, allowance in allowances {
+    load = allowance.load
+    hour = "2027-03-0{1 + (9 + at) / 24} {((9 + at) % 24).zero_pad(2)}:00"
+    overload = if load > 100 { "+{load - 100}%" } else { "none" }
+    mva = site.rating_mva.mul_div(load, 100, :down) else panic("it fits")
+    cells = "{load}% {overload} {mva} {allowance.limit.label}"
+    rows.add("\n{hour} {ambients[at].to_fixed(1)} forecast {cells}")
+    if load == lowest and summary.is_empty() {
+      rating = site.rating_mva.text().without_trailing_zeros()
+      summary = "\n{site.name} {hour} {cells}\n"
+      title = "\n{site.name}: {load}% of {rating} MVA, limited by {hour}"
+      rows.add(" <- limiting hour")
+    }
+  }
+
+  (summary, "{title}\nHour Ambient Source Load Overload MVA Limit{rows}")
+}
+
+test "each table has its own site's weather and ratings, whichever requests fail" (
+  is_failing: [Bool; 7],
+) with Peers = Climates { is_failing } {
+  with_sites(0, () => {
+    write_file("sites.csv", varied_sites)
+    run = run_command(command)
+    text = run.stdout.lines().map(line => line.words().list().join(" ")).join("\n")
+    expect run.exit_code == 1 and text.contains("5 rated, 1 incomplete, 1 not fetched")
+    expect text.contains("Not fetched\nUnknown the server answered with status 404\n")
+    expect text.contains("Incomplete\nGappy 1 hour missing: 2027-03-03 08:00\n")
+
+    for site in sites.parse(varied_sites) {
+      if site.name == "Unknown" or site.name == "Gappy" { continue }
+      (summary, hours) = expected_text(site)
+      expect text.contains(summary) and text.contains(hours)
+    }
   })
 }
 

@@ -153,6 +153,14 @@ fn Terms.limiter(self) -> rate_limit.Limiter {
   rate_limit.Limiter.new(@limit, margin: @timeout)
 }
 
+spec fn was_answered(site: Site, first_hour: Moment, answer: Answer) -> Bool {
+  any Server.send_in_turn(_, asked, from_hour) returned reply {
+    identical(asked, site)
+      and from_hour == first_hour
+      and identical(answer, answer_of(reply.outcome))
+  }
+}
+
 spec fn was_paused_for(wait: Duration) -> Bool {
   any rate_limit.Limiter.pause(_, pause) returned _ { pause >= wait }
 }
@@ -166,6 +174,11 @@ pub fn Server.fetch_all(
   on_back_off: fn(Duration),
 ) -> Fetched {
   claim result.answers.size == sites.size
+
+  // A site's answer comes from a request for that site, whatever failed or was asked for again.
+  claim every at, answer in result.answers {
+    answer is :not_asked or was_answered(sites[at], first_hour, answer)
+  }
 
   // One limiter counts every request, by the server's own limit.
   claim Terms.limiter.calls.size <= 1

@@ -16,12 +16,25 @@ UNKNOWN_SITE, SHORT_SITE = 7, 8
 arrivals = []
 
 
-def readings(first_hour, hours):
+# Every site has its own weather and ratings, so that a table made from another's would show.
+def forecast_celsius(site, at):
+    # Two days, of which the second is the hotter.
+    return round(30 + at / 12 + 8 * math.sin(at * math.pi / 12) - site / 100, 2)
+
+
+def rating_mva(site):
+    return 10 + site
+
+
+def max_load(site):
+    return 100 + site % 101
+
+
+def readings(site, first_hour, hours):
     def reading(at, celsius):
         return {"time": (first_hour + datetime.timedelta(hours=at)).isoformat(), "celsius": celsius}
 
-    # Two days, of which the second is the hotter.
-    forecast = [reading(at, round(30 + at / 12 + 8 * math.sin(at * math.pi / 12), 1)) for at in range(hours)]
+    forecast = [reading(at, forecast_celsius(site, at)) for at in range(hours)]
     return {"forecast": forecast, "observations": [reading(0, 33.5)]}
 
 
@@ -36,7 +49,7 @@ class Weather(http.server.BaseHTTPRequestHandler):
         elif site == UNKNOWN_SITE:
             self.reply(404, {}, {})
         else:
-            self.reply(200, readings(first_hour, 40 if site == SHORT_SITE else 48), {})
+            self.reply(200, readings(site, first_hour, 40 if site == SHORT_SITE else 48), {})
 
     def reply(self, status, value, headers):
         body = json.dumps(value).encode()
@@ -57,7 +70,7 @@ with open("sites.csv", "w") as sites:
     sites.write("name,latitude,longitude,rating_mva,oil_rise_c,winding_rise_c,loss_ratio,")
     sites.write("oil_minutes,oil_limit_c,hot_spot_limit_c,max_load_percent,start_oil_c\n")
     for n in range(SITES):
-        sites.write(f"Site {n},{n / 10},-3.5,40,55,25,4,180,110,140,200,60\n")
+        sites.write(f"Site {n},{n / 10},-3.5,{rating_mva(n)},55,25,4,180,110,140,{max_load(n)},60\n")
 
 settings = {"WEATHER_URL": f"http://127.0.0.1:{server.server_port}", "XDG_STATE_HOME": os.getcwd()}
 command = [os.environ["PROGRAM"], "sites.csv", "--limit", str(LIMIT), "--window", f"{WINDOW_SECONDS}s", "--timeout", "3s"]
@@ -69,3 +82,15 @@ assert run.stdout.count("<- limiting hour") == SITES - 2
 assert run.stdout.count("33.5  observed") == SITES - 2
 assert all(later - first > WINDOW_SECONDS for first, later in zip(arrivals, arrivals[LIMIT:]))
 assert arrivals[THROTTLED_REQUEST] - arrivals[THROTTLED_REQUEST - 1] >= BACK_OFF_SECONDS
+
+tables = run.stdout.split("\n\n")[-(SITES - 2):]
+rated = [n for n in range(SITES) if n not in (UNKNOWN_SITE, SHORT_SITE)]
+for n, table in zip(rated, tables):
+    title, _, *lines = table.splitlines()
+    rows = [line.split() for line in lines]
+    assert title.startswith(f"Site {n}: ") and f" of {rating_mva(n)} MVA" in title, title
+    assert [float(row[2]) for row in rows] == [33.5] + [forecast_celsius(n, at) for at in range(1, 48)], table
+    for row in rows:
+        load = int(row[4].rstrip("%"))
+        assert load <= max_load(n) and (row[7] == "maximum") == (load == max_load(n)), table
+        assert row[6] == f"{rating_mva(n) * load / 100:.3f}", table
