@@ -90,7 +90,13 @@ fn Readings.hour(self, start: Moment) -> Hour? {
   }
 }
 
+// The start of each missing hour among the first `count`, in order.
+spec fn missing_hours(readings: Readings, first_hour: Moment, count: Int) -> [Moment] {
+  range_list(0, count).map(at => first_hour + 1h * at).filter(start => is_missing(readings, start))
+}
+
 pub fn Readings.outlook(self, first_hour: Moment) -> Outlook {
+  claim if result is :incomplete(listed) { listed == missing_hours(self, first_hour, 48) }
   claim (result is :incomplete(_)) == any at in 0..48 { is_missing(self, first_hour + 1h * at) }
   claim if result is :complete(hours) {
     hours.size == 48 and every at, hour in hours {
@@ -100,6 +106,7 @@ pub fn Readings.outlook(self, first_hour: Moment) -> Outlook {
 
   var hours = List<Hour>(), missing = List<Moment>()
   for at in 0..hour_count {
+    invariant missing == missing_hours(self, first_hour, at)
     invariant if missing.is_empty() {
       hours.size == at and every done, hour in hours {
         hour.start == first_hour + 1h * done and is_hottest_reading(self, hour)

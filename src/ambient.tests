@@ -30,6 +30,11 @@ test "the hottest reading anywhere in an hour counts, in any order" {
   expect hours[0].celsius == 34.0 and hours[1].celsius == 40.0 and hours[47].celsius == 36.0
 }
 
+test "a cooler reading doesn't replace a hotter one that came before it" {
+  hours = complete_hours(steady_forecast(30.0), [reading(10m, 34.0), reading(20m, 31.0)])
+  expect hours[0].celsius == 34.0
+}
+
 test "a frost isn't raised to zero" {
   expect complete_hours(steady_forecast(-12.0), []).all(hour => hour.celsius == -12.0)
 }

@@ -18,7 +18,7 @@ fn outcome_of(site: Site, answer: weather.Answer, first_hour: Moment) -> Outcome
   claim match answer {
     :readings(readings) => match readings.outlook(first_hour) {
       :complete(hours) => result is :rated(rows) and identical(rows, rate(site, hours))
-      :incomplete(_) => result is :incomplete(_)
+      :incomplete(missing) => result is :incomplete(listed) and listed == missing
     }
     else => result is :not_fetched(_)
   }

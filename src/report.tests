@@ -69,6 +69,30 @@ test "sites with no table are listed with their reasons, and get no figures" {
     """
 }
 
+fn moment_of(hour: Str) -> Moment {
+  time.parse(hour.replace(" ", "T") + ":00Z") else panic("it's an hour")
+}
+
+test "the ranges that are printed cover just the missing hours" (is_missing: [Bool; 48], one: u8) {
+  missing = List.filled_by(48, at => at).filter(at => is_missing[at] or at == one % 48)
+  readings = Readings { forecast: forecast_without(missing), observations: [] }
+  lines = report_of([:readings(readings)]).text().lines().map(line => "{line}")
+  (count, some(ranges)) = lines[lines.size - 1].cut_text(" missing: ") else panic("it's listed")
+  expect count.starts_with("Site 0  {missing.size} hour")
+
+  var printed = List<Moment>()
+  for range in ranges.split_text(", ") {
+    (first, last) = range.cut_text(" to ")
+    var hour = moment_of(first)
+    while hour <= moment_of(last else first) {
+      printed.push(hour)
+      hour += 1h
+    }
+  }
+
+  expect printed == missing.map(at => first_hour + 1h * at)
+}
+
 test "a load at or under the nameplate is no overload" {
   cells = allowance_cells(some_sites(1)[0], Allowance { load: each(0, 96, 100), limit: :top_oil })
   expect cells[1] == "none"
