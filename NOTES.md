@@ -9,6 +9,9 @@
   request for each site. The server's stated limit is given on the command line.
 - **When is an hour missing?** We say when it has neither a forecast nor an observation, since
   future hours can't have an observation, and a server may drop the forecast for a past one.
+- **What if no table can keep rule 3?** The oil may start over its limit, or the air may be so hot
+  that it passes a limit without ever carrying a load. Such a site still gets a table, which allows
+  0% from the first hour until the heat has passed, and the report gives no other warning.
 
 ## Rules that must always hold
 1. The ambient temperature used for an hour is never below its forecast or its observation.
@@ -25,6 +28,10 @@
   unreadable, so that site is not fetched.
 - Loads are whole percentages, and they and their MVA are rounded down.
 - A load of 0% means that no load is within the limits in that hour, as when the oil starts too hot.
+- An hour's load leaves room for any later hour in which the oil would warm to a limit with no load.
+  So a cool hour before such a one can allow little or nothing, and can be the limiting hour.
+- The winding is taken to start no hotter than `max_load_percent` would make it. If that and the
+  starting oil put the hot spot over its limit, it takes some minutes of the first hour to cool.
 - One bad row in the list of sites, or an empty list, stops the run before any request.
 - Each request counts against the limit for `--window` plus `--timeout`, since it may arrive late.
   We assume that none arrives after its timeout, and can't obey a back-off that's sent after it.

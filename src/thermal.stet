@@ -63,25 +63,57 @@ fn Transformer.after_hour(self, start: Heat, ambient: Ambient, load: Load) -> He
   start * lag + target * (1.0 - lag)
 }
 
-// Returns a limit that an hour at this load would pass.
-fn Transformer.broken_limit(self, start: Heat, ambient: Ambient, load: Load) -> Limit? {
-  end = @after_hour(start, ambient, load)
-
-  // The winding heats within minutes, while oil that is cooling is still near where it started.
-  peak_oil = max(start.oil, end.oil)
-  if not (peak_oil <= @oil_limit) { return :top_oil }
-  if not (peak_oil <= @hot_spot_limit - end.winding) { return :hot_spot }
+fn Transformer.passed_limit(self, heat: Heat) -> Limit? {
+  if not (heat.oil <= @oil_limit) { return :top_oil }
+  if not (heat.oil <= @hot_spot_limit - heat.winding) { return :hot_spot }
   none
 }
 
-// Returns the largest load that passes no limit in this hour, or 0 if there's none.
-fn Transformer.allowable_load(self, start: Heat, ambient: Ambient) -> Load {
+// Returns a limit that this heat is past, or that it would pass in the `later` hours with no load.
+fn Transformer.broken_unloaded(self, start: Heat, later: [Ambient]) -> Limit? {
+  claim (result is none) == stays_within_limits(self, start, later)
+
+  var heat = start
+  for hour, ambient in later {
+    invariant stays_within_limits(self, start, later)
+      == stays_within_limits(self, heat, later[hour..])
+
+    if @passed_limit(heat) is some(limit) { return limit }
+    heat = @after_hour(heat, ambient, 0)
+  }
+
+  @passed_limit(heat)
+}
+
+// Returns a limit that an hour at this load would pass, then or in one of the `later` hours.
+fn Transformer.broken_limit(
+  self,
+  start: Heat,
+  ambient: Ambient,
+  load: Load,
+  later: [Ambient] = [],
+) -> Limit? {
+  end = @after_hour(start, ambient, load)
+
+  // The winding heats within minutes, while oil that is cooling is still near where it started.
+  peak = Heat { oil: max(start.oil, end.oil), winding: end.winding }
+  if @passed_limit(peak) is some(limit) { return limit }
+
+  // In hot enough air the oil goes on warming with no load, so this hour has to leave room for
+  // that.
+  @broken_unloaded(end, later)
+}
+
+// Returns the largest load that passes no limit, or 0 if there's none.
+fn Transformer.allowable_load(self, start: Heat, ambient: Ambient, later: [Ambient] = []) -> Load {
   claim result <= @max_load
-  claim result == 0 or @broken_limit(start, ambient, result) is none
-  claim every load in result + 1..=@max_load { @broken_limit(start, ambient, load) is not none }
+  claim result == 0 or @broken_limit(start, ambient, result, later) is none
+  claim every load in result + 1..=@max_load {
+    @broken_limit(start, ambient, load, later) is not none
+  }
 
   for load in reverse 1..@max_load + 1 {
-    if @broken_limit(start, ambient, load) is none { return load }
+    if @broken_limit(start, ambient, load, later) is none { return load }
   }
 
   0
@@ -115,11 +147,11 @@ fn Transformer.starting_heat(self, oil: Celsius) -> Heat {
 // `limit` is what keeps the load from being any larger.
 pub data Allowance { load: Load, limit: Limit }
 
-fn Transformer.allowance(self, start: Heat, ambient: Ambient) -> Allowance {
-  load = @allowable_load(start, ambient)
+fn Transformer.allowance(self, start: Heat, ambient: Ambient, later: [Ambient]) -> Allowance {
+  load = @allowable_load(start, ambient, later)
   if load == @max_load { return Allowance { load, limit: :max_load } }
 
-  limit = @broken_limit(start, ambient, load + 1) else panic("a larger load passes a limit")
+  limit = @broken_limit(start, ambient, load + 1, later) else panic("a larger load passes a limit")
   Allowance { load, limit }
 }
 
@@ -127,15 +159,18 @@ fn Transformer.allowance(self, start: Heat, ambient: Ambient) -> Allowance {
 pub fn Transformer.schedule(self, start_oil: Celsius, ambients: [Ambient]) -> List<Allowance> {
   claim result.size == ambients.size
   claim every hour in 0..ambients.size {
-    result[hour].load
-      == @allowable_load(assumed_heat(self, start_oil, ambients, hour), ambients[hour])
+    result[hour].load == @allowable_load(
+      assumed_heat(self, start_oil, ambients, hour),
+      ambients[hour],
+      ambients[hour + 1..],
+    )
   }
 
   var heat = @starting_heat(start_oil), allowances = List<Allowance>()
   for hour, ambient in ambients {
     invariant identical(heat, assumed_heat(self, start_oil, ambients, hour))
 
-    allowances.push(@allowance(heat, ambient))
+    allowances.push(@allowance(heat, ambient, ambients[hour + 1..]))
     heat = @hottest_after(heat, ambient)
   }
 

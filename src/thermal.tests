@@ -1,3 +1,5 @@
+import random
+
 const typical = Transformer {
   oil_rise: 55.0,
   winding_rise: 25.0,
@@ -58,6 +60,21 @@ test "under steady air, the allowance falls to the steady rating" {
   expect allowed.reversed().is_sorted()
 }
 
+// In air at 55 degrees the unloaded oil heads for 66, so it has to begin that hour at 57.6 or less.
+test "the hour before one that is too hot for any load leaves room for it" {
+  fragile = Transformer { ..typical, oil_limit: 60.0 }
+  expect loads(fragile, 50.0, [30.0]) == [100]
+  allowed = loads(fragile, 50.0, [30.0, 55.0])
+  expect allowed == [90, 0]
+
+  heat = fragile.after_hour(Heat { oil: 50.0, winding: 25.0 }, 30.0, allowed[0])
+  expect fragile.after_hour(heat, 55.0, 0).oil <= 60.0
+}
+
+test "no load is allowed before an hour that is too hot whatever was carried" {
+  expect loads(Transformer { ..typical, oil_limit: 60.0 }, 59.0, [48.0, 70.0, 0.0]) == [0, 0, 0]
+}
+
 test "the first of the lowest hours is the one that limits" {
   allowances = [120, 110, 110, 130].map(load => Allowance { load, limit: :hot_spot })
   expect limiting_hour(allowances) == 1
@@ -112,3 +129,111 @@ test "within its schedule, a transformer is under its limits at every minute" (
     }
   }
 }
+
+// ## Drawn transformers
+
+// A transformer and its weather. These can be anything that the program accepts.
+data Drawn {
+  oil_rise: Rise,
+  winding_rise: Rise,
+  loss_ratio: LossRatio,
+  oil_minutes: OilMinutes,
+  oil_limit: Celsius,
+  hot_spot_limit: Celsius,
+  max_load: Load,
+  start_oil: Celsius,
+  ambients: [Ambient; 12],
+}
+
+type Share = Int where 0 <= it <= 100
+
+// Most `Drawn` values can carry no load or any load, so this draws from real nameplates instead.
+// The air moves by up to 4 degrees an hour.
+fn realistic(seed: u64) -> Drawn {
+  var rng = random.new(seed)
+  var air = -10.0 + 50.0 * rng.float(), ambients: [Ambient; 12] = [0.0; 12]
+  for edit ambient in ambients {
+    air = (air + 8.0 * rng.float() - 4.0).clamp(-30.0, 50.0)
+    ambient = air
+  }
+
+  oil_limit = 95.0 + 20.0 * rng.float()
+  Drawn {
+    oil_rise: 40.0 + 25.0 * rng.float(),
+    winding_rise: 15.0 + 20.0 * rng.float(),
+    loss_ratio: 2.0 + 8.0 * rng.float(),
+    oil_minutes: 60 + rng.below(241),
+    oil_limit,
+    hot_spot_limit: oil_limit + 15.0 + 35.0 * rng.float(),
+    max_load: 120 + rng.below(81),
+    start_oil: 30.0 + 50.0 * rng.float(),
+    ambients,
+  }
+}
+
+fn Drawn.schedule(self) -> List<Allowance> {
+  transformer = Transformer {
+    oil_rise: @oil_rise,
+    winding_rise: @winding_rise,
+    loss_ratio: @loss_ratio,
+    oil_lag: oil_lag(@oil_minutes),
+    oil_limit: @oil_limit,
+    hot_spot_limit: @hot_spot_limit,
+    max_load: @max_load,
+  }
+
+  transformer.schedule(@start_oil, @ambients)
+}
+
+// Follows README.md's equations a minute at a time, and shares no code with the model.
+data Running { ratings: Drawn, oil: F64, winding: F64, winding_minutes: F64 }
+
+// The winding starts at this share of its rise at the maximum load.
+fn Drawn.start(self, winding_share: Share, winding_minutes: F64 = 10.0) -> Running {
+  most = @winding_rise * (F64(@max_load) / 100.0).powi(2)
+  winding = most * F64(winding_share) / 100.0
+  Running { ratings: self, oil: @start_oil, winding, winding_minutes }
+}
+
+fn Running.hot_spot(self) -> F64 { @oil + @winding }
+
+fn Running.run_minute(edit self, ambient: F64, percent: F64) {
+  squared = (percent / 100.0).powi(2)
+  losses = (1.0 + @ratings.loss_ratio * squared) / (1.0 + @ratings.loss_ratio)
+  oil_step = 1.0 - (-1.0 / F64(@ratings.oil_minutes)).exp()
+  @oil += (ambient + @ratings.oil_rise * losses - @oil) * oil_step
+  @winding += (@ratings.winding_rise * squared - @winding) * (1.0 - (-1.0 / @winding_minutes).exp())
+}
+
+type WindingMinutes = Int where 1 <= it <= 10
+
+// How a transformer starts, and how much of each hour's allowance is left unused.
+data Use { winding_share: Share, winding_minutes: WindingMinutes, unused: [Share; 12]? }
+
+fn expect_within_limits(drawn: Drawn, use: Use) {
+  var running = drawn.start(use.winding_share, F64(use.winding_minutes)), was_allowed_load = false
+  for at, allowance in drawn.schedule() {
+    was_allowed_load = was_allowed_load or allowance.load > 0
+    unused = use.unused.map(shares => shares[at]) else 0
+    for _ in 0..60 {
+      before = running.hot_spot()
+      running.run_minute(drawn.ambients[at], F64(allowance.load * (100 - unused)) / 100.0)
+
+      // No table can help a transformer that is too hot without having carried anything, or undo
+      // at once a hot spot that was over its limit before the first hour.
+      if not was_allowed_load { continue }
+      is_still_cooling = at == 0 and running.hot_spot() < before
+      expect running.oil <= drawn.oil_limit + 1e-9
+      expect running.hot_spot() <= drawn.hot_spot_limit + 1e-9 or is_still_cooling
+    }
+  }
+}
+
+test "any transformer within its schedule is under its limits at every minute" (
+  drawn: Drawn,
+  use: Use,
+) {
+  expect_within_limits(drawn, use)
+}
+
+test "so is a realistic one" (seed: u64, use: Use) { expect_within_limits(realistic(seed), use) }

@@ -22,11 +22,14 @@ pub proof fn hotter_never_allows_more(
     assumed_heat(transformer, start_oil, hotter, hour),
     cooler[hour],
     hotter[hour],
+    cooler[hour + 1..],
+    hotter[hour + 1..],
   )
 }
 
-// Under any loads that keep within its schedule, a transformer ends each hour within its limits.
-// An hour that allows no load is left out, since it may be too hot even when it carries nothing.
+// Under any loads that keep within its schedule, a transformer ends each hour within its limits,
+// even an hour that allows no load. It can only be too hot if it hasn't been allowed any load yet,
+// and then no schedule could have kept it cooler.
 pub proof fn schedule_is_safe(
   transformer: Transformer,
   start_oil: Celsius,
@@ -39,22 +42,34 @@ pub proof fn schedule_is_safe(
     loads[at] <= transformer.schedule(start_oil, ambients)[at].load
   }
 
-  require transformer.schedule(start_oil, ambients)[hour].load > 0
   claim is_within_limits(
     transformer,
     actual_heat(transformer, start_oil, ambients, loads, hour + 1),
-  )
+  ) or every at in 0..=hour { transformer.schedule(start_oil, ambients)[at].load == 0 }
 
-  assumed_heat_is_a_bound(transformer, start_oil, ambients, loads, hour)
-  assumed = assumed_heat(transformer, start_oil, ambients, hour)
-  actual = actual_heat(transformer, start_oil, ambients, loads, hour)
-  allowed = transformer.allowable_load(assumed, ambients[hour])
-  lighter_is_cooler(transformer, actual, assumed, ambients[hour], loads[hour], allowed)
-  cooler_is_within_limits(
-    transformer,
-    transformer.after_hour(actual, ambients[hour], loads[hour]),
-    transformer.after_hour(assumed, ambients[hour], allowed),
+  schedule_leaves_room(transformer, start_oil, ambients, loads, hour)
+}
+
+// The load that a schedule allows in an hour.
+spec fn allowed_load(
+  transformer: Transformer,
+  start_oil: Celsius,
+  ambients: [Ambient],
+  hour: Int,
+) -> Load {
+  if hour < 0 or hour >= ambients.size { return 0 }
+  transformer.allowable_load(
+    assumed_heat(transformer, start_oil, ambients, hour),
+    ambients[hour],
+    ambients[hour + 1..],
   )
+}
+
+// This heat is within the limits, and with no load it would end each of the `later` hours so too.
+spec fn stays_within_limits(transformer: Transformer, heat: Heat, later: [Ambient]) -> Bool {
+  if not is_within_limits(transformer, heat) { return false }
+  later.size == 0
+    or stays_within_limits(transformer, transformer.after_hour(heat, later[0], 0), later[1..])
 }
 
 spec fn is_within_limits(transformer: Transformer, heat: Heat) -> Bool {
@@ -140,17 +155,68 @@ proof fn hour_is_ordered(
   blend_is_ordered(a.winding, b.winding, 0.0 + rises.winding, 0.0 + rises.winding, winding_lag)
 }
 
+spec fn is_no_hotter_air(cooler: [Ambient], hotter: [Ambient]) -> Bool {
+  cooler.size == hotter.size and every at in 0..cooler.size { cooler[at] <= hotter[at] }
+}
+
+proof fn cooler_stays_within_limits(
+  transformer: Transformer,
+  a: Heat,
+  b: Heat,
+  cooler: [Ambient],
+  hotter: [Ambient],
+) {
+  require is_no_hotter(a, b), is_no_hotter_air(cooler, hotter)
+  claim if stays_within_limits(transformer, b, hotter) {
+    stays_within_limits(transformer, a, cooler)
+  }
+
+  if is_within_limits(transformer, b) { cooler_is_within_limits(transformer, a, b) }
+  if cooler.size > 0 {
+    rises = transformer.settled_rises(0)
+    blend_is_ordered(
+      a.oil,
+      b.oil,
+      cooler[0] + rises.oil,
+      hotter[0] + rises.oil,
+      transformer.oil_lag,
+    )
+    blend_is_ordered(a.winding, b.winding, 0.0 + rises.winding, 0.0 + rises.winding, winding_lag)
+    cooler_stays_within_limits(
+      transformer,
+      transformer.after_hour(a, cooler[0], 0),
+      transformer.after_hour(b, hotter[0], 0),
+      cooler[1..],
+      hotter[1..],
+    )
+  }
+}
+
 proof fn allowance_is_ordered(
   transformer: Transformer,
   a: Heat,
   b: Heat,
   cooler: Ambient,
   hotter: Ambient,
+  cooler_later: [Ambient],
+  hotter_later: [Ambient],
 ) {
-  require has_no_hotter_oil(a, b), cooler <= hotter
-  claim transformer.allowable_load(b, hotter) <= transformer.allowable_load(a, cooler)
+  require has_no_hotter_oil(a, b), cooler <= hotter, is_no_hotter_air(cooler_later, hotter_later)
+  claim transformer.allowable_load(b, hotter, hotter_later)
+    <= transformer.allowable_load(a, cooler, cooler_later)
 
-  hour_is_ordered(transformer, a, b, cooler, hotter, transformer.allowable_load(b, hotter))
+  load = transformer.allowable_load(b, hotter, hotter_later)
+  hour_is_ordered(transformer, a, b, cooler, hotter, load)
+  cooler_stays_within_limits(
+    transformer,
+    transformer.after_hour(a, cooler, load),
+    transformer.after_hour(b, hotter, load),
+    cooler_later,
+    hotter_later,
+  )
+  prove if load > 0 {
+    transformer.broken_limit(a, cooler, load, cooler_later) is none
+  }
 }
 
 proof fn hottest_oil_is_ordered(
@@ -270,10 +336,7 @@ proof fn assumed_heat_is_a_bound(
 ) {
   require hour <= ambients.size, loads.size == ambients.size
   require every at in 0..loads.size {
-    loads[at] <= transformer.allowable_load(
-      assumed_heat(transformer, start_oil, ambients, at),
-      ambients[at],
-    )
+    loads[at] <= allowed_load(transformer, start_oil, ambients, at)
   }
 
   claim is_no_hotter(
@@ -286,9 +349,46 @@ proof fn assumed_heat_is_a_bound(
     actual = actual_heat(transformer, start_oil, ambients, loads, hour - 1)
     assumed = assumed_heat(transformer, start_oil, ambients, hour - 1)
     ambient = ambients[hour - 1]
-    allowed = transformer.allowable_load(assumed, ambient)
+    allowed = allowed_load(transformer, start_oil, ambients, hour - 1)
     lighter_is_cooler(transformer, actual, assumed, ambient, loads[hour - 1], allowed)
     lighter_is_cooler(transformer, actual, assumed, ambient, loads[hour - 1], transformer.max_load)
     hottest_oil_is_a_bound(transformer, assumed, ambient, allowed, transformer.max_load)
+  }
+}
+
+// An hour that allows a load leaves room for all the later ones, and one that doesn't keeps it.
+proof fn schedule_leaves_room(
+  transformer: Transformer,
+  start_oil: Celsius,
+  ambients: [Ambient],
+  loads: [Load],
+  hour: Size,
+) {
+  require hour < ambients.size, loads.size == ambients.size
+  require every at in 0..loads.size {
+    loads[at] <= allowed_load(transformer, start_oil, ambients, at)
+  }
+
+  claim stays_within_limits(
+    transformer,
+    actual_heat(transformer, start_oil, ambients, loads, hour + 1),
+    ambients[hour + 1..],
+  ) or every at in 0..=hour { allowed_load(transformer, start_oil, ambients, at) == 0 }
+
+  allowed = allowed_load(transformer, start_oil, ambients, hour)
+  if allowed > 0 {
+    assumed_heat_is_a_bound(transformer, start_oil, ambients, loads, hour)
+    assumed = assumed_heat(transformer, start_oil, ambients, hour)
+    actual = actual_heat(transformer, start_oil, ambients, loads, hour)
+    lighter_is_cooler(transformer, actual, assumed, ambients[hour], loads[hour], allowed)
+    cooler_stays_within_limits(
+      transformer,
+      transformer.after_hour(actual, ambients[hour], loads[hour]),
+      transformer.after_hour(assumed, ambients[hour], allowed),
+      ambients[hour + 1..],
+      ambients[hour + 1..],
+    )
+  } else if hour > 0 {
+    schedule_leaves_room(transformer, start_oil, ambients, loads, hour - 1)
   }
 }
