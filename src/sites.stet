@@ -62,5 +62,7 @@ pub fn Site.transformer(self) -> Transformer {
 
 // This rounds down, so that it never allows more than the percentage does.
 pub fn Site.mva_at(self, load: thermal.Load) -> Mva {
+  claim result * 100 <= @rating_mva * load < (result + 0.001) * 100
+
   @rating_mva.mul_div(load, 100, :down) else panic("twice a rating fits")
 }

@@ -51,6 +51,7 @@ pub fn oil_lag(time_constant: OilMinutes) -> Lag { (-60.0 / F64(time_constant)).
 // Returns the rises that this load would reach if it were held for ever.
 fn Transformer.settled_rises(self, load: Load) -> Heat {
   claim -1000.0 <= result.oil <= 1000.0 and 0.0 <= result.winding <= 1000.0
+  claim follows_loading_guide(self, load, result)
 
   idle_rise = @oil_rise / (1.0 + @loss_ratio)
   at_nameplate = Heat { oil: @oil_rise - idle_rise, winding: @winding_rise }
@@ -72,11 +73,17 @@ fn Transformer.passed_limit(self, heat: Heat) -> Limit? {
 // Returns a limit that this heat is past, or that it would pass in the `later` hours with no load.
 fn Transformer.broken_unloaded(self, start: Heat, later: [Ambient]) -> Limit? {
   claim (result is none) == stays_within_limits(self, start, later)
+  claim if result is some(limit) { comes_to_pass(self, limit, start, later) }
 
   var heat = start
   for hour, ambient in later {
     invariant stays_within_limits(self, start, later)
       == stays_within_limits(self, heat, later[hour..])
+    invariant every limit: Limit {
+      if comes_to_pass(self, limit, heat, later[hour..]) {
+        comes_to_pass(self, limit, start, later)
+      }
+    }
 
     if @passed_limit(heat) is some(limit) { return limit }
     heat = @after_hour(heat, ambient, 0)
@@ -148,6 +155,9 @@ fn Transformer.starting_heat(self, oil: Celsius) -> Heat {
 pub data Allowance { load: Load, limit: Limit }
 
 fn Transformer.allowance(self, start: Heat, ambient: Ambient, later: [Ambient]) -> Allowance {
+  claim result.load == @allowable_load(start, ambient, later)
+  claim is_held_by_its_limit(self, result, start, ambient, later)
+
   load = @allowable_load(start, ambient, later)
   if load == @max_load { return Allowance { load, limit: :max_load } }
 
@@ -160,6 +170,16 @@ pub fn Transformer.schedule(self, start_oil: Celsius, ambients: [Ambient]) -> Li
   claim result.size == ambients.size
   claim every hour in 0..ambients.size {
     result[hour].load == @allowable_load(
+      assumed_heat(self, start_oil, ambients, hour),
+      ambients[hour],
+      ambients[hour + 1..],
+    )
+  }
+
+  claim every hour in 0..ambients.size {
+    is_held_by_its_limit(
+      self,
+      result[hour],
       assumed_heat(self, start_oil, ambients, hour),
       ambients[hour],
       ambients[hour + 1..],

@@ -76,6 +76,52 @@ spec fn is_within_limits(transformer: Transformer, heat: Heat) -> Bool {
   heat.oil <= transformer.oil_limit and heat.oil <= transformer.hot_spot_limit - heat.winding
 }
 
+spec fn is_past(transformer: Transformer, limit: Limit, heat: Heat) -> Bool {
+  match limit {
+    :top_oil => not (heat.oil <= transformer.oil_limit)
+    :hot_spot => not (heat.oil <= transformer.hot_spot_limit - heat.winding)
+    :max_load => false
+  }
+}
+
+// This heat is past the limit, or with no load it would end one of the `later` hours past it.
+spec fn comes_to_pass(
+  transformer: Transformer,
+  limit: Limit,
+  heat: Heat,
+  later: [Ambient],
+) -> Bool {
+  if is_past(transformer, limit, heat) { return true }
+  later.size > 0
+    and comes_to_pass(transformer, limit, transformer.after_hour(heat, later[0], 0), later[1..])
+}
+
+// One percent more would pass the limit that an allowance names. Oil that is cooling counts at its
+// starting temperature.
+spec fn is_held_by_its_limit(
+  transformer: Transformer,
+  allowance: Allowance,
+  start: Heat,
+  ambient: Ambient,
+  later: [Ambient],
+) -> Bool {
+  if allowance.load >= transformer.max_load {
+    return allowance.load == transformer.max_load and allowance.limit is :max_load
+  }
+
+  end = transformer.after_hour(start, ambient, allowance.load + 1)
+  is_past(transformer, allowance.limit, Heat { oil: max(start.oil, end.oil), winding: end.winding })
+    or comes_to_pass(transformer, allowance.limit, end, later)
+}
+
+// These are the settled rises as README.md gives them, to within rounding.
+spec fn follows_loading_guide(transformer: Transformer, load: Load, rises: Heat) -> Bool {
+  k = F64(load) / 100.0
+  ratio = transformer.loss_ratio
+  (rises.oil - transformer.oil_rise * (1.0 + ratio * k * k) / (1.0 + ratio)).abs() <= 1e-6
+    and (rises.winding - transformer.winding_rise * k * k).abs() <= 1e-6
+}
+
 // The heat at the start of an hour, after carrying these loads.
 spec fn actual_heat(
   transformer: Transformer,
