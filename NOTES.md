@@ -2,9 +2,10 @@
 
 ## Open questions
 - **What is an hour's allowable load?** SPEC.md doesn't say what the transformer carried before
-  that hour. We assume the worst: that it ran at its allowance in every earlier hour. So the whole
-  table can be followed as a schedule, and its lowest hour is the 48-hour allowance. That can be a
-  few percent under what a transformer could carry if it never went higher in the cool hours.
+  that hour. We assume the worst: that every earlier hour ended as hot as its limits allow, which is
+  a little hotter than its allowance leaves it. So the whole table can be followed as a schedule,
+  and its lowest hour is the 48-hour allowance. That is usually a few percent under what a
+  transformer could carry if it never went higher in the cool hours, and now and then over ten.
 - **What is the weather server's API?** SPEC.md names none, so README.md defines one, with one
   request for each site. The server's stated limit is given on the command line.
 - **When is an hour missing?** We say when it has neither a forecast nor an observation, since

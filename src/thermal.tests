@@ -237,3 +237,103 @@ test "any transformer within its schedule is under its limits at every minute" (
 }
 
 test "so is a realistic one" (seed: u64, use: Use) { expect_within_limits(realistic(seed), use) }
+
+// ## No lower than need be
+
+// A table has to be safe for a winding that heats at once, so that is the one to measure it by.
+const instant_minutes = 0.01
+
+// The highest temperatures that a transformer has been at.
+data Peaks { oil: F64, hot_spot: F64 }
+
+fn Running.run_hour(edit self, ambient: F64, percent: F64) -> Peaks {
+  // The winding takes up the new load before the oil has had time to cool.
+  winding = @ratings.winding_rise * (percent / 100.0).powi(2)
+  var peaks = Peaks { oil: @oil, hot_spot: @oil + winding }
+  for _ in 0..60 {
+    @run_minute(ambient, percent)
+    peaks = Peaks { oil: max(peaks.oil, @oil), hot_spot: max(peaks.hot_spot, @hot_spot()) }
+  }
+
+  peaks
+}
+
+// The peaks of an hour at this load, and of the `later` hours with none.
+fn Running.peaks_if(self, ambient: F64, percent: F64, later: [Ambient] = []) -> Peaks {
+  var trial = copy self, peaks = trial.run_hour(ambient, percent)
+  for air in later {
+    hour = trial.run_hour(air, 0.0)
+    peaks = Peaks { oil: max(peaks.oil, hour.oil), hot_spot: max(peaks.hot_spot, hour.hot_spot) }
+  }
+
+  peaks
+}
+
+// The largest load, not rounded, that ends this hour within the limits, or 0 if there's none.
+fn Running.fullest_load(self, ambient: F64) -> F64 {
+  var low = 0.0, high = F64(@ratings.max_load)
+  for _ in 0..30 {
+    middle = (low + high) / 2.0
+    var trial = copy self
+    _ = trial.run_hour(ambient, middle)
+    if trial.oil <= @ratings.oil_limit and trial.hot_spot() <= @ratings.hot_spot_limit {
+      low = middle
+    } else {
+      high = middle
+    }
+  }
+
+  low
+}
+
+fn expect_no_room_to_spare(drawn: Drawn) {
+  // The model keeps this much of the hottest winding an hour later, where an instant one keeps
+  // none.
+  leftover = 0.0025 * drawn.start(100).winding
+
+  var running = drawn.start(0, instant_minutes)
+  for at, allowance in drawn.schedule() {
+    ambient = drawn.ambients[at]
+    peaks = running.peaks_if(ambient, F64(allowance.load + 1), drawn.ambients[at + 1..])
+    expect match allowance.limit {
+      :max_load => allowance.load == drawn.max_load
+      :top_oil => peaks.oil > drawn.oil_limit - 1e-4
+      :hot_spot => peaks.hot_spot > drawn.hot_spot_limit - leftover - 1e-4
+    }
+
+    _ = running.run_hour(ambient, running.fullest_load(ambient))
+  }
+}
+
+test "after the fullest earlier hours, one percent more reaches the limit that a row names" (
+  drawn: Drawn,
+) {
+  expect_no_room_to_spare(drawn)
+}
+
+test "and so it does on a realistic transformer" (seed: u64) {
+  expect_no_room_to_spare(realistic(seed))
+}
+
+// Returns the most percent that any hour had to spare, when the table was followed exactly.
+fn most_to_spare(drawn: Drawn) -> Int {
+  var running = drawn.start(0, instant_minutes), most = 0
+  for at, allowance in drawn.schedule() {
+    for load in allowance.load + 1..drawn.max_load + 1 {
+      peaks = running.peaks_if(drawn.ambients[at], F64(load))
+      if peaks.oil > drawn.oil_limit or peaks.hot_spot > drawn.hot_spot_limit { break }
+      most = max(most, load - allowance.load)
+    }
+
+    _ = running.run_hour(drawn.ambients[at], F64(allowance.load))
+  }
+
+  most
+}
+
+// The seeds are fixed, because this is about what is usual, and no bound holds for every input.
+test "a realistic transformer that follows its table has little to spare in any hour" {
+  spare = List.filled_by(300, seed => most_to_spare(realistic(u64(seed))))
+  expect spare.all(percent => percent <= 4)
+  expect spare.count(percent => percent <= 2) >= 295
+}
