@@ -23,8 +23,11 @@ claim before weather.Server.fetch_all(_, _, _, owed, _) {
   any turns.begin(_, _) returned turn { turn.owed == owed }
 }
 
-// Each back-off is handed to the record for the next run, before any more requests.
-claim before weather.Server.send_in_turn(_, _, _) {
+// Each back-off is handed to the record for the next run, before any more requests or the report.
+claim before weather.Server.send_in_turn(_, _, _) { are_back_offs_recorded() }
+claim before Report.new(_, _, _) { are_back_offs_recorded() }
+
+spec fn are_back_offs_recorded() -> Bool {
   after weather.requested_back_off(_, _, _) returned wait {
     wait <= 0s or any turns.Turn.record_back_off(_, recorded) returned _ { recorded >= wait }
   }
