@@ -361,7 +361,9 @@ proof fn hottest_oil_is_a_bound(
   claim transformer.after_hour(start, ambient, load).oil
     <= hottest_oil(transformer, start, ambient, up_to)
 
-  lighter_is_cooler(transformer, start, start, ambient, load, up_to)
+  // Without these steps the search is long, and doesn't always end in a proof.
+  end = transformer.after_hour(start, ambient, load)
+  lighter_is_cooler(transformer, start, start, ambient, load, load)
   if up_to > 0 {
     hottest_oil_is_a_bound(
       transformer,
@@ -370,7 +372,17 @@ proof fn hottest_oil_is_a_bound(
       if load < up_to { load } else { 0 },
       up_to - 1,
     )
+    lighter_is_cooler(transformer, start, start, ambient, load, up_to)
+    top = transformer.after_hour(start, ambient, up_to)
+    capped = min(top.oil, min(transformer.oil_limit, transformer.hot_spot_limit - top.winding))
+    below = hottest_oil(transformer, start, ambient, up_to - 1)
+    max_is_a_bound(end.oil, below, capped)
   }
+}
+
+proof fn max_is_a_bound(low: F64, a: F64, b: F64) {
+  require a <= a, b <= b, low <= a or low <= b
+  claim low <= max(a, b)
 }
 
 proof fn assumed_heat_is_a_bound(
