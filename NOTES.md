@@ -39,6 +39,7 @@
 - A 429 or 503 with no readable `Retry-After` is a back-off of one window. If a reply has several
   readable values, on their own lines or joined by commas, the longest counts. It counts at
   any status, and even if the body breaks off, except a redirect's, whose headers are then lost.
+  A reply whose headers aren't valid HTTP counts as no reply, and asks for no back-off.
 - A back-off over `--max-back-off` ends the fetch, and the remaining sites are listed as not fetched.
 - A site is asked for again, after all the others, if it got no whole reply or a 408, 429 or 5xx.
   Any other status, or a whole reply that can't be read, is final. Redirects aren't followed.

@@ -52,27 +52,51 @@ should cover the 48 hours from TIME:
     {"forecast":     [{"time": "2027-01-07T08:00:00Z", "celsius": 30.0}, …],
      "observations": [{"time": "2027-01-07T08:20:00Z", "celsius": 33.5}, …]}
 
+Every reading needs its `celsius`, which is null if there's no temperature for that time.
+
 The server asks for a back-off with `Retry-After`, or with status 429 or 503. The limit and any
 back-off carry over to the next run, through `overload/pace.json` in `$XDG_STATE_HOME` or
 `~/.local/state`. Runs that don't share that folder can't allow for each other.
 
 ## What's proved, and what's only tested
-Proved, from the decoded readings to each site's rows:
+Proved, about the figures:
 - An hour's ambient is one of that hour's readings, and no forecast or observation for it is hotter.
-- A site that was fetched is incomplete exactly when one of its 48 hours has no reading, and then it
-  gets no figures. Every site has an entry.
+- A site that was fetched is incomplete exactly when one of its 48 hours has no reading. It then
+  gets no figures, and the hours that are listed are just the missing ones.
+- Every site has an entry, made from its own ratings and the reply to a request for that site.
 - From the same starting oil temperature, hotter hours never give a larger load in any hour.
 - In the model, any loads within the table leave the oil and the hot spot within their limits at the
-  end of every hour that allows a load.
-- The limiting hour is the first with the lowest load.
+  end of every hour from the first that allows a load, including later hours that allow 0%. Before
+  that it has carried nothing, and may be too hot anyway.
+- A row is at the maximum load, or else one percent more would pass the limit that it names, in that
+  hour or in a later one with no load. That's by the model's cautious reckoning, in which earlier
+  hours ended as hot as the limits allow, and cooling oil counts at its starting temperature.
+- The limiting hour is the first with the lowest load, and MVA is rounded down to the thousandth.
+- The rises that a load heads for are those of the equations above, to a millionth of a degree.
 
-It's also proved that only one function reaches the network, and that it waits for a turn from the
-rate limiter before its one call.
+These start from the decoded readings and ratings, and stop at each site's rows, before any text.
+
+Proved, about requests:
+- Only one function reaches the network, and it waits for a turn from the rate limiter before its
+  one call. A run makes one limiter for that.
+- A reply's back-off is the longest wait that was read from it. If none was, it's one window after a
+  429 or 503.
+- After each reply, the limiter is paused for that back-off before the next request. The back-off is
+  also handed to the record for the next run, before the next request or the report.
+- Before the first request, the limiter is paused for the waits worked out from the last run's record.
+
+These stop at the calls to the limiter and to the record, and say nothing of when a request arrives.
 
 Only tested:
-- That the server's limit and back-offs are kept: against a scripted server, across runs that are
-  killed or overlap, and with 600 sites on a real socket.
-- That the model follows the equations above, and stays within the limits between the ends of hours.
-- Reading the CSV and the server's JSON, matching replies to sites, and the report's text.
+- That the server's limit and back-offs are really kept: against a scripted server, across runs that
+  are killed or overlap, and with 600 sites on a real socket. That includes reading the waits from
+  a reply's headers, and saving the record. If that save fails, the run warns and goes on.
+- That the model steps through an hour by the time constants above, and stays within the limits
+  between the ends of hours. It's compared with a minute-by-minute version, on drawn transformers.
+- That allowances aren't far lower than they need be, by the same comparison. Of 300 realistic
+  transformers that followed their tables, none could have carried over 4% more of its rating in
+  any hour, if its winding heats at once. A slower winding has more to spare while its oil cools.
+- Reading the CSV and the server's JSON, the place and time in each request, and the report's text,
+  including runs in which every site has different weather and ratings.
 
-The range of each number is checked as it's read.
+Checked at run time: the range of each number as it's read, and that each reading has a `celsius`.

@@ -18,7 +18,7 @@ import ./weather
 // Every request goes through the one function that waits for a turn.
 claim never uses network except [weather.Server.send_in_turn]
 
-// No request goes out until this run holds the lock, and has read what the last one left.
+// The fetch is given the waits that the last run left.
 claim before weather.Server.fetch_all(_, _, _, owed, _) {
   any turns.begin(_, _) returned turn { turn.owed == owed }
 }

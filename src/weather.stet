@@ -180,7 +180,7 @@ pub fn Server.fetch_all(
     answer is :not_asked or was_answered(sites[at], first_hour, answer)
   }
 
-  // One limiter counts every request, by the server's own limit.
+  // A second limiter would start its count again.
   claim Terms.limiter.calls.size <= 1
 
   // Before any request, the limiter is paused for what an earlier run left, and for every back-off.
