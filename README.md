@@ -63,7 +63,8 @@ Proved, about the figures:
 - An hour's ambient is one of that hour's readings, and no forecast or observation for it is hotter.
 - A site that was fetched is incomplete exactly when one of its 48 hours has no reading. It then
   gets no figures, and the hours that are listed are just the missing ones.
-- Every site has an entry, made from its own ratings and the reply to a request for that site.
+- Every site has an entry. Any figures in it come from its own ratings, and from the reply to a
+  request for that site.
 - From the same starting oil temperature, hotter hours never give a larger load in any hour.
 - In the model, any loads within the table leave the oil and the hot spot within their limits at the
   end of every hour from the first that allows a load, including later hours that allow 0%. Before
@@ -78,7 +79,7 @@ These start from the decoded readings and ratings, and stop at each site's rows,
 
 Proved, about requests:
 - Only one function reaches the network, and it waits for a turn from the rate limiter before its
-  one call. A run makes one limiter for that.
+  one call.
 - A reply's back-off is the longest wait that was read from it. If none was, it's one window after a
   429 or 503.
 - After each reply, the limiter is paused for that back-off before the next request. The back-off is
