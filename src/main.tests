@@ -73,6 +73,17 @@ test "the tables begin with the hour that the run starts in" {
   })
 }
 
+// Without load the oil takes about 12 minutes to cool from 115 to its limit of 110.
+test "a run that starts late in an hour doesn't count on that whole hour to cool the oil" {
+  with_sites(1, () => {
+    write_file("sites.csv", site_list(1).replace(",150,60", ",150,115"))
+    wait(59m)
+    report = run_command(command).stdout
+    expect report.contains("\n2027-03-01 10:00     30.0  forecast    0%")
+    expect report.contains("\n2027-03-01 11:00     30.0  forecast  111%")
+  })
+}
+
 test "a throttled run rates what it can, and lists the rest"
     with Peers = Weather { back_offs: Map.of_pairs([(3, 5m)]) } {
   with_sites(23, () => {
