@@ -206,23 +206,31 @@ fn Running.run_minute(edit self, ambient: F64, percent: F64) {
 }
 
 type WindingMinutes = Int where 1 <= it <= 10
+type Minute = Int where 0 <= it <= 59
 
-// How a transformer starts, and how much of each hour's allowance is left unused.
-data Use { winding_share: Share, winding_minutes: WindingMinutes, unused: [Share; 12]? }
+// When and how a transformer starts, and how much of each hour's allowance is left unused.
+data Use {
+  first_minute: Minute,
+  winding_share: Share,
+  winding_minutes: WindingMinutes,
+  unused: [Share; 12]?,
+}
 
 fn expect_within_limits(drawn: Drawn, use: Use) {
   var running = drawn.start(use.winding_share, F64(use.winding_minutes)), was_allowed_load = false
+  first_whole_hour = if use.first_minute == 0 { 0 } else { 1 }
   for at, allowance in drawn.schedule() {
     was_allowed_load = was_allowed_load or allowance.load > 0
     unused = use.unused.map(shares => shares[at]) else 0
-    for _ in 0..60 {
+    first_minute = if at == 0 { use.first_minute } else { 0 }
+    for _ in first_minute..60 {
       before = running.hot_spot()
       running.run_minute(drawn.ambients[at], F64(allowance.load * (100 - unused)) / 100.0)
 
       // No table can help a transformer that is too hot without having carried anything, or undo
-      // at once a hot spot that was over its limit before the first hour.
+      // at once a hot spot that was over its limit when the run began.
       if not was_allowed_load { continue }
-      is_still_cooling = at == 0 and running.hot_spot() < before
+      is_still_cooling = at <= first_whole_hour and running.hot_spot() < before
       expect running.oil <= drawn.oil_limit + 1e-9
       expect running.hot_spot() <= drawn.hot_spot_limit + 1e-9 or is_still_cooling
     }
@@ -237,6 +245,17 @@ test "any transformer within its schedule is under its limits at every minute" (
 }
 
 test "so is a realistic one" (seed: u64, use: Use) { expect_within_limits(realistic(seed), use) }
+
+type NearLimit = F64 where -15.0 <= it <= 15.0
+
+test "so is a realistic one whose oil starts near its limit" (
+  seed: u64,
+  over_limit: NearLimit,
+  use: Use,
+) {
+  drawn = realistic(seed)
+  expect_within_limits(Drawn { ..drawn, start_oil: drawn.oil_limit + over_limit }, use)
+}
 
 // ## No lower than need be
 
