@@ -32,7 +32,10 @@
 - An hour's load leaves room for any later hour in which the oil would warm to a limit with no load.
   So a cool hour before such a one can allow little or nothing, and can be the limiting hour.
 - The winding is taken to start no hotter than `max_load_percent` would make it. If that and the
-  starting oil put the hot spot over its limit, it takes some minutes of the first hour to cool.
+  starting oil put the hot spot over its limit, it takes some minutes to cool, which may run into
+  the second hour.
+- Oil that is cooling gets only the whole minutes that are left of the first hour to do it in, so a
+  run late in an hour can allow less in the next few.
 - One bad row in the list of sites, or an empty list, stops the run before any request.
 - Each request counts against the limit for `--window` plus `--timeout`, since it may arrive late.
   We assume that none arrives after its timeout, and can't obey a back-off that's sent after it.

@@ -19,8 +19,8 @@ all 48 hours, and then each site's table:
     ...
     2027-01-08 14:00     40.5  forecast  113%      +13%  45.200  hot spot  <- limiting hour
 
-Times are UTC, and the first hour is the one that the run starts in. Each hour's load is allowed
-even if the earlier hours' were used in full, so the lowest can be held throughout.
+Times are UTC, and the first hour is what's left of the one that the run starts in. Each hour's load
+is allowed even if the earlier hours' were used in full, so the lowest can be held throughout.
 
 The exit code is 0 if every site has a table, 1 if some don't, 2 if the run couldn't start, and 3 if
 the report couldn't be written. Ctrl-C prints a report of the sites fetched so far.
@@ -38,7 +38,7 @@ A CSV file with all of these columns, as in examples/sites.csv. Temperatures are
 | `oil_minutes` | The oil's time constant, from 30 to 1440 |
 | `oil_limit_c`, `hot_spot_limit_c` | The temperatures that must not be passed |
 | `max_load_percent` | The most that it may ever carry, up to 200 |
-| `start_oil_c` | Top oil now |
+| `start_oil_c` | Top oil when the run starts |
 
 At a load K, where 1 is the nameplate, the oil heads for `ambient + oil_rise × (1 + R·K²) / (1 + R)`,
 where R is the loss ratio. The hot spot heads for `winding_rise × K²` above the oil, with a time
@@ -65,10 +65,12 @@ Proved, about the figures:
   gets no figures, and the hours that are listed are just the missing ones.
 - Every site has an entry. Any figures in it come from its own ratings, and from the reply to a
   request for that site.
-- From the same starting oil temperature, hotter hours never give a larger load in any hour.
+- From the same starting oil temperature and time, hotter hours never give a larger load in any hour.
 - In the model, any loads within the table leave the oil and the hot spot within their limits at the
   end of every hour from the first that allows a load, including later hours that allow 0%. Before
-  that it has carried nothing, and may be too hot anyway.
+  that it has carried nothing, and may be too hot anyway. The first hour's load is judged as if it
+  were held for 60 minutes, but later hours only gain from its share of the cooling, by the minutes
+  that were left.
 - A row is at the maximum load, or else one percent more would pass the limit that it names, in that
   hour or in a later one with no load. That's by the model's cautious reckoning, in which earlier
   hours ended as hot as the limits allow, and cooling oil counts at its starting temperature.
@@ -93,10 +95,12 @@ Only tested:
   are killed or overlap, and with 600 sites on a real socket. That includes reading the waits from
   a reply's headers, and saving the record. If that save fails, the run warns and goes on.
 - That the model steps through an hour by the time constants above, and stays within the limits
-  between the ends of hours. It's compared with a minute-by-minute version, on drawn transformers.
+  between the ends of hours. It's compared with a minute-by-minute version, on drawn transformers
+  that start at any minute. Reading that minute from the clock is only tested too.
 - That allowances aren't far lower than they need be, by the same comparison. Of 300 realistic
-  transformers that followed their tables, none could have carried over 4% more of its rating in
-  any hour, if its winding heats at once. A slower winding has more to spare while its oil cools.
+  transformers that followed their tables from the top of an hour, none could have carried over 4%
+  more of its rating in any hour, if its winding heats at once. A slower winding has more to spare
+  while its oil cools.
 - Reading the CSV and the server's JSON, the place and time in each request, and the report's text,
   including runs in which every site has different weather and ratings.
 

@@ -12,6 +12,7 @@ import system
 import time
 import ./report { Report }
 import ./sites
+import ./thermal
 import ./turns
 import ./weather
 
@@ -25,7 +26,7 @@ claim before weather.Server.fetch_all(_, _, _, owed, _) {
 
 // Each back-off is handed to the record for the next run, before any more requests or the report.
 claim before weather.Server.send_in_turn(_, _, _) { are_back_offs_recorded() }
-claim before Report.new(_, _, _) { are_back_offs_recorded() }
+claim before Report.new(_, _, _, _) { are_back_offs_recorded() }
 
 spec fn are_back_offs_recorded() -> Bool {
   after weather.requested_back_off(_, _, _) returned wait {
@@ -34,7 +35,7 @@ spec fn are_back_offs_recorded() -> Bool {
 }
 
 // The report is made from what was fetched, for the same sites and hours.
-claim before Report.new(listed, fetched, first_hour) {
+claim before Report.new(listed, fetched, first_hour, _) {
   any weather.Server.fetch_all(_, asked, from_hour, _, _) returned got {
     identical(asked, listed) and from_hour == first_hour and identical(got, fetched)
   }
@@ -77,6 +78,11 @@ fn start_of_hour(now: Moment) -> Moment {
   time.date(now).start_of_day() + 1h * time.time_of_day(now).hour
 }
 
+// This rounds down, so that the oil is never given more time to cool than it has.
+fn minutes_left_in_hour(now: Moment) -> thermal.Minutes {
+  (start_of_hour(now) + 1h - now).seconds() / 60
+}
+
 fn fetch(
   server: weather.Server,
   site_list: [sites.Site],
@@ -109,10 +115,11 @@ fn run(options: Options) -> u8 {
   text = io.read_text(options.sites.path()) catch e { fail Failure.cannot_start("{e}") }
   site_list = sites.parse(text) catch e { fail Failure.cannot_start("the list of sites: {e}") }
 
-  first_hour = start_of_hour(Clock.now())
+  started = Clock.now()
+  first_hour = start_of_hour(started)
   fetched = fetch(server, site_list, first_hour, cool_down: options.window + options.timeout)
 
-  outcome = Report.new(site_list, fetched, first_hour)
+  outcome = Report.new(site_list, fetched, first_hour, minutes_left_in_hour(started))
   io.write_stdout(outcome.text()) catch e { fail Failure.output_lost("the report was lost: {e}") }
   if outcome.has_every_table() { 0 } else { 1 }
 }

@@ -84,6 +84,11 @@ test "a run that starts late in an hour doesn't count on that whole hour to cool
   })
 }
 
+test "only whole minutes count as left of an hour" {
+  (gone, left) = each((0s, 60), (1ms, 59), (30m, 30), (59m, 1), (59m + 1ms, 0))
+  expect minutes_left_in_hour(Moment.from_seconds(1_800_000_000) + gone) == left
+}
+
 test "a throttled run rates what it can, and lists the rest"
     with Peers = Weather { back_offs: Map.of_pairs([(3, 5m)]) } {
   with_sites(23, () => {
@@ -191,7 +196,7 @@ Climates is Peers {
 fn expected_text(site: sites.Site) -> (Text, Text) {
   ambients: List<thermal.Ambient> =
     List.filled_by(48, at => celsius_at(site.latitude, site.longitude, at))
-  allowances = site.transformer().schedule(site.start_oil_c, ambients)
+  allowances = site.transformer().schedule(site.start_oil_c, 60, ambients)
   lowest = allowances.map(allowance => allowance.load).min() else panic("there are hours")
 
   var summary = "", title = "", rows = ""

@@ -4,7 +4,7 @@ import time
 import unicode
 import ./ambient
 import ./sites { Site }
-import ./thermal { Allowance, Ambient }
+import ./thermal { Allowance, Ambient, Minutes }
 import ./weather
 
 data Row { hour: ambient.Hour, allowance: Allowance }
@@ -13,11 +13,17 @@ data Entry { site: Site, outcome: Outcome }
 
 pub type Report { first_hour: Moment, entries: List<Entry>, stop: weather.Stop? }
 
-fn outcome_of(site: Site, answer: weather.Answer, first_hour: Moment) -> Outcome {
+fn outcome_of(
+  site: Site,
+  answer: weather.Answer,
+  first_hour: Moment,
+  first_minutes: Minutes,
+) -> Outcome {
   // A site only gets figures from its own 48 hours, and is called incomplete if it lacks any.
   claim match answer {
     :readings(readings) => match readings.outlook(first_hour) {
-      :complete(hours) => result is :rated(rows) and identical(rows, rate(site, hours))
+      :complete(hours) =>
+        result is :rated(rows) and identical(rows, rate(site, hours, first_minutes))
       :incomplete(missing) => result is :incomplete(listed) and listed == missing
     }
     else => result is :not_fetched(_)
@@ -28,34 +34,45 @@ fn outcome_of(site: Site, answer: weather.Answer, first_hour: Moment) -> Outcome
     :not_asked => :not_fetched("the run stopped before its turn")
     :readings(readings) => match readings.outlook(first_hour) {
       :incomplete(missing) => :incomplete(missing)
-      :complete(hours) => :rated(rate(site, hours))
+      :complete(hours) => :rated(rate(site, hours, first_minutes))
     }
   }
 }
 
-fn rate(site: Site, hours: [ambient.Hour]) -> List<Row> {
+fn rate(site: Site, hours: [ambient.Hour], first_minutes: Minutes) -> List<Row> {
   claim result.size == hours.size
   claim every at, row in result {
     row.hour == hours[at]
       and row.allowance
-        == site.transformer().schedule(site.start_oil_c, hours.map(hour => hour.celsius))[at]
+        == site.transformer()
+          .schedule(site.start_oil_c, first_minutes, hours.map(hour => hour.celsius))[at]
   }
 
-  allowances = site.transformer().schedule(site.start_oil_c, hours.map(hour => hour.celsius))
+  allowances =
+    site.transformer().schedule(site.start_oil_c, first_minutes, hours.map(hour => hour.celsius))
   List.filled_by(hours.size, at => Row { hour: hours[at], allowance: allowances[at] })
 }
 
-pub fn Report.new(sites: [Site], fetched: weather.Fetched, first_hour: Moment) -> Report {
+// `first_minutes` is how much of the first hour was left when the run started.
+pub fn Report.new(
+  sites: [Site],
+  fetched: weather.Fetched,
+  first_hour: Moment,
+  first_minutes: Minutes,
+) -> Report {
   require fetched.answers.size == sites.size
   claim result.entries.size == sites.size
   claim every at, entry in result.entries {
     identical(entry.site, sites[at])
-      and identical(entry.outcome, outcome_of(sites[at], fetched.answers[at], first_hour))
+      and identical(
+        entry.outcome,
+        outcome_of(sites[at], fetched.answers[at], first_hour, first_minutes),
+      )
   }
 
   entries = List.filled_by(sites.size, at => Entry {
     site: sites[at],
-    outcome: outcome_of(sites[at], fetched.answers[at], first_hour),
+    outcome: outcome_of(sites[at], fetched.answers[at], first_hour, first_minutes),
   })
 
   Report { first_hour, entries, stop: fetched.stop }

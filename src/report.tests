@@ -15,7 +15,7 @@ fn forecast_without(missing: [Int]) -> List<Reading> {
 }
 
 fn report_of(answers: List<weather.Answer>, stop: weather.Stop? = none) -> Report {
-  Report.new(some_sites(answers.size), weather.Fetched { answers, stop }, first_hour)
+  Report.new(some_sites(answers.size), weather.Fetched { answers, stop }, first_hour, 60)
 }
 
 // By hand: the oil has settled at 104 when the hot hour begins. The hot spot then ends it at

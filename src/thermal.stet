@@ -40,6 +40,23 @@ fn Heat.times(self, other: Heat) -> Heat {
   Heat { oil: @oil * other.oil, winding: @winding * other.winding }
 }
 
+// How much of an hour is still to come. Only a run's first hour can have less than all of it.
+pub type Minutes = Int where 0 <= it <= 60
+
+fn minutes_in(hour: Int, first_minutes: Minutes) -> Minutes {
+  if hour == 0 { first_minutes } else { 60 }
+}
+
+// Returns the most heat that these minutes can leave, if a whole hour leads from `start` to `end`.
+// Cooling is quickest at first, so they give at least their share of it.
+fn heat_left(start: Heat, end: Heat, minutes: Minutes) -> Heat {
+  if minutes == 60 { return end }
+
+  share = F64(minutes) / 60.0
+  partway = end * share + start * (1.0 - share)
+  Heat { oil: max(end.oil, partway.oil), winding: max(end.winding, partway.winding) }
+}
+
 pub table Limit | label: Str {
   top_oil       | "top oil"
   hot_spot      | "hot spot"
@@ -70,7 +87,7 @@ fn Transformer.passed_limit(self, heat: Heat) -> Limit? {
   none
 }
 
-// Returns a limit that this heat is past, or that it would pass in the `later` hours with no load.
+// Returns a limit that this heat would come to pass in the `later` hours with no load.
 fn Transformer.broken_unloaded(self, start: Heat, later: [Ambient]) -> Limit? {
   claim (result is none) == stays_within_limits(self, start, later)
   claim if result is some(limit) { comes_to_pass(self, limit, start, later) }
@@ -85,11 +102,11 @@ fn Transformer.broken_unloaded(self, start: Heat, later: [Ambient]) -> Limit? {
       }
     }
 
-    if @passed_limit(heat) is some(limit) { return limit }
     heat = @after_hour(heat, ambient, 0)
+    if @passed_limit(heat) is some(limit) { return limit }
   }
 
-  @passed_limit(heat)
+  none
 }
 
 // Returns a limit that an hour at this load would pass, then or in one of the `later` hours.
@@ -99,6 +116,7 @@ fn Transformer.broken_limit(
   ambient: Ambient,
   load: Load,
   later: [Ambient] = [],
+  minutes: Minutes = 60,
 ) -> Limit? {
   end = @after_hour(start, ambient, load)
 
@@ -108,19 +126,25 @@ fn Transformer.broken_limit(
 
   // In hot enough air the oil goes on warming with no load, so this hour has to leave room for
   // that.
-  @broken_unloaded(end, later)
+  @broken_unloaded(heat_left(start, end, minutes), later)
 }
 
 // Returns the largest load that passes no limit, or 0 if there's none.
-fn Transformer.allowable_load(self, start: Heat, ambient: Ambient, later: [Ambient] = []) -> Load {
+fn Transformer.allowable_load(
+  self,
+  start: Heat,
+  ambient: Ambient,
+  later: [Ambient] = [],
+  minutes: Minutes = 60,
+) -> Load {
   claim result <= @max_load
-  claim result == 0 or @broken_limit(start, ambient, result, later) is none
+  claim result == 0 or @broken_limit(start, ambient, result, later, minutes) is none
   claim every load in result + 1..=@max_load {
-    @broken_limit(start, ambient, load, later) is not none
+    @broken_limit(start, ambient, load, later, minutes) is not none
   }
 
   for load in reverse 1..@max_load + 1 {
-    if @broken_limit(start, ambient, load, later) is none { return load }
+    if @broken_limit(start, ambient, load, later, minutes) is none { return load }
   }
 
   0
@@ -154,25 +178,39 @@ fn Transformer.starting_heat(self, oil: Celsius) -> Heat {
 // `limit` is what keeps the load from being any larger.
 pub data Allowance { load: Load, limit: Limit }
 
-fn Transformer.allowance(self, start: Heat, ambient: Ambient, later: [Ambient]) -> Allowance {
-  claim result.load == @allowable_load(start, ambient, later)
-  claim is_held_by_its_limit(self, result, start, ambient, later)
+fn Transformer.allowance(
+  self,
+  start: Heat,
+  ambient: Ambient,
+  later: [Ambient],
+  minutes: Minutes,
+) -> Allowance {
+  claim result.load == @allowable_load(start, ambient, later, minutes)
+  claim is_held_by_its_limit(self, result, start, ambient, later, minutes)
 
-  load = @allowable_load(start, ambient, later)
+  load = @allowable_load(start, ambient, later, minutes)
   if load == @max_load { return Allowance { load, limit: :max_load } }
 
-  limit = @broken_limit(start, ambient, load + 1, later) else panic("a larger load passes a limit")
+  limit = @broken_limit(start, ambient, load + 1, later, minutes)
+    else panic("a larger load passes a limit")
   Allowance { load, limit }
 }
 
 // Returns an allowance for each hour. Each holds even if the earlier ones were used in full.
-pub fn Transformer.schedule(self, start_oil: Celsius, ambients: [Ambient]) -> List<Allowance> {
+// `start_oil` is the oil when `first_minutes` of the first hour are left.
+pub fn Transformer.schedule(
+  self,
+  start_oil: Celsius,
+  first_minutes: Minutes,
+  ambients: [Ambient],
+) -> List<Allowance> {
   claim result.size == ambients.size
   claim every hour in 0..ambients.size {
     result[hour].load == @allowable_load(
-      assumed_heat(self, start_oil, ambients, hour),
+      assumed_heat(self, start_oil, first_minutes, ambients, hour),
       ambients[hour],
       ambients[hour + 1..],
+      minutes_in(hour, first_minutes),
     )
   }
 
@@ -180,18 +218,20 @@ pub fn Transformer.schedule(self, start_oil: Celsius, ambients: [Ambient]) -> Li
     is_held_by_its_limit(
       self,
       result[hour],
-      assumed_heat(self, start_oil, ambients, hour),
+      assumed_heat(self, start_oil, first_minutes, ambients, hour),
       ambients[hour],
       ambients[hour + 1..],
+      minutes_in(hour, first_minutes),
     )
   }
 
   var heat = @starting_heat(start_oil), allowances = List<Allowance>()
   for hour, ambient in ambients {
-    invariant identical(heat, assumed_heat(self, start_oil, ambients, hour))
+    invariant identical(heat, assumed_heat(self, start_oil, first_minutes, ambients, hour))
 
-    allowances.push(@allowance(heat, ambient, ambients[hour + 1..]))
-    heat = @hottest_after(heat, ambient)
+    minutes = minutes_in(hour, first_minutes)
+    allowances.push(@allowance(heat, ambient, ambients[hour + 1..], minutes))
+    heat = heat_left(heat, @hottest_after(heat, ambient), minutes)
   }
 
   allowances

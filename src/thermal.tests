@@ -50,7 +50,7 @@ test "every time constant has a lag" { expect 0.0 < oil_lag(each(30, 1440)) < 1.
 // ## Schedules
 
 fn loads(transformer: Transformer, start_oil: Celsius, ambients: [Ambient]) -> List<Load> {
-  transformer.schedule(start_oil, ambients).map(allowance => allowance.load)
+  transformer.schedule(start_oil, 60, ambients).map(allowance => allowance.load)
 }
 
 // At 30 degrees the hot spot settles at 41 + 69 * load * load, which is 140 at 119.8%.
@@ -73,6 +73,13 @@ test "the hour before one that is too hot for any load leaves room for it" {
 
 test "no load is allowed before an hour that is too hot whatever was carried" {
   expect loads(Transformer { ..typical, oil_limit: 60.0 }, 59.0, [48.0, 70.0, 0.0]) == [0, 0, 0]
+}
+
+// By hand: in air at -20, a whole hour within the limits takes oil at 104 to 94.4 at most, which
+// leaves the winding 45.6 degrees to rise in. Half an hour leaves it 40.8, and no time 36.
+test "the second hour gains only from the cooling that the first has time for" {
+  (minutes, load) = each((60, 135), (30, 127), (0, 119))
+  expect typical.schedule(104.0, minutes, [-20.0, -20.0])[1].load == load
 }
 
 test "the first of the lowest hours is the one that limits" {
@@ -171,7 +178,7 @@ fn realistic(seed: u64) -> Drawn {
   }
 }
 
-fn Drawn.schedule(self) -> List<Allowance> {
+fn Drawn.schedule(self, first_minutes: Minutes = 60) -> List<Allowance> {
   transformer = Transformer {
     oil_rise: @oil_rise,
     winding_rise: @winding_rise,
@@ -182,7 +189,7 @@ fn Drawn.schedule(self) -> List<Allowance> {
     max_load: @max_load,
   }
 
-  transformer.schedule(@start_oil, @ambients)
+  transformer.schedule(@start_oil, first_minutes, @ambients)
 }
 
 // Follows README.md's equations a minute at a time, and shares no code with the model.
@@ -219,7 +226,7 @@ data Use {
 fn expect_within_limits(drawn: Drawn, use: Use) {
   var running = drawn.start(use.winding_share, F64(use.winding_minutes)), was_allowed_load = false
   first_whole_hour = if use.first_minute == 0 { 0 } else { 1 }
-  for at, allowance in drawn.schedule() {
+  for at, allowance in drawn.schedule(60 - use.first_minute) {
     was_allowed_load = was_allowed_load or allowance.load > 0
     unused = use.unused.map(shares => shares[at]) else 0
     first_minute = if at == 0 { use.first_minute } else { 0 }

@@ -6,70 +6,119 @@ part of thermal
 pub proof fn hotter_never_allows_more(
   transformer: Transformer,
   start_oil: Celsius,
+  first_minutes: Minutes,
   cooler: [Ambient],
   hotter: [Ambient],
   hour: Size,
 ) {
   require hour < cooler.size, cooler.size == hotter.size
   require every at in 0..cooler.size { cooler[at] <= hotter[at] }
-  claim transformer.schedule(start_oil, hotter)[hour].load
-    <= transformer.schedule(start_oil, cooler)[hour].load
+  claim transformer.schedule(start_oil, first_minutes, hotter)[hour].load
+    <= transformer.schedule(start_oil, first_minutes, cooler)[hour].load
 
-  assumed_heat_is_ordered(transformer, start_oil, cooler, hotter, hour)
+  assumed_heat_is_ordered(transformer, start_oil, first_minutes, cooler, hotter, hour)
   allowance_is_ordered(
     transformer,
-    assumed_heat(transformer, start_oil, cooler, hour),
-    assumed_heat(transformer, start_oil, hotter, hour),
+    assumed_heat(transformer, start_oil, first_minutes, cooler, hour),
+    assumed_heat(transformer, start_oil, first_minutes, hotter, hour),
     cooler[hour],
     hotter[hour],
     cooler[hour + 1..],
     hotter[hour + 1..],
+    minutes_in(hour, first_minutes),
   )
 }
 
 // Under any loads that keep within its schedule, a transformer ends each hour within its limits,
 // even an hour that allows no load. It can only be too hot if it hasn't been allowed any load yet,
 // and then no schedule could have kept it cooler.
+//
+// The first hour may be too short for a winding that started too hot to cool. So that one is judged
+// by where a whole hour would end, and the rest go on from `first_end`, where it really ends.
 pub proof fn schedule_is_safe(
   transformer: Transformer,
   start_oil: Celsius,
+  first_minutes: Minutes,
   ambients: [Ambient],
   loads: [Load],
+  first_end: Heat,
   hour: Size,
 ) {
   require hour < ambients.size, loads.size == ambients.size
   require every at in 0..loads.size {
-    loads[at] <= transformer.schedule(start_oil, ambients)[at].load
+    loads[at] <= transformer.schedule(start_oil, first_minutes, ambients)[at].load
   }
 
-  claim is_within_limits(
+  require can_end_first_hour(
     transformer,
-    actual_heat(transformer, start_oil, ambients, loads, hour + 1),
-  ) or every at in 0..=hour { transformer.schedule(start_oil, ambients)[at].load == 0 }
+    start_oil,
+    first_minutes,
+    ambients[0],
+    loads[0],
+    first_end,
+  )
+  claim if hour > 0 {
+    is_within_limits(transformer, heat_after(transformer, first_end, ambients, loads, hour))
+      or every at in 0..=hour {
+        transformer.schedule(start_oil, first_minutes, ambients)[at].load == 0
+      }
+  }
 
-  schedule_leaves_room(transformer, start_oil, ambients, loads, hour)
+  claim if transformer.schedule(start_oil, first_minutes, ambients)[0].load > 0 {
+    is_within_limits(
+      transformer,
+      transformer.after_hour(transformer.starting_heat(start_oil), ambients[0], loads[0]),
+    )
+  }
+
+  schedule_leaves_room(transformer, start_oil, first_minutes, ambients, loads, first_end, hour)
+  start = transformer.starting_heat(start_oil)
+  allowed = allowed_load(transformer, start_oil, first_minutes, ambients, 0)
+  lighter_is_cooler(transformer, start, start, ambients[0], loads[0], allowed)
+}
+
+// After part of an hour, a temperature that is rising is short of where the whole hour would take
+// it, and one that is falling has gone at least that share of the way.
+spec fn can_end_first_hour(
+  transformer: Transformer,
+  start_oil: Celsius,
+  minutes: Minutes,
+  ambient: Ambient,
+  load: Load,
+  heat: Heat,
+) -> Bool {
+  start = transformer.starting_heat(start_oil)
+  end = transformer.after_hour(start, ambient, load)
+  share = F64(minutes) / 60.0
+  is_no_hotter(heat, end)
+    or (minutes < 60
+      and (heat.oil <= end.oil or heat.oil <= end.oil * share + start.oil * (1.0 - share))
+      and (heat.winding <= end.winding
+        or heat.winding <= end.winding * share + start.winding * (1.0 - share)))
 }
 
 // The load that a schedule allows in an hour.
 spec fn allowed_load(
   transformer: Transformer,
   start_oil: Celsius,
+  first_minutes: Minutes,
   ambients: [Ambient],
   hour: Int,
 ) -> Load {
   if hour < 0 or hour >= ambients.size { return 0 }
   transformer.allowable_load(
-    assumed_heat(transformer, start_oil, ambients, hour),
+    assumed_heat(transformer, start_oil, first_minutes, ambients, hour),
     ambients[hour],
     ambients[hour + 1..],
+    minutes_in(hour, first_minutes),
   )
 }
 
-// This heat is within the limits, and with no load it would end each of the `later` hours so too.
+// With no load, this heat would end each of the `later` hours within the limits.
 spec fn stays_within_limits(transformer: Transformer, heat: Heat, later: [Ambient]) -> Bool {
-  if not is_within_limits(transformer, heat) { return false }
-  later.size == 0
-    or stays_within_limits(transformer, transformer.after_hour(heat, later[0], 0), later[1..])
+  if later.size == 0 { return true }
+  next = transformer.after_hour(heat, later[0], 0)
+  is_within_limits(transformer, next) and stays_within_limits(transformer, next, later[1..])
 }
 
 spec fn is_within_limits(transformer: Transformer, heat: Heat) -> Bool {
@@ -84,16 +133,16 @@ spec fn is_past(transformer: Transformer, limit: Limit, heat: Heat) -> Bool {
   }
 }
 
-// This heat is past the limit, or with no load it would end one of the `later` hours past it.
+// With no load, this heat would end one of the `later` hours past the limit.
 spec fn comes_to_pass(
   transformer: Transformer,
   limit: Limit,
   heat: Heat,
   later: [Ambient],
 ) -> Bool {
-  if is_past(transformer, limit, heat) { return true }
-  later.size > 0
-    and comes_to_pass(transformer, limit, transformer.after_hour(heat, later[0], 0), later[1..])
+  if later.size == 0 { return false }
+  next = transformer.after_hour(heat, later[0], 0)
+  is_past(transformer, limit, next) or comes_to_pass(transformer, limit, next, later[1..])
 }
 
 // One percent more would pass the limit that an allowance names. Oil that is cooling counts at its
@@ -104,6 +153,7 @@ spec fn is_held_by_its_limit(
   start: Heat,
   ambient: Ambient,
   later: [Ambient],
+  minutes: Minutes,
 ) -> Bool {
   if allowance.load >= transformer.max_load {
     return allowance.load == transformer.max_load and allowance.limit is :max_load
@@ -111,7 +161,7 @@ spec fn is_held_by_its_limit(
 
   end = transformer.after_hour(start, ambient, allowance.load + 1)
   is_past(transformer, allowance.limit, Heat { oil: max(start.oil, end.oil), winding: end.winding })
-    or comes_to_pass(transformer, allowance.limit, end, later)
+    or comes_to_pass(transformer, allowance.limit, heat_left(start, end, minutes), later)
 }
 
 // These are the settled rises as README.md gives them, to within rounding.
@@ -122,22 +172,19 @@ spec fn follows_loading_guide(transformer: Transformer, load: Load, rises: Heat)
     and (rises.winding - transformer.winding_rise * k * k).abs() <= 1e-6
 }
 
-// The heat at the start of an hour, after carrying these loads.
-spec fn actual_heat(
+// The heat at the end of an hour, after carrying these loads.
+spec fn heat_after(
   transformer: Transformer,
-  start_oil: Celsius,
+  first_end: Heat,
   ambients: [Ambient],
   loads: [Load],
   hour: Int,
 ) -> Heat {
-  if hour <= 0 or hour > ambients.size or hour > loads.size {
-    return transformer.starting_heat(start_oil)
-  }
-
+  if hour <= 0 or hour >= ambients.size or hour >= loads.size { return first_end }
   transformer.after_hour(
-    actual_heat(transformer, start_oil, ambients, loads, hour - 1),
-    ambients[hour - 1],
-    loads[hour - 1],
+    heat_after(transformer, first_end, ambients, loads, hour - 1),
+    ambients[hour],
+    loads[hour],
   )
 }
 
@@ -145,13 +192,16 @@ spec fn actual_heat(
 spec fn assumed_heat(
   transformer: Transformer,
   start_oil: Celsius,
+  first_minutes: Minutes,
   ambients: [Ambient],
   hour: Int,
 ) -> Heat {
   if hour <= 0 or hour > ambients.size { return transformer.starting_heat(start_oil) }
-  transformer.hottest_after(
-    assumed_heat(transformer, start_oil, ambients, hour - 1),
-    ambients[hour - 1],
+  start = assumed_heat(transformer, start_oil, first_minutes, ambients, hour - 1)
+  heat_left(
+    start,
+    transformer.hottest_after(start, ambients[hour - 1]),
+    minutes_in(hour - 1, first_minutes),
   )
 }
 
@@ -217,7 +267,6 @@ proof fn cooler_stays_within_limits(
     stays_within_limits(transformer, a, cooler)
   }
 
-  if is_within_limits(transformer, b) { cooler_is_within_limits(transformer, a, b) }
   if cooler.size > 0 {
     rises = transformer.settled_rises(0)
     blend_is_ordered(
@@ -228,14 +277,91 @@ proof fn cooler_stays_within_limits(
       transformer.oil_lag,
     )
     blend_is_ordered(a.winding, b.winding, 0.0 + rises.winding, 0.0 + rises.winding, winding_lag)
-    cooler_stays_within_limits(
-      transformer,
-      transformer.after_hour(a, cooler[0], 0),
-      transformer.after_hour(b, hotter[0], 0),
-      cooler[1..],
-      hotter[1..],
-    )
+    next_a = transformer.after_hour(a, cooler[0], 0)
+    next_b = transformer.after_hour(b, hotter[0], 0)
+    if is_within_limits(transformer, next_b) {
+      cooler_is_within_limits(transformer, next_a, next_b)
+    }
+
+    cooler_stays_within_limits(transformer, next_a, next_b, cooler[1..], hotter[1..])
   }
+}
+
+// Part of an hour may be none of it, and none of an infinite heat isn't a number. So the lemmas
+// about the first hour need bounds.
+spec fn is_under(heat: Heat, bound: F64) -> Bool {
+  -bound <= heat.oil <= bound and -bound <= heat.winding <= bound
+}
+
+proof fn hour_is_finite(transformer: Transformer, start: Heat, ambient: Ambient, load: Load) {
+  require is_under(start, 1000.0)
+  claim is_under(transformer.after_hour(start, ambient, load), 2000.0)
+}
+
+proof fn hottest_oil_is_finite(
+  transformer: Transformer,
+  start: Heat,
+  ambient: Ambient,
+  load: Load,
+) {
+  require is_under(start, 1000.0)
+  claim -2000.0 <= hottest_oil(transformer, start, ambient, load) <= 2000.0
+
+  hour_is_finite(transformer, start, ambient, load)
+  if load > 0 { hottest_oil_is_finite(transformer, start, ambient, load - 1) }
+}
+
+proof fn hottest_heat_is_finite(transformer: Transformer, start: Heat, ambient: Ambient) {
+  require is_under(start, 1000.0)
+  claim is_under(transformer.hottest_after(start, ambient), 2000.0)
+
+  hour_is_finite(transformer, start, ambient, transformer.max_load)
+  hottest_oil_is_finite(transformer, start, ambient, transformer.max_load)
+}
+
+proof fn partway_is_ordered(start: F64, low: F64, high: F64, share: F64) {
+  require -1000.0 <= start <= 1000.0, -2000.0 <= low <= high <= 2000.0, 0.0 <= share <= 1.0
+  claim max(low, low * share + start * (1.0 - share))
+    <= max(high, high * share + start * (1.0 - share))
+
+  sum_is_ordered(low * share, high * share, start * (1.0 - share), start * (1.0 - share))
+}
+
+proof fn heat_left_is_ordered(start: Heat, a: Heat, b: Heat, minutes: Minutes) {
+  require is_under(start, 1000.0), is_under(a, 2000.0), is_under(b, 2000.0), is_no_hotter(a, b)
+  claim is_no_hotter(heat_left(start, a, minutes), heat_left(start, b, minutes))
+  claim if a.winding == b.winding {
+    heat_left(start, a, minutes).winding == heat_left(start, b, minutes).winding
+  }
+
+  share = F64(minutes) / 60.0
+  partway_is_ordered(start.oil, a.oil, b.oil, share)
+  partway_is_ordered(start.winding, a.winding, b.winding, share)
+  if a.winding == b.winding {
+    partway_is_ordered(start.winding, b.winding, a.winding, share)
+  }
+}
+
+proof fn first_end_is_bounded(
+  transformer: Transformer,
+  start_oil: Celsius,
+  minutes: Minutes,
+  ambient: Ambient,
+  load: Load,
+  first_end: Heat,
+  bound: Heat,
+) {
+  spec start = transformer.starting_heat(start_oil)
+
+  require can_end_first_hour(transformer, start_oil, minutes, ambient, load, first_end)
+  require is_no_hotter(transformer.after_hour(start, ambient, load), bound), is_under(bound, 2000.0)
+
+  claim is_no_hotter(first_end, heat_left(start, bound, minutes))
+
+  hour_is_finite(transformer, start, ambient, load)
+  end = transformer.after_hour(start, ambient, load)
+  heat_left_is_ordered(start, end, bound, minutes)
+  prove is_no_hotter(first_end, heat_left(start, end, minutes))
 }
 
 proof fn allowance_is_ordered(
@@ -246,22 +372,35 @@ proof fn allowance_is_ordered(
   hotter: Ambient,
   cooler_later: [Ambient],
   hotter_later: [Ambient],
+  minutes: Minutes,
 ) {
   require has_no_hotter_oil(a, b), cooler <= hotter, is_no_hotter_air(cooler_later, hotter_later)
-  claim transformer.allowable_load(b, hotter, hotter_later)
-    <= transformer.allowable_load(a, cooler, cooler_later)
+  require minutes == 60 or (identical(a, b) and is_under(a, 1000.0))
+  claim transformer.allowable_load(b, hotter, hotter_later, minutes)
+    <= transformer.allowable_load(a, cooler, cooler_later, minutes)
 
-  load = transformer.allowable_load(b, hotter, hotter_later)
+  load = transformer.allowable_load(b, hotter, hotter_later, minutes)
   hour_is_ordered(transformer, a, b, cooler, hotter, load)
+  if minutes < 60 {
+    hour_is_finite(transformer, a, cooler, load)
+    hour_is_finite(transformer, b, hotter, load)
+    heat_left_is_ordered(
+      a,
+      transformer.after_hour(a, cooler, load),
+      transformer.after_hour(b, hotter, load),
+      minutes,
+    )
+  }
+
   cooler_stays_within_limits(
     transformer,
-    transformer.after_hour(a, cooler, load),
-    transformer.after_hour(b, hotter, load),
+    heat_left(a, transformer.after_hour(a, cooler, load), minutes),
+    heat_left(b, transformer.after_hour(b, hotter, load), minutes),
     cooler_later,
     hotter_later,
   )
   prove if load > 0 {
-    transformer.broken_limit(a, cooler, load, cooler_later) is none
+    transformer.broken_limit(a, cooler, load, cooler_later, minutes) is none
   }
 }
 
@@ -285,6 +424,7 @@ proof fn hottest_oil_is_ordered(
 proof fn assumed_heat_is_ordered(
   transformer: Transformer,
   start_oil: Celsius,
+  first_minutes: Minutes,
   cooler: [Ambient],
   hotter: [Ambient],
   hour: Size,
@@ -292,14 +432,14 @@ proof fn assumed_heat_is_ordered(
   require hour <= cooler.size, cooler.size == hotter.size
   require every at in 0..cooler.size { cooler[at] <= hotter[at] }
   claim has_no_hotter_oil(
-    assumed_heat(transformer, start_oil, cooler, hour),
-    assumed_heat(transformer, start_oil, hotter, hour),
+    assumed_heat(transformer, start_oil, first_minutes, cooler, hour),
+    assumed_heat(transformer, start_oil, first_minutes, hotter, hour),
   )
 
   if hour > 0 {
-    assumed_heat_is_ordered(transformer, start_oil, cooler, hotter, hour - 1)
-    a = assumed_heat(transformer, start_oil, cooler, hour - 1)
-    b = assumed_heat(transformer, start_oil, hotter, hour - 1)
+    assumed_heat_is_ordered(transformer, start_oil, first_minutes, cooler, hotter, hour - 1)
+    a = assumed_heat(transformer, start_oil, first_minutes, cooler, hour - 1)
+    b = assumed_heat(transformer, start_oil, first_minutes, hotter, hour - 1)
     hour_is_ordered(transformer, a, b, cooler[hour - 1], hotter[hour - 1], transformer.max_load)
     hottest_oil_is_ordered(
       transformer,
@@ -309,6 +449,16 @@ proof fn assumed_heat_is_ordered(
       hotter[hour - 1],
       transformer.max_load,
     )
+    if hour == 1 {
+      hottest_heat_is_finite(transformer, a, cooler[0])
+      hottest_heat_is_finite(transformer, b, hotter[0])
+      heat_left_is_ordered(
+        a,
+        transformer.hottest_after(a, cooler[0]),
+        transformer.hottest_after(b, hotter[0]),
+        first_minutes,
+      )
+    }
   }
 }
 
@@ -385,32 +535,83 @@ proof fn max_is_a_bound(low: F64, a: F64, b: F64) {
   claim low <= max(a, b)
 }
 
+// An hour that keeps within its allowance ends no hotter than the next one is assumed to start.
+proof fn hour_is_bounded(
+  transformer: Transformer,
+  actual: Heat,
+  assumed: Heat,
+  ambient: Ambient,
+  later: [Ambient],
+  minutes: Minutes,
+  load: Load,
+) {
+  require is_no_hotter(actual, assumed)
+  require load <= transformer.allowable_load(assumed, ambient, later, minutes)
+  claim is_no_hotter(
+    transformer.after_hour(actual, ambient, load),
+    transformer.hottest_after(assumed, ambient),
+  )
+
+  allowed = transformer.allowable_load(assumed, ambient, later, minutes)
+  lighter_is_cooler(transformer, actual, assumed, ambient, load, allowed)
+  lighter_is_cooler(transformer, actual, assumed, ambient, load, transformer.max_load)
+  hottest_oil_is_a_bound(transformer, assumed, ambient, allowed, transformer.max_load)
+}
+
 proof fn assumed_heat_is_a_bound(
   transformer: Transformer,
   start_oil: Celsius,
+  first_minutes: Minutes,
   ambients: [Ambient],
   loads: [Load],
+  first_end: Heat,
   hour: Size,
 ) {
-  require hour <= ambients.size, loads.size == ambients.size
+  require hour < ambients.size, loads.size == ambients.size
   require every at in 0..loads.size {
-    loads[at] <= allowed_load(transformer, start_oil, ambients, at)
+    loads[at] <= allowed_load(transformer, start_oil, first_minutes, ambients, at)
   }
 
+  require can_end_first_hour(
+    transformer,
+    start_oil,
+    first_minutes,
+    ambients[0],
+    loads[0],
+    first_end,
+  )
   claim is_no_hotter(
-    actual_heat(transformer, start_oil, ambients, loads, hour),
-    assumed_heat(transformer, start_oil, ambients, hour),
+    heat_after(transformer, first_end, ambients, loads, hour),
+    assumed_heat(transformer, start_oil, first_minutes, ambients, hour + 1),
   )
 
-  if hour > 0 {
-    assumed_heat_is_a_bound(transformer, start_oil, ambients, loads, hour - 1)
-    actual = actual_heat(transformer, start_oil, ambients, loads, hour - 1)
-    assumed = assumed_heat(transformer, start_oil, ambients, hour - 1)
-    ambient = ambients[hour - 1]
-    allowed = allowed_load(transformer, start_oil, ambients, hour - 1)
-    lighter_is_cooler(transformer, actual, assumed, ambient, loads[hour - 1], allowed)
-    lighter_is_cooler(transformer, actual, assumed, ambient, loads[hour - 1], transformer.max_load)
-    hottest_oil_is_a_bound(transformer, assumed, ambient, allowed, transformer.max_load)
+  assumed = assumed_heat(transformer, start_oil, first_minutes, ambients, hour)
+  later = ambients[hour + 1..]
+  if hour == 0 {
+    hour_is_bounded(transformer, assumed, assumed, ambients[0], later, first_minutes, loads[0])
+    hottest_heat_is_finite(transformer, assumed, ambients[0])
+    hottest = transformer.hottest_after(assumed, ambients[0])
+    first_end_is_bounded(
+      transformer,
+      start_oil,
+      first_minutes,
+      ambients[0],
+      loads[0],
+      first_end,
+      hottest,
+    )
+  } else {
+    assumed_heat_is_a_bound(
+      transformer,
+      start_oil,
+      first_minutes,
+      ambients,
+      loads,
+      first_end,
+      hour - 1,
+    )
+    actual = heat_after(transformer, first_end, ambients, loads, hour - 1)
+    hour_is_bounded(transformer, actual, assumed, ambients[hour], later, 60, loads[hour])
   }
 }
 
@@ -418,35 +619,83 @@ proof fn assumed_heat_is_a_bound(
 proof fn schedule_leaves_room(
   transformer: Transformer,
   start_oil: Celsius,
+  first_minutes: Minutes,
   ambients: [Ambient],
   loads: [Load],
+  first_end: Heat,
   hour: Size,
 ) {
   require hour < ambients.size, loads.size == ambients.size
   require every at in 0..loads.size {
-    loads[at] <= allowed_load(transformer, start_oil, ambients, at)
+    loads[at] <= allowed_load(transformer, start_oil, first_minutes, ambients, at)
   }
 
-  claim stays_within_limits(
+  require can_end_first_hour(
     transformer,
-    actual_heat(transformer, start_oil, ambients, loads, hour + 1),
-    ambients[hour + 1..],
-  ) or every at in 0..=hour { allowed_load(transformer, start_oil, ambients, at) == 0 }
+    start_oil,
+    first_minutes,
+    ambients[0],
+    loads[0],
+    first_end,
+  )
 
-  allowed = allowed_load(transformer, start_oil, ambients, hour)
+  spec end = heat_after(transformer, first_end, ambients, loads, hour)
+  claim ((hour == 0 or is_within_limits(transformer, end))
+      and stays_within_limits(transformer, end, ambients[hour + 1..]))
+    or every at in 0..=hour {
+      allowed_load(transformer, start_oil, first_minutes, ambients, at) == 0
+    }
+
+  allowed = allowed_load(transformer, start_oil, first_minutes, ambients, hour)
   if allowed > 0 {
-    assumed_heat_is_a_bound(transformer, start_oil, ambients, loads, hour)
-    assumed = assumed_heat(transformer, start_oil, ambients, hour)
-    actual = actual_heat(transformer, start_oil, ambients, loads, hour)
-    lighter_is_cooler(transformer, actual, assumed, ambients[hour], loads[hour], allowed)
+    assumed = assumed_heat(transformer, start_oil, first_minutes, ambients, hour)
+    if hour == 0 {
+      lighter_is_cooler(transformer, assumed, assumed, ambients[0], loads[0], allowed)
+      hour_is_finite(transformer, assumed, ambients[0], allowed)
+      fullest = transformer.after_hour(assumed, ambients[0], allowed)
+      first_end_is_bounded(
+        transformer,
+        start_oil,
+        first_minutes,
+        ambients[0],
+        loads[0],
+        first_end,
+        fullest,
+      )
+    } else {
+      assumed_heat_is_a_bound(
+        transformer,
+        start_oil,
+        first_minutes,
+        ambients,
+        loads,
+        first_end,
+        hour - 1,
+      )
+      actual = heat_after(transformer, first_end, ambients, loads, hour - 1)
+      lighter_is_cooler(transformer, actual, assumed, ambients[hour], loads[hour], allowed)
+    }
+
     cooler_stays_within_limits(
       transformer,
-      transformer.after_hour(actual, ambients[hour], loads[hour]),
-      transformer.after_hour(assumed, ambients[hour], allowed),
+      end,
+      heat_left(
+        assumed,
+        transformer.after_hour(assumed, ambients[hour], allowed),
+        minutes_in(hour, first_minutes),
+      ),
       ambients[hour + 1..],
       ambients[hour + 1..],
     )
   } else if hour > 0 {
-    schedule_leaves_room(transformer, start_oil, ambients, loads, hour - 1)
+    schedule_leaves_room(
+      transformer,
+      start_oil,
+      first_minutes,
+      ambients,
+      loads,
+      first_end,
+      hour - 1,
+    )
   }
 }
