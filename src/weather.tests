@@ -175,6 +175,20 @@ test "a back-off counts even if its body stalls or breaks off" {
   expect quiet_ms_after(response) >= 200_020
 }
 
+test "a reply whose headers are lost, or whose wait can't be read, gets a whole window" {
+  bytes = each(
+    "HTTP/1.1 429 X\r\nretry-after: 30\r\n",
+    "HTTP/1.1 429 X\r\nretry-after: 30\r\ncontent-length: 0\r\ncontent-length: 5\r\n\r\n",
+    "HTTP/1.1 302 X\r\nretry-after: 30\r\ncontent-length: 99\r\n\r\nslow",
+    "HTTP/1.1 500 X\r\nretry-after: 30 seconds\r\ncontent-length: 0\r\n\r\n",
+  )
+  expect 60_020 <= quiet_ms_after([test_peers.send(20, bytes), Step { action: :close }]) < 61_000
+}
+
+test "a failure that can't have asked for a back-off gets none" {
+  expect quiet_ms_after(each(reply(500), [Step { action: :close }])) < 1_000
+}
+
 test "a body that comes in pieces is read whole, but only until the timeout" {
   gap_ms = each(3_000, 6_000)
   run = fetch(1, script: _ => [
