@@ -185,6 +185,32 @@ test "a reply whose headers are lost, or whose wait can't be read, gets a whole 
   expect 60_020 <= quiet_ms_after([test_peers.send(20, bytes), Step { action: :close }]) < 61_000
 }
 
+type Status = Int where 200 <= it <= 599
+type WithinWindow = Int where 1 <= it <= 60
+type Flaw = no_flaw | two_lengths | bad_length | bad_chunks | too_many_headers | unit_on_wait
+
+test "however a reply is garbled or cut off after its Retry-After, a short back-off is kept" (
+  status: Status,
+  seconds: WithinWindow,
+  flaw: Flaw,
+  cut_after: u8?,
+) {
+  unit = if flaw is :unit_on_wait { "s" } else { "" }
+  rest: Text = match flaw {
+    :no_flaw | :unit_on_wait => "content-length: 4\r\n\r\nslow"
+    :two_lengths => "content-length: 4\r\ncontent-length: 5\r\n\r\nslow"
+    :bad_length => "content-length: four\r\n\r\nslow"
+    :bad_chunks => "transfer-encoding: chunked\r\n\r\nslow\r\n"
+    :too_many_headers => "x: y\r\n".repeat(1100) + "\r\n"
+  }
+
+  sent = if cut_after is some(size) { rest.first_bytes(Int(size)) } else { rest[..] }
+  bytes = "HTTP/1.1 {status} X\r\nretry-after: {seconds}{unit}\r\n{sent}"
+  response: List<Step> = [test_peers.send(20, bytes), Step { action: :close }]
+  run = fetch(2, script: n => if n == 0 { response } else { good_reply() })
+  expect run.arrivals[1].at_ms >= run.arrivals[0].at_ms + 20 + 1000 * seconds
+}
+
 test "a failure that can't have asked for a back-off gets none" {
   expect quiet_ms_after(each(reply(500), [Step { action: :close }])) < 1_000
 }
