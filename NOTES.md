@@ -39,10 +39,11 @@
 - One bad row in the list of sites, or an empty list, stops the run before any request.
 - Each request counts against the limit for `--window` plus `--timeout`, since it may arrive late.
   We assume that none arrives after its timeout, and can't obey a back-off that's sent after it.
-- A 429 or 503 with no readable `Retry-After` is a back-off of one window. If a reply has several
-  readable values, on their own lines or joined by commas, the longest counts. It counts at
-  any status, and even if the body breaks off, except a redirect's, whose headers are then lost.
-  A reply whose headers aren't valid HTTP counts as no reply, and asks for no back-off.
+- `Retry-After` counts at any status, and even if the body breaks off. If a reply has several
+  readable values, on their own lines or joined by commas, the longest counts.
+- With no readable value, these are a back-off of one window: a 429 or 503, a reply that has a
+  `Retry-After`, and one whose headers are lost. They're lost if they're cut off, ambiguous or too
+  many, or if a redirect's body breaks off. Headers that stall until the timeout count as no reply.
 - A back-off over `--max-back-off` ends the fetch, and the remaining sites are listed as not fetched.
 - A site is asked for again, after all the others, if it got no whole reply or a 408, 429 or 5xx.
   Any other status, or a whole reply that can't be read, is final. Redirects aren't followed.

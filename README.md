@@ -83,7 +83,7 @@ Proved, about requests:
 - Only one function reaches the network, and it waits for a turn from the rate limiter before its
   one call.
 - A reply's back-off is the longest wait that was read from it. If none was, it's one window after a
-  429 or 503.
+  429 or 503. That an unreadable wait or lost headers also get a window is only tested.
 - After each reply, the limiter is paused for that back-off before the next request. The back-off is
   also handed to the record for the next run, before the next request or the report.
 - Before the first request, the limiter is paused for the waits worked out from the last run's record.

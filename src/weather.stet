@@ -43,11 +43,14 @@ pub fn Server.new(url: Url, terms: Terms) -> Server {
 }
 
 // `headers` are there even if the body then broke off, since they may ask for a back-off.
-data Reply { outcome: web.SendResult, headers: web.Headers }
+data Reply { outcome: web.SendResult, headers: web.Headers, has_lost_headers: Bool = false }
 
 fn Reply.of(take outcome: web.SendResult) -> Reply {
-  headers = if outcome is :response(response) { copy response.headers } else { web.Headers {} }
-  Reply { outcome, headers }
+  if outcome is :response(response) { return Reply { outcome, headers: response.headers } }
+
+  // The server began a reply, but the client can't give us its headers.
+  has_lost_headers = outcome.status() is not none or outcome is :lost(:bad_headers)
+  Reply { outcome, headers: web.Headers {}, has_lost_headers }
 }
 
 fn Server.send_in_turn(self, site: Site, first_hour: Moment) -> Reply {
@@ -109,17 +112,25 @@ fn named_waits(headers: web.Headers, now: Moment) -> List<Duration> {
   header_values(headers, "retry-after").filter_map(value => wait_of(value, earliest))
 }
 
-// Returns the wait that a reply asks for. One that says "busy" and no more gets a whole window.
+fn Reply.may_want_back_off(self) -> Bool {
+  @outcome.status() is some(429 | 503) or @headers.has("retry-after") or @has_lost_headers
+}
+
+// Returns the wait that a reply asks for. If it may want one and names none, that's a whole window.
 fn requested_back_off(reply: Reply, now: Moment, window: Duration) -> Duration {
   claim every wait in named_waits(reply.headers, now) { wait <= result }
   claim if named_waits(reply.headers, now).is_empty() {
-    result == if reply.outcome.status() is some(429 | 503) { window } else { 0s }
+    result == if reply.may_want_back_off() { window } else { 0s }
   } else {
     named_waits(reply.headers, now).has(result)
   }
 
-  named_waits(reply.headers, now).max()
-    else if reply.outcome.status() is some(429 | 503) { window } else { 0s }
+  claim if named_waits(reply.headers, now).is_empty()
+      and reply.outcome.status() is some(429 | 503) {
+    result == window
+  }
+
+  named_waits(reply.headers, now).max() else if reply.may_want_back_off() { window } else { 0s }
 }
 
 fn answer_of(result: web.SendResult) -> Answer {
