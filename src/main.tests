@@ -18,6 +18,7 @@ shared type Weather {
   arrivals: List<Moment> = [],
   quiet_until: Moment = Moment.epoch(),
   back_offs: Map<Int, Duration> = Map(),  // by the number of the request, from 1
+  delay_ms: Int = 0,                      // before each reply
 }
 
 Weather is Peers {
@@ -27,8 +28,12 @@ Weather is Peers {
     expect request.at >= @quiet_until
 
     if @back_offs.get(@arrivals.size) is some(back_off) {
-      @quiet_until = request.at + back_off
-      return FakeResponse { status: 429, headers: [("retry-after", "{back_off.seconds()}")] }
+      @quiet_until = request.at + 1ms * @delay_ms + back_off
+      return FakeResponse {
+        status: 429,
+        headers: [("retry-after", "{back_off.seconds()}")],
+        delay_ms: @delay_ms,
+      }
     }
 
     first_hour = time.parse(request.query.get("from") else "")
@@ -36,7 +41,7 @@ Weather is Peers {
     match request.query.get("latitude") else "" {
       "20" => FakeResponse { status: 404 }
       "21" => readings_response(first_hour, 47)
-      else => readings_response(first_hour, 48)
+      else => FakeResponse { ..readings_response(first_hour, 48), delay_ms: @delay_ms }
     }
   }
 }
@@ -254,6 +259,17 @@ test "a back-off outlasts a run that is killed"
     process.signal(:kill)
     expect process.wait_for_exit(1s) is not none
     expect run_command(command).exit_code == 0 and Peers.arrivals.size == 6
+  })
+}
+
+test "a back-off that is on its way at Ctrl-C is kept by the next run"
+    with Peers = Weather { back_offs: Map.of_pairs([(1, 10m)]), delay_ms: 8_000 } {
+  with_sites(2, () => {
+    process = start_command(command)
+    wait(1s)
+    process.signal(:int)
+    expect process.wait_for_exit(10s) == 1
+    expect run_command(command).exit_code == 0
   })
 }
 
