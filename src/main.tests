@@ -273,6 +273,29 @@ test "a back-off that is on its way at Ctrl-C is kept by the next run"
   })
 }
 
+type ReplyMs = Int where 0 <= it <= 9_000
+type SignalMs = Int where 100 <= it <= 30_000
+type RequestNumber = Int where 1 <= it <= 3
+
+test "whenever a run is interrupted, every reply is used, and every back-off is kept" (
+  delay_ms: ReplyMs,
+  signal_ms: SignalMs,
+  throttled: RequestNumber,
+  is_term: Bool,
+) with Peers = Weather { back_offs: Map.of_pairs([(throttled, 10m)]), delay_ms } {
+  with_sites(3, () => {
+    process = start_command(command)
+    wait(1ms * signal_ms)
+    process.signal(if is_term { :term } else { :int })
+    expect process.wait_for_exit(10s) == 1
+
+    rated = min(Peers.arrivals.size, throttled - 1)
+    expect process.stdout()
+      .contains("\n{rated} rated, 0 incomplete, {3 - rated} not fetched\nStopped early")
+    expect run_command(command).exit_code == 0
+  })
+}
+
 test "a back-off that ended one run keeps the next from asking"
     with Peers = Weather { back_offs: Map.of_pairs([(2, each(1h, forever))]) } {
   with_sites(4, () => {
