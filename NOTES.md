@@ -47,5 +47,7 @@
 - A back-off over `--max-back-off` ends the fetch, and the remaining sites are listed as not fetched.
 - A site is asked for again, after all the others, if it got no whole reply or a 408, 429 or 5xx.
   Any other status, or a whole reply that can't be read, is final. Redirects aren't followed.
+- Ctrl-C and SIGTERM wait up to `--timeout` for a request that's on its way, since its reply may ask
+  for a back-off. A second one doesn't hurry it.
 - A second run is refused while one is going on, and so is a run whose pace.json is damaged. One
   record serves every `WEATHER_URL`.

@@ -23,7 +23,8 @@ Times are UTC, and the first hour is what's left of the one that the run starts 
 is allowed even if the earlier hours' were used in full, so the lowest can be held throughout.
 
 The exit code is 0 if every site has a table, 1 if some don't, 2 if the run couldn't start, and 3 if
-the report couldn't be written. Ctrl-C prints a report of the sites fetched so far.
+the report couldn't be written. Ctrl-C prints a report of the sites fetched so far, once any request
+on its way has ended.
 
 ## The list of sites
 A CSV file with all of these columns, as in examples/sites.csv. Temperatures are in °C.

@@ -9,6 +9,7 @@ import rate_limit
 import settings
 import sockets
 import system
+import tasks
 import time
 import ./report { Report }
 import ./sites
@@ -83,6 +84,14 @@ fn minutes_left_in_hour(now: Moment) -> thermal.Minutes {
   (start_of_hour(now) + 1h - now).seconds() / 60
 }
 
+// Cancels `work` at Ctrl-C or SIGTERM. It may take a timeout to stop, so further signals are
+// ignored, or an impatient one would lose the report.
+fn until_interrupted(work: fn() -> weather.Fetched) -> weather.Fetched {
+  sockets.receive_signals([:int, :term], signals => tasks.cancel_when(work, () => {
+    if signals.next() is not none { Log.line("stopping, once any request on its way has ended") }
+  }))
+}
+
 fn fetch(
   server: weather.Server,
   site_list: [sites.Site],
@@ -100,8 +109,8 @@ fn fetch(
   }
 
   // A fetch can take hours, so Ctrl-C still leads to a report of the sites that it has reached.
-  (fetched, _) = with Http = client.new_pool(quiet: true) {
-    sockets.until_signal([:int, :term], 5s, () => {
+  fetched = with Http = client.new_pool(quiet: true) {
+    until_interrupted(() => {
       server.fetch_all(site_list, first_hour, owed, back_off => turn.record_back_off(back_off))
     })
   }

@@ -28,7 +28,7 @@ Weather is Peers {
     expect request.at >= @quiet_until
 
     if @back_offs.get(@arrivals.size) is some(back_off) {
-      @quiet_until = request.at + 1ms * @delay_ms + back_off
+      @quiet_until = request.at + back_off
       return FakeResponse {
         status: 429,
         headers: [("retry-after", "{back_off.seconds()}")],
@@ -123,6 +123,20 @@ test "an interrupted run reports the sites that it has reached" {
     expect process.wait_for_exit(1s) == 1
     expect process.stdout().contains("5 rated, 0 incomplete, 3 not fetched\nStopped early")
     expect run_command(command).exit_code == 0
+  })
+}
+
+test "a second Ctrl-C doesn't lose the report, and a silent server holds it up for one timeout"
+    with Peers = Weather { delay_ms: 3_600_000 } {
+  with_sites(2, () => {
+    process = start_command(command)
+    for _ in 0..2 {
+      wait(1s)
+      process.signal(:int)
+    }
+
+    expect process.wait_for_exit(9s) == 1 and Peers.arrivals.size == 1
+    expect process.stdout().contains("0 rated, 0 incomplete, 2 not fetched\nStopped early")
   })
 }
 

@@ -5,6 +5,7 @@
 import json
 import rate_limit
 import system
+import tasks
 import time
 import web
 import ./ambient { Readings }
@@ -59,6 +60,11 @@ fn Server.send_in_turn(self, site: Site, first_hour: Moment) -> Reply {
 
   rate_limit.wait_for_turn(Pace)
 
+  // Any reply may ask for a back-off, so only its timeout can end a request that's on its way.
+  tasks.uncanceled(forever, () => @send(site, first_hour))
+}
+
+fn Server.send(self, site: Site, first_hour: Moment) -> Reply {
   // If a body breaks off, `send` drops the headers. `open` keeps those of a 2xx, and
   // `truncate_body` those of an error.
   var call = @api.open(
