@@ -37,3 +37,18 @@ test "an empty list and a repeated name are refused" {
   expect refusal(header) == "it lists no sites"
   expect refusal(site_list(2).replace("Site 1", "Site 0")) == `more than one site is named "Site 0"`
 }
+
+test "names that the report would print alike are refused" {
+  (first, second) = each(
+    ("Mill Lane", "Mill Lane\u{a0}"),
+    ("Mill Lane", "Mill\u{a0}Lane"),
+    ("Mill Lane", "Mill Lane\u{200e}"),
+    ("Caf\u{e9}", "Cafe\u{301}"),
+  )
+  list = site_list(2).replace("Site 0", first).replace("Site 1", second)
+  expect refusal(list).starts_with("more than one site is named")
+}
+
+test "names that differ in case or by an accent are different" {
+  expect refusal(site_list(2).replace("Site 1", each("SITE 0", "Sit\u{e9} 0"))) == "accepted"
+}
