@@ -37,6 +37,8 @@
 - Oil that is cooling gets only the whole minutes that are left of the first hour to do it in, so a
   run late in an hour can allow less in the next few.
 - One bad row in the list of sites, or an empty list, stops the run before any request.
+- Two names are the same if they differ only in spaces at their ends, invisible marks, or the form
+  of a character, such as a no-break space. Case counts.
 - Each request counts against the limit for `--window` plus `--timeout`, since it may arrive late.
   We assume that none arrives after its timeout, and can't obey a back-off that's sent after it.
 - `Retry-After` counts at any status, and even if the body breaks off. If a reply has several

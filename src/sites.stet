@@ -1,5 +1,6 @@
 // Reads the list of substations, which is a CSV file with a row for each.
 import csv
+import unicode
 import ./thermal { Celsius, LossRatio, OilMinutes, Rise, Transformer }
 
 pub type Mva = Decimal(3)
@@ -35,6 +36,12 @@ ListError is Shown {
   }
 }
 
+// Drops what a reader can't see: invisible marks, the kind of space, and how an accent was typed.
+fn visible_name(name: Str) -> Text {
+  visible = unicode.split_where(name, unicode.is_default_ignorable).join("")
+  unicode.trim(unicode.nfkc(visible))
+}
+
 pub fn parse(text: Str) -> List<Site> {
   sites = csv.decode<Site>(text, ',')
   if sites.is_empty() { fail ListError.no_sites }
@@ -42,7 +49,7 @@ pub fn parse(text: Str) -> List<Site> {
   // The report knows a site only by its name, so a planner could take one's table for the other's.
   var names = Set<Text>()
   for site in sites {
-    if not names.add(site.name.trim()) { fail ListError.repeated_name(site.name) }
+    if not names.add(visible_name(site.name)) { fail ListError.repeated_name(site.name) }
   }
 
   sites
