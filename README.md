@@ -79,21 +79,24 @@ Proved, about the figures:
 - The rises that a load heads for are those of the equations above, to a millionth of a degree.
 
 These start from the decoded readings and ratings, and stop at each site's rows, before any text.
+That each of a site's columns reaches its place in the model is only tested.
 
 Proved, about requests:
 - Only one function reaches the network, and it waits for a turn from the rate limiter before its
-  one call.
+  one call. That the HTTP client makes just one request of that call is only tested.
 - A reply's back-off is the longest wait that was read from it. If none was, it's one window after a
   429 or 503. That an unreadable wait or lost headers also get a window is only tested.
 - After each reply, the limiter is paused for that back-off before the next request. The back-off is
   also handed to the record for the next run, before the next request or the report.
 - Before the first request, the limiter is paused for the waits worked out from the last run's record.
+  A back-off that's handed to the record extends it, and never shortens it.
 
-These stop at the calls to the limiter and to the record, and say nothing of when a request arrives.
+These stop at the calls to the limiter and at the record in memory, and say nothing of when a request
+arrives. That the options on the command line reach the limiter is only tested.
 
 Only tested:
 - That the server's limit and back-offs are really kept: against a scripted server, across runs that
-  are killed or overlap, and with 600 sites on a real socket. That includes reading the waits from
+  are interrupted, are killed or overlap, and with 600 sites on a real socket. That includes reading the waits from
   a reply's headers, and saving the record. If that save fails, the run warns and goes on.
 - That the model steps through an hour by the time constants above, and stays within the limits
   between the ends of hours. It's compared with a minute-by-minute version, on drawn transformers

@@ -57,6 +57,14 @@ fn read_record(file: Path) -> Record {
 }
 
 pub fn begin(folder: Path, cool_down: Duration) -> Turn {
+  // What this run owes is worked out from the saved record, and it passes that back-off on.
+  claim if succeeds {
+    any read_record(_) returned saved {
+      result.record.back_off_until == saved.back_off_until
+        and any Clock.now() returned now { result.owed == saved.owed(now, cool_down) }
+    }
+  }
+
   io.make_private_folders(folder)
   lock = io.lock("{folder}/", wait: 0s) catch io.Error { reason: :busy, .. } {
     fail TurnError.another_run
@@ -70,6 +78,12 @@ pub fn begin(folder: Path, cool_down: Duration) -> Turn {
 }
 
 pub fn Turn.record_back_off(edit self, back_off: Duration) {
+  // The record then covers this back-off, as well as any earlier one.
+  claim @record.back_off_until >= old @record.back_off_until
+  claim any Clock.now() returned now {
+    @record.back_off_until >= min(now + back_off, Moment.from_ms(time.max_millis))
+  }
+
   // The file can't hold a year after 9999.
   until = min(Clock.now() + back_off, Moment.from_ms(time.max_millis))
   @record.back_off_until = max(@record.back_off_until, until)

@@ -57,6 +57,7 @@ fn Reply.of(take outcome: web.SendResult) -> Reply {
 fn Server.send_in_turn(self, site: Site, first_hour: Moment) -> Reply {
   claim before web.Client.open(_, _, _, _) { rate_limit.wait_for_turn returned _ }
   claim web.Client.open.calls.size <= 1
+  claim never uses network except [web.Client.open, web.Call.next, web.Http.close]
 
   rate_limit.wait_for_turn(Pace)
 
