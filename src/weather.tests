@@ -290,8 +290,9 @@ test "whatever the server does, its limit and its back-offs are kept" (
   for at in 0..run.arrivals.size - 1 {
     :throttled(seconds) = moods[at % 12] else continue
 
-    // No program can obey a reply that is sent after it has hung up. Sending takes 1 ms.
-    if delays_of_arrivals.get(at) is some(delay) and delay + 1 + 500 >= 10_000 { continue }
+    // No program can obey a reply that reaches it after it has hung up. On the simulated network,
+    // sending the request and reading the reply take under 20 ms.
+    if delays_of_arrivals.get(at) is some(delay) and delay + 20 + 500 >= 10_000 { continue }
     expect run.arrivals[at + 1].at_ms >= run.arrivals[at].at_ms + 500 + 1000 * Int(seconds)
   }
 }
