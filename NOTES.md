@@ -9,10 +9,25 @@
 - **What is the weather server's API?** SPEC.md names none, so README.md defines one, with one
   request for each site. The server's stated limit is given on the command line.
 - **When is an hour missing?** We say when it has neither a forecast nor an observation, since
-  future hours can't have an observation, and a server may drop the forecast for a past one.
+  future hours can't have an observation, and a server may drop the forecast for a past one. So an
+  hour with no forecast is rated on one observation, even if it's from that hour's first minute.
+  Requiring a forecast for every hour that isn't over would be stricter.
 - **What if no table can keep rule 3?** The oil may start over its limit, or the air may be so hot
   that it passes a limit without ever carrying a load. Such a site still gets a table, which allows
-  0% from the first hour until the heat has passed, and the report gives no other warning.
+  0% from the first hour until the heat has passed, and the report gives no other warning. It could
+  instead be listed at the top, with exit code 1.
+- **Which cooling do the transformers have?** We use the exponents for directed oil flow. With
+  natural cooling, a load under 100% runs hotter than the model says, so such a row can allow a
+  little too much. A column for the kind of cooling would mend that.
+- **When should the 48 hours begin?** They begin with the hour that the run starts in, so after a
+  two-hour fetch the first rows are already past. They could begin at a time that the planner gives.
+- **What about a back-off that we can't learn or keep?** Rule 5 is broken in three cases:
+  - The reply comes after `--timeout`, or the run is killed before it's recorded. We could back off
+    after every timeout, which would slow a run on a poor network.
+  - The wait is unreadable or its headers are lost, and it's longer than the one window that we
+    give it. We could end the fetch instead.
+  - pace.json can't be saved. The run warns and obeys the back-off, but the next one may not. We
+    could keep the run alive until the back-off ends, so that it holds the next one off.
 
 ## Rules that must always hold
 1. The ambient temperature used for an hour is never below its forecast or its observation.
@@ -52,4 +67,5 @@
 - Ctrl-C and SIGTERM wait up to `--timeout` for a request that's on its way, since its reply may ask
   for a back-off. A second one doesn't hurry it.
 - A second run is refused while one is going on, and so is a run whose pace.json is damaged. One
-  record serves every `WEATHER_URL`.
+  record serves every `WEATHER_URL`, and a back-off in it lasts however long it is, until the file
+  is removed.
