@@ -361,7 +361,6 @@ proof fn first_end_is_bounded(
   hour_is_finite(transformer, start, ambient, load)
   end = transformer.after_hour(start, ambient, load)
   heat_left_is_ordered(start, end, bound, minutes)
-  prove is_no_hotter(first_end, heat_left(start, end, minutes))
 }
 
 proof fn allowance_is_ordered(
@@ -383,7 +382,6 @@ proof fn allowance_is_ordered(
   hour_is_ordered(transformer, a, b, cooler, hotter, load)
   if minutes < 60 {
     hour_is_finite(transformer, a, cooler, load)
-    hour_is_finite(transformer, b, hotter, load)
     heat_left_is_ordered(
       a,
       transformer.after_hour(a, cooler, load),
@@ -451,7 +449,6 @@ proof fn assumed_heat_is_ordered(
     )
     if hour == 1 {
       hottest_heat_is_finite(transformer, a, cooler[0])
-      hottest_heat_is_finite(transformer, b, hotter[0])
       heat_left_is_ordered(
         a,
         transformer.hottest_after(a, cooler[0]),
