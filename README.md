@@ -91,13 +91,14 @@ Proved, about requests:
 - Before the first request, the limiter is paused for the waits worked out from the last run's record.
   A back-off that's handed to the record extends it, and never shortens it.
 
-These stop at the calls to the limiter and at the record in memory, and say nothing of when a request
-arrives. That the options on the command line reach the limiter is only tested.
+These stop at the calls to the limiter and at the record in memory, and say nothing of when a
+request arrives. That the options on the command line reach the limiter is only tested.
 
 Only tested:
 - That the server's limit and back-offs are really kept: against a scripted server, across runs that
-  are interrupted, are killed or overlap, and with 600 sites on a real socket. That includes reading the waits from
-  a reply's headers, and saving the record. If that save fails, the run warns and goes on.
+  are interrupted, are killed or overlap, and with 600 sites on a real socket. That includes reading
+  the waits from a reply's headers, and saving the record. If that save fails, the run warns and
+  goes on.
 - That the model steps through an hour by the time constants above, and stays within the limits
   between the ends of hours. It's compared with a minute-by-minute version, on drawn transformers
   that start at any minute. Reading that minute from the clock is only tested too.
