@@ -1,44 +1,37 @@
 # Notes
 
 ## Open questions
-- **What is an hour's allowable load?** SPEC.md doesn't say what the transformer carried before
-  that hour. We assume the worst: that every earlier hour ended as hot as its limits allow, which is
-  a little hotter than its allowance leaves it. So the whole table can be followed as a schedule,
-  and its lowest hour is the 48-hour allowance. That is usually a few percent under what a
-  transformer could carry if it never went higher in the cool hours, and now and then over ten.
-- **What is the weather server's API?** SPEC.md names none, so README.md defines one, with one
-  request for each site. The server's stated limit is given on the command line.
-- **When is an hour missing?** We say when it has neither a forecast nor an observation, since
-  future hours can't have an observation, and a server may drop the forecast for a past one. So an
-  hour with no forecast is rated on one observation, even if it's from that hour's first minute.
-  Requiring a forecast for every hour that isn't over would be stricter.
-- **What if no table can keep rule 3?** The oil may start over its limit, or the air may be so hot
-  that it passes a limit without ever carrying a load. Such a site still gets a table, which allows
-  0% from the first hour until the heat has passed, and the report gives no other warning. It could
-  instead be listed at the top, with exit code 1.
-- **Which cooling do the transformers have?** We use the exponents for directed oil flow. With
-  natural cooling, a load under 100% runs hotter than the model says, so such a row can allow a
-  little too much. A column for the kind of cooling would mend that.
-- **When should the 48 hours begin?** They begin with the hour that the run starts in, so after a
-  two-hour fetch the first rows are already past. They could begin at a time that the planner gives.
-- **What about a back-off that we can't learn or keep?** Rule 5 is broken in three cases:
-  - The reply comes after `--timeout`, or the run is killed before it's recorded. We could back off
-    after every timeout, which would slow a run on a poor network.
-  - The wait is unreadable or its headers are lost, and it's longer than the one window that we
-    give it. We could end the fetch instead.
-  - pace.json can't be saved. The run warns and obeys the back-off, but the next one may not. We
-    could keep the run alive until the back-off ends, so that it holds the next one off.
+None.
 
 ## Rules that must always hold
 1. The ambient temperature used for an hour is never below its forecast or its observation.
 2. At the same starting temperatures, a hotter ambient never gives a larger allowable load.
 3. A transformer that stays within its table never passes its oil or hot-spot limit.
 4. The weather server never receives more requests in any window than its stated limit.
-5. No request goes out during a back-off that the server asked for.
+5. No request goes out during a back-off that the server asked for. This has three limits, which are
+   the back-offs that can't be learned or kept:
+   - The reply comes after `--timeout`, or the run is killed before it's recorded.
+   - The wait is unreadable or its headers are lost, and it's longer than the one window that it gets.
+   - pace.json can't be saved. The run warns and obeys the back-off, but the next one may not.
 6. A site with missing hours is reported as incomplete, and never filled with defaults.
 7. Every site is in the report, either with a table or with the reason that it has none.
+8. A site that has a table and isn't listed as too hot never has its oil over its ceiling while it
+   keeps to that table, from the start of the run. The ceiling is the lower of its two limits.
 
 ## Other rules
+- A site is too hot if its oil starts over the ceiling, whether or not it has a table. One with a
+  table is also too hot if, with no load from the start, its oil would end an hour over the ceiling.
+  If both hold, the first is given. Oil exactly at the ceiling isn't over it, and the heat that the
+  winding is assumed to start with is no reason.
+- Sites that are too hot are listed before every other section, and make the exit code 1. That
+  changes no site's figures, and takes no site out of another section.
+- An hour's allowance assumes that the earlier hours were used in full: that each ended as hot as its
+  limits allow. So the whole table can be followed, and its lowest hour is the 48-hour allowance.
+- The model is for directed oil flow, so a figure under 100% can be a little high for a naturally
+  cooled transformer.
+- The weather server's API is the one in README.md.
+- The 48 hours begin with the hour that the run starts in, even if the fetch ends hours later.
+- An hour is missing only if it has neither a forecast nor an observation.
 - A reading counts for the hour that its time falls in, and one with a null temperature is ignored.
 - A reading with no `celsius` field, or a temperature outside -90 to 70 °C, makes the whole reply
   unreadable, so that site is not fetched.
@@ -49,8 +42,9 @@
 - The winding is taken to start no hotter than `max_load_percent` would make it. If that and the
   starting oil put the hot spot over its limit, it takes some minutes to cool, which may run into
   the second hour.
-- Oil that is cooling gets only the whole minutes that are left of the first hour to do it in, so a
-  run late in an hour can allow less in the next few.
+- Oil that is cooling gets only the whole minutes that were left of the first hour when the run
+  started, and oil that is warming gets the whole hour. That goes for the table and for the warning,
+  so a run late in an hour can allow less in the next few.
 - One bad row in the list of sites, or an empty list, stops the run before any request.
 - Two names are the same if they differ only in spaces at their ends, invisible marks, or the form
   of a character, such as a no-break space. Case counts.
