@@ -42,6 +42,15 @@ claim before Report.new(listed, fetched, first_hour, _) {
   }
 }
 
+// The first hour and the minutes left of it come from the run's first look at the clock, since a
+// fetch can take hours.
+claim before Report.new(_, _, first_hour, first_minutes) {
+  Clock.now.calls.first() is some(call)
+    and call.result is some(started)
+    and first_hour == start_of_hour(started)
+    and first_minutes == minutes_left_in_hour(started)
+}
+
 // Prints each substation's allowable load for the next 48 hours. Set WEATHER_URL to the server.
 data Options {
   sites: cli.File,           // the substations and their ratings, as CSV

@@ -256,6 +256,52 @@ test "each table has its own site's weather and ratings, whichever requests fail
   })
 }
 
+// ## Hot oil
+
+// The site at latitude n gets the nth of these forecasts, or a 404 if that is empty.
+shared type Forecasts { by_site: List<List<thermal.Ambient>> }
+
+Forecasts is Peers {
+  fn respond(edit self, request: PeerRequest) -> FakeResponse {
+    first_hour = time.parse(request.query.get("from") else "") else panic("there is a time")
+    latitude = (request.query.get("latitude") else "").to_int() else panic("there is a place")
+    hours = @by_site[latitude]
+    if hours.is_empty() { return FakeResponse { status: 404 } }
+
+    forecast =
+      List.filled_by(hours.size, at => Reading { time: first_hour + 1h * at, celsius: hours[at] })
+    FakeResponse { body: json.encode(Readings { forecast, observations: [] }) }
+  }
+}
+
+fn air_at(celsius: thermal.Ambient, hours: Size = 48) -> List<thermal.Ambient> {
+  List.filled(hours, celsius)
+}
+
+// Lists sites A, B and C, with Mill Lane's ratings unless other limits are given.
+fn write_sites(start_oils: [F64], oil_limit: F64 = 110.0, hot_spot_limit: F64 = 140.0) {
+  var text: Text = samples.header
+  for at, start_oil in start_oils {
+    name = ["A", "B", "C"][at]
+    text.add("{name},{at},-3.18,40,55,25,4,180,{oil_limit},{hot_spot_limit},150,{start_oil}\n")
+  }
+
+  write_file("sites.csv", text)
+}
+
+test "the minutes left are those at the start of the run, however long the fetch takes"
+    with Peers = Forecasts { by_site: [air_at(30.0), air_at(30.0)] } {
+  with_sites(0, () => {
+    write_sites([115.0, 115.0])
+    wait(59m)
+    report = run_command("sites.csv --limit 1").stdout
+    expect time.time_of_day(Clock.now()).hour == 10
+    expect report.count("\n2027-03-01 09:00     30.0  forecast    0%") == 2
+    expect report.count("\n2027-03-01 10:00     30.0  forecast    0%") == 2
+    expect report.count("\n2027-03-01 11:00     30.0  forecast  111%") == 2
+  })
+}
+
 // ## One run after another
 
 test "a second run leaves room for the first one's requests" {
