@@ -139,7 +139,7 @@ fn run(options: Options) -> u8 {
 
   outcome = Report.new(site_list, fetched, first_hour, minutes_left_in_hour(started))
   io.write_stdout(outcome.text()) catch e { fail Failure.output_lost("the report was lost: {e}") }
-  if outcome.has_every_table() { 0 } else { 1 }
+  if outcome.has_every_table() and not outcome.has_hot_site() { 0 } else { 1 }
 }
 
 fn report_error(exit_code: u8, message: Str) -> u8 {

@@ -289,6 +289,106 @@ fn write_sites(start_oils: [F64], oil_limit: F64 = 110.0, hot_spot_limit: F64 = 
   write_file("sites.csv", text)
 }
 
+// The report from its line of counts to the summary, or to its end if there are no tables.
+fn warnings(run: CommandResult) -> Text {
+  (_, some(rest)) = run.stdout.cut('\n') else panic("there is a title")
+  rest.cut_text("\nAllowance for all hours\n").0
+}
+
+test "a site whose oil starts over its limit is listed first, and keeps its table"
+    with Peers = Forecasts { by_site: [air_at(30.0), air_at(30.0)] } {
+  with_sites(0, () => {
+    write_sites([60.0, 118.0])
+    run = run_command(command)
+    expect run.exit_code == 1 and warnings(run) == """
+      2 rated, 0 incomplete, 0 not fetched, 1 too hot
+
+      Too hot
+      B  oil starts at 118.0, over 110.0
+
+      """
+    (_, some(b_table)) = run.stdout.cut_text("\nB: 0% of 40 MVA") else panic("B has a table")
+    expect b_table.contains("\n2027-03-01 09:00     30.0  forecast    0%")
+  })
+}
+
+test "neither oil at the ceiling nor the winding's assumed heat is too hot"
+    with Peers = Forecasts { by_site: [air_at(30.0), air_at(30.0)] } {
+  with_sites(0, () => {
+    write_sites([110.0, 100.0])
+    run = run_command(command)
+    expect run.exit_code == 0 and warnings(run) == "2 rated, 0 incomplete, 0 not fetched\n"
+  })
+}
+
+test "a site with no table can be too hot, and is then in both sections"
+    with Peers = Forecasts { by_site: [[], air_at(30.0, 47), air_at(30.0, 47)] } {
+  with_sites(0, () => {
+    write_sites([118.25, 111.0, 60.0])
+    run = run_command(command)
+    expect run.exit_code == 1 and warnings(run) == """
+      0 rated, 2 incomplete, 1 not fetched, 2 too hot
+
+      Too hot
+      A  oil starts at 118.25, over 110.0
+      B  oil starts at 111.0, over 110.0
+
+      Not fetched
+      A  the server answered with status 404
+
+      Incomplete
+      B  1 hour missing: 2027-03-03 08:00
+      C  1 hour missing: 2027-03-03 08:00
+
+      """
+  })
+}
+
+test "a run that stops early warns of a hot site that it didn't reach"
+    with Peers = Forecasts { by_site: [air_at(30.0), air_at(30.0)] } {
+  with_sites(0, () => {
+    write_sites([60.0, 110.001])
+    process = start_command("sites.csv --limit 1")
+    wait(30s)
+    process.signal(:int)
+    expect process.wait_for_exit(1s) == 1
+    expect process.stdout().contains("""
+      1 rated, 0 incomplete, 1 not fetched, 1 too hot
+      Stopped early: the run was interrupted
+
+      Too hot
+      B  oil starts at 110.001, over 110.0
+
+      Not fetched
+      """)
+  })
+}
+
+test "the ceiling is the hot spot's limit if that is the lower"
+    with Peers = Forecasts { by_site: [air_at(30.0)] } {
+  with_sites(0, () => {
+    write_sites([112.0], oil_limit: 140.0, hot_spot_limit: 110.0)
+    run = run_command(command)
+    expect run.exit_code == 1
+    expect run.stdout.contains("\nToo hot\nA  oil starts at 112.0, over 110.0\n\n")
+  })
+}
+
+test "a run that can't start gives no warning" {
+  with_sites(0, () => {
+    write_sites([118.0])
+    (arguments, mistake) = each(
+      ("sites.csv", "--limit"),
+      ("sites.csv --limit 0", "--limit"),
+      ("sites.csv --limit 5 --window 0s", "--window"),
+      ("--limit 5", "SITES"),
+    )
+    run = run_command(arguments)
+    expect run.exit_code == 2 and run.stdout == "" and run.stderr.contains(mistake)
+    expect not run.stderr.contains("oil starts")
+  })
+}
+
 test "the minutes left are those at the start of the run, however long the fetch takes"
     with Peers = Forecasts { by_site: [air_at(30.0), air_at(30.0)] } {
   with_sites(0, () => {

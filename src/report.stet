@@ -4,12 +4,16 @@ import time
 import unicode
 import ./ambient
 import ./sites { Site }
-import ./thermal { Allowance, Ambient, Minutes }
+import ./thermal { Allowance, Celsius, Minutes }
 import ./weather
 
 data Row { hour: ambient.Hour, allowance: Allowance }
 type Outcome = rated(List<Row>) | incomplete(missing: List<Moment>) | not_fetched(reason: Text)
-data Entry { site: Site, outcome: Outcome }
+
+// Why a site is too hot.
+type Overheating = at_start
+
+data Entry { site: Site, outcome: Outcome, overheating: Overheating? }
 
 pub type Report { first_hour: Moment, entries: List<Entry>, stop: weather.Stop? }
 
@@ -53,6 +57,10 @@ fn rate(site: Site, hours: [ambient.Hour], first_minutes: Minutes) -> List<Row> 
   List.filled_by(hours.size, at => Row { hour: hours[at], allowance: allowances[at] })
 }
 
+fn overheating_of(site: Site) -> Overheating? {
+  if site.start_oil_c > site.transformer().oil_ceiling() { :at_start } else { none }
+}
+
 // `first_minutes` is how much of the first hour was left when the run started.
 pub fn Report.new(
   sites: [Site],
@@ -73,6 +81,7 @@ pub fn Report.new(
   entries = List.filled_by(sites.size, at => Entry {
     site: sites[at],
     outcome: outcome_of(sites[at], fetched.answers[at], first_hour, first_minutes),
+    overheating: overheating_of(sites[at]),
   })
 
   Report { first_hour, entries, stop: fetched.stop }
@@ -80,12 +89,18 @@ pub fn Report.new(
 
 pub fn Report.has_every_table(self) -> Bool { @entries.all(entry => entry.outcome is :rated(_)) }
 
+pub fn Report.has_hot_site(self) -> Bool { @entries.any(entry => entry.overheating is not none) }
+
 // What needs attention comes first, then a line for each site, and then the tables.
 pub fn Report.text(self) -> Text {
-  var unfetched = List<List<Text>>(), incomplete = List<List<Text>>()
+  var too_hot = List<List<Text>>(), unfetched = List<List<Text>>(), incomplete = List<List<Text>>()
   var summary = List<List<Text>>(), tables = ""
   for entry in @entries {
     site = entry.site
+    if entry.overheating is some(overheating) {
+      too_hot.push([site.name, overheating_text(site, overheating)])
+    }
+
     match entry.outcome {
       :not_fetched(reason) => unfetched.push([site.name, reason])
       :incomplete(missing) => incomplete.push([site.name, missing_text(missing)])
@@ -99,8 +114,10 @@ pub fn Report.text(self) -> Text {
   }
 
   var text = "Allowable load for the {ambient.hour_count} hours from {hour_text(@first_hour)} UTC\n"
-  text.add("{summary.size} rated, {incomplete.size} incomplete, {unfetched.size} not fetched\n")
+  text.add("{summary.size} rated, {incomplete.size} incomplete, {unfetched.size} not fetched")
+  text.add(if too_hot.is_empty() { "\n" } else { ", {too_hot.size} too hot\n" })
   if @stop is some(stop) { text.add("Stopped early: {stop_text(stop)}\n") }
+  if not too_hot.is_empty() { text.add(section("Too hot", too_hot, [])) }
   if not unfetched.is_empty() { text.add(section("Not fetched", unfetched, [])) }
   if not incomplete.is_empty() { text.add(section("Incomplete", incomplete, [])) }
   if not summary.is_empty() {
@@ -157,10 +174,18 @@ fn hour_text(start: Moment) -> Text {
   "{time.date(start)} {time.time_of_day(start).hour.zero_pad(2)}:00"
 }
 
-// This never rounds, so an ambient can't appear to be below its forecast.
-fn celsius_text(celsius: Ambient) -> Text {
+// This never rounds, so an ambient can't appear to be below its forecast, or hot oil at its
+// ceiling.
+fn celsius_text(celsius: Celsius) -> Text {
   short = celsius.to_fixed(1)
   if short.to_float() is some(shown) and shown == celsius { short } else { "{celsius}" }
+}
+
+fn overheating_text(site: Site, overheating: Overheating) -> Text {
+  ceiling = celsius_text(site.transformer().oil_ceiling())
+  match overheating {
+    :at_start => "oil starts at {celsius_text(site.start_oil_c)}, over {ceiling}"
+  }
 }
 
 // Hours that follow each other are shown as one range.

@@ -98,6 +98,6 @@ test "a load at or under the nameplate is no overload" {
   expect cells[1] == "none"
 }
 
-test "an ambient is shown exactly" (celsius: Ambient) {
+test "a temperature is shown exactly" (celsius: Celsius) {
   expect celsius_text(celsius).to_float() == celsius
 }

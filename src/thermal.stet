@@ -65,6 +65,9 @@ pub table Limit | label: Str {
 
 pub fn oil_lag(time_constant: OilMinutes) -> Lag { (-60.0 / F64(time_constant)).exp() }
 
+// The hot spot is never cooler than the oil, so both limits bound the oil.
+pub fn Transformer.oil_ceiling(self) -> Celsius { min(@oil_limit, @hot_spot_limit) }
+
 // Returns the rises that this load would reach if it were held for ever.
 fn Transformer.settled_rises(self, load: Load) -> Heat {
   claim -1000.0 <= result.oil <= 1000.0 and 0.0 <= result.winding <= 1000.0
