@@ -374,6 +374,63 @@ test "the ceiling is the hot spot's limit if that is the lower"
   })
 }
 
+// With no load, the oil ends hour 22:00 at 49.4 and hour 23:00 at 51.3.
+test "a site that the air alone would overheat is listed, with the first such hour"
+    with Peers = Forecasts { by_site: [air_at(20.0, 10) + air_at(45.0, 38)] } {
+  with_sites(0, () => {
+    write_sites([30.0], oil_limit: 50.0)
+    run = run_command(command)
+    expect run.exit_code == 1 and warnings(run) == """
+      1 rated, 0 incomplete, 0 not fetched, 1 too hot
+
+      Too hot
+      A  with no load, oil passes 50.0 in hour 2027-03-01 23:00
+
+      """
+  })
+}
+
+// With no load, the oil peaks at 46.8.
+test "a short hot spell isn't too hot, though it allows no load"
+    with Peers = Forecasts { by_site: [air_at(20.0, 10) + air_at(45.0, 3) + air_at(20.0, 35)] } {
+  with_sites(0, () => {
+    write_sites([30.0], oil_limit: 50.0)
+    run = run_command(command)
+    expect run.exit_code == 0 and warnings(run) == "1 rated, 0 incomplete, 0 not fetched\n"
+    expect run.stdout.contains("forecast    0%")
+  })
+}
+
+test "hot air is no reason for a site with no table, or for one whose oil starts too hot"
+    with Peers = Forecasts { by_site: [air_at(45.0, 47), air_at(45.0)] } {
+  with_sites(0, () => {
+    write_sites([30.0, 51.0], oil_limit: 50.0)
+    expect warnings(run_command(command)) == """
+      1 rated, 1 incomplete, 0 not fetched, 1 too hot
+
+      Too hot
+      B  oil starts at 51.0, over 50.0
+
+      Incomplete
+      A  1 hour missing: 2027-03-03 08:00
+
+      """
+  })
+}
+
+// By hand: an hour at 20 cools the oil from 49 to 43.9, and the next at 45 leaves it at 47.3. After
+// one minute's cooling, that hour leaves it at 50.9.
+test "the warning counts only on the cooling that the first hour has time for"
+    with Peers = Forecasts { by_site: [air_at(20.0, 1) + air_at(45.0, 1) + air_at(20.0, 46)] } {
+  (gone, is_listed) = each((0m, false), (59m, true))
+  with_sites(0, () => {
+    write_sites([49.0], oil_limit: 50.0)
+    wait(gone)
+    report = run_command(command).stdout
+    expect report.contains("A  with no load, oil passes 50.0 in hour 2027-03-01 10:00") == is_listed
+  })
+}
+
 test "a run that can't start gives no warning" {
   with_sites(0, () => {
     write_sites([118.0])

@@ -4,15 +4,11 @@ import time
 import unicode
 import ./ambient
 import ./sites { Site }
-import ./thermal { Allowance, Celsius, Minutes }
+import ./thermal { Allowance, Ambient, Celsius, Minutes, Overheating }
 import ./weather
 
 data Row { hour: ambient.Hour, allowance: Allowance }
 type Outcome = rated(List<Row>) | incomplete(missing: List<Moment>) | not_fetched(reason: Text)
-
-// Why a site is too hot.
-type Overheating = at_start
-
 data Entry { site: Site, outcome: Outcome, overheating: Overheating? }
 
 pub type Report { first_hour: Moment, entries: List<Entry>, stop: weather.Stop? }
@@ -57,8 +53,15 @@ fn rate(site: Site, hours: [ambient.Hour], first_minutes: Minutes) -> List<Row> 
   List.filled_by(hours.size, at => Row { hour: hours[at], allowance: allowances[at] })
 }
 
-fn overheating_of(site: Site) -> Overheating? {
-  if site.start_oil_c > site.transformer().oil_ceiling() { :at_start } else { none }
+// A site with no table is judged by its starting oil alone.
+fn overheating_of(site: Site, outcome: Outcome, first_minutes: Minutes) -> Overheating? {
+  ambients: List<Ambient> = if outcome is :rated(rows) {
+    rows.map(row => row.hour.celsius)
+  } else {
+    []
+  }
+
+  site.transformer().overheating(site.start_oil_c, first_minutes, ambients)
 }
 
 // `first_minutes` is how much of the first hour was left when the run started.
@@ -78,10 +81,11 @@ pub fn Report.new(
       )
   }
 
-  entries = List.filled_by(sites.size, at => Entry {
-    site: sites[at],
-    outcome: outcome_of(sites[at], fetched.answers[at], first_hour, first_minutes),
-    overheating: overheating_of(sites[at]),
+  entries = List.filled_by(sites.size, at => {
+    site = sites[at]
+    outcome = outcome_of(site, fetched.answers[at], first_hour, first_minutes)
+    overheating = overheating_of(site, outcome, first_minutes)
+    Entry { site, outcome, overheating }
   })
 
   Report { first_hour, entries, stop: fetched.stop }
@@ -98,7 +102,7 @@ pub fn Report.text(self) -> Text {
   for entry in @entries {
     site = entry.site
     if entry.overheating is some(overheating) {
-      too_hot.push([site.name, overheating_text(site, overheating)])
+      too_hot.push([site.name, overheating_text(site, overheating, @first_hour)])
     }
 
     match entry.outcome {
@@ -181,10 +185,12 @@ fn celsius_text(celsius: Celsius) -> Text {
   if short.to_float() is some(shown) and shown == celsius { short } else { "{celsius}" }
 }
 
-fn overheating_text(site: Site, overheating: Overheating) -> Text {
+fn overheating_text(site: Site, overheating: Overheating, first_hour: Moment) -> Text {
   ceiling = celsius_text(site.transformer().oil_ceiling())
   match overheating {
     :at_start => "oil starts at {celsius_text(site.start_oil_c)}, over {ceiling}"
+    :with_no_load(hour) =>
+      "with no load, oil passes {ceiling} in hour {hour_text(first_hour + 1h * hour)}"
   }
 }
 

@@ -240,6 +240,32 @@ pub fn Transformer.schedule(
   allowances
 }
 
+// Why a transformer is too hot, whatever its schedule allows.
+pub type Overheating = at_start | with_no_load(hour: Size)
+
+// Says whether the oil starts over its ceiling, or else the first hour that it would end over it
+// with no load. The parameters are those of `schedule`.
+pub fn Transformer.overheating(
+  self,
+  start_oil: Celsius,
+  first_minutes: Minutes,
+  ambients: [Ambient],
+) -> Overheating? {
+  ceiling = @oil_ceiling()
+  if start_oil > ceiling { return :at_start }
+
+  var heat = @starting_heat(start_oil)
+  for hour, ambient in ambients {
+    heat = heat_left(heat, @after_hour(heat, ambient, 0), minutes_in(hour, first_minutes))
+
+    // Oil that heads for exactly the ceiling never passes it, though rounding may say that it has.
+    is_heading_over = ambient + @settled_rises(0).oil > ceiling
+    if heat.oil > ceiling and is_heading_over { return :with_no_load(hour) }
+  }
+
+  none
+}
+
 // Returns the position of the lowest allowance, which is one that can be held through every hour.
 // The earliest wins a tie.
 pub fn limiting_hour(allowances: [Allowance]) -> Size {

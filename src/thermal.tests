@@ -178,8 +178,8 @@ fn realistic(seed: u64) -> Drawn {
   }
 }
 
-fn Drawn.schedule(self, first_minutes: Minutes = 60) -> List<Allowance> {
-  transformer = Transformer {
+fn Drawn.transformer(self) -> Transformer {
+  Transformer {
     oil_rise: @oil_rise,
     winding_rise: @winding_rise,
     loss_ratio: @loss_ratio,
@@ -188,8 +188,10 @@ fn Drawn.schedule(self, first_minutes: Minutes = 60) -> List<Allowance> {
     hot_spot_limit: @hot_spot_limit,
     max_load: @max_load,
   }
+}
 
-  transformer.schedule(@start_oil, first_minutes, @ambients)
+fn Drawn.schedule(self, first_minutes: Minutes = 60) -> List<Allowance> {
+  @transformer().schedule(@start_oil, first_minutes, @ambients)
 }
 
 // Follows README.md's equations a minute at a time, and shares no code with the model.
@@ -262,6 +264,94 @@ test "so is a realistic one whose oil starts near its limit" (
 ) {
   drawn = realistic(seed)
   expect_within_limits(Drawn { ..drawn, start_oil: drawn.oil_limit + over_limit }, use)
+}
+
+// ## Too hot with no load
+
+const low_limit = Transformer { ..typical, oil_limit: 50.0 }
+
+// With no load, the oil heads for 11 degrees above the air.
+test "oil that settles exactly at the ceiling isn't over it" {
+  transformer = Transformer { ..low_limit, oil_lag: oil_lag(each(30, 40, 180)) }
+  start_oil = each(30.0, 50.0)
+  minutes = each(0..61)
+  expect transformer.overheating(start_oil, minutes, List.filled(48, 39.0)) is none
+  expect transformer.overheating(start_oil, minutes, List.filled(48, 39.001))
+    is some(:with_no_load(_))
+}
+
+test "the first hour warms the oil in full, however little of it is left" {
+  expect low_limit.overheating(49.0, each(0, 1, 60), [45.0, 20.0]) == :with_no_load(0)
+}
+
+test "the last hour counts too" {
+  expect low_limit.overheating(49.0, 60, List.filled(47, 38.0) + [45.0]) == :with_no_load(47)
+}
+
+fn Drawn.overheating(self, first_minutes: Minutes) -> Overheating? {
+  @transformer().overheating(@start_oil, first_minutes, @ambients)
+}
+
+fn Drawn.ceiling(self) -> F64 { min(@oil_limit, @hot_spot_limit) }
+
+// A realistic transformer, but with one limit so low that the air alone may take its oil there.
+fn with_low_ceiling(seed: u64) -> Drawn {
+  drawn = realistic(seed)
+  var rng = random.new(seed +% 1)
+  ceiling = drawn.ambients[0] + 5.0 + 15.0 * rng.float()
+  start_oil = ceiling + 1.0 - 10.0 * rng.float()
+  if rng.below(2) == 0 {
+    Drawn { ..drawn, start_oil, oil_limit: ceiling }
+  } else {
+    Drawn { ..drawn, start_oil, hot_spot_limit: ceiling }
+  }
+}
+
+// The seeds are fixed, so that each answer is known to come up.
+test "the warning is the one that a minute-by-minute transformer with no load would get" {
+  var answers = List<Overheating?>()
+  for seed in 0..500 {
+    drawn = with_low_ceiling(u64(seed))
+    var running = drawn.start(0), expected: Overheating? = none
+    if running.oil > drawn.ceiling() { expected = :at_start }
+    for hour, ambient in drawn.ambients {
+      _ = running.run_hour(ambient, 0.0)
+      if expected is none and running.oil > drawn.ceiling() { expected = :with_no_load(hour) }
+    }
+
+    expect drawn.overheating(60) == expected
+    answers.push(expected)
+  }
+
+  expect answers.has(none) and answers.has(:at_start)
+  for hour in 0..12 { expect answers.has(:with_no_load(hour)) }
+}
+
+// Unlike `expect_within_limits`, this excuses no minute, even before the first load.
+fn expect_warning_or_cool_oil(drawn: Drawn, use: Use) {
+  if drawn.overheating(60 - use.first_minute) is not none { return }
+
+  var running = drawn.start(use.winding_share, F64(use.winding_minutes))
+  expect running.oil <= drawn.ceiling()
+  for at, allowance in drawn.schedule(60 - use.first_minute) {
+    unused = use.unused.map(shares => shares[at]) else 0
+    first_minute = if at == 0 { use.first_minute } else { 0 }
+    for _ in first_minute..60 {
+      running.run_minute(drawn.ambients[at], F64(allowance.load * (100 - unused)) / 100.0)
+      expect running.oil <= drawn.ceiling() + 1e-9
+    }
+  }
+}
+
+test "with no warning, oil within its schedule is under the ceiling at every minute" (
+  drawn: Drawn,
+  use: Use,
+) {
+  expect_warning_or_cool_oil(drawn, use)
+}
+
+test "and so it is where the air alone comes near the ceiling" (seed: u64, use: Use) {
+  expect_warning_or_cool_oil(with_low_ceiling(seed), use)
 }
 
 // ## No lower than need be
