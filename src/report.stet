@@ -55,6 +55,15 @@ fn rate(site: Site, hours: [ambient.Hour], first_minutes: Minutes) -> List<Row> 
 
 // A site with no table is judged by its starting oil alone.
 fn overheating_of(site: Site, outcome: Outcome, first_minutes: Minutes) -> Overheating? {
+  claim result == match outcome {
+    :rated(rows) => site.transformer()
+      .overheating(site.start_oil_c, first_minutes, rows.map(row => row.hour.celsius))
+    else => site.transformer().overheating(site.start_oil_c, first_minutes, [])
+  }
+
+  claim (result is some(:at_start))
+    == (site.start_oil_c > site.oil_limit_c or site.start_oil_c > site.hot_spot_limit_c)
+
   ambients: List<Ambient> = if outcome is :rated(rows) {
     rows.map(row => row.hour.celsius)
   } else {
@@ -79,6 +88,7 @@ pub fn Report.new(
         entry.outcome,
         outcome_of(sites[at], fetched.answers[at], first_hour, first_minutes),
       )
+      and entry.overheating == overheating_of(sites[at], entry.outcome, first_minutes)
   }
 
   entries = List.filled_by(sites.size, at => {

@@ -251,11 +251,31 @@ pub fn Transformer.overheating(
   first_minutes: Minutes,
   ambients: [Ambient],
 ) -> Overheating? {
+  claim (result is some(:at_start)) == is_over_ceiling(self, start_oil)
+  claim if result is some(:with_no_load(first)) {
+    first < ambients.size
+      and is_too_hot_unloaded(self, start_oil, first_minutes, ambients, first)
+      and every hour in 0..first {
+        not is_too_hot_unloaded(self, start_oil, first_minutes, ambients, hour)
+      }
+  }
+
+  claim if result is none {
+    every hour in 0..ambients.size {
+      not is_too_hot_unloaded(self, start_oil, first_minutes, ambients, hour)
+    }
+  }
+
   ceiling = @oil_ceiling()
   if start_oil > ceiling { return :at_start }
 
   var heat = @starting_heat(start_oil)
   for hour, ambient in ambients {
+    invariant identical(heat, unloaded_heat(self, start_oil, first_minutes, ambients, hour))
+    invariant every earlier in 0..hour {
+      not is_too_hot_unloaded(self, start_oil, first_minutes, ambients, earlier)
+    }
+
     heat = heat_left(heat, @after_hour(heat, ambient, 0), minutes_in(hour, first_minutes))
 
     // Oil that heads for exactly the ceiling never passes it, though rounding may say that it has.

@@ -77,6 +77,72 @@ pub proof fn schedule_is_safe(
   lighter_is_cooler(transformer, start, start, ambients[0], loads[0], allowed)
 }
 
+// A transformer that gets no warning, and keeps within its schedule, starts with its oil at or
+// under the ceiling and ends every hour so, whether or not it has been allowed any load yet.
+pub proof fn oil_is_never_over_without_warning(
+  transformer: Transformer,
+  start_oil: Celsius,
+  first_minutes: Minutes,
+  ambients: [Ambient],
+  loads: [Load],
+  first_end: Heat,
+  hour: Size,
+) {
+  require hour < ambients.size, loads.size == ambients.size
+  require transformer.overheating(start_oil, first_minutes, ambients) is none
+  require every at in 0..loads.size {
+    loads[at] <= transformer.schedule(start_oil, first_minutes, ambients)[at].load
+  }
+
+  spec whole_hour =
+    transformer.after_hour(transformer.starting_heat(start_oil), ambients[0], loads[0])
+
+  require can_end_first_hour(
+    transformer,
+    start_oil,
+    first_minutes,
+    ambients[0],
+    loads[0],
+    first_end,
+  )
+  require first_end.oil <= max(start_oil, whole_hour.oil), first_end.winding >= 0.0
+
+  spec oil = oil_after(transformer, start_oil, first_end, ambients, loads, hour)
+  claim start_oil <= transformer.oil_limit and start_oil <= transformer.hot_spot_limit
+  claim oil <= transformer.oil_limit and oil <= transformer.hot_spot_limit
+
+  if hour > 0 {
+    oil_is_never_over_without_warning(
+      transformer,
+      start_oil,
+      first_minutes,
+      ambients,
+      loads,
+      first_end,
+      hour - 1,
+    )
+  }
+
+  if every at in 0..=hour { loads[at] == 0 } {
+    unloaded_heat_is_a_bound(
+      transformer, start_oil, first_minutes, ambients, loads, first_end, hour,
+    )
+    prove not is_too_hot_unloaded(transformer, start_oil, first_minutes, ambients, hour)
+  } else {
+    schedule_is_safe(transformer, start_oil, first_minutes, ambients, loads, first_end, hour)
+    winding_is_never_negative(transformer, first_end, ambients, loads, hour)
+    if hour == 0 {
+      prove whole_hour.winding >= 0.0
+      oil_within_limits_is_not_over(transformer, whole_hour)
+    } else {
+      oil_within_limits_is_not_over(
+        transformer,
+        heat_after(transformer, first_end, ambients, loads, hour),
+      )
+    }
+  }
+}
+
 // After part of an hour, a temperature that is rising is short of where the whole hour would take
 // it, and one that is falling has gone at least that share of the way.
 spec fn can_end_first_hour(
@@ -186,6 +252,56 @@ spec fn heat_after(
     ambients[hour],
     loads[hour],
   )
+}
+
+// The oil of `heat_after`, but never rounded up past both where it was and where it's heading.
+spec fn oil_after(
+  transformer: Transformer,
+  start_oil: Celsius,
+  first_end: Heat,
+  ambients: [Ambient],
+  loads: [Load],
+  hour: Int,
+) -> F64 {
+  if hour < 0 or hour >= ambients.size or hour >= loads.size { return start_oil }
+  start = oil_after(transformer, start_oil, first_end, ambients, loads, hour - 1)
+  target = ambients[hour] + transformer.settled_rises(loads[hour]).oil
+  min(heat_after(transformer, first_end, ambients, loads, hour).oil, max(start, target))
+}
+
+// The heat at the start of an hour, after carrying no load at all.
+spec fn unloaded_heat(
+  transformer: Transformer,
+  start_oil: Celsius,
+  first_minutes: Minutes,
+  ambients: [Ambient],
+  hour: Int,
+) -> Heat {
+  if hour <= 0 or hour > ambients.size { return transformer.starting_heat(start_oil) }
+  start = unloaded_heat(transformer, start_oil, first_minutes, ambients, hour - 1)
+  heat_left(
+    start,
+    transformer.after_hour(start, ambients[hour - 1], 0),
+    minutes_in(hour - 1, first_minutes),
+  )
+}
+
+spec fn is_over_ceiling(transformer: Transformer, oil: F64) -> Bool {
+  oil > transformer.oil_limit or oil > transformer.hot_spot_limit
+}
+
+// With no load from the start, the oil ends this hour over the ceiling, and not just by rounding.
+spec fn is_too_hot_unloaded(
+  transformer: Transformer,
+  start_oil: Celsius,
+  first_minutes: Minutes,
+  ambients: [Ambient],
+  hour: Int,
+) -> Bool {
+  if hour < 0 or hour >= ambients.size { return false }
+  end = unloaded_heat(transformer, start_oil, first_minutes, ambients, hour + 1)
+  is_over_ceiling(transformer, end.oil)
+    and is_over_ceiling(transformer, ambients[hour] + transformer.settled_rises(0).oil)
 }
 
 // The heat that a schedule assumes at the start of an hour.
@@ -695,4 +811,61 @@ proof fn schedule_leaves_room(
       hour - 1,
     )
   }
+}
+
+proof fn unloaded_heat_is_a_bound(
+  transformer: Transformer,
+  start_oil: Celsius,
+  first_minutes: Minutes,
+  ambients: [Ambient],
+  loads: [Load],
+  first_end: Heat,
+  hour: Size,
+) {
+  require hour < ambients.size, loads.size == ambients.size
+  require every at in 0..=hour { loads[at] == 0 }
+  require can_end_first_hour(transformer, start_oil, first_minutes, ambients[0], 0, first_end)
+  claim is_no_hotter(
+    heat_after(transformer, first_end, ambients, loads, hour),
+    unloaded_heat(transformer, start_oil, first_minutes, ambients, hour + 1),
+  )
+
+  start = unloaded_heat(transformer, start_oil, first_minutes, ambients, hour)
+  if hour == 0 {
+    hour_is_finite(transformer, start, ambients[0], 0)
+    end = transformer.after_hour(start, ambients[0], 0)
+    first_end_is_bounded(transformer, start_oil, first_minutes, ambients[0], 0, first_end, end)
+  } else {
+    unloaded_heat_is_a_bound(
+      transformer,
+      start_oil,
+      first_minutes,
+      ambients,
+      loads,
+      first_end,
+      hour - 1,
+    )
+    actual = heat_after(transformer, first_end, ambients, loads, hour - 1)
+    lighter_is_cooler(transformer, actual, start, ambients[hour], 0, 0)
+  }
+}
+
+proof fn winding_is_never_negative(
+  transformer: Transformer,
+  first_end: Heat,
+  ambients: [Ambient],
+  loads: [Load],
+  hour: Size,
+) {
+  require first_end.winding >= 0.0
+  claim heat_after(transformer, first_end, ambients, loads, hour).winding >= 0.0
+
+  if hour > 0 {
+    winding_is_never_negative(transformer, first_end, ambients, loads, hour - 1)
+  }
+}
+
+proof fn oil_within_limits_is_not_over(transformer: Transformer, heat: Heat) {
+  require is_within_limits(transformer, heat), heat.winding >= 0.0
+  claim heat.oil <= transformer.hot_spot_limit
 }
