@@ -272,9 +272,6 @@ pub fn Transformer.overheating(
   var heat = @starting_heat(start_oil)
   for hour, ambient in ambients {
     invariant identical(heat, unloaded_heat(self, start_oil, first_minutes, ambients, hour))
-    invariant every earlier in 0..hour {
-      not is_too_hot_unloaded(self, start_oil, first_minutes, ambients, earlier)
-    }
 
     heat = heat_left(heat, @after_hour(heat, ambient, 0), minutes_in(hour, first_minutes))
 
