@@ -13,6 +13,7 @@ import urllib.parse
 SITES, LIMIT, WINDOW_SECONDS = 600, 150, 1
 THROTTLED_REQUEST, BACK_OFF_SECONDS = 40, 2
 UNKNOWN_SITE, SHORT_SITE = 7, 8
+HOT_OIL_SITE, LOW_LIMIT_SITE = 9, 10
 arrivals = []
 
 
@@ -70,14 +71,19 @@ with open("sites.csv", "w") as sites:
     sites.write("name,latitude,longitude,rating_mva,oil_rise_c,winding_rise_c,loss_ratio,")
     sites.write("oil_minutes,oil_limit_c,hot_spot_limit_c,max_load_percent,start_oil_c\n")
     for n in range(SITES):
-        sites.write(f"Site {n},{n / 10},-3.5,{rating_mva(n)},55,25,4,180,110,140,{max_load(n)},60\n")
+        oil_limit, start_oil = {HOT_OIL_SITE: (110, 118), LOW_LIMIT_SITE: (45, 40)}.get(n, (110, 60))
+        sites.write(f"Site {n},{n / 10},-3.5,{rating_mva(n)},55,25,4,180,{oil_limit},140,{max_load(n)},{start_oil}\n")
 
 settings = {"WEATHER_URL": f"http://127.0.0.1:{server.server_port}", "XDG_STATE_HOME": os.getcwd()}
 command = [os.environ["PROGRAM"], "sites.csv", "--limit", str(LIMIT), "--window", f"{WINDOW_SECONDS}s", "--timeout", "3s"]
 run = subprocess.run(command, env={**os.environ, **settings}, capture_output=True, text=True, timeout=120)
 
 assert run.returncode == 1, run.stderr
-assert f"{SITES - 2} rated, 1 incomplete, 1 not fetched" in run.stdout, run.stdout[:1000]
+assert f"{SITES - 2} rated, 1 incomplete, 1 not fetched, 2 too hot\n" in run.stdout, run.stdout[:1000]
+assert run.stdout.split("\n\n")[1].startswith(
+    f"Too hot\nSite {HOT_OIL_SITE}   oil starts at 118.0, over 110.0\n"
+    f"Site {LOW_LIMIT_SITE}  with no load, oil passes 45.0 in hour "
+), run.stdout[:1000]
 assert run.stdout.count("<- limiting hour") == SITES - 2
 assert run.stdout.count("33.5  observed") == SITES - 2
 assert all(later - first > WINDOW_SECONDS for first, later in zip(arrivals, arrivals[LIMIT:]))
