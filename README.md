@@ -9,8 +9,8 @@ request limit, and prints how far each transformer may be loaded in each of the 
 `--limit 5` says that the server allows five requests in any `--window`, which is a minute by
 default. At that rate 500 sites take about two hours. `--help` lists the other options.
 
-The report lists the sites that weren't fetched or are incomplete, then each site's allowance for
-all 48 hours, and then each site's table:
+The report lists the sites that are too hot, weren't fetched or are incomplete, then each site's
+allowance for all 48 hours, and then each site's table:
 
     Mill Lane: 113% of 40 MVA, limited by 2027-01-08 14:00
     Hour              Ambient  Source    Load  Overload     MVA  Limit
@@ -22,9 +22,17 @@ all 48 hours, and then each site's table:
 Times are UTC, and the first hour is what's left of the one that the run starts in. Each hour's load
 is allowed even if the earlier hours' were used in full, so the lowest can be held throughout.
 
-The exit code is 0 if every site has a table, 1 if some don't, 2 if the run couldn't start, and 3 if
-the report couldn't be written. Ctrl-C prints a report of the sites fetched so far, once any request
-on its way has ended.
+A site's oil ceiling is the lower of its oil and hot-spot limits. It's too hot if its oil starts over
+that, or if it has a table and its oil would end an hour over that even with no load. It keeps its
+table, or its line in another section:
+
+    Too hot
+    Mill Lane     oil starts at 118.0, over 110.0
+    Harbour Road  with no load, oil passes 50.0 in hour 2027-01-07 23:00
+
+The exit code is 0 if every site has a table and none is too hot, and otherwise 1. It's 2 if the run
+couldn't start, and 3 if the report couldn't be written. Ctrl-C prints a report of the sites fetched
+so far, once any request on its way has ended.
 
 ## The list of sites
 A CSV file with all of these columns, as in examples/sites.csv. Temperatures are in °C.
@@ -45,6 +53,7 @@ At a load K, where 1 is the nameplate, the oil heads for `ambient + oil_rise × 
 where R is the loss ratio. The hot spot heads for `winding_rise × K²` above the oil, with a time
 constant of 10 minutes. These are the loading guides' equations with the exponents for directed oil
 flow. For other cooling they overstate the settled rises above 100%, and understate them below it.
+**So a figure under 100% can be a little high for a naturally cooled transformer.**
 
 ## The weather server
 Each site takes one request, `GET $WEATHER_URL/hourly?latitude=…&longitude=…&from=TIME`. The reply
@@ -59,6 +68,11 @@ The server asks for a back-off with `Retry-After`, or with status 429 or 503. Th
 back-off carry over to the next run, through `overload/pace.json` in `$XDG_STATE_HOME` or
 `~/.local/state`. Runs that don't share that folder can't allow for each other.
 
+No request goes out during a back-off, except for three that can't be learned or kept:
+- The reply comes after `--timeout`, or the run is killed before the back-off is recorded.
+- The wait is unreadable or its headers are lost, and it's longer than the one window that it gets.
+- pace.json can't be saved. The run warns and obeys the back-off, but the next one may not.
+
 ## What's proved, and what's only tested
 Proved, about the figures:
 - An hour's ambient is one of that hour's readings, and no forecast or observation for it is hotter.
@@ -72,14 +86,20 @@ Proved, about the figures:
   that it has carried nothing, and may be too hot anyway. The first hour's load is judged as if it
   were held for 60 minutes, but later hours only gain from its share of the cooling, by the minutes
   that were left.
+- A site is too hot exactly when its oil starts over the ceiling, or else it has a table and in the
+  model its oil would end an hour over the ceiling with no load. The hour named is the first such.
+  Oil that is heading for no more than the ceiling isn't counted as passing it by rounding.
+- In the model, a site that has a table and isn't too hot starts with its oil no higher than the
+  ceiling, and ends every hour so under any loads within the table, apart from that same rounding.
+- The first hour, and the minutes left of it, come from the run's first reading of the clock.
 - A row is at the maximum load, or else one percent more would pass the limit that it names, in that
   hour or in a later one with no load. That's by the model's cautious reckoning, in which earlier
   hours ended as hot as the limits allow, and cooling oil counts at its starting temperature.
 - The limiting hour is the first with the lowest load, and MVA is rounded down to the thousandth.
 - The rises that a load heads for are those of the equations above, to a millionth of a degree.
 
-These start from the decoded readings and ratings, and stop at each site's rows, before any text.
-That each of a site's columns reaches its place in the model is only tested.
+These start from the decoded readings and ratings, and stop at each site's rows and warning, before
+any text. That each of a site's columns reaches its place in the model is only tested.
 
 Proved, about requests:
 - Only one function reaches the network, and it waits for a turn from the rate limiter before its
@@ -100,13 +120,13 @@ Only tested:
   the waits from a reply's headers, and saving the record. If that save fails, the run warns and
   goes on.
 - That the model steps through an hour by the time constants above, and stays within the limits
-  between the ends of hours. It's compared with a minute-by-minute version, on drawn transformers
-  that start at any minute. Reading that minute from the clock is only tested too.
+  and the ceiling between the ends of hours. It's compared with a minute-by-minute version, on drawn
+  transformers that start at any minute. Working out that minute from the time is only tested too.
 - That allowances aren't far lower than they need be, by the same comparison. Of 300 realistic
   transformers that followed their tables from the top of an hour, none could have carried over 4%
   more of its rating in any hour, if its winding heats at once. A slower winding has more to spare
   while its oil cools.
-- Reading the CSV and the server's JSON, the place and time in each request, and the report's text,
-  including runs in which every site has different weather and ratings.
+- Reading the CSV and the server's JSON, the place and time in each request, the report's text and
+  the exit code, including runs in which every site has different weather and ratings.
 
 Checked at run time: the range of each number as it's read, and that each reading has a `celsius`.
