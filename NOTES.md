@@ -1,7 +1,12 @@
 # Notes
 
 ## Open questions
-None.
+1. **Should a plan also be safe for a winding that heats faster than README.md's 10 minutes?** A table
+   is, since it takes the winding to start every hour at its hottest. A plan starts from the heat that
+   its own loads leave, so after a step up in load, a quicker winding can pass the hot-spot limit by
+   up to 0.25% of its rise. The ticket's case 1 asks for such a figure: its 80% at 12:00 takes a
+   10-minute winding to 139.98 °C and a 4-minute one to 140.09, against a limit of 140. We keep the
+   case. Allowing for any winding would make that figure 79%, and change no other in the cases.
 
 ## Rules that must always hold
 1. The ambient temperature used for an hour is never below its forecast or its observation.
@@ -17,6 +22,12 @@ None.
 7. Every site is in the report, either with a table or with the reason that it has none.
 8. A site that has a table and isn't listed as too hot never has its oil over its ceiling while it
    keeps to that table, from the start of the run. The ceiling is the lower of its two limits.
+9. A transformer never passes a limit while it stays within a plan that fits, with any one spare
+   added, or within a plan cut to its cap. That's for README.md's equations (see question 1), and as
+   with a table, a hot spot that starts over its limit takes some minutes to cool.
+10. A hotter ambient or a heavier plan never gives a larger spare or cap, or makes a plan that was
+    over fit.
+11. Every name in a plan file gets one verdict, and a plan with missing hours is never filled in.
 
 ## Other rules
 - A site is too hot if its oil starts over the ceiling, whether or not it has a table. One with a
@@ -48,6 +59,18 @@ None.
 - One bad row in the list of sites, or an empty list, stops the run before any request.
 - Two names are the same if they differ only in spaces at their ends, invisible marks, or the form
   of a character, such as a no-break space. Case counts.
+- `--plan` changes no other figure, section or request.
+- A plan's row counts for the hour that its time falls in, and the highest in an hour wins. That load
+  is rounded up, exactly, to a whole percent of the rating. Names match by the rule above.
+- A row with an empty load, or a time outside the 48 hours, is ignored. But it can still be a bad row,
+  and its name still gets a verdict. A bad row, or a file with no rows, stops the run before any
+  request.
+- A planned load may have spaces around it, or an exponent, as in `1E-05`. One of just spaces is bad.
+- A plan is judged as a table is, with the same starting heat and first hour, but from the heat that
+  its own loads leave. The hour that's named is the one in which a limit is passed, and not an earlier
+  one that left too little room for it.
+- A verdict has the name as the list spells it, or an unknown one as the file first does.
+- A spare or a cap allows for the 48 hours, and for nothing after them.
 - Each request counts against the limit for `--window` plus `--timeout`, since it may arrive late.
   We assume that none arrives after its timeout, and can't obey a back-off that's sent after it.
 - `Retry-After` counts at any status, and even if the body breaks off. If a reply has several
