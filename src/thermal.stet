@@ -2,7 +2,7 @@
 //
 // The top oil moves slowly toward the ambient plus a rise that follows the losses. The winding's
 // hot spot moves quickly toward a further rise above the oil. Both grow with the load's square.
-part thermal_proofs
+part thermal_plans, thermal_proofs
 
 // A percentage of the nameplate rating. Loading guides go no higher than twice the nameplate.
 pub type Load = Int where 0 <= it <= 200
@@ -55,6 +55,12 @@ fn heat_left(start: Heat, end: Heat, minutes: Minutes) -> Heat {
   share = F64(minutes) / 60.0
   partway = end * share + start * (1.0 - share)
   Heat { oil: max(end.oil, partway.oil), winding: max(end.winding, partway.winding) }
+}
+
+// Returns the heat that an hour is judged by. The winding heats within minutes, while oil that is
+// cooling is still near where it started.
+fn peak_heat(start: Heat, end: Heat) -> Heat {
+  Heat { oil: max(start.oil, end.oil), winding: end.winding }
 }
 
 pub table Limit | label: Str {
@@ -122,10 +128,7 @@ fn Transformer.broken_limit(
   minutes: Minutes = 60,
 ) -> Limit? {
   end = @after_hour(start, ambient, load)
-
-  // The winding heats within minutes, while oil that is cooling is still near where it started.
-  peak = Heat { oil: max(start.oil, end.oil), winding: end.winding }
-  if @passed_limit(peak) is some(limit) { return limit }
+  if @passed_limit(peak_heat(start, end)) is some(limit) { return limit }
 
   // In hot enough air the oil goes on warming with no load, so this hour has to leave room for
   // that.

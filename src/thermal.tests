@@ -453,3 +453,70 @@ test "a realistic transformer that follows its table has little to spare in any 
   expect spare.all(percent => percent <= 4)
   expect spare.count(percent => percent <= 2) >= 295
 }
+
+// ## Plans
+
+const mild_air: List<Ambient> = List.filled(48, 30.0)
+
+fn mild(start_oil: Celsius = 60.0, first_minutes: Minutes = 60) -> Conditions {
+  Conditions { transformer: typical, start_oil, first_minutes, ambients: mild_air }
+}
+
+// 70% in every hour, but for these loads from hour `first`.
+fn plan_with(first: Size, changed: [Percent]) -> List<Percent> {
+  var plan: List<Percent> = List.filled(48, 70)
+  for at, load in changed { plan[first + at] = load }
+  plan
+}
+
+test "a plan can peak above the table, since it runs cooler beforehand" {
+  expect loads(typical, 60.0, mild_air)[8] == 119
+  expect mild().first_breach(plan_with(8, [132, 132])) is none
+  expect mild().first_breach(plan_with(8, [140, 140, 140])) == Breach { hour: 9, limit: :hot_spot }
+}
+
+test "the maximum load is named before the top oil, and that before the hot spot" {
+  (load, limit) = each((2_000_000_000, Limit.max_load), (151, Limit.max_load), (150, Limit.top_oil))
+  expect mild(118.0).first_breach(plan_with(0, [load])) == Breach { hour: 0, limit }
+}
+
+test "the last hour of a plan counts too" {
+  expect mild().first_breach(plan_with(47, [150])) == Breach { hour: 47, limit: :hot_spot }
+}
+
+test "a plan gains only from the cooling that the first hour has time for" {
+  expect mild(105.0, 60).first_breach(plan_with(0, [50, 125])) is none
+  expect mild(105.0, 1).first_breach(plan_with(0, [50, 125]))
+    == Breach { hour: 1, limit: :hot_spot }
+}
+
+// The table allows 90% in the first of these hours, to leave room for the second.
+test "the hour that is named is the one in which the limit is passed" {
+  transformer = Transformer { ..typical, oil_limit: 60.0 }
+  conditions = Conditions { ..mild(50.0), transformer, ambients: [30.0, 55.0] }
+  expect conditions.first_breach([90, 0]) is none
+  expect conditions.first_breach([100, 0]) == Breach { hour: 1, limit: :top_oil }
+}
+
+// By README.md's equations the second hour ends at 125.1743. With the table's lag it's 125.1731.
+test "a winding that warms isn't taken to be slower than it is" {
+  (hot_spot_limit, is_over) = each((125.174, true), (125.175, false))
+  transformer = Transformer { ..typical, hot_spot_limit }
+  conditions = Conditions { ..mild(41.0), transformer, ambients: [30.0, 30.0] }
+  expect (conditions.first_breach([0, 150]) is not none) == is_over
+}
+
+fn Drawn.conditions(self, first_minutes: Minutes) -> Conditions {
+  Conditions {
+    transformer: @transformer(),
+    start_oil: @start_oil,
+    first_minutes,
+    ambients: @ambients,
+  }
+}
+
+test "a table with a load in every hour is a plan that fits" (seed: u64, first_minutes: Minutes) {
+  drawn = realistic(seed)
+  plan: List<Percent> = drawn.schedule(first_minutes).map(allowance => allowance.load)
+  expect plan.has(0) or drawn.conditions(first_minutes).first_breach(plan) is none
+}
