@@ -520,3 +520,175 @@ test "a table with a load in every hour is a plan that fits" (seed: u64, first_m
   plan: List<Percent> = drawn.schedule(first_minutes).map(allowance => allowance.load)
   expect plan.has(0) or drawn.conditions(first_minutes).first_breach(plan) is none
 }
+
+// ## Spares and caps
+
+fn spares_of(judgment: Judgment) -> List<Load> {
+  :fits(spares) = judgment else panic("the plan fits")
+  spares
+}
+
+test "a longer spare is smaller, and fewer hours can begin one" {
+  steady = plan_with(0, [])
+  expect spares_of(mild().judge(steady, 1)) == List.filled(4, 80) + List.filled(44, 79)
+  expect spares_of(mild().judge(steady, 4)) == List.filled(45, 57)
+  expect spares_of(mild().judge(steady, 48)) == [49]
+}
+
+test "a spare leaves room for a later peak" {
+  spares = spares_of(mild().judge(plan_with(8, [132, 132]), 4))
+  expect spares[..11] == [57, 57, 45, 34, 25, 13, 5, 5, 5, 7, 52]
+}
+
+test "a plan at the maximum load fits with nothing to spare, and an empty one has it all" {
+  conditions = Conditions { ..mild(), transformer: Transformer { ..typical, max_load: 70 } }
+  (load, spare) = each((70, 0), (0, 70))
+  expect spares_of(conditions.judge(List.filled(48, load), 48)) == [spare]
+}
+
+test "a cap may be the maximum load, or 0%, or there may be none" {
+  expect mild().judge(plan_with(0, [151]), 4) == :over(Breach { hour: 0, limit: :max_load }, 150)
+  expect mild(118.0).judge(plan_with(0, []), 4) == :over(Breach { hour: 0, limit: :top_oil }, none)
+
+  // With no load the oil heads for 41, and at 1% for 41.0044.
+  fragile = Conditions { ..mild(40.0), transformer: Transformer { ..typical, oil_limit: 41.002 } }
+  expect fragile.judge(plan_with(0, []), 4) is :over(_, some(0))
+}
+
+type SpareHours = Int where 1 <= it <= 12
+
+// A plan for a drawn transformer. Each hour is a share of `peak`, so that many plans come near a
+// limit without being far over it.
+data DrawnPlan { peak: Load, shares: [Share; 12], spare_hours: SpareHours }
+
+fn DrawnPlan.loads(self) -> List<Percent> { @shares.map(share => @peak * share / 100) }
+
+fn with_spare(plan: [Percent], first: Int, hours: Int, spare: Int) -> List<Percent> {
+  var raised = copy plan
+  for hour in first..first + hours { raised[hour] += spare }
+  raised
+}
+
+fn with_cap(plan: [Percent], cap: Percent) -> List<Percent> { plan.map(load => min(load, cap)) }
+
+// Each plan that a judgment says is safe: with its cap, or with one of its spares.
+fn safe_plans(conditions: Conditions, plan: DrawnPlan) -> List<List<Percent>> {
+  match conditions.judge(plan.loads(), plan.spare_hours) {
+    :over(_, none) => []
+    :over(_, some(cap)) => [with_cap(plan.loads(), cap)]
+    :fits(spares) => List.filled_by(spares.size, first => {
+      with_spare(plan.loads(), first, plan.spare_hours, spares[first])
+    })
+  }
+}
+
+fn expect_safe_at_every_minute(drawn: Drawn, plan: DrawnPlan, use: Use) {
+  // This is all that a winding can gain by being quicker than README.md's 10 minutes.
+  quickness = if use.winding_minutes < 10 { 0.0025 * drawn.start(100).winding } else { 0.0 }
+  first_whole_hour = if use.first_minute == 0 { 0 } else { 1 }
+  for safe_plan in safe_plans(drawn.conditions(60 - use.first_minute), plan) {
+    var running = drawn.start(use.winding_share, F64(use.winding_minutes))
+    for at, load in safe_plan {
+      expect load <= drawn.max_load
+      unused = use.unused.map(shares => shares[at]) else 0
+      first_minute = if at == 0 { use.first_minute } else { 0 }
+      for _ in first_minute..60 {
+        before = running.hot_spot()
+        running.run_minute(drawn.ambients[at], F64(load * (100 - unused)) / 100.0)
+        is_still_cooling = at <= first_whole_hour and running.hot_spot() < before
+        expect running.oil <= drawn.oil_limit + 1e-9
+        expect running.hot_spot() <= drawn.hot_spot_limit + quickness + 1e-9 or is_still_cooling
+      }
+    }
+  }
+}
+
+test "with a spare added or cut to its cap, a plan is under the limits at every minute" (
+  drawn: Drawn,
+  plan: DrawnPlan,
+  use: Use,
+) {
+  expect_safe_at_every_minute(drawn, plan, use)
+}
+
+test "so is a plan for a realistic transformer, even near a limit" (
+  seed: u64,
+  over_limit: NearLimit,
+  plan: DrawnPlan,
+  use: Use,
+) {
+  drawn = realistic(seed)
+  for start in [drawn, Drawn { ..drawn, start_oil: drawn.oil_limit + over_limit }] {
+    expect_safe_at_every_minute(start, plan, use)
+    expect_safe_at_every_minute(start, plan, Use { ..use, winding_minutes: 10 })
+  }
+}
+
+// Judges whole hours in the ticket's words, a minute at a time, and shares no code with the model.
+fn slow_breach(drawn: Drawn, plan: [Percent]) -> Breach? {
+  var running = drawn.start(100)
+  for hour, load in plan {
+    start_oil = running.oil
+    _ = running.run_hour(drawn.ambients[hour], F64(load))
+    oil = max(start_oil, running.oil)
+    if load > drawn.max_load { return Breach { hour, limit: :max_load } }
+    if oil > drawn.oil_limit { return Breach { hour, limit: :top_oil } }
+    if oil + running.winding > drawn.hot_spot_limit { return Breach { hour, limit: :hot_spot } }
+  }
+
+  none
+}
+
+// The seeds are fixed, so that each answer is known to come up, and none is a tie for rounding.
+test "breaches, caps and spares are those of a minute-by-minute transformer" {
+  var limits = List<Limit>(), fitting = 0
+  for seed in 0..100 {
+    drawn = realistic(u64(seed))
+    var rng = random.new(u64(1000 + seed))
+    plan: List<Percent> = List.filled_by(12, _ => 40 + rng.below(60 + seed))
+    hours = 1 + seed % 12
+    match drawn.conditions(60).judge(plan, hours) {
+      :over(breach, cap) => {
+        some(percent) = cap else panic("mild air alone passes no limit")
+        expect slow_breach(drawn, plan) == breach
+        expect slow_breach(drawn, with_cap(plan, percent)) is none
+        expect slow_breach(drawn, with_cap(plan, percent + 1)) is not none
+        limits.push(breach.limit)
+      }
+      :fits(spares) => {
+        fitting += 1
+        expect spares.size == 13 - hours
+        for first, spare in spares {
+          expect slow_breach(drawn, with_spare(plan, first, hours, spare)) is none
+          expect slow_breach(drawn, with_spare(plan, first, hours, spare + 1)) is not none
+        }
+      }
+    }
+  }
+
+  expect fitting >= 30 and Limit.all.all(limit => limits.has(limit))
+}
+
+test "hotter air and a heavier plan never give a better judgment" (
+  case: Case,
+  plan: DrawnPlan,
+  first_minutes: Minutes,
+) {
+  cooler = Conditions {
+    transformer: case.transformer(),
+    start_oil: case.start_oil,
+    first_minutes,
+    ambients: case.ambients(),
+  }
+
+  warmed: List<Ambient> = case.hours.map(hour => hour.ambient + hour.warming)
+  heavier: List<Percent> =
+    List.filled_by(12, at => plan.loads()[at] + case.hours[at].held_back / 20)
+  better = cooler.judge(plan.loads(), plan.spare_hours)
+  worse = Conditions { ..cooler, ambients: warmed }.judge(heavier, plan.spare_hours)
+  match (better, worse) {
+    (:fits(more), :fits(less)) => for at, spare in less { expect spare <= more[at] }
+    (:over(_, higher), :over(_, lower)) => expect (lower else -1) <= (higher else -1)
+    _ => expect worse is :over(_, _)
+  }
+}

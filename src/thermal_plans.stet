@@ -46,3 +46,47 @@ fn Conditions.first_breach(self, plan: [Percent]) -> Breach? {
 
   none
 }
+
+// The ways to try a plan with some percentage: as a cap on every hour, or added to a run of them.
+type Change = cut | added(first: Size, hours: Size)
+
+fn changed(plan: [Percent], change: Change, percent: Load) -> List<Percent> {
+  List.filled_by(plan.size, hour => match change {
+    :cut => min(plan[hour], percent)
+    :added(first, hours) => plan[hour] + if first <= hour < first + hours { percent } else { 0 }
+  })
+}
+
+// Returns the largest percentage, up to the maximum load, with which the changed plan fits.
+fn Conditions.largest_fitting(self, plan: [Percent], change: Change) -> Load? {
+  require plan.size == @ambients.size
+
+  if @first_breach(changed(plan, change, 0)) is not none { return none }
+
+  // A larger percentage never cools an hour, so the search can halve its range.
+  var fitting: Load = 0, too_much = @transformer.max_load + 1
+  while fitting + 1 < too_much {
+    middle = (fitting + too_much) / 2
+    if @first_breach(changed(plan, change, middle)) is none {
+      fitting = middle
+    } else {
+      too_much = middle
+    }
+  }
+
+  fitting
+}
+
+// A plan that's over has no cap if it would be over even with no load. One that fits has a spare
+// for each hour that is early enough to begin a run of `spare_hours`.
+pub type Judgment = over(Breach, cap: Load?) | fits(spares: List<Load>)
+
+pub fn Conditions.judge(self, plan: [Percent], spare_hours: Size) -> Judgment {
+  require plan.size == @ambients.size, 1 <= spare_hours <= plan.size
+
+  if @first_breach(plan) is some(breach) { return :over(breach, @largest_fitting(plan, :cut)) }
+
+  :fits(List.filled_by(plan.size - spare_hours + 1, first => {
+    @largest_fitting(plan, :added(first, spare_hours)) else panic("it fits with nothing added")
+  }))
+}
