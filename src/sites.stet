@@ -5,7 +5,7 @@ import ./thermal { Celsius, LossRatio, OilMinutes, Rise, Transformer }
 
 pub type Mva = Decimal(3)
 type Rating = Mva where 0 < it <= 10_000
-type Name = Text where not it.is_blank(), "can't be blank"
+pub type Name = Text where not it.is_blank(), "can't be blank"
 type Latitude = F64 where -90.0 <= it <= 90.0
 type Longitude = F64 where -180.0 <= it <= 180.0
 type MaxLoad = Int where 1 <= it <= 200
