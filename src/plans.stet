@@ -1,7 +1,9 @@
-// Reads the planned loads, which are a CSV file with a row for each site and time.
+// Reads the planned loads from a CSV file, and turns them into one load for each site and hour.
 import csv
 import time
-import ./sites { Name }
+import ./ambient { hour_count }
+import ./sites { Name, Site, visible_name }
+import ./thermal { Percent }
 
 // A whole percent of a rating has at most five places. So a load that is rounded up to five rounds
 // up to the same percent as all of its digits would.
@@ -67,4 +69,59 @@ pub fn parse(text: Str) -> List<Row> {
   rows = csv.decode<Row>(text, ',')
   if rows.is_empty() { fail NoRows {} }
   rows
+}
+
+// `incomplete` holds the start of each missing hour.
+pub type Plan = complete(List<Percent>) | incomplete(List<Moment>)
+
+// `by_site` follows the list of sites, with none for a site that has no rows. `unknown_names` are
+// the file's other names, in its order.
+pub data Plans { by_site: List<Plan?>, unknown_names: List<Text> }
+
+// This rounds up, so that a plan is never judged lighter than it is.
+fn percent_of(site: Site, mva: PlannedMva) -> Percent {
+  // A percent of the rating has as many units as the rating, since a load has two more places.
+  mva.units.ceil_div(site.rating_mva.units)
+}
+
+fn highest_load(rows: [Row], start: Moment) -> PlannedMva? {
+  var found: PlannedMva? = none
+  for row in rows {
+    if not (0s <= row.time.moment - start < 1h) { continue }
+    load = row.load_mva else continue
+    if found is some(so_far) and so_far >= load.mva { continue }
+    found = load.mva
+  }
+
+  found
+}
+
+// `rows` are the site's own.
+fn plan_of(site: Site, rows: [Row], first_hour: Moment) -> Plan {
+  var loads = List<Percent>(), missing = List<Moment>()
+  for at in 0..hour_count {
+    start = first_hour + 1h * at
+    if highest_load(rows, start) is some(mva) {
+      loads.push(percent_of(site, mva))
+    } else {
+      missing.push(start)
+    }
+  }
+
+  if missing.is_empty() { :complete(loads) } else { :incomplete(missing) }
+}
+
+pub fn Plans.new(rows: [Row], site_list: [Site], first_hour: Moment) -> Plans {
+  rows_by_name = rows.group_by(row => visible_name(row.name))
+  by_site = site_list.map(site => {
+    rows_by_name.get(visible_name(site.name)).map(own => plan_of(site, own, first_hour))
+  })
+
+  listed = Set.of(site_list.map(site => visible_name(site.name)))
+  var unknown_names = List<Text>()
+  for name, own in rows_by_name {
+    if not listed.has(name) { unknown_names.push(own[0].name) }
+  }
+
+  Plans { by_site, unknown_names }
 }

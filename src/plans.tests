@@ -1,3 +1,5 @@
+import ./samples { some_sites }
+
 const header = "name,time,load_mva\n"
 const good_row = "A,2027-03-01T09:00:00Z,28\n"
 
@@ -73,4 +75,67 @@ test "a file needs its columns and a row, but the row needs no load" {
   expect refusal("") != "accepted"
   expect refusal("name,time,load\n" + good_row).contains("load_mva")
   expect only_row("A,2027-03-01T09:00:00Z,").load_mva is none
+}
+
+// ## Each site's hours
+
+const first_hour = Moment.from_seconds(1_803_891_600)  // 2027-03-01 09:00
+
+// Rows of 28 MVA, which is 70% of a sample site, for the first `hours`.
+fn steady_rows(name: Str, hours: Size = 48) -> Text {
+  List.filled_by(hours, at => "{name},{time.format(first_hour + 1h * at)},28\n").join("")
+}
+
+fn plans_of(rows: Str, site_count: Int = 1) -> Plans {
+  Plans.new(parse(header + rows), some_sites(site_count), first_hour)
+}
+
+test "the highest row of an hour wins, and rows outside the 48 hours are ignored" {
+  others = """
+    Site 0,2027-03-01T08:59:59.9999999Z,500
+    Site 0,2027-03-01T09:59:59.9999999Z,30
+    Site 0,2027-03-01T11:30:00+01:00,32
+    Site 0,2027-03-01T11:00:00Z,10
+    Site 0,2027-03-01T12:00:00Z,
+    Site 0,2027-03-03T08:59:59Z,20000
+    Site 0,2027-03-03T09:00:00Z,30000e-1
+    Site 0,9999-12-31T23:59:59Z,500
+
+    """
+  rows = each(steady_rows("Site 0") + others, others + steady_rows("Site 0"))
+  expected: List<Percent> = [75, 80] + List.filled(45, 70) + [50_000]
+  expect plans_of(rows).by_site == [:complete(expected)]
+}
+
+test "a load of 0 fills its hour, and an empty one doesn't" {
+  rows = steady_rows("Site 0", 46) + "Site 0,2027-03-03T07:00:00Z,0\nSite 0,2027-03-03T08:00:00Z,\n"
+  expect plans_of(rows).by_site == [:incomplete([first_hour + 47h])]
+}
+
+test "a name whose rows are all ignored has a plan with every hour missing" {
+  plans = plans_of("Site 1,2020-01-01T00:00:00Z,28\nOther,2027-03-01T09:00:00Z,\n", 2)
+  expect plans.by_site == [none, :incomplete(List.filled_by(48, at => first_hour + 1h * at))]
+  expect plans.unknown_names == ["Other"]
+}
+
+test "names match as in the list, and an unknown one is given once, as it's first spelled" {
+  names = ["Zed ", "SITE 0", "Site\u{a0}0", "Zed", " Site 0\u{200e}", "Ash"]
+  plans = plans_of(names.map(name => steady_rows(name, 47)).join("") + steady_rows("Site 0 "))
+  expect plans.by_site == [:complete(List.filled(48, 70))]
+  expect plans.unknown_names == ["Zed ", "SITE 0", "Ash"]
+}
+
+type RatingUnits = Int where 1 <= it <= 10_000_000
+type WholePercent = Int where 0 <= it <= 199
+
+test "a whole percent of a rating stays as it is, and the least bit more rounds up" (
+  units: RatingUnits,
+  percent: WholePercent,
+) {
+  site = Site { ..some_sites(1)[0], rating_mva: sites.Mva.units(units) }
+  exact = FineMva.units(units * percent).text()
+  for (text, expected) in [(exact, percent), ("{exact}000000000000000000001", percent + 1)] {
+    load = PlannedLoad.read(text) else panic("it's in range")
+    expect percent_of(site, load.mva) == expected
+  }
 }

@@ -37,7 +37,7 @@ ListError is Shown {
 }
 
 // Drops what a reader can't see: invisible marks, the kind of space, and how an accent was typed.
-fn visible_name(name: Str) -> Text {
+pub fn visible_name(name: Str) -> Text {
   visible = unicode.split_where(name, unicode.is_default_ignorable).join("")
   unicode.trim(unicode.nfkc(visible))
 }
