@@ -1,7 +1,7 @@
-// overload SITES.csv --limit N
+// overload SITES.csv --limit N [--plan PLAN.csv]
 //
 // Fetches each substation's weather from the server at WEATHER_URL, and prints how far its
-// transformer may be loaded in each of the next 48 hours.
+// transformer may be loaded in each of the next 48 hours, and whether its planned loads fit.
 import cli
 import client
 import io
@@ -11,6 +11,7 @@ import sockets
 import system
 import tasks
 import time
+import ./plans { Plans }
 import ./report { Report }
 import ./sites
 import ./thermal
@@ -27,7 +28,7 @@ claim before weather.Server.fetch_all(_, _, _, owed, _) {
 
 // Each back-off is handed to the record for the next run, before any more requests or the report.
 claim before weather.Server.send_in_turn(_, _, _) { are_back_offs_recorded() }
-claim before Report.new(_, _, _, _) { are_back_offs_recorded() }
+claim before Report.new(_, _, _, _, _, _) { are_back_offs_recorded() }
 
 spec fn are_back_offs_recorded() -> Bool {
   after weather.requested_back_off(_, _, _) returned wait {
@@ -36,7 +37,7 @@ spec fn are_back_offs_recorded() -> Bool {
 }
 
 // The report is made from what was fetched, for the same sites and hours.
-claim before Report.new(listed, fetched, first_hour, _) {
+claim before Report.new(listed, fetched, first_hour, _, _, _) {
   any weather.Server.fetch_all(_, asked, from_hour, _, _) returned got {
     identical(asked, listed) and from_hour == first_hour and identical(got, fetched)
   }
@@ -44,7 +45,7 @@ claim before Report.new(listed, fetched, first_hour, _) {
 
 // The first hour and the minutes left of it come from the run's first look at the clock, since a
 // fetch can take hours.
-claim before Report.new(_, _, first_hour, first_minutes) {
+claim before Report.new(_, _, first_hour, first_minutes, _, _) {
   Clock.now.calls.first() is some(call)
     and call.result is some(started)
     and first_hour == start_of_hour(started)
@@ -59,9 +60,12 @@ data Options {
   timeout: Span = 10s,       // how long a request may take
   attempts: Count = 4,       // ask for a site at most N times
   max_back_off: Span = 15m,  // stop fetching if the server asks for a longer wait
+  plan: cli.File?,           // check these planned loads, as CSV
 }
 
 Options is cli.Cli { sites as "SITES" }
+
+const default_spare_hours = 4
 
 // These are the ranges that the rate limiter accepts.
 type Count = Int where 1 <= it <= 0x7fff_ffff
@@ -128,18 +132,35 @@ fn fetch(
   fetched
 }
 
+fn read_plan(file: Path) -> List<plans.Row> {
+  text = io.read_text(file) catch e { fail Failure.cannot_start("{e}") }
+  plans.parse(text) catch e { fail Failure.cannot_start("the plan: {e}") }
+}
+
 fn run(options: Options) -> u8 {
   server = weather_server(options.terms()) catch e { fail Failure.cannot_start("{e}") }
   text = io.read_text(options.sites.path()) catch e { fail Failure.cannot_start("{e}") }
   site_list = sites.parse(text) catch e { fail Failure.cannot_start("the list of sites: {e}") }
+  plan_rows: List<plans.Row> = if options.plan is some(file) { read_plan(file.path()) } else { [] }
 
   started = Clock.now()
   first_hour = start_of_hour(started)
+  planned = Plans.new(plan_rows, site_list, first_hour)
+
+  // A fetch can take hours, so whoever runs it should have the chance to mend the plan first.
+  for (name, reason) in report.plan_mistakes(site_list, planned) {
+    Log.line("the plan for {name} can't be checked: {system.unquoted_line(reason)}")
+  }
+
   fetched = fetch(server, site_list, first_hour, cool_down: options.window + options.timeout)
 
-  outcome = Report.new(site_list, fetched, first_hour, minutes_left_in_hour(started))
+  first_minutes = minutes_left_in_hour(started)
+  outcome = Report.new(site_list, fetched, first_hour, first_minutes, planned, default_spare_hours)
   io.write_stdout(outcome.text()) catch e { fail Failure.output_lost("the report was lost: {e}") }
-  if outcome.has_every_table() and not outcome.has_hot_site() { 0 } else { 1 }
+
+  is_all_well =
+    outcome.has_every_table() and not outcome.has_hot_site() and outcome.does_every_plan_fit()
+  if is_all_well { 0 } else { 1 }
 }
 
 fn report_error(exit_code: u8, message: Str) -> u8 {

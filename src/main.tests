@@ -278,11 +278,11 @@ fn air_at(celsius: thermal.Ambient, hours: Size = 48) -> List<thermal.Ambient> {
   List.filled(hours, celsius)
 }
 
-// Lists sites A, B and C, with Mill Lane's ratings unless other limits are given.
+// Lists sites from A on, with Mill Lane's ratings unless other limits are given.
 fn write_sites(start_oils: [F64], oil_limit: F64 = 110.0, hot_spot_limit: F64 = 140.0) {
   var text: Text = samples.header
   for at, start_oil in start_oils {
-    name = ["A", "B", "C"][at]
+    name = ["A", "B", "C", "D", "E"][at]
     text.add("{name},{at},-3.18,40,55,25,4,180,{oil_limit},{hot_spot_limit},150,{start_oil}\n")
   }
 
@@ -456,6 +456,211 @@ test "the minutes left are those at the start of the run, however long the fetch
     expect report.count("\n2027-03-01 09:00     30.0  forecast    0%") == 2
     expect report.count("\n2027-03-01 10:00     30.0  forecast    0%") == 2
     expect report.count("\n2027-03-01 11:00     30.0  forecast  111%") == 2
+  })
+}
+
+// ## Plans
+
+const plan_command = "sites.csv --limit 5 --plan plan.csv"
+
+fn mild_forecasts(count: Size) -> Forecasts {
+  Forecasts { by_site: List.filled(count, air_at(30.0)) }
+}
+
+// A row of 28 MVA for each hour from 09:00, but for these loads from hour `first` of the day.
+fn plan_rows(name: Str, first: Int = 9, loads: [Str] = []) -> Text {
+  nine = time.parse("2027-03-01T09:00:00Z") else panic("it's a time")
+  List
+    .filled_by(48, at => {
+      "{name},{time.format(nine + 1h * at)},{loads.get(9 + at - first) else "28"}\n"
+    })
+    .join("")
+}
+
+fn write_plan(rows: Str) { write_file("plan.csv", "name,time,load_mva\n{rows}") }
+
+test "a steady plan fits" with Peers = mild_forecasts(1) {
+  with_sites(0, () => {
+    write_sites([60.0])
+    write_plan(plan_rows("A"))
+    run = run_command(plan_command)
+    expect run.exit_code == 0 and run.stderr == "" and warnings(run) == """
+      1 rated, 0 incomplete, 0 not fetched
+      Plans: 0 over, 0 unchecked, 1 fit
+
+      Plans
+      A  fits, least spare 57% (22.800 MVA) from 2027-03-01 09:00
+
+      """
+  })
+}
+
+test "an evening peak fits, though it's above the table" with Peers = mild_forecasts(1) {
+  with_sites(0, () => {
+    write_sites([60.0])
+    write_plan(plan_rows("A", 17, ["52.8", "52.8"]))
+    run = run_command(plan_command)
+    expect run.exit_code == 0
+    expect run.stdout.contains("\nA  fits, least spare 5% (2.000 MVA) from 2027-03-01 15:00\n")
+  })
+}
+
+test "a plan that's over gets its first breach and its cap" with Peers = mild_forecasts(2) {
+  with_sites(0, () => {
+    write_sites([60.0, 60.0])
+    write_plan(plan_rows("B", 17, ["100"]) + plan_rows("A", 17, ["56", "56", "56", "56", "56"]))
+    run = run_command(plan_command)
+    expect run.exit_code == 1 and warnings(run) == """
+      2 rated, 0 incomplete, 0 not fetched
+      Plans: 2 over, 0 unchecked, 0 fit
+
+      Plans
+      A  passes hot spot in hour 2027-03-01 18:00, fits if capped at 125% (50.000 MVA)
+      B  passes maximum load in hour 2027-03-01 17:00, fits if capped at 149% (59.600 MVA)
+
+      """
+  })
+}
+
+test "no cap is enough for oil that starts too hot" with Peers = mild_forecasts(1) {
+  with_sites(0, () => {
+    write_sites([118.0])
+    write_plan(plan_rows("A"))
+    run = run_command(plan_command)
+    expect run.exit_code == 1 and warnings(run) == """
+      1 rated, 0 incomplete, 0 not fetched, 1 too hot
+      Plans: 1 over, 0 unchecked, 0 fit
+
+      Too hot
+      A  oil starts at 118.0, over 110.0
+
+      Plans
+      A  passes top oil in hour 2027-03-01 09:00, and no cap is enough
+
+      """
+  })
+}
+
+test "a plan counts only on the cooling that the first hour has time for"
+    with Peers = mild_forecasts(1) {
+  (gone, line) = each(
+    (0m, "fits, least spare 5% (2.000 MVA) from 2027-03-01 09:00"),
+    (59m, "passes hot spot in hour 2027-03-01 10:00, fits if capped at 118% (47.200 MVA)"),
+  )
+  with_sites(0, () => {
+    write_sites([105.0])
+    write_plan(plan_rows("A", 9, ["20", "50"]))
+    wait(gone)
+    expect run_command(plan_command).stdout.contains("\nPlans\nA  {line}\n")
+  })
+}
+
+fn write_mixed_plans() {
+  write_sites([60.0, 60.0, 60.0, 60.0, 60.0])
+  write_plan(
+    plan_rows("Mil Lane")
+      + plan_rows("A")
+      + plan_rows("B", 9 + 47, [""])
+      + plan_rows("C")
+      + plan_rows("E", 17, ["56", "56", "56", "56", "56"])
+  )
+}
+
+fn forecasts_without_c() -> Forecasts {
+  Forecasts { by_site: [air_at(30.0), air_at(30.0), [], air_at(30.0), air_at(30.0)] }
+}
+
+test "plans that are over come first, then the unchecked, and then those that fit"
+    with Peers = forecasts_without_c() {
+  with_sites(0, () => {
+    write_mixed_plans()
+    run = run_command(plan_command)
+    expect run.exit_code == 1 and warnings(run) == """
+      4 rated, 0 incomplete, 1 not fetched
+      Plans: 1 over, 3 unchecked, 1 fit
+
+      Not fetched
+      C  the server answered with status 404
+
+      Plans
+      E         passes hot spot in hour 2027-03-01 18:00, fits if capped at 125% (50.000 MVA)
+      B         1 hour missing: 2027-03-03 08:00
+      C         no table
+      Mil Lane  not in the list of sites
+      A         fits, least spare 57% (22.800 MVA) from 2027-03-01 09:00
+
+      """
+  })
+}
+
+// The first run leaves the second a minute to wait.
+test "mistakes in the plan are on standard error before any request" {
+  with_sites(5, () => {
+    expect run_command(command).exit_code == 0
+    write_mixed_plans()
+    process = start_command(plan_command)
+    wait(30s)
+    expect Peers.arrivals.size == 5 and process.stderr().starts_with("""
+      the plan for B can't be checked: 1 hour missing: 2027-03-03 08:00
+      the plan for "Mil Lane" can't be checked: not in the list of sites
+      an earlier run
+      """)
+    expect process.wait_for_exit(1m) == 1 and Peers.arrivals.size == 10
+  })
+}
+
+test "an unchecked plan is enough to make the exit code 1" with Peers = mild_forecasts(1) {
+  with_sites(0, () => {
+    write_sites([60.0])
+    write_plan(each(plan_rows("A") + plan_rows("a"), plan_rows("A", 20, [""])))
+    expect run_command(plan_command).exit_code == 1
+  })
+}
+
+test "missing hours are given before the lack of a table, even in a run that stops early"
+    with Peers = Forecasts { by_site: [air_at(30.0, 47), air_at(30.0), air_at(30.0)] } {
+  with_sites(0, () => {
+    write_sites([60.0, 60.0, 60.0])
+    write_plan(plan_rows("A") + plan_rows("B", 10, ["", ""]) + plan_rows("C"))
+    process = start_command("sites.csv --limit 1 --plan plan.csv")
+    wait(30s)
+    process.signal(:int)
+    expect process.wait_for_exit(1s) == 1 and process.stdout().ends_with("""
+      0 rated, 1 incomplete, 2 not fetched
+      Plans: 0 over, 3 unchecked, 0 fit
+      Stopped early: the run was interrupted
+
+      Not fetched
+      B  the run stopped before its turn
+      C  the run stopped before its turn
+
+      Incomplete
+      A  1 hour missing: 2027-03-03 08:00
+
+      Plans
+      A  no table
+      B  2 hours missing: 2027-03-01 10:00 to 2027-03-01 11:00
+      C  no table
+
+      """)
+  })
+}
+
+test "a bad row in the plan is refused by its line, before any request" {
+  row = each("2027-03-01T10:00:00Z,-1", "2027-03-01T10:00:00Z,high", "2027-03-01 10:00,28")
+  with_sites(1, () => {
+    write_plan("Site 0,2027-03-01T09:00:00Z,28\nSite 0,{row}\n")
+    run = run_command(plan_command)
+    expect run.exit_code == 2 and run.stdout == "" and Peers.arrivals.is_empty()
+    expect run.stderr.starts_with("overload: the plan: ") and run.stderr.contains("line 3")
+  })
+}
+
+test "so is a plan that's unreadable or has no rows" {
+  with_sites(1, () => {
+    write_plan("")
+    run = run_command("{command} --plan {each("plan.csv", "absent.csv")}")
+    expect run.exit_code == 2 and run.stdout == "" and Peers.arrivals.is_empty()
   })
 }
 

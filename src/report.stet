@@ -3,15 +3,25 @@ import printf
 import time
 import unicode
 import ./ambient
+import ./plans { Plan, Plans }
 import ./sites { Site }
-import ./thermal { Allowance, Ambient, Celsius, Minutes, Overheating }
+import ./thermal { Allowance, Ambient, Celsius, Judgment, Load, Minutes, Overheating, Percent }
 import ./weather
 
 data Row { hour: ambient.Hour, allowance: Allowance }
 type Outcome = rated(List<Row>) | incomplete(missing: List<Moment>) | not_fetched(reason: Text)
-data Entry { site: Site, outcome: Outcome, overheating: Overheating? }
+type Verdict = judged(loads: List<Percent>, Judgment) | incomplete(missing: List<Moment>) | no_table
 
-pub type Report { first_hour: Moment, entries: List<Entry>, stop: weather.Stop? }
+// Only a site that has a plan has a verdict.
+data Entry { site: Site, outcome: Outcome, overheating: Overheating?, verdict: Verdict? }
+
+// `unknown_names` have a plan, but aren't in the list of sites.
+pub type Report {
+  first_hour: Moment,
+  entries: List<Entry>,
+  unknown_names: List<Text>,
+  stop: weather.Stop?,
+}
 
 fn outcome_of(
   site: Site,
@@ -73,14 +83,39 @@ fn overheating_of(site: Site, outcome: Outcome, first_minutes: Minutes) -> Overh
   site.transformer().overheating(site.start_oil_c, first_minutes, ambients)
 }
 
+fn verdict_of(
+  site: Site,
+  outcome: Outcome,
+  plan: Plan,
+  first_minutes: Minutes,
+  spare_hours: Size,
+) -> Verdict {
+  match (plan, outcome) {
+    (:incomplete(missing), _) => :incomplete(missing)
+    (:complete(loads), :rated(rows)) => {
+      conditions = thermal.Conditions {
+        transformer: site.transformer(),
+        start_oil: site.start_oil_c,
+        first_minutes,
+        ambients: rows.map(row => row.hour.celsius),
+      }
+
+      :judged(loads, conditions.judge(loads, spare_hours))
+    }
+    (:complete(_), _) => :no_table
+  }
+}
+
 // `first_minutes` is how much of the first hour was left when the run started.
 pub fn Report.new(
   sites: [Site],
   fetched: weather.Fetched,
   first_hour: Moment,
   first_minutes: Minutes,
+  planned: Plans,
+  spare_hours: Size,
 ) -> Report {
-  require fetched.answers.size == sites.size
+  require fetched.answers.size == sites.size, planned.by_site.size == sites.size
   claim result.entries.size == sites.size
   claim every at, entry in result.entries {
     identical(entry.site, sites[at])
@@ -95,15 +130,58 @@ pub fn Report.new(
     site = sites[at]
     outcome = outcome_of(site, fetched.answers[at], first_hour, first_minutes)
     overheating = overheating_of(site, outcome, first_minutes)
-    Entry { site, outcome, overheating }
+    verdict = planned.by_site[at].map(plan => {
+      verdict_of(site, outcome, plan, first_minutes, spare_hours)
+    })
+
+    Entry { site, outcome, overheating, verdict }
   })
 
-  Report { first_hour, entries, stop: fetched.stop }
+  Report { first_hour, entries, unknown_names: planned.unknown_names, stop: fetched.stop }
 }
 
 pub fn Report.has_every_table(self) -> Bool { @entries.all(entry => entry.outcome is :rated(_)) }
 
 pub fn Report.has_hot_site(self) -> Bool { @entries.any(entry => entry.overheating is not none) }
+
+pub fn Report.does_every_plan_fit(self) -> Bool {
+  @unknown_names.is_empty()
+    and @entries.all(entry => entry.verdict is none or entry.verdict is some(:judged(_, :fits(_))))
+}
+
+const unknown_name_text = "not in the list of sites"
+
+// Returns each name whose plan can't be checked whatever is fetched, with the reason.
+pub fn plan_mistakes(sites: [Site], planned: Plans) -> List<(Text, Text)> {
+  var mistakes = List<(Text, Text)>()
+  for at, plan in planned.by_site {
+    if plan is some(:incomplete(missing)) { mistakes.push((sites[at].name, missing_text(missing))) }
+  }
+
+  for name in planned.unknown_names { mistakes.push((name, unknown_name_text)) }
+  mistakes
+}
+
+// The lines of the section on plans, by verdict.
+data PlanLines { over: List<List<Text>>, unchecked: List<List<Text>>, fit: List<List<Text>> }
+
+fn Report.plan_lines(self) -> PlanLines {
+  var lines = PlanLines { over: [], unchecked: [], fit: [] }
+  for entry in @entries {
+    site = entry.site
+    verdict = entry.verdict else continue
+    match verdict {
+      :judged(_, :over(breach, cap)) =>
+        lines.over.push([site.name, over_text(site, breach, cap, @first_hour)])
+      :judged(_, :fits(spares)) => lines.fit.push([site.name, fit_text(site, spares, @first_hour)])
+      :incomplete(missing) => lines.unchecked.push([site.name, missing_text(missing)])
+      :no_table => lines.unchecked.push([site.name, "no table"])
+    }
+  }
+
+  for name in @unknown_names { lines.unchecked.push([name, unknown_name_text]) }
+  lines
+}
 
 // What needs attention comes first, then a line for each site, and then the tables.
 pub fn Report.text(self) -> Text {
@@ -127,13 +205,21 @@ pub fn Report.text(self) -> Text {
     }
   }
 
+  PlanLines { over, unchecked, fit } = @plan_lines()
+  verdicts = over + unchecked + fit
+
   var text = "Allowable load for the {ambient.hour_count} hours from {hour_text(@first_hour)} UTC\n"
   text.add("{summary.size} rated, {incomplete.size} incomplete, {unfetched.size} not fetched")
   text.add(if too_hot.is_empty() { "\n" } else { ", {too_hot.size} too hot\n" })
+  if not verdicts.is_empty() {
+    text.add("Plans: {over.size} over, {unchecked.size} unchecked, {fit.size} fit\n")
+  }
+
   if @stop is some(stop) { text.add("Stopped early: {stop_text(stop)}\n") }
   if not too_hot.is_empty() { text.add(section("Too hot", too_hot, [])) }
   if not unfetched.is_empty() { text.add(section("Not fetched", unfetched, [])) }
   if not incomplete.is_empty() { text.add(section("Incomplete", incomplete, [])) }
+  if not verdicts.is_empty() { text.add(section("Plans", verdicts, [])) }
   if not summary.is_empty() {
     headings: List<Text> = ["Site", "Limiting hour", "Load", "Overload", "MVA", "Limit"]
     text.add(section("Allowance for all hours", [headings] + summary, [
@@ -202,6 +288,24 @@ fn overheating_text(site: Site, overheating: Overheating, first_hour: Moment) ->
     :with_no_load(hour) =>
       "with no load, oil passes {ceiling} in hour {hour_text(first_hour + 1h * hour)}"
   }
+}
+
+fn load_text(site: Site, load: Load) -> Text { "{load}% ({site.mva_at(load)} MVA)" }
+
+fn over_text(site: Site, breach: thermal.Breach, cap: Load?, first_hour: Moment) -> Text {
+  remedy = if cap is some(load) {
+    "fits if capped at {load_text(site, load)}"
+  } else {
+    "and no cap is enough"
+  }
+
+  "passes {breach.limit.label} in hour {hour_text(first_hour + 1h * breach.hour)}, {remedy}"
+}
+
+// The earliest hour wins a tie.
+fn fit_text(site: Site, spares: [Load], first_hour: Moment) -> Text {
+  least = spares.find_min_by(spare => spare) else panic("the first hour has a spare")
+  "fits, least spare {load_text(site, spares[least])} from {hour_text(first_hour + 1h * least)}"
 }
 
 // Hours that follow each other are shown as one range.
