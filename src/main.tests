@@ -479,6 +479,22 @@ fn plan_rows(name: Str, first: Int = 9, loads: [Str] = []) -> Text {
 
 fn write_plan(rows: Str) { write_file("plan.csv", "name,time,load_mva\n{rows}") }
 
+// A site's table, from its headings on.
+fn table_of(run: CommandResult, name: Str) -> List<Text> {
+  (_, some(rest)) = run.stdout.cut_text("\n\n{name}: ") else panic("it has a table")
+  rest.lines()[1..50].map(line => "{line}")
+}
+
+fn column(run: CommandResult, name: Str, heading: Str) -> List<Text> {
+  lines = table_of(run, name)
+  position = lines[0].words().list().find(heading) else panic("it has that column")
+
+  // An hour is two words.
+  lines[1..].map(line => "{line.words().list()[position + 1]}")
+}
+
+fn cells(count: Size, text: Text) -> List<Text> { List.filled(count, text) }
+
 test "a steady plan fits" with Peers = mild_forecasts(1) {
   with_sites(0, () => {
     write_sites([60.0])
@@ -492,6 +508,11 @@ test "a steady plan fits" with Peers = mild_forecasts(1) {
       A  fits, least spare 57% (22.800 MVA) from 2027-03-01 09:00
 
       """
+    expect table_of(run, "A")[..2] == [
+      "Hour              Ambient  Source    Load  Overload     MVA  Plan  Spare  Limit",
+      "2027-03-01 09:00     30.0  forecast  150%      +50%  60.000   70%    57%  maximum load",
+    ]
+    expect column(run, "A", "Spare") == cells(45, "57%") + cells(3, "-")
   })
 }
 
@@ -502,6 +523,11 @@ test "an evening peak fits, though it's above the table" with Peers = mild_forec
     run = run_command(plan_command)
     expect run.exit_code == 0
     expect run.stdout.contains("\nA  fits, least spare 5% (2.000 MVA) from 2027-03-01 15:00\n")
+    expect column(run, "A", "Load")[8..10] == ["119%", "119%"]
+    expect column(run, "A", "Plan")[7..11] == ["70%", "132%", "132%", "70%"]
+
+    spares = column(run, "A", "Spare")
+    expect [10, 11, 14, 18, 19].map(hour => spares[hour - 9]) == ["57%", "45%", "13%", "7%", "52%"]
   })
 }
 
@@ -519,6 +545,8 @@ test "a plan that's over gets its first breach and its cap" with Peers = mild_fo
       B  passes maximum load in hour 2027-03-01 17:00, fits if capped at 149% (59.600 MVA)
 
       """
+    expect column(run, "B", "Plan")[8] == "250%"
+    expect column(run, "A", "Spare") + column(run, "B", "Spare") == cells(96, "-")
   })
 }
 
@@ -552,6 +580,22 @@ test "a plan counts only on the cooling that the first hour has time for"
     write_plan(plan_rows("A", 9, ["20", "50"]))
     wait(gone)
     expect run_command(plan_command).stdout.contains("\nPlans\nA  {line}\n")
+  })
+}
+
+test "an hour's planned load is its highest row, rounded up" with Peers = mild_forecasts(1) {
+  with_sites(0, () => {
+    write_sites([60.0])
+    write_plan(
+      plan_rows("A") + """
+        A,2027-03-01T12:30:00Z,35.2
+        A,2027-03-01T14:30:00+01:00,35.2001
+        A,2027-03-01T15:00:00Z,10
+        A,2027-03-01T08:59:59Z,500
+        """
+    )
+    expect column(run_command(plan_command), "A", "Plan")
+      == cells(3, "70%") + ["88%", "89%"] + cells(43, "70%")
   })
 }
 
@@ -590,6 +634,25 @@ test "plans that are over come first, then the unchecked, and then those that fi
       A         fits, least spare 57% (22.800 MVA) from 2027-03-01 09:00
 
       """
+  })
+}
+
+test "a plan changes no figure, and no table but those that were checked"
+    with Peers = forecasts_without_c() {
+  with_sites(0, () => {
+    write_mixed_plans()
+    plain = run_command(command)
+    planned = run_command(plan_command)
+    expect not plain.stdout.contains("Plan")
+    for name in ["B", "D"] { expect table_of(planned, name) == table_of(plain, name) }
+    for name in ["A", "E"] {
+      for at, line in table_of(planned, name) {
+        expect "{line[..59]}{line[72..]}" == table_of(plain, name)[at]
+      }
+    }
+
+    summary = plain.stdout.split_text("\n\n").first_where(text => text.starts_with("Allowance for"))
+    expect planned.stdout.contains(summary else panic("there is a summary"))
   })
 }
 

@@ -200,7 +200,7 @@ pub fn Report.text(self) -> Text {
         limiting = thermal.limiting_hour(rows.map(row => row.allowance))
         row = rows[limiting]
         summary.push([site.name, hour_text(row.hour.start)] + allowance_cells(site, row.allowance))
-        tables.add(site_table(site, rows, limiting))
+        tables.add(site_table(site, rows, limiting, entry.verdict))
       }
     }
   }
@@ -238,7 +238,7 @@ fn section(title: Str, rows: [List<Text>], alignments: [unicode.Align]) -> Text 
   "\n{title}\n{unicode.format_table(rows, alignments)}"
 }
 
-fn site_table(site: Site, rows: [Row], limiting: Size) -> Text {
+fn site_table(site: Site, rows: [Row], limiting: Size, verdict: Verdict?) -> Text {
   var lines: List<List<Text>> = [["Hour", "Ambient", "Source", "Load", "Overload", "MVA", "Limit"]]
   for row in rows {
     hour = row.hour
@@ -248,20 +248,35 @@ fn site_table(site: Site, rows: [Row], limiting: Size) -> Text {
     )
   }
 
+  var alignments: List<unicode.Align> = [:left, :right, :left, :right, :right, :right]
+  if verdict is some(:judged(loads, judgment)) {
+    // These go before the last column, which is the limit.
+    for at, cells in plan_columns(loads, judgment) {
+      edit line = lines[at]
+      for cell in cells { line.insert(line.size - 1, cell) }
+    }
+
+    alignments.extend([:right, :right])
+  }
+
   lines[limiting + 1].push("<- limiting hour")
 
   name = printf.replace_control_chars(site.name)
   lowest = rows[limiting]
   title =
     "{name}: {lowest.allowance.load}% of {site.rating_mva.text().without_trailing_zeros()} MVA"
-  section("{title}, limited by {hour_text(lowest.hour.start)}", lines, [
-    :left,
-    :right,
-    :left,
-    :right,
-    :right,
-    :right,
-  ])
+  section("{title}, limited by {hour_text(lowest.hour.start)}", lines, alignments)
+}
+
+// Returns the headings, and then the cells of each hour.
+fn plan_columns(loads: [Percent], judgment: Judgment) -> List<List<Text>> {
+  var lines: List<List<Text>> = [["Plan", "Spare"]]
+  for hour, load in loads {
+    spare: Load? = if judgment is :fits(spares) { spares.get(hour) } else { none }
+    lines.push(["{load}%", if spare is some(percent) { "{percent}%" } else { "-" }])
+  }
+
+  lines
 }
 
 fn allowance_cells(site: Site, allowance: Allowance) -> List<Text> {
