@@ -61,10 +61,12 @@ data Options {
   attempts: Count = 4,       // ask for a site at most N times
   max_back_off: Span = 15m,  // stop fetching if the server asks for a longer wait
   plan: cli.File?,           // check these planned loads, as CSV
-}
+  spare_hours: SpareHours?,  // a plan's spare lasts N hours, and not the usual 4
+} where spare_hours is none or plan is not none, "--spare-hours needs --plan"
 
 Options is cli.Cli { sites as "SITES" }
 
+type SpareHours = Int where 1 <= it <= 48
 const default_spare_hours = 4
 
 // These are the ranges that the rate limiter accepts.
@@ -155,7 +157,8 @@ fn run(options: Options) -> u8 {
   fetched = fetch(server, site_list, first_hour, cool_down: options.window + options.timeout)
 
   first_minutes = minutes_left_in_hour(started)
-  outcome = Report.new(site_list, fetched, first_hour, first_minutes, planned, default_spare_hours)
+  spare_hours = options.spare_hours else default_spare_hours
+  outcome = Report.new(site_list, fetched, first_hour, first_minutes, planned, spare_hours)
   io.write_stdout(outcome.text()) catch e { fail Failure.output_lost("the report was lost: {e}") }
 
   is_all_well =

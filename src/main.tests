@@ -516,6 +516,31 @@ test "a steady plan fits" with Peers = mild_forecasts(1) {
   })
 }
 
+test "--spare-hours sets how long a spare lasts" with Peers = mild_forecasts(1) {
+  with_sites(0, () => {
+    write_sites([60.0])
+    write_plan(plan_rows("A"))
+    short = run_command("{plan_command} --spare-hours 1")
+    expect column(short, "A", "Spare") == cells(4, "80%") + cells(44, "79%")
+    long = run_command("{plan_command} --spare-hours 48")
+    expect column(long, "A", "Spare") == cells(1, "49%") + cells(47, "-")
+  })
+}
+
+// There's no server's address here, and neither file.
+test "a wrong option for plans is refused before anything else is looked at" {
+  (arguments, mistake) = each(
+    ("--plan plan.csv --spare-hours 0", "--spare-hours"),
+    ("--plan plan.csv --spare-hours 49", "--spare-hours"),
+    ("--spare-hours 4", "--plan"),
+    ("--plan", "--plan"),
+  )
+  scenarios.run(main, autostart: false, () => {
+    run = run_command("{command} {arguments}")
+    expect run.exit_code == 2 and run.stdout == "" and run.stderr.contains(mistake)
+  })
+}
+
 test "an evening peak fits, though it's above the table" with Peers = mild_forecasts(1) {
   with_sites(0, () => {
     write_sites([60.0])
@@ -653,6 +678,41 @@ test "a plan changes no figure, and no table but those that were checked"
 
     summary = plain.stdout.split_text("\n\n").first_where(text => text.starts_with("Allowance for"))
     expect planned.stdout.contains(summary else panic("there is a summary"))
+  })
+}
+
+// Site n of `varied_sites` plans these percentages of its own rating.
+fn varied_plan(n: Int) -> List<thermal.Percent> { List.filled_by(48, at => 40 + (at * 7 + n) % 50) }
+
+test "each plan is judged with its own site's weather and ratings"
+    with Peers = Climates { is_failing: [true, false, false, true, false, false, false] } {
+  listed = sites.parse(varied_sites)
+  var rows = ""
+  for n, site in reverse listed {
+    loads = varied_plan(n).map(percent => "{site.rating_mva.units * percent}e-5")
+    rows.add(plan_rows(site.name, 9, loads.map(load => load[..])))
+  }
+
+  with_sites(0, () => {
+    write_file("sites.csv", varied_sites)
+    write_plan(rows)
+    run = run_command("{plan_command} --spare-hours 3")
+    expect run.stdout.contains("\nPlans: 0 over, 2 unchecked, 5 fit\n")
+    for n, site in listed {
+      if site.name == "Unknown" or site.name == "Gappy" { continue }
+      ambients: List<thermal.Ambient> =
+        List.filled_by(48, at => celsius_at(site.latitude, site.longitude, at))
+      conditions = thermal.Conditions {
+        transformer: site.transformer(),
+        start_oil: site.start_oil_c,
+        first_minutes: 60,
+        ambients,
+      }
+
+      :fits(spares) = conditions.judge(varied_plan(n), 3) else panic("it fits")
+      expect column(run, site.name, "Plan") == varied_plan(n).map(load => "{load}%")
+      expect column(run, site.name, "Spare") == spares.map(spare => "{spare}%") + cells(2, "-")
+    }
   })
 }
 
