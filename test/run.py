@@ -1,6 +1,8 @@
 #!/usr/bin/env python3
 # Runs the built tool on 600 sites, against a real server that notes when each request arrives.
+# Then it runs it again, with a half-hourly plan for each.
 import datetime
+import fractions
 import http.server
 import json
 import math
@@ -14,6 +16,7 @@ SITES, LIMIT, WINDOW_SECONDS = 600, 150, 1
 THROTTLED_REQUEST, BACK_OFF_SECONDS = 40, 2
 UNKNOWN_SITE, SHORT_SITE = 7, 8
 HOT_OIL_SITE, LOW_LIMIT_SITE = 9, 10
+OVERLOADED_SITE = 11
 arrivals = []
 
 
@@ -100,3 +103,32 @@ for n, table in zip(rated, tables):
         load = int(row[4].rstrip("%"))
         assert load <= max_load(n) and (row[7] == "maximum") == (load == max_load(n)), table
         assert row[6] == f"{rating_mva(n) * load / 100:.3f}", table
+
+
+# From 40% to 70% of the rating, with more decimals than a float holds.
+def planned_mva(site, when):
+    thousandths = 1000 * rating_mva(site) * (40 + (int(when.timestamp()) // 1800 * 7 + site) % 30) // 100
+    return "20000" if site == OVERLOADED_SITE else f"{thousandths / 1000:.3f}{site % 2:030}"
+
+
+# The hour may change before the run starts, so the plans have one to spare.
+this_hour = datetime.datetime.now(datetime.timezone.utc).replace(minute=0, second=0, microsecond=0)
+half_hour = datetime.timedelta(minutes=30)
+with open("plan.csv", "w") as plan:
+    plan.write("name,time,load_mva\n")
+    for when in (this_hour + half_hour * at for at in range(2 * 49)):
+        plan.writelines(f"Site {n},{when.isoformat()},{planned_mva(n, when)}\n" for n in range(SITES))
+
+arrivals_without_plan = len(arrivals)
+run = subprocess.run(command + ["--plan", "plan.csv"], env={**os.environ, **settings}, capture_output=True, text=True, timeout=120)
+
+assert run.returncode == 1, run.stderr
+assert len(arrivals) == arrivals_without_plan + SITES
+assert f"too hot\nPlans: 3 over, 2 unchecked, {SITES - 5} fit\n" in run.stdout, run.stdout[:2000]
+for n, table in zip(rated, run.stdout.split("\n\n")[-(SITES - 2):]):
+    for at, line in enumerate(table.splitlines()[2:]):
+        row = line.split()
+        start = datetime.datetime.fromisoformat(f"{row[0]}T{row[1]}+00:00")
+        highest = max(fractions.Fraction(planned_mva(n, when)) for when in (start, start + half_hour))
+        assert row[7] == f"{math.ceil(100 * highest / rating_mva(n))}%", table
+        assert (row[8] == "-") == (at >= 45 or n in (HOT_OIL_SITE, LOW_LIMIT_SITE, OVERLOADED_SITE)), table
