@@ -2,7 +2,7 @@
 //
 // The top oil moves slowly toward the ambient plus a rise that follows the losses. The winding's
 // hot spot moves quickly toward a further rise above the oil. Both grow with the load's square.
-part thermal_plans, thermal_proofs
+part thermal_plans, thermal_plan_proofs, thermal_proofs
 
 // A percentage of the nameplate rating. Loading guides go no higher than twice the nameplate.
 pub type Load = Int where 0 <= it <= 200

@@ -30,10 +30,15 @@ fn Transformer.after_planned_hour(self, start: Heat, ambient: Ambient, load: Loa
 // ones are judged from the heat that it leaves.
 fn Conditions.first_breach(self, plan: [Percent]) -> Breach? {
   require plan.size == @ambients.size
+  claim (result is none) == plan_fits(self, plan)
+  claim if result is some(breach) { is_first_breach(self, plan, breach) }
 
   transformer = @transformer
   var heat = transformer.starting_heat(@start_oil)
   for hour, load in plan {
+    invariant identical(heat, planned_heat(self, plan, hour))
+    invariant every earlier in 0..hour { limit_passed_in(self, plan, earlier) is none }
+
     if load > transformer.max_load { return Breach { hour, limit: :max_load } }
 
     end = transformer.after_planned_hour(heat, @ambients[hour], load)
@@ -51,6 +56,8 @@ fn Conditions.first_breach(self, plan: [Percent]) -> Breach? {
 type Change = cut | added(first: Size, hours: Size)
 
 fn changed(plan: [Percent], change: Change, percent: Load) -> List<Percent> {
+  claim result == plan_with_change(plan, change, percent)
+
   List.filled_by(plan.size, hour => match change {
     :cut => min(plan[hour], percent)
     :added(first, hours) => plan[hour] + if first <= hour < first + hours { percent } else { 0 }
@@ -60,12 +67,18 @@ fn changed(plan: [Percent], change: Change, percent: Load) -> List<Percent> {
 // Returns the largest percentage, up to the maximum load, with which the changed plan fits.
 fn Conditions.largest_fitting(self, plan: [Percent], change: Change) -> Load? {
   require plan.size == @ambients.size
+  claim is_edge_of_fitting(self, plan, change, result)
 
   if @first_breach(changed(plan, change, 0)) is not none { return none }
 
   // A larger percentage never cools an hour, so the search can halve its range.
   var fitting: Load = 0, too_much = @transformer.max_load + 1
   while fitting + 1 < too_much {
+    invariant fitting < too_much <= @transformer.max_load + 1
+    invariant plan_fits(self, plan_with_change(plan, change, fitting))
+    invariant too_much > @transformer.max_load
+      or not plan_fits(self, plan_with_change(plan, change, too_much))
+
     middle = (fitting + too_much) / 2
     if @first_breach(changed(plan, change, middle)) is none {
       fitting = middle
@@ -83,6 +96,14 @@ pub type Judgment = over(Breach, cap: Load?) | fits(spares: List<Load>)
 
 pub fn Conditions.judge(self, plan: [Percent], spare_hours: Size) -> Judgment {
   require plan.size == @ambients.size, 1 <= spare_hours <= plan.size
+  claim (result is :fits(_)) == plan_fits(self, plan)
+  claim match result {
+    :over(breach, cap) =>
+      is_first_breach(self, plan, breach) and is_edge_of_fitting(self, plan, :cut, cap)
+    :fits(spares) => spares.size == plan.size - spare_hours + 1 and every first, spare in spares {
+      is_edge_of_fitting(self, plan, :added(first, spare_hours), some(spare))
+    }
+  }
 
   if @first_breach(plan) is some(breach) { return :over(breach, @largest_fitting(plan, :cut)) }
 
