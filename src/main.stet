@@ -43,6 +43,13 @@ claim before Report.new(listed, fetched, first_hour, _, _, _) {
   }
 }
 
+// The plans are for those sites and hours too.
+claim before Report.new(listed, _, first_hour, _, planned, _) {
+  any Plans.new(_, matched, from_hour) returned got {
+    identical(matched, listed) and from_hour == first_hour and got == planned
+  }
+}
+
 // The first hour and the minutes left of it come from the run's first look at the clock, since a
 // fetch can take hours.
 claim before Report.new(_, _, first_hour, first_minutes, _, _) {

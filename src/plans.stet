@@ -80,11 +80,31 @@ pub data Plans { by_site: List<Plan?>, unknown_names: List<Text> }
 
 // This rounds up, so that a plan is never judged lighter than it is.
 fn percent_of(site: Site, mva: PlannedMva) -> Percent {
+  claim site.rating_mva.units * (result - 1) < mva.units <= site.rating_mva.units * result
+
   // A percent of the rating has as many units as the rating, since a load has two more places.
   mva.units.ceil_div(site.rating_mva.units)
 }
 
+spec fn is_during(row: Row, start: Moment) -> Bool { 0s <= row.time.moment - start < 1h }
+
+spec fn is_missing(rows: [Row], start: Moment) -> Bool {
+  every row in rows { row.load_mva is none or not is_during(row, start) }
+}
+
+spec fn is_highest_load(rows: [Row], start: Moment, mva: PlannedMva) -> Bool {
+  (any row in rows {
+    is_during(row, start) and row.load_mva is some(load) and load.mva == mva
+  })
+    and every row in rows {
+      if is_during(row, start) and row.load_mva is some(load) { load.mva <= mva }
+    }
+}
+
 fn highest_load(rows: [Row], start: Moment) -> PlannedMva? {
+  claim (result is none) == is_missing(rows, start)
+  claim if result is some(mva) { is_highest_load(rows, start, mva) }
+
   var found: PlannedMva? = none
   for row in rows {
     if not (0s <= row.time.moment - start < 1h) { continue }
@@ -96,10 +116,34 @@ fn highest_load(rows: [Row], start: Moment) -> PlannedMva? {
   found
 }
 
+// The start of each missing hour among the first `count`, in order.
+spec fn missing_hours(rows: [Row], first_hour: Moment, count: Int) -> [Moment] {
+  range_list(0, count).map(at => first_hour + 1h * at).filter(start => is_missing(rows, start))
+}
+
+spec fn is_planned_load(site: Site, rows: [Row], start: Moment, percent: Percent) -> Bool {
+  highest_load(rows, start) is some(mva) and percent == percent_of(site, mva)
+}
+
 // `rows` are the site's own.
 fn plan_of(site: Site, rows: [Row], first_hour: Moment) -> Plan {
+  claim (result is :incomplete(_)) == any at in 0..48 { is_missing(rows, first_hour + 1h * at) }
+  claim match result {
+    :incomplete(listed) => listed == missing_hours(rows, first_hour, 48)
+    :complete(percents) => percents.size == 48 and every at, percent in percents {
+      is_planned_load(site, rows, first_hour + 1h * at, percent)
+    }
+  }
+
   var loads = List<Percent>(), missing = List<Moment>()
   for at in 0..hour_count {
+    invariant missing == missing_hours(rows, first_hour, at)
+    invariant if missing.is_empty() {
+      loads.size == at and every done, percent in loads {
+        is_planned_load(site, rows, first_hour + 1h * done, percent)
+      }
+    }
+
     start = first_hour + 1h * at
     if highest_load(rows, start) is some(mva) {
       loads.push(percent_of(site, mva))
@@ -112,6 +156,23 @@ fn plan_of(site: Site, rows: [Row], first_hour: Moment) -> Plan {
 }
 
 pub fn Plans.new(rows: [Row], site_list: [Site], first_hour: Moment) -> Plans {
+  // A site's plan is made from all the rows with its name, and from no others.
+  claim result.by_site.size == site_list.size
+  claim every at, site in site_list {
+    own = rows.filter(row => visible_name(row.name) == visible_name(site.name))
+    if result.by_site[at] is some(plan) {
+      plan == plan_of(site, own, first_hour)
+    } else {
+      own.is_empty()
+    }
+  }
+
+  // No name is passed over.
+  claim every row in rows {
+    (any site in site_list { visible_name(site.name) == visible_name(row.name) })
+      or any name in result.unknown_names { visible_name(name) == visible_name(row.name) }
+  }
+
   rows_by_name = rows.group_by(row => visible_name(row.name))
   by_site = site_list.map(site => {
     rows_by_name.get(visible_name(site.name)).map(own => plan_of(site, own, first_hour))
@@ -120,6 +181,13 @@ pub fn Plans.new(rows: [Row], site_list: [Site], first_hour: Moment) -> Plans {
   listed = Set.of(site_list.map(site => visible_name(site.name)))
   var unknown_names = List<Text>()
   for name, own in rows_by_name {
+    invariant every done, _ in rows_by_name {
+      _rest.has(done)
+        or listed.has(done)
+        or any given in unknown_names { visible_name(given) == done }
+    }
+
+    prove visible_name(own[0].name) == name
     if not listed.has(name) { unknown_names.push(own[0].name) }
   }
 

@@ -90,6 +90,21 @@ fn verdict_of(
   first_minutes: Minutes,
   spare_hours: Size,
 ) -> Verdict {
+  // A plan is judged only if it's complete, and then by its own site's ratings and table.
+  claim match (plan, outcome) {
+    (:incomplete(missing), _) => result is :incomplete(listed) and listed == missing
+    (:complete(planned), :rated(rows)) => result is :judged(loads, judgment)
+      and loads == planned
+      and judgment
+        == thermal.Conditions {
+          transformer: site.transformer(),
+          start_oil: site.start_oil_c,
+          first_minutes,
+          ambients: rows.map(row => row.hour.celsius),
+        }.judge(planned, spare_hours)
+    (:complete(_), _) => result is :no_table
+  }
+
   match (plan, outcome) {
     (:incomplete(missing), _) => :incomplete(missing)
     (:complete(loads), :rated(rows)) => {
@@ -124,6 +139,15 @@ pub fn Report.new(
         outcome_of(sites[at], fetched.answers[at], first_hour, first_minutes),
       )
       and entry.overheating == overheating_of(sites[at], entry.outcome, first_minutes)
+  }
+
+  claim result.unknown_names == planned.unknown_names
+  claim every at, entry in result.entries {
+    if planned.by_site[at] is some(plan) {
+      entry.verdict == some(verdict_of(sites[at], entry.outcome, plan, first_minutes, spare_hours))
+    } else {
+      entry.verdict is none
+    }
   }
 
   entries = List.filled_by(sites.size, at => {
