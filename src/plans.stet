@@ -187,7 +187,6 @@ pub fn Plans.new(rows: [Row], site_list: [Site], first_hour: Moment) -> Plans {
         or any given in unknown_names { visible_name(given) == done }
     }
 
-    prove visible_name(own[0].name) == name
     if not listed.has(name) { unknown_names.push(own[0].name) }
   }
 

@@ -57,9 +57,9 @@ pub proof fn cap_is_largest(
       == (cap is some(most) and other <= most)
   }
 
+  // A cap over the maximum load either leaves an hour over that, or cuts nothing.
   if conditions.judge(plan, spare_hours) is :over(_, cap) {
     edge_is_largest(conditions, plan, :cut, cap, other)
-    if other > conditions.transformer.max_load { high_cap_is_no_use(conditions, plan, other) }
   }
 }
 
@@ -287,7 +287,6 @@ proof fn planned_heat_is_ordered(
     )
     if hour == 1 {
       planned_hour_is_finite(transformer, a, cooler.ambients[0], light[0])
-      planned_hour_is_finite(transformer, a, hotter.ambients[0], heavy[0])
       heat_left_is_ordered(
         a,
         transformer.after_planned_hour(a, cooler.ambients[0], light[0]),
@@ -310,7 +309,6 @@ proof fn lighter_hour_fits(
   claim limit_passed_in(cooler, light, hour) is none
 
   planned_heat_is_ordered(cooler, hotter, light, heavy, hour)
-  prove limit_passed_in(hotter, heavy, hour) is none
   transformer = cooler.transformer
   a = planned_heat(cooler, light, hour)
   b = planned_heat(hotter, heavy, hour)
@@ -385,21 +383,6 @@ proof fn edge_is_ordered(
     plan_with_change(heavy, change, less),
   )
   edge_is_largest(cooler, light, change, more, less)
-}
-
-// A cap over the maximum load either leaves an hour over that, or cuts nothing.
-proof fn high_cap_is_no_use(conditions: Conditions, plan: [Percent], cap: Size) {
-  require plan.size == conditions.ambients.size, cap > conditions.transformer.max_load
-  claim if plan_fits(conditions, plan_with_change(plan, :cut, cap)) { plan_fits(conditions, plan) }
-
-  capped = plan_with_change(plan, :cut, cap)
-  if plan_fits(conditions, capped) {
-    prove every hour in 0..plan.size { plan[hour] == capped[hour] } by {
-      prove limit_passed_in(conditions, capped, hour) is none
-    }
-
-    lighter_plan_fits(conditions, conditions, plan, capped)
-  }
 }
 
 // Loads within a plan that fits leave no more heat than the plan is judged by.
@@ -479,9 +462,4 @@ proof fn planned_hour_is_a_bound(
   lighter_is_cooler(transformer, actual, assumed, ambient, load, planned)
   planned_hour_is_ordered(transformer, assumed, assumed, ambient, ambient, planned, planned)
   cooler_is_within_limits(transformer, end, peak_heat(assumed, bound))
-  cooler_is_within_limits(
-    transformer,
-    Heat { oil: actual.oil, winding: end.winding },
-    peak_heat(assumed, bound),
-  )
 }

@@ -76,6 +76,8 @@ fn Conditions.largest_fitting(self, plan: [Percent], change: Change) -> Load? {
   while fitting + 1 < too_much {
     invariant fitting < too_much <= @transformer.max_load + 1
     invariant plan_fits(self, plan_with_change(plan, change, fitting))
+
+    // The answer is below `too_much`, which is either over the maximum load or known not to fit.
     invariant too_much > @transformer.max_load
       or not plan_fits(self, plan_with_change(plan, change, too_much))
 
