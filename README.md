@@ -2,6 +2,7 @@
 
 Fetches hourly forecasts and observations for a list of substations, under the weather server's
 request limit, and prints how far each transformer may be loaded in each of the next 48 hours.
+It can also check planned loads, and show what each transformer has to spare.
 
     stet build
     WEATHER_URL=http://localhost:8080 tmp/main examples/sites.csv --limit 5 > report.txt
@@ -30,9 +31,9 @@ table, or its line in another section:
     Mill Lane     oil starts at 118.0, over 110.0
     Harbour Road  with no load, oil passes 50.0 in hour 2027-01-07 23:00
 
-The exit code is 0 if every site has a table and none is too hot, and otherwise 1. It's 2 if the run
-couldn't start, and 3 if the report couldn't be written. Ctrl-C prints a report of the sites fetched
-so far, once any request on its way has ended.
+The exit code is 0 if every site has a table, none is too hot and every plan fits, and otherwise 1.
+It's 2 if the run couldn't start, and 3 if the report couldn't be written. Ctrl-C prints a report of
+the sites fetched so far, once any request on its way has ended.
 
 ## The list of sites
 A CSV file with all of these columns, as in examples/sites.csv. Temperatures are in °C.
@@ -54,6 +55,43 @@ where R is the loss ratio. The hot spot heads for `winding_rise × K²` above th
 constant of 10 minutes. These are the loading guides' equations with the exponents for directed oil
 flow. For other cooling they overstate the settled rises above 100%, and understate them below it.
 **So a figure under 100% can be a little high for a naturally cooled transformer.**
+
+## Planned loads
+A table assumes a transformer at its limit all day, and a real one runs cooler. `--plan FILE` checks
+the loads that you expect, from the heat that they would leave:
+
+    name,time,load_mva
+    Mill Lane,2027-03-01T09:00:00Z,28
+    Mill Lane,2027-03-01T10:30:00+01:00,29.25
+
+A time needs its zone, and a load is from 0 to 20,000 MVA. Each of the 48 hours takes its highest
+row, rounded up to a whole percent of the rating. Empty loads and other times are ignored. A bad row
+stops the run before any request. Every name in the file gets a verdict, above the summary:
+
+    Plans
+    North Quarry  passes hot spot in hour 2027-03-01 18:00, fits if capped at 125% (112.500 MVA)
+    Harbour Road  1 hour missing: 2027-03-03 08:00
+    Mil Lane      not in the list of sites
+    Mill Lane     fits, least spare 5% (2.000 MVA) from 2027-03-01 15:00
+
+- **Over.** The line has the first hour that passes a limit. The cap is the largest percent such that
+  the plan fits once every higher hour is cut to it. If even 0% fails, no cap is enough.
+- **Unchecked.** The name isn't in the list, the plan has missing hours, or the site has no table.
+  The first two are also on standard error before any request, so you needn't wait for the fetch.
+- **Fit.** An hour's spare is the most that can be added to the plan, in that hour and the next three,
+  with all 48 hours still fitting. `--spare-hours N` sets another length, from 1 to 48.
+
+**Each spare is for use alone.** Two spares can't both be taken, even in hours that don't overlap,
+since the heat of one lingers into the other. To take more, put it in the plan and run again.
+
+A checked site's table has two more columns. `Spare` is `-` where the plan is over, or where the
+length would run past the 48 hours:
+
+    Hour              Ambient  Source    Load  Overload     MVA  Plan  Spare  Limit
+    2027-03-01 17:00     30.0  forecast  119%      +19%  47.600  132%     5%  hot spot
+
+Plans are judged for the 10-minute winding above. **After a step up in load, a quicker one can pass
+the hot-spot limit by up to 0.25% of its rise,** which is 0.14 °C at most for Mill Lane.
 
 ## The weather server
 Each site takes one request, `GET $WEATHER_URL/hourly?latitude=…&longitude=…&from=TIME`. The reply
@@ -101,6 +139,25 @@ Proved, about the figures:
 These start from the decoded readings and ratings, and stop at each site's rows and warning, before
 any text. That each of a site's columns reaches its place in the model is only tested.
 
+Proved, about plans:
+- A site's plan comes from all the rows with its name and no others, and every name in the file is
+  either a site's or listed as unknown. Which names count as the same is only tested.
+- An hour's planned load is its highest row, rounded up to a whole percent. A plan is incomplete
+  exactly when one of its 48 hours has no load, and the hours listed are just the missing ones.
+- A plan is judged exactly when it's complete and its site has a table, and then by that site's
+  ratings, starting oil and ambients.
+- In the model, any loads within a plan that fits, with any one spare added, or within a plan cut to
+  its cap, keep to the maximum load and end every hour with the oil and the hot spot within their
+  limits. The first hour is judged as it is for a table.
+- A plan is over exactly when some hour passes a limit, and the hour and limit named are the first.
+  A cap or a spare fits, no larger one does, and there's no cap only if 0% fails. That's by the
+  model's cautious reckoning, in which cooling oil counts at its starting temperature.
+- From the same starting oil temperature and time, hotter hours or a heavier plan never give a larger
+  spare or cap, or make a plan that was over fit.
+
+These start from the decoded rows, whose loads are by then rounded up to five places, and stop at
+each site's verdict, before any text.
+
 Proved, about requests:
 - Only one function reaches the network, and it waits for a turn from the rate limiter before its
   one call. That the HTTP client makes just one request of that call is only tested.
@@ -126,7 +183,12 @@ Only tested:
   transformers that followed their tables from the top of an hour, none could have carried over 4%
   more of its rating in any hour, if its winding heats at once. A slower winding has more to spare
   while its oil cools.
-- Reading the CSV and the server's JSON, the place and time in each request, the report's text and
-  the exit code, including runs in which every site has different weather and ratings.
+- That plans, spares and caps stay within the limits between the ends of hours, and are no lower than
+  they need be, against the minute-by-minute version. A hot spot that starts over its limit is given
+  time to cool, and a winding quicker than 10 minutes is allowed the 0.25% above.
+- That a planned load is read exactly, that `--spare-hours` reaches the model, and which spare is
+  given as the least.
+- Reading the CSV files and the server's JSON, the place and time in each request, the report's
+  text and the exit code, including runs in which every site has different weather and ratings.
 
 Checked at run time: the range of each number as it's read, and that each reading has a `celsius`.
