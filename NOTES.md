@@ -1,12 +1,10 @@
 # Notes
 
 ## Open questions
-1. **Should a plan also be safe for a winding that heats faster than README.md's 10 minutes?** A table
-   is, since it takes the winding to start every hour at its hottest. A plan starts from the heat that
-   its own loads leave, so after a step up in load, a quicker winding can pass the hot-spot limit by
-   up to 0.25% of its rise. The ticket's case 1 asks for such a figure: its 80% at 12:00 takes a
-   10-minute winding to 139.98 °C and a 4-minute one to 140.09, against a limit of 140. We keep the
-   case. Allowing for any winding would make that figure 79%, and change no other in the cases.
+1. **Should a site be allowed air that's cooler than the server's?** The ticket gives
+   `ambient_offset_c` no lower limit, but a negative offset would put the ambient below the forecast,
+   which SPEC.md and rule 1 forbid. We keep the rule, so a negative offset is a bad row, and a cooler
+   site has to be listed with 0. To allow one, SPEC.md would have to change, and give a lower limit.
 
 ## Rules that must always hold
 1. The ambient temperature used for an hour is never below its forecast or its observation.
@@ -23,11 +21,13 @@
 8. A site that has a table and isn't listed as too hot never has its oil over its ceiling while it
    keeps to that table, from the start of the run. The ceiling is the lower of its two limits.
 9. A transformer never passes a limit while it stays within a plan that fits, with any one spare
-   added, or within a plan cut to its cap. That's for README.md's equations (see question 1), and as
-   with a table, a hot spot that starts over its limit takes some minutes to cool.
+   added, or within a plan cut to its cap. That holds however quickly the winding heats. As with a
+   table, a hot spot that starts over its limit takes some minutes to cool.
 10. A hotter ambient or a heavier plan never gives a larger spare or cap, or makes a plan that was
     over fit.
 11. Every name in a plan file gets one verdict, and a plan with missing hours is never filled in.
+12. A larger offset never gives a larger load, spare or cap.
+13. A site's offset changes no other site's figures.
 
 ## Other rules
 - A site is too hot if its oil starts over the ceiling, whether or not it has a table. One with a
@@ -45,7 +45,10 @@
 - An hour is missing only if it has neither a forecast nor an observation.
 - A reading counts for the hour that its time falls in, and one with a null temperature is ignored.
 - A reading with no `celsius` field, or a temperature outside -90 to 70 °C, makes the whole reply
-  unreadable, so that site is not fetched.
+  unreadable, so that site is not fetched. That's before any offset, and a sum over 70 is used as it is.
+- An hour's ambient is its hottest reading plus the site's offset, for the table, the warning and the
+  plan alike. Where the offset isn't 0, the sum is rounded to 12 decimals, both to use and to show.
+- An offset is judged by its value, so `+8`, `8.00` and `8` with spaces around it are all 8.
 - Loads are whole percentages, and they and their MVA are rounded down.
 - A load of 0% means that no load is within the limits in that hour, as when the oil starts too hot.
 - An hour's load leaves room for any later hour in which the oil would warm to a limit with no load.
@@ -57,6 +60,8 @@
   started, and oil that is warming gets the whole hour. That goes for the table and for the warning,
   so a run late in an hour can allow less in the next few.
 - One bad row in the list of sites, or an empty list, stops the run before any request.
+- A bad list is reported first, then a bad plan, and then a missing or bad `WEATHER_URL`. A plan's
+  unknown names and missing hours are on standard error before that last check too.
 - Two names are the same if they differ only in spaces at their ends, invisible marks, or the form
   of a character, such as a no-break space. Case counts.
 - `--plan` changes no other figure, section or request.
@@ -69,6 +74,7 @@
 - A plan is judged as a table is, with the same starting heat and first hour, but from the heat that
   its own loads leave. The hour that's named is the one in which a limit is passed, and not an earlier
   one that left too little room for it.
+- In a plan, a winding that warms does so at once, and one that cools has a 10-minute time constant.
 - A verdict has the name as the list spells it, or an unknown one as the file first does.
 - A spare or a cap allows for the 48 hours, and for nothing after them.
 - Each request counts against the limit for `--window` plus `--timeout`, since it may arrive late.
