@@ -147,7 +147,6 @@ fn read_plan(file: Path) -> List<plans.Row> {
 }
 
 fn run(options: Options) -> u8 {
-  server = weather_server(options.terms()) catch e { fail Failure.cannot_start("{e}") }
   text = io.read_text(options.sites.path()) catch e { fail Failure.cannot_start("{e}") }
   site_list = sites.parse(text) catch e { fail Failure.cannot_start("the list of sites: {e}") }
   plan_rows: List<plans.Row> = if options.plan is some(file) { read_plan(file.path()) } else { [] }
@@ -161,6 +160,8 @@ fn run(options: Options) -> u8 {
     Log.line("the plan for {name} can't be checked: {system.unquoted_line(reason)}")
   }
 
+  // This comes after the files, so that they can be checked with no server.
+  server = weather_server(options.terms()) catch e { fail Failure.cannot_start("{e}") }
   fetched = fetch(server, site_list, first_hour, cool_down: options.window + options.timeout)
 
   first_minutes = minutes_left_in_hour(started)

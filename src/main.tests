@@ -156,10 +156,39 @@ test "a mistake in the input is refused before any request" {
   })
 }
 
+// Runs `scene` with WEATHER_URL not set, and again with a value that isn't an address.
+fn without_server(scene: fn()) {
+  variables: [Str] = [each("XDG_STATE_HOME=state", "WEATHER_URL=nowhere")]
+  scenarios.run(main, autostart: false, settings: variables, scene)
+}
+
+fn expect_refusal(run: CommandResult, mistake: Str) {
+  expect run.exit_code == 2 and run.stdout == "" and run.stderr.contains(mistake)
+}
+
 test "the server's address is required" {
-  scenarios.run(main, autostart: false, () => {
-    run = run_command(command)
-    expect run.exit_code == 2 and run.stderr.contains("WEATHER_URL")
+  without_server(() => {
+    write_file("sites.csv", site_list(1))
+    expect_refusal(run_command(command), "WEATHER_URL")
+  })
+}
+
+test "a bad list is reported ahead of a bad plan, and both ahead of the server's address" {
+  without_server(() => {
+    write_plan("Site 0,2027-03-01T09:00:00Z,high\n")
+    expect_refusal(run_command(plan_command), "sites.csv")
+    write_file("sites.csv", site_list(1).replace(",40,", ",-40,"))
+    expect_refusal(run_command(plan_command), "rating_mva")
+    write_file("sites.csv", site_list(1))
+    expect_refusal(run_command(plan_command), "load_mva")
+  })
+}
+
+test "a name that an edited list has lost is reported with no server" {
+  without_server(() => {
+    write_file("sites.csv", site_list(1))
+    write_plan(plan_rows("A"))
+    expect_refusal(run_command(plan_command), "not in the list of sites\noverload: WEATHER_URL")
   })
 }
 
