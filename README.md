@@ -90,8 +90,8 @@ length would run past the 48 hours:
     Hour              Ambient  Source    Load  Overload     MVA  Plan  Spare  Limit
     2027-03-01 17:00     30.0  forecast  119%      +19%  47.600  132%     5%  hot spot
 
-Plans are judged for the 10-minute winding above. **After a step up in load, a quicker one can pass
-the hot-spot limit by up to 0.25% of its rise,** which is 0.14 °C at most for Mill Lane.
+A plan takes a warming winding to heat at once. So like a table, it's safe for any winding whose time
+constant is 10 minutes or less.
 
 ## The weather server
 Each site takes one request, `GET $WEATHER_URL/hourly?latitude=…&longitude=…&from=TIME`. The reply
@@ -185,7 +185,7 @@ Only tested:
   while its oil cools.
 - That plans, spares and caps stay within the limits between the ends of hours, and are no lower than
   they need be, against the minute-by-minute version. A hot spot that starts over its limit is given
-  time to cool, and a winding quicker than 10 minutes is allowed the 0.25% above.
+  time to cool.
 - That a planned load is read exactly, that `--spare-hours` reaches the model, and which spare is
   given as the least.
 - Reading the CSV files and the server's JSON, the place and time in each request, the report's

@@ -550,7 +550,7 @@ test "--spare-hours sets how long a spare lasts" with Peers = mild_forecasts(1) 
     write_sites([60.0])
     write_plan(plan_rows("A"))
     short = run_command("{plan_command} --spare-hours 1")
-    expect column(short, "A", "Spare") == cells(4, "80%") + cells(44, "79%")
+    expect column(short, "A", "Spare") == cells(3, "80%") + cells(45, "79%")
     long = run_command("{plan_command} --spare-hours 48")
     expect column(long, "A", "Spare") == cells(1, "49%") + cells(47, "-")
   })
@@ -626,7 +626,7 @@ test "no cap is enough for oil that starts too hot" with Peers = mild_forecasts(
 test "a plan counts only on the cooling that the first hour has time for"
     with Peers = mild_forecasts(1) {
   (gone, line) = each(
-    (0m, "fits, least spare 5% (2.000 MVA) from 2027-03-01 09:00"),
+    (0m, "fits, least spare 4% (1.600 MVA) from 2027-03-01 09:00"),
     (59m, "passes hot spot in hour 2027-03-01 10:00, fits if capped at 118% (47.200 MVA)"),
   )
   with_sites(0, () => {

@@ -498,9 +498,10 @@ test "the hour that is named is the one in which the limit is passed" {
   expect conditions.first_breach([100, 0]) == Breach { hour: 1, limit: :top_oil }
 }
 
-// By README.md's equations the second hour ends at 125.1743. With the table's lag it's 125.1731.
-test "a winding that warms isn't taken to be slower than it is" {
-  (hot_spot_limit, is_over) = each((125.174, true), (125.175, false))
+// By hand: the second hour ends with the oil at 69.0634, and the winding heads for 56.25 above
+// that.
+test "a winding that warms is taken to heat at once" {
+  (hot_spot_limit, is_over) = each((125.313, true), (125.314, false))
   transformer = Transformer { ..typical, hot_spot_limit }
   conditions = Conditions { ..mild(41.0), transformer, ambients: [30.0, 30.0] }
   expect (conditions.first_breach([0, 150]) is not none) == is_over
@@ -530,7 +531,7 @@ fn spares_of(judgment: Judgment) -> List<Load> {
 
 test "a longer spare is smaller, and fewer hours can begin one" {
   steady = plan_with(0, [])
-  expect spares_of(mild().judge(steady, 1)) == List.filled(4, 80) + List.filled(44, 79)
+  expect spares_of(mild().judge(steady, 1)) == List.filled(3, 80) + List.filled(45, 79)
   expect spares_of(mild().judge(steady, 4)) == List.filled(45, 57)
   expect spares_of(mild().judge(steady, 48)) == [49]
 }
@@ -582,14 +583,18 @@ fn safe_plans(conditions: Conditions, plan: DrawnPlan) -> List<List<Percent>> {
   }
 }
 
+fn Drawn.settled_winding(self, load: Percent) -> F64 { @winding_rise * (F64(load) / 100.0).powi(2) }
+
 fn expect_safe_at_every_minute(drawn: Drawn, plan: DrawnPlan, use: Use) {
-  // This is all that a winding can gain by being quicker than README.md's 10 minutes.
-  quickness = if use.winding_minutes < 10 { 0.0025 * drawn.start(100).winding } else { 0.0 }
   first_whole_hour = if use.first_minute == 0 { 0 } else { 1 }
   for safe_plan in safe_plans(drawn.conditions(60 - use.first_minute), plan) {
     var running = drawn.start(use.winding_share, F64(use.winding_minutes))
     for at, load in safe_plan {
       expect load <= drawn.max_load
+
+      // The quickest winding takes up the load before the oil has had time to cool.
+      expect running.oil + drawn.settled_winding(load) <= drawn.hot_spot_limit + 1e-9
+
       unused = use.unused.map(shares => shares[at]) else 0
       first_minute = if at == 0 { use.first_minute } else { 0 }
       for _ in first_minute..60 {
@@ -597,7 +602,7 @@ fn expect_safe_at_every_minute(drawn: Drawn, plan: DrawnPlan, use: Use) {
         running.run_minute(drawn.ambients[at], F64(load * (100 - unused)) / 100.0)
         is_still_cooling = at <= first_whole_hour and running.hot_spot() < before
         expect running.oil <= drawn.oil_limit + 1e-9
-        expect running.hot_spot() <= drawn.hot_spot_limit + quickness + 1e-9 or is_still_cooling
+        expect running.hot_spot() <= drawn.hot_spot_limit + 1e-9 or is_still_cooling
       }
     }
   }
@@ -624,11 +629,31 @@ test "so is a plan for a realistic transformer, even near a limit" (
   }
 }
 
+// A spare of 80% in the fourth hour would take a 4-minute winding to 140.09.
+test "so is a steady plan for Mill Lane, however quick its winding" {
+  mill_lane = Drawn {
+    oil_rise: 55.0,
+    winding_rise: 25.0,
+    loss_ratio: 4.0,
+    oil_minutes: 180,
+    oil_limit: 110.0,
+    hot_spot_limit: 140.0,
+    max_load: 150,
+    start_oil: 60.0,
+    ambients: [30.0; 12],
+  }
+
+  plan = DrawnPlan { peak: 70, shares: [100; 12], spare_hours: 1 }
+  use = Use { first_minute: 0, winding_share: 100, winding_minutes: each(1..11), unused: none }
+  expect_safe_at_every_minute(mill_lane, plan, use)
+}
+
 // Judges whole hours in the ticket's words, a minute at a time, and shares no code with the model.
 fn slow_breach(drawn: Drawn, plan: [Percent]) -> Breach? {
   var running = drawn.start(100)
   for hour, load in plan {
     start_oil = running.oil
+    running.winding = max(running.winding, drawn.settled_winding(load))  // It warms at once.
     _ = running.run_hour(drawn.ambients[hour], F64(load))
     oil = max(start_oil, running.oil)
     if load > drawn.max_load { return Breach { hour, limit: :max_load } }

@@ -244,7 +244,6 @@ proof fn planned_hour_is_ordered(
   high = transformer.settled_rises(heavy)
   blend_is_ordered(a.oil, b.oil, cooler + low.oil, hotter + high.oil, transformer.oil_lag)
   blend_is_ordered(a.winding, b.winding, 0.0 + low.winding, 0.0 + high.winding, winding_lag)
-  blend_is_ordered(a.winding, b.winding, low.winding, high.winding, warming_winding_lag)
 }
 
 proof fn planned_hour_is_finite(

@@ -15,15 +15,11 @@ pub data Conditions {
 // A limit that a plan passes, and the hour in which it does.
 pub data Breach { hour: Size, limit: Limit }
 
-// `winding_lag` is rounded up, which is only the safe side for a winding that is cooling. A table's
-// never warms, since it starts every hour at its hottest, but a plan's does.
-const warming_winding_lag = 0.002478
-
+// `winding_lag` is the slowest that a winding can be, which is only the safe side while it cools. A
+// table's never warms, since it starts every hour at its hottest. A plan's warms at once.
 fn Transformer.after_planned_hour(self, start: Heat, ambient: Ambient, load: Load) -> Heat {
   end = @after_hour(start, ambient, load)
-  target = @settled_rises(load).winding
-  warmed = start.winding * warming_winding_lag + target * (1.0 - warming_winding_lag)
-  Heat { oil: end.oil, winding: max(end.winding, warmed) }
+  Heat { oil: end.oil, winding: max(end.winding, @settled_rises(load).winding) }
 }
 
 // `plan` has a load for each hour. Unlike in a table, an hour needn't look ahead, since the later
