@@ -4,6 +4,13 @@ import ./thermal { Ambient }
 
 pub const hour_count = 48
 
+pub type Degrees = Decimal(1)
+
+// How many degrees warmer a site's air is than the server's. It can't be cooler, since an ambient
+// is never below its forecast or its observation.
+pub type Offset = Degrees
+  where 0 <= it <= 30, "must be from 0 to 30 (use 0 for air that's cooler than the server's)"
+
 // A reading belongs to the hour that its time falls in. One with no temperature says nothing.
 pub data Reading { time: Moment, celsius: Ambient? }
 pub data Readings is Json { forecast: List<Reading>, observations: List<Reading> }

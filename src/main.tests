@@ -7,7 +7,7 @@ import server/scenarios {
   set_peer_deadline, start_command, wait, write_file,
 }
 import ./ambient { Reading, Readings }
-import ./samples { site_list }
+import ./samples { offset_list, site_list }
 import ./thermal
 
 with scenarios
@@ -179,8 +179,22 @@ test "a bad list is reported ahead of a bad plan, and both ahead of the server's
     expect_refusal(run_command(plan_command), "sites.csv")
     write_file("sites.csv", site_list(1).replace(",40,", ",-40,"))
     expect_refusal(run_command(plan_command), "rating_mva")
-    write_file("sites.csv", site_list(1))
+    write_file("sites.csv", offset_list(["8"]))
     expect_refusal(run_command(plan_command), "load_mva")
+  })
+}
+
+test "a list's offsets can be checked with no server" {
+  (list, mistake) = each(
+    (offset_list(["8", "warm"]), "ambient_offset_c"),
+    (offset_list(["30", "30.1"]), "line 3"),
+    (offset_list(["8.25"]), "ambient_offset_c"),
+    (offset_list(["-0.1"]), "use 0 for air that's cooler"),
+    (offset_list(["30", "", "0", "2.2"]), "WEATHER_URL"),
+  )
+  without_server(() => {
+    write_file("sites.csv", list)
+    expect_refusal(run_command(command), mistake)
   })
 }
 

@@ -1,6 +1,7 @@
 // Reads the list of substations, which is a CSV file with a row for each.
 import csv
 import unicode
+import ./ambient { Offset }
 import ./thermal { Celsius, LossRatio, OilMinutes, Rise, Transformer }
 
 pub type Mva = Decimal(3)
@@ -23,6 +24,7 @@ pub data Site is csv.Csv {
   hot_spot_limit_c: Celsius,
   max_load_percent: MaxLoad,
   start_oil_c: Celsius,
+  ambient_offset_c: Offset?,
 }
 
 pub type ListError = no_sites | repeated_name(Text)
@@ -43,7 +45,7 @@ pub fn visible_name(name: Str) -> Text {
 }
 
 pub fn parse(text: Str) -> List<Site> {
-  sites = csv.decode<Site>(text, ',')
+  sites = csv.decode<Site>(text, ',', csv.RecordOptions { allow_missing: ["ambient_offset_c"] })
   if sites.is_empty() { fail ListError.no_sites }
 
   // The report knows a site only by its name, so a planner could take one's table for the other's.
@@ -54,6 +56,8 @@ pub fn parse(text: Str) -> List<Site> {
 
   sites
 }
+
+pub fn Site.offset(self) -> Offset { @ambient_offset_c else 0 }
 
 pub fn Site.transformer(self) -> Transformer {
   Transformer {

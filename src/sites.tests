@@ -1,4 +1,4 @@
-import ./samples { header, site_list }
+import ./samples { header, offset_list, site_list }
 
 fn refusal(text: Str) -> Text {
   _ = parse(text) catch e { return "{e}" }
@@ -31,6 +31,29 @@ test "a bad cell is refused by its line and column" {
 
 test "a column can't be left out" {
   expect refusal(site_list(1).replace("start_oil_c", "note")).contains("start_oil_c")
+}
+
+test "an offset is 0 if its cell is empty, or there's no such column" {
+  expect parse(each(offset_list([""]), site_list(1)))[0].offset() == 0
+}
+
+test "an offset is read by its value" {
+  (cell, offset) = each(
+    ("0", "0.0"),
+    ("-0.0", "0.0"),
+    ("0.1", "0.1"),
+    ("+8", "8.0"),
+    (" 8 ", "8.0"),
+    ("8.00", "8.0"),
+    ("30", "30.0"),
+  )
+  expect parse(offset_list([cell]))[0].offset().text() == offset
+}
+
+test "an offset that can't be used is refused by its line and column" {
+  cell = each("warm", "NaN", " ", "8.25", "30.1", "1e30", "-0.1", "-0.01", "-8")
+  message = refusal(offset_list(["30", cell]))
+  expect message.contains("ambient_offset_c") and message.contains("line 3")
 }
 
 test "an empty list and a repeated name are refused" {
