@@ -4,6 +4,10 @@ import ./thermal { Ambient }
 
 pub const hour_count = 48
 
+// A temperature from the server, in degrees Celsius. This is wider than the records on Earth, and
+// refuses markers such as -9999.
+pub type Reported = F64 where -90.0 <= it <= 70.0
+
 pub type Degrees = Decimal(1)
 
 // How many degrees warmer a site's air is than the server's. It can't be cooler, since an ambient
@@ -11,13 +15,24 @@ pub type Degrees = Decimal(1)
 pub type Offset = Degrees
   where 0 <= it <= 30, "must be from 0 to 30 (use 0 for air that's cooler than the server's)"
 
+// Floats would make 30.1 plus 2.2 into 32.300000000000004. So this adds whole trillionths of a
+// degree, which is exact for a reading of up to 12 decimals.
+pub fn with_offset(celsius: Reported, offset: Offset) -> Ambient {
+  claim result >= celsius
+  claim (result - (celsius + F64(offset.units) / 10.0)).abs() <= 1e-12
+  claim if offset == 0 { identical(result, celsius) }
+
+  if offset == 0 { return celsius }
+  ((celsius * 1e12).round() + F64(offset.units) * 1e11) / 1e12
+}
+
 // A reading belongs to the hour that its time falls in. One with no temperature says nothing.
-pub data Reading { time: Moment, celsius: Ambient? }
+pub data Reading { time: Moment, celsius: Reported? }
 pub data Readings is Json { forecast: List<Reading>, observations: List<Reading> }
 
 // In JSON, only a null says that there's no temperature. A reading that lacks the field may have a
 // hotter temperature under another name, so it can't be passed over.
-data SentReading is Json { time: Moment, celsius: Ambient?? }
+data SentReading is Json { time: Moment, celsius: Reported?? }
   where celsius is not none, "has no celsius"
 
 pub Reading is StandIn {
@@ -29,7 +44,7 @@ pub Reading is StandIn {
 }
 
 pub type Source = forecast | observed
-pub data Hour { start: Moment, celsius: Ambient, source: Source }
+pub data Hour { start: Moment, celsius: Reported, source: Source }
 
 // `incomplete` holds the start of each missing hour.
 pub type Outlook = complete(List<Hour>) | incomplete(List<Moment>)
@@ -41,13 +56,13 @@ spec fn has_reading(readings: [Reading], start: Moment) -> Bool {
 }
 
 // The temperature was reported for this hour, so it's no default.
-spec fn was_read(readings: [Reading], start: Moment, celsius: Ambient) -> Bool {
+spec fn was_read(readings: [Reading], start: Moment, celsius: Reported) -> Bool {
   any reading in readings {
     is_during(reading, start) and reading.celsius is some(reported) and reported == celsius
   }
 }
 
-spec fn is_never_above(readings: [Reading], start: Moment, celsius: Ambient) -> Bool {
+spec fn is_never_above(readings: [Reading], start: Moment, celsius: Reported) -> Bool {
   every reading in readings {
     if is_during(reading, start) and reading.celsius is some(reported) { reported <= celsius }
   }
@@ -64,13 +79,13 @@ spec fn is_hottest_reading(readings: Readings, hour: Hour) -> Bool {
     and is_never_above(readings.observations, hour.start, hour.celsius)
 }
 
-fn hottest(readings: [Reading], start: Moment) -> Ambient? {
+fn hottest(readings: [Reading], start: Moment) -> Reported? {
   claim (result is not none) == has_reading(readings, start)
   claim if result is some(celsius) {
     was_read(readings, start, celsius) and is_never_above(readings, start, celsius)
   }
 
-  var found: Ambient? = none
+  var found: Reported? = none
   for reading in readings {
     if not (0s <= reading.time - start < 1h) { continue }
     celsius = reading.celsius else continue

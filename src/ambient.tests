@@ -1,10 +1,10 @@
 const first_hour = Moment.from_seconds(1_800_000_000)
 
-fn reading(after: Duration, celsius: Ambient?) -> Reading {
+fn reading(after: Duration, celsius: Reported?) -> Reading {
   Reading { time: first_hour + after, celsius }
 }
 
-fn steady_forecast(celsius: Ambient) -> List<Reading> {
+fn steady_forecast(celsius: Reported) -> List<Reading> {
   List.filled_by(48, at => reading(1h * at, celsius))
 }
 
@@ -55,4 +55,36 @@ test "an hour that is absent or null is missing" {
 test "with no readings, every hour is missing" {
   expect Readings { forecast: [], observations: [] }.outlook(first_hour) is :incomplete(missing)
     and missing.size == 48
+}
+
+// ## Offsets
+
+test "a sum has no stray digits, and loses none of the reading's" {
+  (celsius, offset, sum) = each(
+    (30.1, 22, "32.3"),
+    (45.25, 80, "53.25"),
+    (69.999999999999, 300, "99.999999999999"),
+    (70.0, 300, "100"),
+    (-90.0, 1, "-89.9"),
+    (29.850000000000023, 80, "37.85"),
+    (29.850000000000023, 0, "29.850000000000023"),
+  )
+  expect "{with_offset(celsius, Degrees.units(offset))}" == sum
+}
+
+test "a frost that an offset cancels isn't minus zero" {
+  expect with_offset(each(-2.2, -2.2000000000000006), 2.2).bits() == 0
+}
+
+type Exact12 = Decimal(12)
+type ExactReading = Exact12 where -90 <= it <= 70
+
+fn as_sent(celsius: Exact12) -> F64 { celsius.text().to_float() else panic("it's a number") }
+
+test "a sum is just what the server would have sent for that air" (
+  celsius: ExactReading,
+  offset: Offset,
+) {
+  sum = celsius + Exact12.units(offset.units * 100_000_000_000)
+  expect with_offset(as_sent(celsius), offset) == as_sent(sum)
 }

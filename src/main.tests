@@ -6,7 +6,7 @@ import server/scenarios {
   CommandResult, FakeResponse, PeerRequest, Peers, peer_address, run_command, set_peer,
   set_peer_deadline, start_command, wait, write_file,
 }
-import ./ambient { Reading, Readings }
+import ./ambient { Reading, Readings, Reported }
 import ./samples { offset_list, site_list }
 import ./thermal
 
@@ -302,7 +302,7 @@ test "each table has its own site's weather and ratings, whichever requests fail
 // ## Hot oil
 
 // The site at latitude n gets the nth of these forecasts, or a 404 if that is empty.
-shared type Forecasts { by_site: List<List<thermal.Ambient>> }
+shared type Forecasts { by_site: List<List<Reported>> }
 
 Forecasts is Peers {
   fn respond(edit self, request: PeerRequest) -> FakeResponse {
@@ -317,9 +317,7 @@ Forecasts is Peers {
   }
 }
 
-fn air_at(celsius: thermal.Ambient, hours: Size = 48) -> List<thermal.Ambient> {
-  List.filled(hours, celsius)
-}
+fn air_at(celsius: Reported, hours: Size = 48) -> List<Reported> { List.filled(hours, celsius) }
 
 // Lists sites from A on, with Mill Lane's ratings unless other limits are given.
 fn write_sites(start_oils: [F64], oil_limit: F64 = 110.0, hot_spot_limit: F64 = 140.0) {

@@ -7,8 +7,8 @@ part thermal_plans, thermal_plan_proofs, thermal_proofs
 // A percentage of the nameplate rating. Loading guides go no higher than twice the nameplate.
 pub type Load = Int where 0 <= it <= 200
 
-// In degrees Celsius. This is wider than the records on Earth, and refuses markers such as -9999.
-pub type Ambient = F64 where -90.0 <= it <= 70.0
+// The air at a transformer, in degrees Celsius. This has room for any reading plus any offset.
+pub type Ambient = F64 where -90.0 <= it <= 100.0
 
 pub type Celsius = F64 where -90.0 <= it <= 250.0
 pub type Rise = F64 where 1.0 <= it <= 150.0

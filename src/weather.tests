@@ -97,6 +97,11 @@ test "a reply that isn't readings is refused" {
 
 fn answers_to(body: Str) -> List<Answer> { fetch(1, script: _ => reply(200, body: body)).answers }
 
+test "a reading is from -90 to 70, though an ambient may be hotter" {
+  (celsius, is_read) = each(("-90.1", false), ("-90", true), ("70", true), ("70.1", false))
+  expect (answers_to(one_reading.replace("31.5", celsius)) is [:readings(_)]) == is_read
+}
+
 // `fields` come after the time.
 fn with_observation(fields: Str) -> Text {
   one_reading.replace("[]", `[{"time":"2027-01-15T08:00:00Z"` + fields + "}]")
