@@ -302,7 +302,7 @@ test "each table has its own site's weather and ratings, whichever requests fail
 // ## Hot oil
 
 // The site at latitude n gets the nth of these forecasts, or a 404 if that is empty.
-shared type Forecasts { by_site: List<List<Reported>> }
+shared type Forecasts { by_site: List<List<Reported?>> }
 
 Forecasts is Peers {
   fn respond(edit self, request: PeerRequest) -> FakeResponse {
@@ -317,7 +317,7 @@ Forecasts is Peers {
   }
 }
 
-fn air_at(celsius: Reported, hours: Size = 48) -> List<Reported> { List.filled(hours, celsius) }
+fn air_at(celsius: Reported, hours: Size = 48) -> List<Reported?> { List.filled(hours, celsius) }
 
 // Lists sites from A on, with Mill Lane's ratings unless other limits are given.
 fn write_sites(start_oils: [F64], oil_limit: F64 = 110.0, hot_spot_limit: F64 = 140.0) {
@@ -825,6 +825,124 @@ test "so is a plan that's unreadable or has no rows" {
     write_plan("")
     run = run_command("{command} --plan {each("plan.csv", "absent.csv")}")
     expect run.exit_code == 2 and run.stdout == "" and Peers.arrivals.is_empty()
+  })
+}
+
+// ## Offsets
+
+fn heading_of(run: CommandResult, name: Str) -> Text {
+  run.stdout.lines().first_where(line => line.starts_with("{name}: ")) else panic("it has a table")
+}
+
+test "an offset warms its own site's air, and no other's" with Peers = mild_forecasts(3) {
+  with_sites(0, () => {
+    write_sites([60.0, 60.0, 60.0])
+    plain = run_command(command)
+    write_file("sites.csv", offset_list(["8", "", "0"]))
+    run = run_command(command)
+    expect run.exit_code == 0
+    expect heading_of(run, "A") == "A: 114% of 40 MVA, limited by 2027-03-01 18:00, offset +8.0"
+    expect column(run, "A", "Ambient") == cells(48, "38.0")
+    expect column(run, "A", "Load")[..6] == ["148%", "132%", "123%", "119%", "116%", "115%"]
+    for name in ["B", "C"] {
+      expect heading_of(run, name).starts_with("{name}: 119% of 40 MVA")
+      expect heading_of(run, name) == heading_of(plain, name)
+      expect table_of(run, name) == table_of(plain, name)
+    }
+
+    expect run.stdout.count("offset") == 1
+  })
+}
+
+// Every forecast is 30, and there's one observation. It keeps each request's query.
+shared type Observed { queries: List<Map<Text, Text>> = [] }
+
+Observed is Peers {
+  fn respond(edit self, request: PeerRequest) -> FakeResponse {
+    @queries.push(request.query)
+    first_hour = time.parse(request.query.get("from") else "") else panic("there is a time")
+    forecast = List.filled_by(48, at => Reading { time: first_hour + 1h * at, celsius: 30.0 })
+    observations: List<Reading> = [Reading { time: first_hour + 20m, celsius: 33.5 }]
+    FakeResponse { body: json.encode(Readings { forecast, observations }) }
+  }
+}
+
+test "an offset is added to an observation too" with Peers = Observed {} {
+  with_sites(0, () => {
+    write_file("sites.csv", offset_list(["8"]))
+    rows = table_of(run_command(command), "A")
+    expect rows[1].starts_with("2027-03-01 09:00     41.5  observed  148%")
+    expect rows[2].starts_with("2027-03-01 10:00     38.0  forecast  131%")
+  })
+}
+
+test "an offset changes no request" with Peers = Observed {} {
+  with_sites(0, () => {
+    for offset in ["", "8"] {
+      write_file("sites.csv", offset_list([offset]))
+      expect run_command(command).exit_code == 0
+    }
+
+    expect Peers.queries is [plain, warmed] and plain == warmed
+  })
+}
+
+test "an ambient is shown with no stray digits" with Peers = Forecasts { by_site: [air_at(30.1)] } {
+  with_sites(0, () => {
+    write_file("sites.csv", offset_list(["2.2"]))
+    run = run_command(command)
+    expect column(run, "A", "Ambient") == cells(48, "32.3")
+    expect heading_of(run, "A").ends_with(":00, offset +2.2")
+  })
+}
+
+test "a sum over 70 is used as it is, and an offset fills no gap"
+    with Peers = Forecasts {
+      by_site: [air_at(45.0), air_at(30.0, 3) + [none] + air_at(30.0, 44)],
+    } {
+  with_sites(0, () => {
+    write_file("sites.csv", offset_list(["30", "8"]))
+    run = run_command(command)
+    expect column(run, "A", "Ambient") == cells(48, "75.0")
+    expect column(run, "A", "Load") == ["139%", "115%", "86%"] + cells(45, "73%")
+    expect run.exit_code == 1 and warnings(run) == """
+      1 rated, 1 incomplete, 0 not fetched
+
+      Incomplete
+      B  1 hour missing: 2027-03-01 12:00
+
+      """
+  })
+}
+
+test "an offset can make a site too hot" with Peers = mild_forecasts(2) {
+  with_sites(0, () => {
+    write_file("sites.csv", offset_list(["8", ""]).replace(",110,140,150,60,", ",45,140,150,40,"))
+    run = run_command(command)
+    expect run.exit_code == 1 and warnings(run) == """
+      2 rated, 0 incomplete, 0 not fetched, 1 too hot
+
+      Too hot
+      A  with no load, oil passes 45.0 in hour 2027-03-01 11:00
+
+      """
+  })
+}
+
+test "an offset can take a plan over" with Peers = mild_forecasts(2) {
+  with_sites(0, () => {
+    write_file("sites.csv", offset_list(["8", ""]))
+    write_plan(plan_rows("A", 17, ["52.8", "52.8"]) + plan_rows("B", 17, ["52.8", "52.8"]))
+    run = run_command(plan_command)
+    expect run.exit_code == 1 and warnings(run) == """
+      2 rated, 0 incomplete, 0 not fetched
+      Plans: 1 over, 0 unchecked, 1 fit
+
+      Plans
+      A  passes hot spot in hour 2027-03-01 18:00, fits if capped at 131% (52.400 MVA)
+      B  fits, least spare 5% (2.000 MVA) from 2027-03-01 15:00
+
+      """
   })
 }
 

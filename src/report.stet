@@ -8,7 +8,9 @@ import ./sites { Site }
 import ./thermal { Allowance, Ambient, Celsius, Judgment, Load, Minutes, Overheating, Percent }
 import ./weather
 
-data Row { hour: ambient.Hour, allowance: Allowance }
+// `celsius` is the site's ambient, which includes its offset.
+data Row { start: Moment, celsius: Ambient, source: ambient.Source, allowance: Allowance }
+
 type Outcome = rated(List<Row>) | incomplete(missing: List<Moment>) | not_fetched(reason: Text)
 type Verdict = judged(loads: List<Percent>, Judgment) | incomplete(missing: List<Moment>) | no_table
 
@@ -52,33 +54,41 @@ fn outcome_of(
 fn rate(site: Site, hours: [ambient.Hour], first_minutes: Minutes) -> List<Row> {
   claim result.size == hours.size
   claim every at, row in result {
-    row.hour == hours[at]
-      and row.allowance
-        == site.transformer()
-          .schedule(site.start_oil_c, first_minutes, hours.map(hour => hour.celsius))[at]
+    row.start == hours[at].start
+      and row.source == hours[at].source
+      and row.celsius == ambient.with_offset(hours[at].celsius, site.offset())
+      and row.celsius >= hours[at].celsius
   }
 
-  allowances =
-    site.transformer().schedule(site.start_oil_c, first_minutes, hours.map(hour => hour.celsius))
-  List.filled_by(hours.size, at => Row { hour: hours[at], allowance: allowances[at] })
+  // The loads are for the very ambients that the rows show.
+  claim every at, row in result {
+    row.allowance
+      == site.transformer()
+        .schedule(site.start_oil_c, first_minutes, result.map(shown => shown.celsius))[at]
+  }
+
+  ambients = hours.map(hour => ambient.with_offset(hour.celsius, site.offset()))
+  allowances = site.transformer().schedule(site.start_oil_c, first_minutes, ambients)
+  List.filled_by(hours.size, at => Row {
+    start: hours[at].start,
+    celsius: ambients[at],
+    source: hours[at].source,
+    allowance: allowances[at],
+  })
 }
 
 // A site with no table is judged by its starting oil alone.
 fn overheating_of(site: Site, outcome: Outcome, first_minutes: Minutes) -> Overheating? {
   claim result == match outcome {
-    :rated(rows) => site.transformer()
-      .overheating(site.start_oil_c, first_minutes, rows.map(row => row.hour.celsius))
+    :rated(rows) =>
+      site.transformer().overheating(site.start_oil_c, first_minutes, rows.map(row => row.celsius))
     else => site.transformer().overheating(site.start_oil_c, first_minutes, [])
   }
 
   claim (result is some(:at_start))
     == (site.start_oil_c > site.oil_limit_c or site.start_oil_c > site.hot_spot_limit_c)
 
-  ambients: List<Ambient> = if outcome is :rated(rows) {
-    rows.map(row => row.hour.celsius)
-  } else {
-    []
-  }
+  ambients: List<Ambient> = if outcome is :rated(rows) { rows.map(row => row.celsius) } else { [] }
 
   site.transformer().overheating(site.start_oil_c, first_minutes, ambients)
 }
@@ -100,7 +110,7 @@ fn verdict_of(
           transformer: site.transformer(),
           start_oil: site.start_oil_c,
           first_minutes,
-          ambients: rows.map(row => row.hour.celsius),
+          ambients: rows.map(row => row.celsius),
         }.judge(planned, spare_hours)
     (:complete(_), _) => result is :no_table
   }
@@ -112,7 +122,7 @@ fn verdict_of(
         transformer: site.transformer(),
         start_oil: site.start_oil_c,
         first_minutes,
-        ambients: rows.map(row => row.hour.celsius),
+        ambients: rows.map(row => row.celsius),
       }
 
       :judged(loads, conditions.judge(loads, spare_hours))
@@ -223,7 +233,7 @@ pub fn Report.text(self) -> Text {
       :rated(rows) => {
         limiting = thermal.limiting_hour(rows.map(row => row.allowance))
         row = rows[limiting]
-        summary.push([site.name, hour_text(row.hour.start)] + allowance_cells(site, row.allowance))
+        summary.push([site.name, hour_text(row.start)] + allowance_cells(site, row.allowance))
         tables.add(site_table(site, rows, limiting, entry.verdict))
       }
     }
@@ -265,9 +275,8 @@ fn section(title: Str, rows: [List<Text>], alignments: [unicode.Align]) -> Text 
 fn site_table(site: Site, rows: [Row], limiting: Size, verdict: Verdict?) -> Text {
   var lines: List<List<Text>> = [["Hour", "Ambient", "Source", "Load", "Overload", "MVA", "Limit"]]
   for row in rows {
-    hour = row.hour
     lines.push(
-      [hour_text(hour.start), celsius_text(hour.celsius), "{hour.source}"]
+      [hour_text(row.start), celsius_text(row.celsius), "{row.source}"]
         + allowance_cells(site, row.allowance)
     )
   }
@@ -289,7 +298,8 @@ fn site_table(site: Site, rows: [Row], limiting: Size, verdict: Verdict?) -> Tex
   lowest = rows[limiting]
   title =
     "{name}: {lowest.allowance.load}% of {site.rating_mva.text().without_trailing_zeros()} MVA"
-  section("{title}, limited by {hour_text(lowest.hour.start)}", lines, alignments)
+  offset = if site.offset() == 0 { "" } else { ", offset +{site.offset()}" }
+  section("{title}, limited by {hour_text(lowest.start)}{offset}", lines, alignments)
 }
 
 // Returns the headings, and then the cells of each hour.
