@@ -2,6 +2,7 @@
 # Runs the built tool on 600 sites, against a real server that notes when each request arrives.
 # Then it runs it again, with a half-hourly plan for each.
 import datetime
+import decimal
 import fractions
 import http.server
 import json
@@ -24,6 +25,16 @@ arrivals = []
 def forecast_celsius(site, at):
     # Two days, of which the second is the hotter.
     return round(30 + at / 12 + 8 * math.sin(at * math.pi / 12) - site / 100, 2)
+
+
+# From 0 to 30, or an empty cell. The sites that are meant to pass a limit have none.
+def offset_cell(site):
+    return "" if site < 20 or site % 7 == 0 else f"{site % 301 / 10:.1f}"
+
+
+def ambient_text(site, celsius):
+    ambient = decimal.Decimal(str(celsius)) + decimal.Decimal(offset_cell(site) or 0)
+    return str(float(ambient))
 
 
 def rating_mva(site):
@@ -72,10 +83,10 @@ threading.Thread(target=server.serve_forever, daemon=True).start()
 
 with open("sites.csv", "w") as sites:
     sites.write("name,latitude,longitude,rating_mva,oil_rise_c,winding_rise_c,loss_ratio,")
-    sites.write("oil_minutes,oil_limit_c,hot_spot_limit_c,max_load_percent,start_oil_c\n")
+    sites.write("oil_minutes,oil_limit_c,hot_spot_limit_c,max_load_percent,start_oil_c,ambient_offset_c\n")
     for n in range(SITES):
         oil_limit, start_oil = {HOT_OIL_SITE: (110, 118), LOW_LIMIT_SITE: (45, 40)}.get(n, (110, 60))
-        sites.write(f"Site {n},{n / 10},-3.5,{rating_mva(n)},55,25,4,180,{oil_limit},140,{max_load(n)},{start_oil}\n")
+        sites.write(f"Site {n},{n / 10},-3.5,{rating_mva(n)},55,25,4,180,{oil_limit},140,{max_load(n)},{start_oil},{offset_cell(n)}\n")
 
 settings = {"WEATHER_URL": f"http://127.0.0.1:{server.server_port}", "XDG_STATE_HOME": os.getcwd()}
 command = [os.environ["PROGRAM"], "sites.csv", "--limit", str(LIMIT), "--window", f"{WINDOW_SECONDS}s", "--timeout", "3s"]
@@ -88,7 +99,7 @@ assert run.stdout.split("\n\n")[1].startswith(
     f"Site {LOW_LIMIT_SITE}  with no load, oil passes 45.0 in hour "
 ), run.stdout[:1000]
 assert run.stdout.count("<- limiting hour") == SITES - 2
-assert run.stdout.count("33.5  observed") == SITES - 2
+assert run.stdout.count("  observed") == SITES - 2
 assert all(later - first > WINDOW_SECONDS for first, later in zip(arrivals, arrivals[LIMIT:]))
 assert arrivals[THROTTLED_REQUEST] - arrivals[THROTTLED_REQUEST - 1] >= BACK_OFF_SECONDS
 
@@ -98,7 +109,9 @@ for n, table in zip(rated, tables):
     title, _, *lines = table.splitlines()
     rows = [line.split() for line in lines]
     assert title.startswith(f"Site {n}: ") and f" of {rating_mva(n)} MVA" in title, title
-    assert [float(row[2]) for row in rows] == [33.5] + [forecast_celsius(n, at) for at in range(1, 48)], table
+    assert title.endswith(":00" if offset_cell(n) in ("", "0.0") else f":00, offset +{offset_cell(n)}"), title
+    hottest = [(33.5, "observed")] + [(forecast_celsius(n, at), "forecast") for at in range(1, 48)]
+    assert [(row[2], row[3]) for row in rows] == [(ambient_text(n, celsius), source) for celsius, source in hottest], table
     for row in rows:
         load = int(row[4].rstrip("%"))
         assert load <= max_load(n) and (row[7] == "maximum") == (load == max_load(n)), table
