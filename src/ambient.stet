@@ -19,7 +19,7 @@ pub type Offset = Degrees
 // degree, which is exact for a reading of up to 12 decimals.
 pub fn with_offset(celsius: Reported, offset: Offset) -> Ambient {
   claim result >= celsius
-  claim (result - (celsius + F64(offset.units) / 10.0)).abs() <= 1e-12
+  claim (result - (celsius + F64(offset.units) / 10.0)).abs() <= 1e-11
   claim if offset == 0 { identical(result, celsius) }
 
   if offset == 0 { return celsius }

@@ -161,7 +161,7 @@ pub fn Plans.new(rows: [Row], site_list: [Site], first_hour: Moment) -> Plans {
   claim every at, site in site_list {
     own = rows.filter(row => visible_name(row.name) == visible_name(site.name))
     if result.by_site[at] is some(plan) {
-      plan == plan_of(site, own, first_hour)
+      not own.is_empty() and plan == plan_of(site, own, first_hour)
     } else {
       own.is_empty()
     }

@@ -1,8 +1,10 @@
 // Works out each site's outcome, and lays out the report that the planners read.
+part report_proofs
+
 import printf
 import time
 import unicode
-import ./ambient
+import ./ambient { Offset, with_offset }
 import ./plans { Plan, Plans }
 import ./sites { Site }
 import ./thermal { Allowance, Ambient, Celsius, Judgment, Load, Minutes, Overheating, Percent }
@@ -56,7 +58,7 @@ fn rate(site: Site, hours: [ambient.Hour], first_minutes: Minutes) -> List<Row> 
   claim every at, row in result {
     row.start == hours[at].start
       and row.source == hours[at].source
-      and row.celsius == ambient.with_offset(hours[at].celsius, site.offset())
+      and row.celsius == with_offset(hours[at].celsius, site.offset())
       and row.celsius >= hours[at].celsius
   }
 
@@ -67,7 +69,7 @@ fn rate(site: Site, hours: [ambient.Hour], first_minutes: Minutes) -> List<Row> 
         .schedule(site.start_oil_c, first_minutes, result.map(shown => shown.celsius))[at]
   }
 
-  ambients = hours.map(hour => ambient.with_offset(hour.celsius, site.offset()))
+  ambients = hours.map(hour => with_offset(hour.celsius, site.offset()))
   allowances = site.transformer().schedule(site.start_oil_c, first_minutes, ambients)
   List.filled_by(hours.size, at => Row {
     start: hours[at].start,
