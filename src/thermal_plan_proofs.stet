@@ -2,27 +2,20 @@
 part of thermal
 
 // Under any loads within a plan that fits, with the spare from hour `first` added, or within a plan
-// cut to its cap, a transformer keeps to its limits in every hour. `first_end` is as for
-// `schedule_is_safe`.
+// cut to its cap, a transformer keeps to its limits in every hour, however quickly its winding
+// heats. `ends` has the heat that each hour really ends with.
 pub proof fn judged_plan_is_safe(
   conditions: Conditions,
   plan: [Percent],
   spare_hours: Size,
   first: Size,
   loads: [Load],
-  first_end: Heat,
+  ends: [Heat],
   hour: Size,
 ) {
   require plan.size == conditions.ambients.size, 1 <= spare_hours, first + spare_hours <= plan.size
-  require hour < plan.size, loads.size == plan.size
-  require can_end_first_hour(
-    conditions.transformer,
-    conditions.start_oil,
-    conditions.first_minutes,
-    conditions.ambients[0],
-    loads[0],
-    first_end,
-  )
+  require hour < plan.size, loads.size == plan.size, ends.size == plan.size
+  require every at in 0..=hour { can_end_hour(conditions, loads, ends, at) }
   require match conditions.judge(plan, spare_hours) {
     :fits(spares) => every at, load in loads {
       load <= plan[at] or (first <= at < first + spare_hours and load <= plan[at] + spares[first])
@@ -31,15 +24,15 @@ pub proof fn judged_plan_is_safe(
     :over(_, none) => false
   }
 
-  claim ends_hour_safely(conditions, loads, first_end, hour)
+  claim ends_hour_safely(conditions, loads, ends, hour)
 
   match conditions.judge(plan, spare_hours) {
     :fits(spares) => {
       raised = plan_with_change(plan, :added(first, spare_hours), spares[first])
-      planned_heat_is_a_bound(conditions, raised, loads, first_end, hour)
+      planned_heat_is_a_bound(conditions, raised, loads, ends, hour)
     }
     :over(_, some(cap)) =>
-      planned_heat_is_a_bound(conditions, plan_with_change(plan, :cut, cap), loads, first_end, hour)
+      planned_heat_is_a_bound(conditions, plan_with_change(plan, :cut, cap), loads, ends, hour)
     :over(_, none) => {}
   }
 }
@@ -126,23 +119,41 @@ pub proof fn hotter_or_heavier_is_never_better(
   }
 }
 
-// An hour of these loads ends within the limits, and would even if its oil hadn't cooled at all.
-// The first is taken to be a whole hour.
-spec fn ends_hour_safely(
-  conditions: Conditions,
-  loads: [Load],
-  first_end: Heat,
-  hour: Int,
-) -> Bool {
+// A winding of any speed moves toward its settled rise, and goes at least as far as the slowest
+// would. So it ends an hour no hotter than the higher of those.
+spec fn hottest_end(transformer: Transformer, start: Heat, ambient: Ambient, load: Load) -> Heat {
+  slowest = transformer.after_hour(start, ambient, load)
+  settled = transformer.settled_rises(load).winding
+  if slowest.winding < settled { Heat { oil: slowest.oil, winding: settled } } else { slowest }
+}
+
+// This hour of the loads can lead to its heat in `ends`. The first is as for `schedule_is_safe`,
+// since its winding starts at its hottest.
+spec fn can_end_hour(conditions: Conditions, loads: [Load], ends: [Heat], hour: Int) -> Bool {
   transformer = conditions.transformer
-  if hour < 0 or hour >= loads.size or hour >= conditions.ambients.size { return false }
-  start = if hour == 0 {
-    transformer.starting_heat(conditions.start_oil)
-  } else {
-    heat_after(transformer, first_end, conditions.ambients, loads, hour - 1)
+  if hour < 0 or hour >= min(loads.size, min(ends.size, conditions.ambients.size)) { return false }
+  ambient = conditions.ambients[hour]
+  if hour > 0 {
+    return is_no_hotter(ends[hour], hottest_end(transformer, ends[hour - 1], ambient, loads[hour]))
   }
 
-  end = transformer.after_hour(start, conditions.ambients[hour], loads[hour])
+  can_end_first_hour(
+    transformer,
+    conditions.start_oil,
+    conditions.first_minutes,
+    ambient,
+    loads[0],
+    ends[0],
+  )
+}
+
+// With any winding, an hour of these loads ends within the limits, and would even if its oil hadn't
+// cooled at all. The first is taken to be a whole hour.
+spec fn ends_hour_safely(conditions: Conditions, loads: [Load], ends: [Heat], hour: Int) -> Bool {
+  transformer = conditions.transformer
+  if hour < 0 or hour >= min(loads.size, min(ends.size, conditions.ambients.size)) { return false }
+  start = if hour == 0 { transformer.starting_heat(conditions.start_oil) } else { ends[hour - 1] }
+  end = hottest_end(transformer, start, conditions.ambients[hour], loads[hour])
   loads[hour] <= transformer.max_load
     and is_within_limits(transformer, end)
     and is_within_limits(transformer, Heat { oil: start.oil, winding: end.winding })
@@ -389,7 +400,7 @@ proof fn planned_heat_is_a_bound(
   conditions: Conditions,
   plan: [Int],
   loads: [Load],
-  first_end: Heat,
+  ends: [Heat],
   hour: Size,
 ) {
   spec transformer = conditions.transformer
@@ -397,33 +408,19 @@ proof fn planned_heat_is_a_bound(
 
   require hour < plan.size, plan.size == ambients.size, loads.size == plan.size
   require plan_fits(conditions, plan), every at in 0..plan.size { loads[at] <= plan[at] }
-  require can_end_first_hour(
-    transformer,
-    conditions.start_oil,
-    conditions.first_minutes,
-    ambients[0],
-    loads[0],
-    first_end,
-  )
+  require ends.size == plan.size, every at in 0..=hour { can_end_hour(conditions, loads, ends, at) }
 
-  claim is_no_hotter(
-    heat_after(transformer, first_end, ambients, loads, hour),
-    planned_heat(conditions, plan, hour + 1),
-  )
-  claim ends_hour_safely(conditions, loads, first_end, hour)
+  claim is_no_hotter(ends[hour], planned_heat(conditions, plan, hour + 1))
+  claim ends_hour_safely(conditions, loads, ends, hour)
 
   prove limit_passed_in(conditions, plan, hour) is none
   if hour > 0 {
-    planned_heat_is_a_bound(conditions, plan, loads, first_end, hour - 1)
+    planned_heat_is_a_bound(conditions, plan, loads, ends, hour - 1)
   }
 
   assumed = planned_heat(conditions, plan, hour)
-  actual = if hour == 0 {
-    assumed
-  } else {
-    heat_after(transformer, first_end, ambients, loads, hour - 1)
-  }
-
+  actual = if hour == 0 { assumed } else { ends[hour - 1] }
+  prove can_end_hour(conditions, loads, ends, hour)
   planned_hour_is_a_bound(transformer, actual, assumed, ambients[hour], loads[hour], plan[hour])
   if hour == 0 {
     planned_hour_is_finite(transformer, assumed, ambients[0], plan[0])
@@ -434,7 +431,7 @@ proof fn planned_heat_is_a_bound(
       conditions.first_minutes,
       ambients[0],
       loads[0],
-      first_end,
+      ends[0],
       bound,
     )
   }
@@ -448,17 +445,19 @@ proof fn planned_hour_is_a_bound(
   load: Load,
   planned: Load,
 ) {
-  spec end = transformer.after_hour(actual, ambient, load)
+  spec end = hottest_end(transformer, actual, ambient, load)
   spec bound = transformer.after_planned_hour(assumed, ambient, planned)
 
   require is_no_hotter(actual, assumed), load <= planned
   require is_within_limits(transformer, peak_heat(assumed, bound))
 
   claim is_no_hotter(end, bound)
+  claim is_no_hotter(transformer.after_hour(actual, ambient, load), end)
   claim is_within_limits(transformer, end)
   claim is_within_limits(transformer, Heat { oil: actual.oil, winding: end.winding })
 
   lighter_is_cooler(transformer, actual, assumed, ambient, load, planned)
+  rises_are_ordered(transformer, load, planned)
   planned_hour_is_ordered(transformer, assumed, assumed, ambient, ambient, planned, planned)
   cooler_is_within_limits(transformer, end, peak_heat(assumed, bound))
 }
