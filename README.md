@@ -36,7 +36,8 @@ It's 2 if the run couldn't start, and 3 if the report couldn't be written. Ctrl-
 the sites fetched so far, once any request on its way has ended.
 
 ## The list of sites
-A CSV file with all of these columns, as in examples/sites.csv. Temperatures are in °C.
+A CSV file with these columns, as in examples/sites.csv. Only the last may be left out. Temperatures
+are in °C.
 
 | Column | Meaning |
 |-|-|
@@ -49,6 +50,19 @@ A CSV file with all of these columns, as in examples/sites.csv. Temperatures are
 | `oil_limit_c`, `hot_spot_limit_c` | The temperatures that must not be passed |
 | `max_load_percent` | The most that it may ever carry, up to 200 |
 | `start_oil_c` | Top oil when the run starts |
+| `ambient_offset_c` | How much warmer the site's air is than the server's: 0 to 30, with at most one decimal. Empty means 0. |
+
+The offset is added to each hour's temperature. The sum is the site's ambient for its table, for
+`Too hot` and for its plan, and it's what `Ambient` shows. The table's heading ends with any offset
+but 0. Look for it there, since a misspelled column is ignored like any other unknown one:
+
+    Mill Lane: 114% of 40 MVA, limited by 2027-03-01 18:00, offset +8.0
+
+**A negative offset is a bad row,** since an ambient is never below its forecast or its observation.
+List a cooler site with 0.
+
+To check an edited list or plan with no server, run without `WEATHER_URL`. A bad file is reported
+first, so if the error is about `WEATHER_URL`, the files could be read.
 
 At a load K, where 1 is the nameplate, the oil heads for `ambient + oil_rise × (1 + R·K²) / (1 + R)`,
 where R is the loss ratio. The hot spot heads for `winding_rise × K²` above the oil, with a time
@@ -113,12 +127,15 @@ No request goes out during a back-off, except for three that can't be learned or
 
 ## What's proved, and what's only tested
 Proved, about the figures:
-- An hour's ambient is one of that hour's readings, and no forecast or observation for it is hotter.
+- An hour's ambient is the hottest of that hour's readings plus the site's offset, to within 1e-11 of
+  a degree, and exactly that reading if the offset is 0. No forecast or observation for it is hotter.
 - A site that was fetched is incomplete exactly when one of its 48 hours has no reading. It then
   gets no figures, and the hours that are listed are just the missing ones.
 - Every site has an entry. Any figures in it come from its own ratings, and from the reply to a
   request for that site.
-- From the same starting oil temperature and time, hotter hours never give a larger load in any hour.
+- From the same starting oil temperature and time, hotter hours never give a larger load in any hour,
+  and nor does a larger offset.
+- With the same replies, a site's offset changes no other site's figures, warning or verdict.
 - In the model, any loads within the table leave the oil and the hot spot within their limits at the
   end of every hour from the first that allows a load, including later hours that allow 0%. Before
   that it has carried nothing, and may be too hot anyway. The first hour's load is judged as if it
@@ -148,12 +165,13 @@ Proved, about plans:
   ratings, starting oil and ambients.
 - In the model, any loads within a plan that fits, with any one spare added, or within a plan cut to
   its cap, keep to the maximum load and end every hour with the oil and the hot spot within their
-  limits. The first hour is judged as it is for a table.
+  limits, however quickly the winding heats. The first hour is judged as it is for a table.
 - A plan is over exactly when some hour passes a limit, and the hour and limit named are the first.
   A cap or a spare fits, no larger one does, and there's no cap only if 0% fails. That's by the
-  model's cautious reckoning, in which cooling oil counts at its starting temperature.
-- From the same starting oil temperature and time, hotter hours or a heavier plan never give a larger
-  spare or cap, or make a plan that was over fit.
+  model's cautious reckoning, in which cooling oil counts at its starting temperature, and a warming
+  winding heats at once.
+- From the same starting oil temperature and time, hotter hours, a larger offset or a heavier plan
+  never give a larger spare or cap, or make a plan that was over fit.
 
 These start from the decoded rows, whose loads are by then rounded up to five places, and stop at
 each site's verdict, before any text.
@@ -184,8 +202,9 @@ Only tested:
   more of its rating in any hour, if its winding heats at once. A slower winding has more to spare
   while its oil cools.
 - That plans, spares and caps stay within the limits between the ends of hours, and are no lower than
-  they need be, against the minute-by-minute version. A hot spot that starts over its limit is given
-  time to cool.
+  they need be if the winding heats at once, against the minute-by-minute version. A hot spot that
+  starts over its limit is given time to cool.
+- That a reading plus an offset has no stray digits, and that an offset changes no request.
 - That a planned load is read exactly, that `--spare-hours` reaches the model, and which spare is
   given as the least.
 - Reading the CSV files and the server's JSON, the place and time in each request, the report's
