@@ -265,8 +265,6 @@ proof fn planned_hour_is_finite(
 ) {
   require is_under(start, 1000.0)
   claim is_under(transformer.after_planned_hour(start, ambient, load), 2000.0)
-
-  hour_is_finite(transformer, start, ambient, load)
 }
 
 proof fn planned_heat_is_ordered(
@@ -420,7 +418,6 @@ proof fn planned_heat_is_a_bound(
 
   assumed = planned_heat(conditions, plan, hour)
   actual = if hour == 0 { assumed } else { ends[hour - 1] }
-  prove can_end_hour(conditions, loads, ends, hour)
   planned_hour_is_a_bound(transformer, actual, assumed, ambients[hour], loads[hour], plan[hour])
   if hour == 0 {
     planned_hour_is_finite(transformer, assumed, ambients[0], plan[0])
@@ -458,6 +455,5 @@ proof fn planned_hour_is_a_bound(
 
   lighter_is_cooler(transformer, actual, assumed, ambient, load, planned)
   rises_are_ordered(transformer, load, planned)
-  planned_hour_is_ordered(transformer, assumed, assumed, ambient, ambient, planned, planned)
   cooler_is_within_limits(transformer, end, peak_heat(assumed, bound))
 }

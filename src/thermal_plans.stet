@@ -71,6 +71,8 @@ fn Conditions.largest_fitting(self, plan: [Percent], change: Change) -> Load? {
   var fitting: Load = 0, too_much = @transformer.max_load + 1
   while fitting + 1 < too_much {
     invariant fitting < too_much <= @transformer.max_load + 1
+
+    // The answer is at least `fitting`, which is known to fit.
     invariant plan_fits(self, plan_with_change(plan, change, fitting))
 
     // The answer is below `too_much`, which is either over the maximum load or known not to fit.
