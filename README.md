@@ -126,9 +126,18 @@ No request goes out during a back-off, except for three that can't be learned or
 - pace.json can't be saved. The run warns and obeys the back-off, but the next one may not.
 
 ## What's proved, and what's only tested
+The proofs about figures and plans start from the numbers that were read, and stop before the report
+is laid out. Those about temperatures are about the tool's model, which works an hour at a time:
+- It covers the end of each hour. The minutes between are only tested.
+- It takes the winding to start as hot as the maximum load would make it. If that puts the hot spot
+  over its limit, it takes some minutes to cool, which may run into the second hour.
+- It judges the first hour's load as if it were held for 60 minutes. But the later hours gain only
+  from the cooling that there was time for.
+- It judges a load cautiously: oil that is cooling counts at the temperature it began the hour with.
+
 Proved, about the figures:
-- An hour's ambient is the hottest of that hour's readings plus the site's offset, to within 1e-11 of
-  a degree, and exactly that reading if the offset is 0. No forecast or observation for it is hotter.
+- An hour's ambient is its hottest reading plus the site's offset, to within 1e-11 of a degree. It's
+  never below a forecast or an observation for that hour.
 - A site that was fetched is incomplete exactly when one of its 48 hours has no reading. It then
   gets no figures, and the hours that are listed are just the missing ones.
 - Every site has an entry. Any figures in it come from its own ratings, and from the reply to a
@@ -136,25 +145,19 @@ Proved, about the figures:
 - From the same starting oil temperature and time, hotter hours never give a larger load in any hour,
   and nor does a larger offset.
 - With the same replies, a site's offset changes no other site's figures, warning or verdict.
-- In the model, any loads within the table leave the oil and the hot spot within their limits at the
-  end of every hour from the first that allows a load, including later hours that allow 0%. Before
-  that it has carried nothing, and may be too hot anyway. The first hour's load is judged as if it
-  were held for 60 minutes, but later hours only gain from its share of the cooling, by the minutes
-  that were left.
-- A site is too hot exactly when its oil starts over the ceiling, or else it has a table and in the
-  model its oil would end an hour over the ceiling with no load. The hour named is the first such.
-  Oil that is heading for no more than the ceiling isn't counted as passing it by rounding.
-- In the model, a site that has a table and isn't too hot starts with its oil no higher than the
-  ceiling, and ends every hour so under any loads within the table, apart from that same rounding.
+- A transformer that keeps to its table stays within its oil and hot-spot limits, from the first hour
+  that allows a load to the last of the 48. Before that hour it may be too hot even with no load.
+- A site is too hot exactly when its oil starts over the ceiling, or it has a table and its oil would
+  end an hour over the ceiling with no load. The hour named is the first such.
+- If a site isn't too hot and keeps to its table, its oil is never over the ceiling. Here and in the
+  rule above, oil that settles exactly at the ceiling isn't over it, whatever the rounding.
 - The first hour, and the minutes left of it, come from the run's first reading of the clock.
 - A row is at the maximum load, or else one percent more would pass the limit that it names, in that
-  hour or in a later one with no load. That's by the model's cautious reckoning, in which earlier
-  hours ended as hot as the limits allow, and cooling oil counts at its starting temperature.
+  hour or in a later one with no load. That's from the heat that the table assumes the earlier hours
+  left. **It isn't proved that this heat is no more than the limits allow.** REVIEWS.md has two cases
+  in which an hour gets 0% though a load would be safe.
 - The limiting hour is the first with the lowest load, and MVA is rounded down to the thousandth.
 - The rises that a load heads for are those of the equations above, to a millionth of a degree.
-
-These start from the decoded readings and ratings, and stop at each site's rows and warning, before
-any text. That each of a site's columns reaches its place in the model is only tested.
 
 Proved, about plans:
 - A site's plan comes from all the rows with its name and no others, and every name in the file is
@@ -163,18 +166,14 @@ Proved, about plans:
   exactly when one of its 48 hours has no load, and the hours listed are just the missing ones.
 - A plan is judged exactly when it's complete and its site has a table, and then by that site's
   ratings, starting oil and ambients.
-- In the model, any loads within a plan that fits, with any one spare added, or within a plan cut to
-  its cap, keep to the maximum load and end every hour with the oil and the hot spot within their
-  limits, however quickly the winding heats. The first hour is judged as it is for a table.
-- A plan is over exactly when some hour passes a limit, and the hour and limit named are the first.
-  A cap or a spare fits, no larger one does, and there's no cap only if 0% fails. That's by the
-  model's cautious reckoning, in which cooling oil counts at its starting temperature, and a warming
-  winding heats at once.
+- A plan that fits is safe, even with any one spare added, and so is a plan cut to its cap. Those
+  loads, or any lighter ones, keep to the maximum load and to the oil and hot-spot limits, however
+  quickly the winding heats.
+- A plan is over exactly when some hour passes a limit, with a winding that heats at once. The hour
+  and limit named are the first.
+- A cap or a spare is the largest that fits, and there's no cap only if 0% fails.
 - From the same starting oil temperature and time, hotter hours, a larger offset or a heavier plan
   never give a larger spare or cap, or make a plan that was over fit.
-
-These start from the decoded rows, whose loads are by then rounded up to five places, and stop at
-each site's verdict, before any text.
 
 Proved, about requests:
 - Only one function reaches the network, and it waits for a turn from the rate limiter before its
@@ -186,24 +185,26 @@ Proved, about requests:
 - Before the first request, the limiter is paused for the waits worked out from the last run's record.
   A back-off that's handed to the record extends it, and never shortens it.
 
-These stop at the calls to the limiter and at the record in memory, and say nothing of when a
-request arrives. That the options on the command line reach the limiter is only tested.
+The record is what pace.json holds. These proofs stop at the calls to the limiter and at the record in
+memory, and say nothing of when a request arrives.
 
 Only tested:
 - That the server's limit and back-offs are really kept: against a scripted server, across runs that
   are interrupted, are killed or overlap, and with 600 sites on a real socket. That includes reading
   the waits from a reply's headers, and saving the record. If that save fails, the run warns and
   goes on.
+- That every site is asked for, and asked for again after a failure.
+- That each of a site's columns, its offset included, reaches its place in the model, that the
+  options reach the limiter, and that the first hour and its minutes are worked out correctly.
 - That the model steps through an hour by the time constants above, and stays within the limits
-  and the ceiling between the ends of hours. It's compared with a minute-by-minute version, on drawn
-  transformers that start at any minute. Working out that minute from the time is only tested too.
-- That allowances aren't far lower than they need be, by the same comparison. Of 300 realistic
-  transformers that followed their tables from the top of an hour, none could have carried over 4%
-  more of its rating in any hour, if its winding heats at once. A slower winding has more to spare
-  while its oil cools.
+  and the ceiling between the ends of hours. It's compared with a minute-by-minute version, on random
+  transformers that start at any minute.
+- That allowances aren't far lower than they need be, by the same comparison, which misses the two
+  cases in REVIEWS.md. Of 300 realistic transformers that followed their tables from the top of an
+  hour, none could have carried over 4% more of its rating in any hour, if its winding heats at once.
+  A slower winding has more to spare while its oil cools.
 - That plans, spares and caps stay within the limits between the ends of hours, and are no lower than
-  they need be if the winding heats at once, against the minute-by-minute version. A hot spot that
-  starts over its limit is given time to cool.
+  they need be if the winding heats at once, against the minute-by-minute version.
 - That a reading plus an offset has no stray digits, and that an offset changes no request.
 - That a planned load is read exactly, that `--spare-hours` reaches the model, and which spare is
   given as the least.
