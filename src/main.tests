@@ -198,6 +198,31 @@ test "a list's offsets can be checked with no server" {
   })
 }
 
+test "a slip in the offset's heading is refused before any request" {
+  (headings, cells, slip) = each(
+    (" ambient_offset_c", " 8", `" ambient_offset_c"`),
+    ("Ambient_Offset_C", "8", "Ambient_Offset_C"),
+    ("ambient_offset", "8", "ambient_offset "),
+    ("note,ambient_ofset", "walled yard,8", "ambient_ofset"),
+    ("OFFSET", "8", "OFFSET"),
+  )
+  with_sites(0, () => {
+    write_file("sites.csv", offset_list([cells]).replace("ambient_offset_c", headings))
+    run = run_command(command)
+    expect_refusal(run, slip)
+    expect run.stderr.replace(slip, "").contains("ambient_offset_c") and Peers.arrivals.is_empty()
+  })
+}
+
+test "other unknown columns are ignored, as all are beside the offset's own" {
+  (headings, cells) =
+    each(("utc_offset,ambient_offset_c", "1,8"), ("note", "ambient offset not surveyed"))
+  without_server(() => {
+    write_file("sites.csv", offset_list([cells]).replace("ambient_offset_c", headings))
+    expect_refusal(run_command(command), "WEATHER_URL")
+  })
+}
+
 test "a name that an edited list has lost is reported with no server" {
   without_server(() => {
     write_file("sites.csv", site_list(1))
