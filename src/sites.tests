@@ -56,6 +56,57 @@ test "an offset that can't be used is refused by its line and column" {
   expect message.contains("ambient_offset_c") and message.contains("line 3")
 }
 
+// A heading is made of a few of these, and each of its letters may be a capital.
+table Piece  | text: Str {
+  ambient    | "ambient"
+  offset     | "offset"
+  misspelled | "ofset"
+  unit       | "c"
+  underscore | "_"
+  space      | " "
+  no_break   | "\u{a0}"
+}
+
+type Pieces = List<Piece> where it.size <= 5
+data Heading { pieces: Pieces, capitals: [Bool; 8], is_first: Bool }
+
+fn Heading.spelled(self) -> Text {
+  var text = ""
+  for at, letter in @pieces.map(piece => piece.text).join("").char_list() {
+    text.add(if @capitals[at % 8] { "{letter}".upper_ascii() } else { "{letter}" })
+  }
+
+  text
+}
+
+// Adds a column to a list of one site, before or after the others.
+fn Heading.added_to(self, list: Str, cell: Str) -> Text {
+  [headings, row] = list.lines() else panic("there is one site")
+  if @is_first {
+    "{@spelled()},{headings}\n{cell},{row}\n"
+  } else {
+    "{headings},{@spelled()}\n{row},{cell}\n"
+  }
+}
+
+test "a column that speaks of an ambient or an offset is either used or refused" (
+  heading: Heading,
+) {
+  list = heading.added_to(site_list(1), "8")
+  if heading.spelled() == "ambient_offset_c" {
+    expect parse(list)[0].offset() == 8
+  } else if heading.pieces.has(:ambient) or heading.pieces.has(:offset) {
+    expect refusal(list).contains(heading.spelled()) and refusal(list).contains("ambient_offset_c")
+  } else {
+    expect parse(list) == parse(site_list(1))
+  }
+}
+
+test "beside the offset's own column, any other is ignored" (heading: Heading) {
+  if heading.spelled() == "ambient_offset_c" { return }
+  expect parse(heading.added_to(offset_list(["8"]), "3")) == parse(offset_list(["8"]))
+}
+
 test "an empty list and a repeated name are refused" {
   expect refusal(header) == "it lists no sites"
   expect refusal(site_list(2).replace("Site 1", "Site 0")) == `more than one site is named "Site 0"`
