@@ -54,9 +54,15 @@ are in °C.
 
 The offset is added to each hour's temperature. The sum is the site's ambient for its table, for
 `Too hot` and for its plan, and it's what `Ambient` shows. The table's heading ends with any offset
-but 0. Look for it there, since a misspelled column is ignored like any other unknown one:
+but 0:
 
     Mill Lane: 114% of 40 MVA, limited by 2027-03-01 18:00, offset +8.0
+
+A list with no column named exactly `ambient_offset_c` is refused if any heading contains `ambient`
+or `offset`, in small or capital letters. Other unknown columns are ignored, as all are once the right
+one is there. **So a slip with neither word, such as `amb_ofset`, still drops every offset.** Look
+for the offset in the table's heading. To keep a column such as `utc_offset`, add an empty
+`ambient_offset_c`.
 
 **A negative offset is a bad row,** since an ambient is never below its forecast or its observation.
 List a cooler site with 0.

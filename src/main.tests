@@ -202,7 +202,7 @@ test "a slip in the offset's heading is refused before any request" {
   (headings, cells, slip) = each(
     (" ambient_offset_c", " 8", `" ambient_offset_c"`),
     ("Ambient_Offset_C", "8", "Ambient_Offset_C"),
-    ("ambient_offset", "8", "ambient_offset "),
+    ("ambient_offset", "8", "not ambient_offset"),
     ("note,ambient_ofset", "walled yard,8", "ambient_ofset"),
     ("OFFSET", "8", "OFFSET"),
   )

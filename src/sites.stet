@@ -27,13 +27,23 @@ pub data Site is csv.Csv {
   ambient_offset_c: Offset?,
 }
 
-pub type ListError = no_sites | repeated_name(Text)
+const offset_column = "ambient_offset_c"
+
+pub type ListError = no_sites | repeated_name(Text) | misspelled_offset(headings: List<Text>)
 
 ListError is Shown {
   fn text(self) -> LogLine {
     match self {
       :no_sites => "it lists no sites"
       :repeated_name(name) => "more than one site is named {name}"
+      :misspelled_offset(headings) => {
+        var message: LogLine = "the offset's heading has to be exactly {offset_column}"
+        for at, heading in headings {
+          message.add(if at == 0 { ", and not {heading}" } else { " or {heading}" })
+        }
+
+        message
+      }
     }
   }
 }
@@ -44,8 +54,22 @@ pub fn visible_name(name: Str) -> Text {
   unicode.trim(unicode.nfkc(visible))
 }
 
+// The offset's column may be left out, and unknown ones are ignored. So a slip in its heading would
+// drop every offset.
+fn check_offset_heading(headings: [Text]) {
+  if headings.has(offset_column) { return }
+
+  slips = headings.filter(heading => {
+    lower = heading.lower_ascii()
+    lower.contains("ambient") or lower.contains("offset")
+  })
+
+  if not slips.is_empty() { fail ListError.misspelled_offset(slips) }
+}
+
 pub fn parse(text: Str) -> List<Site> {
-  sites = csv.decode<Site>(text, ',', csv.RecordOptions { allow_missing: ["ambient_offset_c"] })
+  check_offset_heading(csv.named_reader(text, ',').names)
+  sites = csv.decode<Site>(text, ',', csv.RecordOptions { allow_missing: [offset_column] })
   if sites.is_empty() { fail ListError.no_sites }
 
   // The report knows a site only by its name, so a planner could take one's table for the other's.

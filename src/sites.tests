@@ -89,13 +89,11 @@ fn Heading.added_to(self, list: Str, cell: Str) -> Text {
   }
 }
 
-test "a column that speaks of an ambient or an offset is either used or refused" (
-  heading: Heading,
-) {
+test "any other heading is refused if it speaks of an ambient or an offset" (heading: Heading) {
+  if heading.spelled() == "ambient_offset_c" { return }
+
   list = heading.added_to(site_list(1), "8")
-  if heading.spelled() == "ambient_offset_c" {
-    expect parse(list)[0].offset() == 8
-  } else if heading.pieces.has(:ambient) or heading.pieces.has(:offset) {
+  if heading.pieces.has(:ambient) or heading.pieces.has(:offset) {
     expect refusal(list).contains(heading.spelled()) and refusal(list).contains("ambient_offset_c")
   } else {
     expect parse(list) == parse(site_list(1))
@@ -105,6 +103,13 @@ test "a column that speaks of an ambient or an offset is either used or refused"
 test "beside the offset's own column, any other is ignored" (heading: Heading) {
   if heading.spelled() == "ambient_offset_c" { return }
   expect parse(heading.added_to(offset_list(["8"]), "3")) == parse(offset_list(["8"]))
+}
+
+test "each heading that may be the offset's is named" {
+  list = offset_list(["1,8"]).replace("ambient_offset_c", "utc_offset, ambient_offset_c")
+  expect refusal(list)
+    == "the offset's heading has to be exactly ambient_offset_c, "
+      + `and not utc_offset or " ambient_offset_c"`
 }
 
 test "an empty list and a repeated name are refused" {
