@@ -156,6 +156,26 @@ test "a mistake in the input is refused before any request" {
   })
 }
 
+test "an option that's given twice is refused by name, before any request" {
+  (arguments, option) = each(
+    ("--limit 5 --plan north.csv --plan south.csv", "--plan"),
+    ("--plan north.csv --limit 5 --plan=north.csv", "--plan"),
+    ("--limit 1 --limit 100", "--limit"),
+    ("--limit 5 --limit=5", "--limit"),
+    ("--limit 5 --window 1m --window 1m", "--window"),
+    ("--limit 5 --timeout 10s --timeout 1s", "--timeout"),
+    ("--limit 5 --attempts 4 --attempts 4", "--attempts"),
+    ("--limit 5 --max-back-off 1m --max-back-off 1h", "--max-back-off"),
+    ("--limit 5 --plan north.csv --spare-hours 4 --spare-hours 1", "--spare-hours"),
+  )
+  with_sites(1, () => {
+    write_file("north.csv", "name,time,load_mva\n" + plan_rows("Site 0", 9, ["58", "58", "58"]))
+    write_file("south.csv", "name,time,load_mva\n" + plan_rows("Site 0"))
+    expect_refusal(run_command("sites.csv {arguments}"), "{option} was given twice")
+    expect Peers.arrivals.is_empty()
+  })
+}
+
 // Runs `scene` with WEATHER_URL not set, and again with a value that isn't an address.
 fn without_server(scene: fn()) {
   variables: [Str] = [each("XDG_STATE_HOME=state", "WEATHER_URL=nowhere")]
