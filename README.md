@@ -8,7 +8,8 @@ It can also check planned loads, and show what each transformer has to spare.
     WEATHER_URL=http://localhost:8080 tmp/main examples/sites.csv --limit 5 > report.txt
 
 `--limit 5` says that the server allows five requests in any `--window`, which is a minute by
-default. At that rate 500 sites take about two hours. `--help` lists the other options.
+default. At that rate 500 sites take about two hours. `--help` lists the other options. An option
+that's given twice is refused, even with the same value.
 
 The report lists the sites that are too hot, weren't fetched or are incomplete, then each site's
 allowance for all 48 hours, and then each site's table:

@@ -179,7 +179,7 @@ fn report_error(exit_code: u8, message: Str) -> u8 {
 }
 
 fn main() -> u8 {
-  options = cli.read<Options>("overload") catch e { return cli.report(e) }
+  options = cli.read<Options>("overload", reject_repeats: true) catch e { return cli.report(e) }
   run(options) catch failure {
     match failure {
       :cannot_start(message) => report_error(2, message)
