@@ -710,6 +710,65 @@ test "an hour's planned load is its highest row, rounded up" with Peers = mild_f
   })
 }
 
+// Hourly rows in +05:30, from 14:00 there. They're 28 MVA, but for a peak from 06:00 to 08:00 the
+// next day, which is from 00:30 to 02:30 UTC.
+fn rows_in_india(peak: Str) -> Text {
+  List
+    .filled_by(50, at => {
+      hour = 14 + at
+      load = if hour is 30 | 31 { peak } else { "28" }
+      "A,2027-03-0{1 + hour / 24}T{(hour % 24).zero_pad(2)}:00:00+05:30,{load}\n"
+    })
+    .join("")
+}
+
+test "a peak that lasts into an hour can take that hour over" with Peers = mild_forecasts(1) {
+  with_sites(0, () => {
+    write_sites([60.0])
+    write_plan(rows_in_india("52.8"))
+    run = run_command("{plan_command} --spare-hours 1")
+    expect column(run, "A", "Plan") == cells(15, "70%") + cells(3, "132%") + cells(30, "70%")
+    expect run.exit_code == 1
+      and run.stdout.contains(
+        "\nA  passes hot spot in hour 2027-03-02 02:00, fits if capped at 131% (52.400 MVA)\n"
+      )
+  })
+}
+
+test "an hour's spare allows for a peak that lasts into it" with Peers = mild_forecasts(1) {
+  with_sites(0, () => {
+    write_sites([60.0])
+    write_plan(rows_in_india("50"))
+    run = run_command("{plan_command} --spare-hours 1")
+    expect column(run, "A", "Plan") == cells(15, "70%") + cells(3, "125%") + cells(30, "70%")
+    expect column(run, "A", "Spare")[15..18] == ["24%", "15%", "8%"]
+    expect run.stdout.contains("\nA  fits, least spare 8% (3.200 MVA) from 2027-03-02 02:00\n")
+  })
+}
+
+fn half_past(rows: Str) -> Text { rows.replace(":00:00", ":30:00") }
+
+test "a load lasts into the first hour too, but not into one with a load at its very start"
+    with Peers = mild_forecasts(2) {
+  with_sites(0, () => {
+    write_sites([60.0, 60.0])
+    peaks = "A,2027-03-01T08:30:00Z,48\nB,2027-03-01T12:30:00Z,48\n"
+    write_plan(half_past(plan_rows("A")) + plan_rows("B") + peaks)
+    run = run_command("{plan_command} --spare-hours 1")
+    expect column(run, "A", "Plan") == cells(1, "120%") + cells(47, "70%")
+    expect column(run, "B", "Plan") == cells(3, "70%") + cells(1, "120%") + cells(44, "70%")
+  })
+}
+
+test "a load that lasts into an hour doesn't fill it" with Peers = mild_forecasts(1) {
+  with_sites(0, () => {
+    write_sites([60.0])
+    write_plan(half_past(plan_rows("A")).replace("A,2027-03-01T12:30:00.000Z,28\n", ""))
+    run = run_command("{plan_command} --spare-hours 1")
+    expect run.stdout.contains("\nPlans\nA  1 hour missing: 2027-03-01 12:00\n")
+  })
+}
+
 fn write_mixed_plans() {
   write_sites([60.0, 60.0, 60.0, 60.0, 60.0])
   write_plan(
