@@ -155,6 +155,31 @@ fn plan_of(site: Site, rows: [Row], first_hour: Moment) -> Plan {
   if missing.is_empty() { :complete(loads) } else { :incomplete(missing) }
 }
 
+// A load is on from its row's time until the next load's.
+spec fn is_on(rows: [Row], row: Row, moment: Moment) -> Bool {
+  row.time.moment <= moment and every next in rows {
+    next.load_mva is none or not (row.time.moment < next.time.moment <= moment)
+  }
+}
+
+// A complete plan is never judged lighter than a load that's on at any moment of an hour. That
+// leaves out only a load from over an hour before the first.
+pub proof fn load_counts_while_it_is_on(
+  site: Site,
+  rows: [Row],
+  first_hour: Moment,
+  hour: Size,
+  moment: Moment,
+  at: Size,
+) {
+  require hour < 48, 0s <= moment - (first_hour + 1h * hour) < 1h
+  require at < rows.size, is_on(rows, rows[at], moment), first_hour - rows[at].time.moment <= 1h
+  claim if plan_of(site, rows, first_hour) is :complete(percents)
+      and rows[at].load_mva is some(load) {
+    load.mva.units <= site.rating_mva.units * percents[hour]
+  }
+}
+
 pub fn Plans.new(rows: [Row], site_list: [Site], first_hour: Moment) -> Plans {
   // A site's plan is made from all the rows with its name, and from no others.
   claim result.by_site.size == site_list.size

@@ -112,6 +112,38 @@ test "a load of 0 fills its hour, and an empty one doesn't" {
   expect plans_of(rows).by_site == [:incomplete([first_hour + 47h])]
 }
 
+// The times are quarter hours from two hours before the first, so that rows often share one.
+type Quarter = Int where -8 <= it < 12
+type WholeMva = Int where 0 <= it <= 60
+data DrawnRow { quarter: Quarter, mva: WholeMva? }
+
+// Walks through the quarter hours with the load that's on, and shares no code with `plan_of`.
+fn slow_plan(rows: [DrawnRow]) -> Plan {
+  var on = 0, highest: List<Percent> = [0, 0, 0], is_filled = [false; 3]
+  for quarter in -4..12 {
+    given = rows.filter(row => row.quarter == quarter).filter_map(row => row.mva).max()
+    if given is some(mva) { on = mva }
+    if quarter < 0 { continue }
+    highest[quarter / 4] = max(highest[quarter / 4], (100 * on).ceil_div(40))
+    if given is not none { is_filled[quarter / 4] = true }
+  }
+
+  missing = [0, 1, 2].filter(hour => not is_filled[hour]).map(hour => first_hour + 1h * hour)
+  if missing.is_empty() { :complete(highest + List.filled(45, 70)) } else { :incomplete(missing) }
+}
+
+test "an hour has the highest load that's on in it, and is missing with none of its own" (
+  rows: [DrawnRow; 12],
+) {
+  var text = steady_rows("Site 0").lines()[3..].join("\n")
+  for row in rows {
+    load = if row.mva is some(mva) { "{mva}" } else { "" }
+    text.add("\nSite 0,{time.format(first_hour + 15m * row.quarter)},{load}")
+  }
+
+  expect plans_of(text).by_site == [slow_plan(rows)]
+}
+
 test "a name whose rows are all ignored has a plan with every hour missing" {
   plans = plans_of("Site 1,2020-01-01T00:00:00Z,28\nOther,2027-03-01T09:00:00Z,\n", 2)
   expect plans.by_site == [none, :incomplete(List.filled_by(48, at => first_hour + 1h * at))]
