@@ -28,6 +28,7 @@
 11. Every name in a plan file gets one verdict, and a plan with missing hours is never filled in.
 12. A larger offset never gives a larger load, spare or cap.
 13. A site's offset changes no other site's figures.
+14. A load that a plan carries into part of an hour counts for that hour.
 
 ## Other rules
 - A site is too hot if its oil starts over the ceiling, whether or not it has a table. One with a
@@ -65,11 +66,12 @@
 - Two names are the same if they differ only in spaces at their ends, invisible marks, or the form
   of a character, such as a no-break space. Case counts.
 - `--plan` changes no other figure, section or request.
-- A plan's row counts for the hour that its time falls in, and the highest in an hour wins. That load
-  is rounded up, exactly, to a whole percent of the rating. Names match by the rule above.
-- A row with an empty load, or a time outside the 48 hours, is ignored. But it can still be a bad row,
-  and its name still gets a verdict. A bad row, or a file with no rows, stops the run before any
-  request.
+- A plan's row counts for the hour that its time falls in, and for the next if it's still on when that
+  begins. The highest that counts is rounded up, exactly, to a whole percent of the rating. Names
+  match by the rule above.
+- A row is ignored if its load is empty, or its time is after the 48 hours or over an hour before
+  them. So an empty load doesn't end the one before it. But such a row can still be a bad row, and its
+  name still gets a verdict. A bad row, or a file with no rows, stops the run before any request.
 - A planned load may have spaces around it, or an exponent, as in `1E-05`. One of just spaces is bad.
 - A plan is judged as a table is, with the same starting heat and first hour, but from the heat that
   its own loads leave. The hour that's named is the one in which a limit is passed, and not an earlier

@@ -86,8 +86,12 @@ the loads that you expect, from the heat that they would leave:
     Mill Lane,2027-03-01T10:30:00+01:00,29.25
 
 A time needs its zone, and a load is from 0 to 20,000 MVA. Each of the 48 hours takes its highest
-row, rounded up to a whole percent of the rating. Empty loads and other times are ignored. A bad row
-stops the run before any request. Every name in the file gets a verdict, above the summary:
+row, rounded up to a whole percent of the rating. Unless an hour has a load at its very start, the
+site's last load in the hour before counts for it too, even one from before the 48 hours. If several
+share that last time, the highest counts. An hour with no load of its own is still missing.
+
+Empty loads and other times are ignored. A bad row stops the run before any request. Every name in
+the file gets a verdict, above the summary:
 
     Plans
     North Quarry  passes hot spot in hour 2027-03-01 18:00, fits if capped at 125% (112.500 MVA)
@@ -169,8 +173,11 @@ Proved, about the figures:
 Proved, about plans:
 - A site's plan comes from all the rows with its name and no others, and every name in the file is
   either a site's or listed as unknown. Which names count as the same is only tested.
-- An hour's planned load is its highest row, rounded up to a whole percent. A plan is incomplete
-  exactly when one of its 48 hours has no load, and the hours listed are just the missing ones.
+- An hour's planned load is its highest row, or the load that lasts into it if that's higher, rounded
+  up to a whole percent. So it's never below a load that's on in any part of the hour, apart from one
+  given for over an hour before the 48 begin.
+- A plan is incomplete exactly when one of its 48 hours has no load of its own, and the hours listed
+  are just the missing ones.
 - A plan is judged exactly when it's complete and its site has a table, and then by that site's
   ratings, starting oil and ambients.
 - A plan that fits is safe, even with any one spare added, and so is a plan cut to its cap. Those

@@ -116,13 +116,65 @@ fn highest_load(rows: [Row], start: Moment) -> PlannedMva? {
   found
 }
 
+// A load is on from its row's time until the next load's.
+spec fn is_on(rows: [Row], row: Row, moment: Moment) -> Bool {
+  row.time.moment <= moment and every next in rows {
+    next.load_mva is none or not (row.time.moment < next.time.moment <= moment)
+  }
+}
+
+spec fn is_on_at_start(rows: [Row], row: Row, start: Moment) -> Bool {
+  is_on(rows, row, start) and start - row.time.moment <= 1h
+}
+
+// Returns the load that's on as an hour begins: the one at its very start, or else the last in the
+// hour before. The highest wins a tie.
+fn opening_load(rows: [Row], start: Moment) -> PlannedMva? {
+  claim every row in rows {
+    if is_on_at_start(rows, row, start) and row.load_mva is some(load) {
+      result is some(mva) and load.mva <= mva
+    }
+  }
+
+  claim if result is some(mva) {
+    any row in rows {
+      is_on_at_start(rows, row, start) and row.load_mva is some(load) and load.mva == mva
+    }
+  }
+
+  var found: PlannedMva? = none, found_age = 1h
+  for at, row in rows {
+    invariant 0s <= found_age <= 1h and (found is not none or found_age == 1h)
+    invariant every done in rows[..at] {
+      if 0s <= start - done.time.moment <= found_age and done.load_mva is some(load) {
+        start - done.time.moment == found_age and found is some(mva) and load.mva <= mva
+      }
+    }
+
+    invariant if found is some(mva) {
+      any done in rows {
+        start - done.time.moment == found_age and done.load_mva is some(load) and load.mva == mva
+      }
+    }
+
+    age = start - row.time.moment
+    if not (0s <= age <= found_age) { continue }
+    load = row.load_mva else continue
+    if age == found_age and found is some(so_far) and so_far >= load.mva { continue }
+    (found, found_age) = (load.mva, age)
+  }
+
+  found
+}
+
 // The start of each missing hour among the first `count`, in order.
 spec fn missing_hours(rows: [Row], first_hour: Moment, count: Int) -> [Moment] {
   range_list(0, count).map(at => first_hour + 1h * at).filter(start => is_missing(rows, start))
 }
 
 spec fn is_planned_load(site: Site, rows: [Row], start: Moment, percent: Percent) -> Bool {
-  highest_load(rows, start) is some(mva) and percent == percent_of(site, mva)
+  highest_load(rows, start) is some(own)
+    and percent == percent_of(site, max(own, opening_load(rows, start) else own))
 }
 
 // `rows` are the site's own.
@@ -145,21 +197,14 @@ fn plan_of(site: Site, rows: [Row], first_hour: Moment) -> Plan {
     }
 
     start = first_hour + 1h * at
-    if highest_load(rows, start) is some(mva) {
-      loads.push(percent_of(site, mva))
+    if highest_load(rows, start) is some(own) {
+      loads.push(percent_of(site, max(own, opening_load(rows, start) else own)))
     } else {
       missing.push(start)
     }
   }
 
   if missing.is_empty() { :complete(loads) } else { :incomplete(missing) }
-}
-
-// A load is on from its row's time until the next load's.
-spec fn is_on(rows: [Row], row: Row, moment: Moment) -> Bool {
-  row.time.moment <= moment and every next in rows {
-    next.load_mva is none or not (row.time.moment < next.time.moment <= moment)
-  }
 }
 
 // A complete plan is never judged lighter than a load that's on at any moment of an hour. That

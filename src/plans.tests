@@ -90,7 +90,7 @@ fn plans_of(rows: Str, site_count: Int = 1) -> Plans {
   Plans.new(parse(header + rows), some_sites(site_count), first_hour)
 }
 
-test "the highest row of an hour wins, and rows outside the 48 hours are ignored" {
+test "the highest row wins in an hour that has one at its start, and other hours' are ignored" {
   others = """
     Site 0,2027-03-01T08:59:59.9999999Z,500
     Site 0,2027-03-01T09:59:59.9999999Z,30
@@ -110,6 +110,23 @@ test "the highest row of an hour wins, and rows outside the 48 hours are ignored
 test "a load of 0 fills its hour, and an empty one doesn't" {
   rows = steady_rows("Site 0", 46) + "Site 0,2027-03-03T07:00:00Z,0\nSite 0,2027-03-03T08:00:00Z,\n"
   expect plans_of(rows).by_site == [:incomplete([first_hour + 47h])]
+}
+
+test "the highest of the last loads in the hour before counts, unless one is at the very start" {
+  (rows, first) = each(
+    (["08:00:00Z,48"], 120),
+    (["07:59:59.999999Z,48"], 70),
+    (["08:59:59.999999Z,48"], 120),
+    (["08:40:00Z,32", "08:30:00Z,48"], 80),
+    (["08:30:00Z,32", "09:30:00+01:00,48", "08:30:00Z,40"], 120),
+    (["08:30:00Z,48", "08:40:00Z,", "09:00:00Z,"], 120),
+    (["08:30:00Z,48", "09:00:00.000001Z,0"], 120),
+    (["08:30:00Z,48", "09:00:00Z,0"], 70),
+  )
+  half_past = steady_rows("Site 0").replace(":00:00", ":30:00")
+  plans = plans_of(half_past + rows.map(row => "Site 0,2027-03-01T{row}\n").join(""))
+  expected: List<Percent> = [first] + List.filled(47, 70)
+  expect plans.by_site == [:complete(expected)]
 }
 
 // The times are quarter hours from two hours before the first, so that rows often share one.
