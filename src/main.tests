@@ -545,6 +545,25 @@ test "the minutes left are those at the start of the run, however long the fetch
   })
 }
 
+test "oil that starts exactly at its limit gets the same table in any minute"
+    with Peers = mild_forecasts(2) {
+  gone = each(0m, 43m + 30s, 51m + 30s, 52m + 30s, 59m + 30s)
+  with_sites(0, () => {
+    write_file(
+      "sites.csv",
+      samples.header + """
+        A,0,-3.18,40,55,25,4,180,95,140,150,95
+        B,1,-3.18,40,55,25,4,180,100,140,150,100
+        """,
+    )
+    wait(gone)
+    run = run_command(command)
+    expect column(run, "A", "Load") == cells(48, "110%")
+    expect column(run, "B", "Load") == cells(48, "115%")
+    expect run.exit_code == 0
+  })
+}
+
 // ## Plans
 
 const plan_command = "sites.csv --limit 5 --plan plan.csv"

@@ -82,6 +82,20 @@ test "the second hour gains only from the cooling that the first has time for" {
   expect typical.schedule(104.0, minutes, [-20.0, -20.0])[1].load == load
 }
 
+test "oil that starts exactly at its limit keeps its allowance, whichever minute is left" {
+  (oil_limit, load) = each((95.0, 110), (100.0, 115))
+  allowances = Transformer { ..typical, oil_limit }.schedule(oil_limit, each(0..61), mild_air)
+  expect allowances.map(allowance => allowance.load) == List.filled(48, load)
+}
+
+// At 100% the oil heads for 40 + 65.
+test "a load that settles exactly at the oil limit is allowed, and fits as a plan" {
+  transformer = Transformer { ..typical, oil_rise: 65.0, oil_limit: 105.0, oil_lag: oil_lag(45) }
+  ambients: List<Ambient> = List.filled(48, 40.0)
+  expect loads(transformer, 60.0, ambients).min() == 100
+  expect Conditions { ..mild(), transformer, ambients }.first_breach(List.filled(48, 100)) is none
+}
+
 test "the first of the lowest hours is the one that limits" {
   allowances = [120, 110, 110, 130].map(load => Allowance { load, limit: :hot_spot })
   expect limiting_hour(allowances) == 1
