@@ -119,6 +119,20 @@ pub proof fn hotter_or_heavier_is_never_better(
   }
 }
 
+// If the oil starts at or under its limit, then whatever minute the run starts in, a plan only
+// passes the top oil in an hour whose load would settle over it.
+pub proof fn planned_oil_at_its_limit_is_not_over(
+  conditions: Conditions,
+  plan: [Percent],
+  spare_hours: Size,
+) {
+  require plan.size == conditions.ambients.size, 1 <= spare_hours <= plan.size
+  require conditions.start_oil <= conditions.transformer.oil_limit
+  claim if conditions.judge(plan, spare_hours) is :over(Breach { hour, limit: :top_oil }, _) {
+    heads_over_oil_limit(conditions.transformer, conditions.ambients[hour], plan[hour])
+  }
+}
+
 // A winding of any speed moves toward its settled rise, and goes at least as far as the slowest
 // would. So it ends an hour no hotter than the higher of those.
 spec fn hottest_end(transformer: Transformer, start: Heat, ambient: Ambient, load: Load) -> Heat {

@@ -143,6 +143,29 @@ pub proof fn oil_is_never_over_without_warning(
   }
 }
 
+// Say that the oil starts at or under its limit, and the air alone can't take it over. Then
+// whatever minute the run starts in, the top oil never holds back a load that would settle within
+// the limit.
+pub proof fn oil_at_its_limit_is_not_over(
+  transformer: Transformer,
+  start_oil: Celsius,
+  first_minutes: Minutes,
+  ambients: [Ambient],
+  hour: Size,
+) {
+  require hour < ambients.size, start_oil <= transformer.oil_limit
+  require every ambient in ambients { not heads_over_oil_limit(transformer, ambient, 0) }
+
+  spec row = transformer.schedule(start_oil, first_minutes, ambients)[hour]
+  claim if row.limit is :top_oil {
+    heads_over_oil_limit(transformer, ambients[hour], row.load + 1)
+  }
+}
+
+spec fn heads_over_oil_limit(transformer: Transformer, ambient: Ambient, load: Int) -> Bool {
+  0 <= load <= 200 and ambient + transformer.settled_rises(load).oil > transformer.oil_limit
+}
+
 // After part of an hour, a temperature that is rising is short of where the whole hour would take
 // it, and one that is falling has gone at least that share of the way.
 spec fn can_end_first_hour(
