@@ -29,6 +29,8 @@
 12. A larger offset never gives a larger load, spare or cap.
 13. A site's offset changes no other site's figures.
 14. A load that a plan carries into part of an hour counts for that hour.
+15. Oil that starts at or under its limit is never counted as over it because of the minute in which
+    the run starts.
 
 ## Other rules
 - A site is too hot if its oil starts over the ceiling, whether or not it has a table. One with a
@@ -50,6 +52,7 @@
 - An hour's ambient is its hottest reading plus the site's offset, for the table, the warning and the
   plan alike. Where the offset isn't 0, the sum is rounded to 12 decimals, both to use and to show.
 - An offset is judged by its value, so `+8`, `8.00` and `8` with spaces around it are all 8.
+- Oil exactly at a limit isn't over it, in a table or a plan, whether it starts there or settles there.
 - Loads are whole percentages, and they and their MVA are rounded down.
 - A load of 0% means that no load is within the limits in that hour, as when the oil starts too hot.
 - An hour's load leaves room for any later hour in which the oil would warm to a limit with no load.

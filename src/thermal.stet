@@ -40,6 +40,16 @@ fn Heat.times(self, other: Heat) -> Heat {
   Heat { oil: @oil * other.oil, winding: @winding * other.winding }
 }
 
+// Returns `share` of `a`, and the rest of `b`. Rounding alone could make that hotter than both,
+// which would put oil that's exactly at a limit over it.
+fn blend(a: Heat, b: Heat, share: Heat) -> Heat {
+  mean = a * share + b * (1.0 - share)
+  Heat {
+    oil: min(mean.oil, max(a.oil, b.oil)),
+    winding: min(mean.winding, max(a.winding, b.winding)),
+  }
+}
+
 // How much of an hour is still to come. Only a run's first hour can have less than all of it.
 pub type Minutes = Int where 0 <= it <= 60
 
@@ -53,7 +63,7 @@ fn heat_left(start: Heat, end: Heat, minutes: Minutes) -> Heat {
   if minutes == 60 { return end }
 
   share = F64(minutes) / 60.0
-  partway = end * share + start * (1.0 - share)
+  partway = blend(end, start, Heat { oil: share, winding: share })
   Heat { oil: max(end.oil, partway.oil), winding: max(end.winding, partway.winding) }
 }
 
@@ -86,8 +96,7 @@ fn Transformer.settled_rises(self, load: Load) -> Heat {
 
 fn Transformer.after_hour(self, start: Heat, ambient: Ambient, load: Load) -> Heat {
   target = Heat { oil: ambient, winding: 0.0 } + @settled_rises(load)
-  lag = Heat { oil: @oil_lag, winding: winding_lag }
-  start * lag + target * (1.0 - lag)
+  blend(start, target, Heat { oil: @oil_lag, winding: winding_lag })
 }
 
 fn Transformer.passed_limit(self, heat: Heat) -> Limit? {
@@ -277,10 +286,7 @@ pub fn Transformer.overheating(
     invariant identical(heat, unloaded_heat(self, start_oil, first_minutes, ambients, hour))
 
     heat = heat_left(heat, @after_hour(heat, ambient, 0), minutes_in(hour, first_minutes))
-
-    // Oil that heads for exactly the ceiling never passes it, though rounding may say that it has.
-    is_heading_over = ambient + @settled_rises(0).oil > ceiling
-    if heat.oil > ceiling and is_heading_over { return :with_no_load(hour) }
+    if heat.oil > ceiling { return :with_no_load(hour) }
   }
 
   none
