@@ -564,6 +564,21 @@ test "oil that starts exactly at its limit gets the same table in any minute"
   })
 }
 
+// With no load, the oil is at 85, 104 and 114 by 10:00.
+test "oil that starts over its limit is allowed a load once it has cooled"
+    with Peers = mild_forecasts(1) {
+  (oil_limit, start_oil, gone, least) =
+    each((100.0, 101.0, 5m, 115), (110.0, 115.0, 30m, 109), (110.0, 118.0, 50m, 0))
+  with_sites(0, () => {
+    write_sites([start_oil], oil_limit)
+    wait(gone)
+    run = run_command(command)
+    loads = column(run, "A", "Load").filter_map(cell => cell.trim_suffix("%").to_int())
+    expect loads[0] == 0 and loads[1] >= least and (loads[1] == 0) == (least == 0)
+    expect run.exit_code == 1 and run.stdout.contains("\nToo hot\nA  oil starts at {start_oil}.0, ")
+  })
+}
+
 // ## Plans
 
 const plan_command = "sites.csv --limit 5 --plan plan.csv"

@@ -298,6 +298,12 @@ test "the first hour warms the oil in full, however little of it is left" {
   expect low_limit.overheating(49.0, each(0, 1, 60), [45.0, 20.0]) == :with_no_load(0)
 }
 
+// With no load the oil peaks at 46.8, and 65% holds it at 50 in air at 20.
+test "the cool hour after a short hot spell allows as much as the next" {
+  ambients: List<Ambient> = List.filled(10, 20.0) + List.filled(3, 45.0) + List.filled(35, 20.0)
+  expect loads(low_limit, 30.0, ambients)[10..15] == [0, 0, 0, 65, 65]
+}
+
 test "the last hour counts too" {
   expect low_limit.overheating(49.0, 60, List.filled(47, 38.0) + [45.0]) == :with_no_load(47)
 }
