@@ -427,7 +427,7 @@ fn expect_no_room_to_spare(drawn: Drawn) {
   // none.
   leftover = 0.0025 * drawn.start(100).winding
 
-  var running = drawn.start(0, instant_minutes)
+  var running = drawn.start(0, instant_minutes), unloaded = drawn.start(0)
   for at, allowance in drawn.schedule() {
     ambient = drawn.ambients[at]
     peaks = running.peaks_if(ambient, F64(allowance.load + 1), drawn.ambients[at + 1..])
@@ -438,6 +438,10 @@ fn expect_no_room_to_spare(drawn: Drawn) {
     }
 
     _ = running.run_hour(ambient, running.fullest_load(ambient))
+
+    // No load is allowed that would take the oil over the ceiling, even in a later hour.
+    _ = unloaded.run_hour(ambient, 0.0)
+    running.oil = min(running.oil, max(drawn.ceiling(), unloaded.oil))
   }
 }
 
@@ -449,6 +453,11 @@ test "after the fullest earlier hours, one percent more reaches the limit that a
 
 test "and so it does on a realistic transformer" (seed: u64) {
   expect_no_room_to_spare(realistic(seed))
+}
+
+// The seeds are fixed, so that a hot spell is known to come up.
+test "and where the air alone comes near the ceiling" {
+  for seed in 0..200 { expect_no_room_to_spare(with_low_ceiling(u64(seed))) }
 }
 
 // Returns the most percent that any hour had to spare, when the table was followed exactly.

@@ -162,6 +162,24 @@ pub proof fn oil_at_its_limit_is_not_over(
   }
 }
 
+// If with no load the oil would begin a later hour at or under the ceiling, then however hot it has
+// been, that hour allows at least as much as if the run started then, with oil at the ceiling.
+pub proof fn cooled_oil_is_not_held_back(
+  transformer: Transformer,
+  start_oil: Celsius,
+  first_minutes: Minutes,
+  ambients: [Ambient],
+  hour: Size,
+) {
+  spec ceiling = min(transformer.oil_limit, transformer.hot_spot_limit)
+
+  require 0 < hour < ambients.size
+  require unloaded_heat(transformer, start_oil, first_minutes, ambients, hour).oil <= ceiling
+
+  claim transformer.schedule(start_oil, first_minutes, ambients)[hour].load
+    >= transformer.schedule(ceiling, 60, ambients[hour..])[0].load
+}
+
 spec fn heads_over_oil_limit(transformer: Transformer, ambient: Ambient, load: Int) -> Bool {
   0 <= load <= 200 and ambient + transformer.settled_rises(load).oil > transformer.oil_limit
 }
