@@ -40,7 +40,8 @@
 - Sites that are too hot are listed before every other section, and make the exit code 1. That
   changes no site's figures, and takes no site out of another section.
 - An hour's allowance assumes that the earlier hours were used in full: that each ended as hot as its
-  limits allow. So the whole table can be followed, and its lowest hour is the 48-hour allowance.
+  limits allow. So the whole table can be followed, and its lowest hour is the 48-hour allowance. The
+  oil is only taken to be over the ceiling if it would be with no load from the start.
 - The model is for directed oil flow, so a figure under 100% can be a little high for a naturally
   cooled transformer.
 - The weather server's API is the one in README.md.
@@ -62,7 +63,9 @@
   the second hour.
 - Oil that is cooling gets only the whole minutes that were left of the first hour when the run
   started, and oil that is warming gets the whole hour. That goes for the table and for the warning,
-  so a run late in an hour can allow less in the next few.
+  so a run late in an hour can allow less in the next few. Those minutes give their even share of a
+  whole hour's cooling, which is less than they really would. So oil that gets under the ceiling
+  shortly before the second hour can still have 0% in it.
 - One bad row in the list of sites, or an empty list, stops the run before any request.
 - A bad list is reported first, then a bad plan, and then a missing or bad `WEATHER_URL`. A plan's
   unknown names and missing hours are on standard error before that last check too.

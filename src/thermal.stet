@@ -185,6 +185,25 @@ fn Transformer.hottest_after(self, start: Heat, ambient: Ambient) -> Heat {
   Heat { oil, winding: @after_hour(start, ambient, @max_load).winding }
 }
 
+fn Transformer.cut_to_ceiling(self, heat: Heat) -> Heat {
+  Heat { ..heat, oil: min(heat.oil, @oil_ceiling()) }
+}
+
+// Returns the heat that a schedule assumes these minutes to leave. `unloaded` is what they would
+// leave with no load since the run began. No other oil can be over the ceiling, since a load is
+// only allowed if it starts within the limits, and leaves room for every later hour.
+fn Transformer.assumed_after(
+  self,
+  start: Heat,
+  ambient: Ambient,
+  minutes: Minutes,
+  unloaded: Heat,
+) -> Heat {
+  end = @hottest_after(start, ambient)
+  loaded = heat_left(@cut_to_ceiling(start), @cut_to_ceiling(end), minutes)
+  Heat { ..loaded, oil: max(loaded.oil, unloaded.oil) }
+}
+
 // Only the oil is measured, so the winding is taken to be as hot as it's ever allowed to get.
 fn Transformer.starting_heat(self, oil: Celsius) -> Heat {
   Heat { oil, winding: @settled_rises(@max_load).winding }
@@ -240,13 +259,15 @@ pub fn Transformer.schedule(
     )
   }
 
-  var heat = @starting_heat(start_oil), allowances = List<Allowance>()
+  var heat = @starting_heat(start_oil), unloaded = heat, allowances = List<Allowance>()
   for hour, ambient in ambients {
     invariant identical(heat, assumed_heat(self, start_oil, first_minutes, ambients, hour))
+    invariant identical(unloaded, unloaded_heat(self, start_oil, first_minutes, ambients, hour))
 
     minutes = minutes_in(hour, first_minutes)
     allowances.push(@allowance(heat, ambient, ambients[hour + 1..], minutes))
-    heat = heat_left(heat, @hottest_after(heat, ambient), minutes)
+    unloaded = heat_left(unloaded, @after_hour(unloaded, ambient, 0), minutes)
+    heat = @assumed_after(heat, ambient, minutes, unloaded)
   }
 
   allowances

@@ -88,6 +88,12 @@ test "oil that starts exactly at its limit keeps its allowance, whichever minute
   expect allowances.map(allowance => allowance.load) == List.filled(48, load)
 }
 
+// With no load, eight minutes cool the oil from 112 to under 109.4.
+test "oil that has cooled is allowed a load where the hot spot's limit is the ceiling too" {
+  transformer = Transformer { ..typical, oil_limit: 140.0, hot_spot_limit: 110.0 }
+  expect transformer.schedule(112.0, 8, mild_air)[1].load > 0
+}
+
 // At 100% the oil heads for 40 + 65.
 test "a load that settles exactly at the oil limit is allowed, and fits as a plan" {
   transformer = Transformer { ..typical, oil_rise: 65.0, oil_limit: 105.0, oil_lag: oil_lag(45) }
@@ -372,6 +378,10 @@ test "with no warning, oil within its schedule is under the ceiling at every min
 
 test "and so it is where the air alone comes near the ceiling" (seed: u64, use: Use) {
   expect_warning_or_cool_oil(with_low_ceiling(seed), use)
+}
+
+test "there too, a load is only allowed if the limits hold from then on" (seed: u64, use: Use) {
+  expect_within_limits(with_low_ceiling(seed), use)
 }
 
 // ## No lower than need be

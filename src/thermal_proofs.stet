@@ -354,11 +354,11 @@ spec fn assumed_heat(
   hour: Int,
 ) -> Heat {
   if hour <= 0 or hour > ambients.size { return transformer.starting_heat(start_oil) }
-  start = assumed_heat(transformer, start_oil, first_minutes, ambients, hour - 1)
-  heat_left(
-    start,
-    transformer.hottest_after(start, ambients[hour - 1]),
+  transformer.assumed_after(
+    assumed_heat(transformer, start_oil, first_minutes, ambients, hour - 1),
+    ambients[hour - 1],
     minutes_in(hour - 1, first_minutes),
+    unloaded_heat(transformer, start_oil, first_minutes, ambients, hour),
   )
 }
 
