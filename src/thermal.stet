@@ -40,13 +40,17 @@ fn Heat.times(self, other: Heat) -> Heat {
   Heat { oil: @oil * other.oil, winding: @winding * other.winding }
 }
 
-// Returns `share` of `a`, and the rest of `b`. Rounding alone could make that hotter than both,
-// which would put oil that's exactly at a limit over it.
+// Rounding can make a mean higher than both its parts, which would put oil at a limit over it.
+fn not_over_both(mean: F64, a: F64, b: F64) -> F64 {
+  if mean > a and mean > b { max(a, b) } else { mean }
+}
+
+// Returns `share` of `a`, and the rest of `b`. It's never hotter than both.
 fn blend(a: Heat, b: Heat, share: Heat) -> Heat {
   mean = a * share + b * (1.0 - share)
   Heat {
-    oil: min(mean.oil, max(a.oil, b.oil)),
-    winding: min(mean.winding, max(a.winding, b.winding)),
+    oil: not_over_both(mean.oil, a.oil, b.oil),
+    winding: not_over_both(mean.winding, a.winding, b.winding),
   }
 }
 
