@@ -292,6 +292,7 @@ pub fn Transformer.overheating(
   claim if result is some(:with_no_load(first)) {
     first < ambients.size
       and is_too_hot_unloaded(self, start_oil, first_minutes, ambients, first)
+      and is_over_ceiling(self, ambients[first] + @settled_rises(0).oil)
       and every hour in 0..first {
         not is_too_hot_unloaded(self, start_oil, first_minutes, ambients, hour)
       }
@@ -309,7 +310,15 @@ pub fn Transformer.overheating(
   var heat = @starting_heat(start_oil)
   for hour, ambient in ambients {
     invariant identical(heat, unloaded_heat(self, start_oil, first_minutes, ambients, hour))
+    invariant heat.oil <= ceiling
 
+    proof unloaded_heat_is_ordered(self, start_oil, first_minutes, ambients, ambients, hour)
+    proof hour_is_not_over_both(self, heat, ambient, 0)
+    proof heat_left_is_not_over_both(
+      heat,
+      @after_hour(heat, ambient, 0),
+      minutes_in(hour, first_minutes),
+    )
     heat = heat_left(heat, @after_hour(heat, ambient, 0), minutes_in(hour, first_minutes))
     if heat.oil > ceiling { return :with_no_load(hour) }
   }

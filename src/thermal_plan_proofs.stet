@@ -131,6 +131,12 @@ pub proof fn planned_oil_at_its_limit_is_not_over(
   claim if conditions.judge(plan, spare_hours) is :over(Breach { hour, limit: :top_oil }, _) {
     heads_over_oil_limit(conditions.transformer, conditions.ambients[hour], plan[hour])
   }
+
+  if conditions.judge(plan, spare_hours) is :over(Breach { hour, limit: :top_oil }, _) {
+    planned_oil_stays_under(conditions, plan, hour)
+    start = planned_heat(conditions, plan, hour)
+    hour_is_not_over_both(conditions.transformer, start, conditions.ambients[hour], plan[hour])
+  }
 }
 
 // A winding of any speed moves toward its settled rise, and goes at least as far as the slowest
@@ -470,4 +476,28 @@ proof fn planned_hour_is_a_bound(
   lighter_is_cooler(transformer, actual, assumed, ambient, load, planned)
   rises_are_ordered(transformer, load, planned)
   cooler_is_within_limits(transformer, end, peak_heat(assumed, bound))
+}
+
+// Until a plan passes a limit, each hour starts with its oil at or under its own.
+proof fn planned_oil_stays_under(conditions: Conditions, plan: [Int], hour: Size) {
+  spec transformer = conditions.transformer
+  spec heat = planned_heat(conditions, plan, hour)
+
+  require hour <= plan.size, plan.size == conditions.ambients.size
+  require conditions.start_oil <= transformer.oil_limit
+  require every earlier in 0..hour { limit_passed_in(conditions, plan, earlier) is none }
+
+  claim is_no_hotter(heat, heat) and heat.oil <= transformer.oil_limit
+
+  if hour > 0 {
+    planned_oil_stays_under(conditions, plan, hour - 1)
+    prove limit_passed_in(conditions, plan, hour - 1) is none
+    start = planned_heat(conditions, plan, hour - 1)
+    ambient = conditions.ambients[hour - 1]
+    load = plan[hour - 1]
+    planned_hour_is_ordered(transformer, start, start, ambient, ambient, load, load)
+    if hour == 1 { planned_hour_is_finite(transformer, start, ambient, load) }
+    end = transformer.after_planned_hour(start, ambient, load)
+    heat_left_is_not_over_both(start, end, minutes_in(hour - 1, conditions.first_minutes))
+  }
 }

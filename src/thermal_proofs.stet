@@ -71,7 +71,16 @@ pub proof fn schedule_is_safe(
     )
   }
 
-  schedule_leaves_room(transformer, start_oil, first_minutes, ambients, loads, first_end, hour)
+  // A winding that's cooler than its oil is only further from the limit.
+  raised = Heat { ..first_end, winding: max(first_end.winding, 0.0) }
+  hour_leaves_no_negative_winding(
+    transformer,
+    transformer.starting_heat(start_oil),
+    ambients[0],
+    loads[0],
+  )
+  schedule_leaves_room(transformer, start_oil, first_minutes, ambients, loads, raised, hour)
+  heat_after_is_ordered(transformer, first_end, raised, ambients, loads, hour)
   start = transformer.starting_heat(start_oil)
   allowed = allowed_load(transformer, start_oil, first_minutes, ambients, 0)
   lighter_is_cooler(transformer, start, start, ambients[0], loads[0], allowed)
@@ -94,9 +103,6 @@ pub proof fn oil_is_never_over_without_warning(
     loads[at] <= transformer.schedule(start_oil, first_minutes, ambients)[at].load
   }
 
-  spec whole_hour =
-    transformer.after_hour(transformer.starting_heat(start_oil), ambients[0], loads[0])
-
   require can_end_first_hour(
     transformer,
     start_oil,
@@ -105,23 +111,11 @@ pub proof fn oil_is_never_over_without_warning(
     loads[0],
     first_end,
   )
-  require first_end.oil <= max(start_oil, whole_hour.oil), first_end.winding >= 0.0
+  require first_end.winding >= 0.0
 
-  spec oil = oil_after(transformer, start_oil, first_end, ambients, loads, hour)
+  spec oil = heat_after(transformer, first_end, ambients, loads, hour).oil
   claim start_oil <= transformer.oil_limit and start_oil <= transformer.hot_spot_limit
   claim oil <= transformer.oil_limit and oil <= transformer.hot_spot_limit
-
-  if hour > 0 {
-    oil_is_never_over_without_warning(
-      transformer,
-      start_oil,
-      first_minutes,
-      ambients,
-      loads,
-      first_end,
-      hour - 1,
-    )
-  }
 
   if every at in 0..=hour { loads[at] == 0 } {
     unloaded_heat_is_a_bound(
@@ -132,8 +126,12 @@ pub proof fn oil_is_never_over_without_warning(
     schedule_is_safe(transformer, start_oil, first_minutes, ambients, loads, first_end, hour)
     winding_is_never_negative(transformer, first_end, ambients, loads, hour)
     if hour == 0 {
-      prove whole_hour.winding >= 0.0
-      oil_within_limits_is_not_over(transformer, whole_hour)
+      start = transformer.starting_heat(start_oil)
+      hour_leaves_no_negative_winding(transformer, start, ambients[0], loads[0])
+      oil_within_limits_is_not_over(
+        transformer,
+        transformer.after_hour(start, ambients[0], loads[0]),
+      )
     } else {
       oil_within_limits_is_not_over(
         transformer,
@@ -160,6 +158,17 @@ pub proof fn oil_at_its_limit_is_not_over(
   claim if row.limit is :top_oil {
     heads_over_oil_limit(transformer, ambients[hour], row.load + 1)
   }
+
+  unloaded_oil_stays_under(transformer, start_oil, first_minutes, ambients, hour)
+  assumed_heat_is_capped(transformer, start_oil, first_minutes, ambients, hour)
+  start = assumed_heat(transformer, start_oil, first_minutes, ambients, hour)
+  minutes = minutes_in(hour, first_minutes)
+  prove is_held_by_its_limit(transformer, row, start, ambients[hour], ambients[hour + 1..], minutes)
+  if row.limit is :top_oil and not heads_over_oil_limit(transformer, ambients[hour], row.load + 1) {
+    oil_stays_under(transformer, start, ambients[hour], row.load + 1, minutes)
+    end = transformer.after_hour(start, ambients[hour], row.load + 1)
+    top_oil_never_comes(transformer, heat_left(start, end, minutes), ambients[hour + 1..])
+  }
 }
 
 // If with no load the oil would begin a later hour at or under the ceiling, then however hot it has
@@ -178,6 +187,19 @@ pub proof fn cooled_oil_is_not_held_back(
 
   claim transformer.schedule(start_oil, first_minutes, ambients)[hour].load
     >= transformer.schedule(ceiling, 60, ambients[hour..])[0].load
+
+  assumed_heat_is_capped(transformer, start_oil, first_minutes, ambients, hour)
+  prove ambients[hour..][1..] == ambients[hour + 1..]
+  allowance_is_ordered(
+    transformer,
+    assumed_heat(transformer, start_oil, first_minutes, ambients, hour),
+    transformer.starting_heat(ceiling),
+    ambients[hour],
+    ambients[hour..][0],
+    ambients[hour + 1..],
+    ambients[hour..][1..],
+    60,
+  )
 }
 
 spec fn heads_over_oil_limit(transformer: Transformer, ambient: Ambient, load: Int) -> Bool {
@@ -199,9 +221,13 @@ spec fn can_end_first_hour(
   share = F64(minutes) / 60.0
   is_no_hotter(heat, end)
     or (minutes < 60
-      and (heat.oil <= end.oil or heat.oil <= end.oil * share + start.oil * (1.0 - share))
+      and (heat.oil <= end.oil or has_fallen_by(share, start.oil, end.oil, heat.oil))
       and (heat.winding <= end.winding
-        or heat.winding <= end.winding * share + start.winding * (1.0 - share)))
+        or has_fallen_by(share, start.winding, end.winding, heat.winding)))
+}
+
+spec fn has_fallen_by(share: F64, start: F64, end: F64, now: F64) -> Bool {
+  now <= start and now <= end * share + start * (1.0 - share)
 }
 
 // The load that a schedule allows in an hour.
@@ -295,21 +321,6 @@ spec fn heat_after(
   )
 }
 
-// The oil of `heat_after`, but never rounded up past both where it was and where it's heading.
-spec fn oil_after(
-  transformer: Transformer,
-  start_oil: Celsius,
-  first_end: Heat,
-  ambients: [Ambient],
-  loads: [Load],
-  hour: Int,
-) -> F64 {
-  if hour < 0 or hour >= ambients.size or hour >= loads.size { return start_oil }
-  start = oil_after(transformer, start_oil, first_end, ambients, loads, hour - 1)
-  target = ambients[hour] + transformer.settled_rises(loads[hour]).oil
-  min(heat_after(transformer, first_end, ambients, loads, hour).oil, max(start, target))
-}
-
 // The heat at the start of an hour, after carrying no load at all.
 spec fn unloaded_heat(
   transformer: Transformer,
@@ -331,7 +342,7 @@ spec fn is_over_ceiling(transformer: Transformer, oil: F64) -> Bool {
   oil > transformer.oil_limit or oil > transformer.hot_spot_limit
 }
 
-// With no load from the start, the oil ends this hour over the ceiling, and not just by rounding.
+// With no load from the start, the oil ends this hour over the ceiling.
 spec fn is_too_hot_unloaded(
   transformer: Transformer,
   start_oil: Celsius,
@@ -342,7 +353,6 @@ spec fn is_too_hot_unloaded(
   if hour < 0 or hour >= ambients.size { return false }
   end = unloaded_heat(transformer, start_oil, first_minutes, ambients, hour + 1)
   is_over_ceiling(transformer, end.oil)
-    and is_over_ceiling(transformer, ambients[hour] + transformer.settled_rises(0).oil)
 }
 
 // The heat that a schedule assumes at the start of an hour.
@@ -375,7 +385,8 @@ spec fn hottest_oil(transformer: Transformer, start: Heat, ambient: Ambient, loa
 // Rounding never swaps the order of two results, even where a value is infinite.
 proof fn blend_is_ordered(a: F64, b: F64, low: F64, high: F64, lag: F64) {
   require a <= b, -2000.0 <= low <= high <= 2000.0, 0.001 <= lag <= 0.99
-  claim a * lag + low * (1.0 - lag) <= b * lag + high * (1.0 - lag)
+  claim not_over_both(a * lag + low * (1.0 - lag), a, low)
+    <= not_over_both(b * lag + high * (1.0 - lag), b, high)
 
   sum_is_ordered(a * lag, b * lag, low * (1.0 - lag), high * (1.0 - lag))
 }
@@ -397,11 +408,13 @@ proof fn hour_is_ordered(
   hotter: Ambient,
   load: Load,
 ) {
-  require has_no_hotter_oil(a, b), cooler <= hotter
-  claim has_no_hotter_oil(
-    transformer.after_hour(a, cooler, load),
-    transformer.after_hour(b, hotter, load),
-  )
+  spec end_a = transformer.after_hour(a, cooler, load)
+  spec end_b = transformer.after_hour(b, hotter, load)
+
+  require is_no_hotter(a, b), cooler <= hotter
+
+  claim is_no_hotter(end_a, end_b)
+  claim if a.winding == b.winding { end_a.winding == end_b.winding }
 
   rises = transformer.settled_rises(load)
   blend_is_ordered(a.oil, b.oil, cooler + rises.oil, hotter + rises.oil, transformer.oil_lag)
@@ -476,12 +489,12 @@ proof fn hottest_heat_is_finite(transformer: Transformer, start: Heat, ambient: 
   hottest_oil_is_finite(transformer, start, ambient, transformer.max_load)
 }
 
-proof fn partway_is_ordered(start: F64, low: F64, high: F64, share: F64) {
-  require -1000.0 <= start <= 1000.0, -2000.0 <= low <= high <= 2000.0, 0.0 <= share <= 1.0
-  claim max(low, low * share + start * (1.0 - share))
-    <= max(high, high * share + start * (1.0 - share))
+proof fn partway_is_ordered(a: F64, b: F64, low: F64, high: F64, share: F64) {
+  require -1000.0 <= a <= b <= 1000.0, -2000.0 <= low <= high <= 2000.0, 0.0 <= share <= 1.0
+  claim max(low, not_over_both(low * share + a * (1.0 - share), low, a))
+    <= max(high, not_over_both(high * share + b * (1.0 - share), high, b))
 
-  sum_is_ordered(low * share, high * share, start * (1.0 - share), start * (1.0 - share))
+  sum_is_ordered(low * share, high * share, a * (1.0 - share), b * (1.0 - share))
 }
 
 proof fn heat_left_is_ordered(start: Heat, a: Heat, b: Heat, minutes: Minutes) {
@@ -492,10 +505,10 @@ proof fn heat_left_is_ordered(start: Heat, a: Heat, b: Heat, minutes: Minutes) {
   }
 
   share = F64(minutes) / 60.0
-  partway_is_ordered(start.oil, a.oil, b.oil, share)
-  partway_is_ordered(start.winding, a.winding, b.winding, share)
+  partway_is_ordered(start.oil, start.oil, a.oil, b.oil, share)
+  partway_is_ordered(start.winding, start.winding, a.winding, b.winding, share)
   if a.winding == b.winding {
-    partway_is_ordered(start.winding, b.winding, a.winding, share)
+    partway_is_ordered(start.winding, start.winding, b.winding, a.winding, share)
   }
 }
 
@@ -530,7 +543,7 @@ proof fn allowance_is_ordered(
   hotter_later: [Ambient],
   minutes: Minutes,
 ) {
-  require has_no_hotter_oil(a, b), cooler <= hotter, is_no_hotter_air(cooler_later, hotter_later)
+  require is_no_hotter(a, b), cooler <= hotter, is_no_hotter_air(cooler_later, hotter_later)
   require minutes == 60 or (identical(a, b) and is_under(a, 1000.0))
   claim transformer.allowable_load(b, hotter, hotter_later, minutes)
     <= transformer.allowable_load(a, cooler, cooler_later, minutes)
@@ -554,6 +567,14 @@ proof fn allowance_is_ordered(
     cooler_later,
     hotter_later,
   )
+  if load > 0 {
+    cooler_is_within_limits(
+      transformer,
+      peak_heat(a, transformer.after_hour(a, cooler, load)),
+      peak_heat(b, transformer.after_hour(b, hotter, load)),
+    )
+  }
+
   prove if load > 0 {
     transformer.broken_limit(a, cooler, load, cooler_later, minutes) is none
   }
@@ -573,6 +594,96 @@ proof fn hottest_oil_is_ordered(
   hour_is_ordered(transformer, a, b, cooler, hotter, load)
   if load > 0 {
     hottest_oil_is_ordered(transformer, a, b, cooler, hotter, load - 1)
+    end_a = transformer.after_hour(a, cooler, load)
+    end_b = transformer.after_hour(b, hotter, load)
+    capped_a =
+      min(end_a.oil, min(transformer.oil_limit, transformer.hot_spot_limit - end_a.winding))
+    capped_b =
+      min(end_b.oil, min(transformer.oil_limit, transformer.hot_spot_limit - end_b.winding))
+    prove capped_a <= capped_b
+    max_is_ordered(
+      hottest_oil(transformer, a, cooler, load - 1),
+      hottest_oil(transformer, b, hotter, load - 1),
+      capped_a,
+      capped_b,
+    )
+  }
+}
+
+proof fn max_is_ordered(a: F64, b: F64, low: F64, high: F64) {
+  require a <= b, low <= high
+  claim max(a, low) <= max(b, high)
+}
+
+proof fn unloaded_heat_is_ordered(
+  transformer: Transformer,
+  start_oil: Celsius,
+  first_minutes: Minutes,
+  cooler: [Ambient],
+  hotter: [Ambient],
+  hour: Size,
+) {
+  require hour <= cooler.size, is_no_hotter_air(cooler, hotter)
+  claim is_no_hotter(
+    unloaded_heat(transformer, start_oil, first_minutes, cooler, hour),
+    unloaded_heat(transformer, start_oil, first_minutes, hotter, hour),
+  )
+
+  if hour > 0 {
+    unloaded_heat_is_ordered(transformer, start_oil, first_minutes, cooler, hotter, hour - 1)
+    a = unloaded_heat(transformer, start_oil, first_minutes, cooler, hour - 1)
+    b = unloaded_heat(transformer, start_oil, first_minutes, hotter, hour - 1)
+    hour_is_ordered(transformer, a, b, cooler[hour - 1], hotter[hour - 1], 0)
+    if hour == 1 {
+      hour_is_finite(transformer, a, cooler[0], 0)
+      hour_is_finite(transformer, b, hotter[0], 0)
+      heat_left_is_ordered(
+        a,
+        transformer.after_hour(a, cooler[0], 0),
+        transformer.after_hour(b, hotter[0], 0),
+        first_minutes,
+      )
+    }
+  }
+}
+
+// The heat that `assumed_after` takes a load to leave.
+spec fn loaded_heat(
+  transformer: Transformer,
+  start: Heat,
+  ambient: Ambient,
+  minutes: Minutes,
+) -> Heat {
+  end = transformer.hottest_after(start, ambient)
+  heat_left(transformer.cut_to_ceiling(start), transformer.cut_to_ceiling(end), minutes)
+}
+
+proof fn loaded_heat_is_ordered(
+  transformer: Transformer,
+  a: Heat,
+  b: Heat,
+  cooler: Ambient,
+  hotter: Ambient,
+  minutes: Minutes,
+) {
+  require has_no_hotter_oil(a, b), cooler <= hotter
+  require minutes == 60 or (identical(a, b) and is_under(a, 1000.0))
+  claim has_no_hotter_oil(
+    loaded_heat(transformer, a, cooler, minutes),
+    loaded_heat(transformer, b, hotter, minutes),
+  )
+
+  hour_is_ordered(transformer, a, b, cooler, hotter, transformer.max_load)
+  hottest_oil_is_ordered(transformer, a, b, cooler, hotter, transformer.max_load)
+  if minutes < 60 {
+    hottest_heat_is_finite(transformer, a, cooler)
+    hottest_heat_is_finite(transformer, b, hotter)
+    heat_left_is_ordered(
+      transformer.cut_to_ceiling(a),
+      transformer.cut_to_ceiling(transformer.hottest_after(a, cooler)),
+      transformer.cut_to_ceiling(transformer.hottest_after(b, hotter)),
+      minutes,
+    )
   }
 }
 
@@ -595,24 +706,15 @@ proof fn assumed_heat_is_ordered(
     assumed_heat_is_ordered(transformer, start_oil, first_minutes, cooler, hotter, hour - 1)
     a = assumed_heat(transformer, start_oil, first_minutes, cooler, hour - 1)
     b = assumed_heat(transformer, start_oil, first_minutes, hotter, hour - 1)
-    hour_is_ordered(transformer, a, b, cooler[hour - 1], hotter[hour - 1], transformer.max_load)
-    hottest_oil_is_ordered(
-      transformer,
-      a,
-      b,
-      cooler[hour - 1],
-      hotter[hour - 1],
-      transformer.max_load,
+    minutes = minutes_in(hour - 1, first_minutes)
+    loaded_heat_is_ordered(transformer, a, b, cooler[hour - 1], hotter[hour - 1], minutes)
+    unloaded_heat_is_ordered(transformer, start_oil, first_minutes, cooler, hotter, hour)
+    max_is_ordered(
+      loaded_heat(transformer, a, cooler[hour - 1], minutes).oil,
+      loaded_heat(transformer, b, hotter[hour - 1], minutes).oil,
+      unloaded_heat(transformer, start_oil, first_minutes, cooler, hour).oil,
+      unloaded_heat(transformer, start_oil, first_minutes, hotter, hour).oil,
     )
-    if hour == 1 {
-      hottest_heat_is_finite(transformer, a, cooler[0])
-      heat_left_is_ordered(
-        a,
-        transformer.hottest_after(a, cooler[0]),
-        transformer.hottest_after(b, hotter[0]),
-        first_minutes,
-      )
-    }
   }
 }
 
@@ -712,6 +814,67 @@ proof fn hour_is_bounded(
   hottest_oil_is_a_bound(transformer, assumed, ambient, allowed, transformer.max_load)
 }
 
+// Once it has been allowed a load, a transformer ends each hour at or under the ceiling. So it ends
+// one no hotter than a schedule takes a load to leave it.
+proof fn loaded_heat_is_a_bound(
+  transformer: Transformer,
+  actual: Heat,
+  assumed: Heat,
+  ambient: Ambient,
+  later: [Ambient],
+  load: Load,
+) {
+  spec end = transformer.after_hour(actual, ambient, load)
+  spec bound = loaded_heat(transformer, assumed, ambient, 60)
+
+  require is_no_hotter(actual, assumed), actual.winding >= 0.0
+  require load <= transformer.allowable_load(assumed, ambient, later, 60)
+
+  claim end.winding <= bound.winding
+  claim if is_within_limits(transformer, end) { end.oil <= bound.oil }
+
+  hour_is_bounded(transformer, actual, assumed, ambient, later, 60, load)
+  hour_leaves_no_negative_winding(transformer, actual, ambient, load)
+  if is_within_limits(transformer, end) { oil_within_limits_is_not_over(transformer, end) }
+}
+
+// The same, for the first hour.
+proof fn first_loaded_heat_is_a_bound(
+  transformer: Transformer,
+  start_oil: Celsius,
+  minutes: Minutes,
+  ambient: Ambient,
+  later: [Ambient],
+  load: Load,
+  first_end: Heat,
+) {
+  spec start = transformer.starting_heat(start_oil)
+  spec allowed = transformer.allowable_load(start, ambient, later, minutes)
+  spec bound = loaded_heat(transformer, start, ambient, minutes)
+
+  require load <= allowed
+  require can_end_first_hour(transformer, start_oil, minutes, ambient, load, first_end)
+
+  claim first_end.winding <= bound.winding
+  claim if allowed > 0 { first_end.oil <= bound.oil }
+
+  hour_is_bounded(transformer, start, start, ambient, later, minutes, load)
+  hottest_heat_is_finite(transformer, start, ambient)
+  hottest = transformer.hottest_after(start, ambient)
+  first_end_is_bounded(transformer, start_oil, minutes, ambient, load, first_end, hottest)
+  if allowed > 0 {
+    fullest = transformer.after_hour(start, ambient, allowed)
+    lighter_is_cooler(transformer, start, start, ambient, load, allowed)
+    hour_leaves_no_negative_winding(transformer, start, ambient, allowed)
+    oil_within_limits_is_not_over(transformer, peak_heat(start, fullest))
+    cut = transformer.cut_to_ceiling(hottest)
+    share = F64(minutes) / 60.0
+    partway_is_ordered(start.oil, transformer.cut_to_ceiling(start).oil, cut.oil, cut.oil, share)
+    first_end_is_bounded(transformer, start_oil, minutes, ambient, load, first_end, cut)
+  }
+}
+
+// An hour ends no hotter than the next is assumed to start.
 proof fn assumed_heat_is_a_bound(
   transformer: Transformer,
   start_oil: Celsius,
@@ -734,25 +897,26 @@ proof fn assumed_heat_is_a_bound(
     loads[0],
     first_end,
   )
-  claim is_no_hotter(
-    heat_after(transformer, first_end, ambients, loads, hour),
-    assumed_heat(transformer, start_oil, first_minutes, ambients, hour + 1),
-  )
+  require first_end.winding >= 0.0
+  decreases 2 * hour + 1
+
+  spec end = heat_after(transformer, first_end, ambients, loads, hour)
+  claim is_no_hotter(end, assumed_heat(transformer, start_oil, first_minutes, ambients, hour + 1))
 
   assumed = assumed_heat(transformer, start_oil, first_minutes, ambients, hour)
   later = ambients[hour + 1..]
+  minutes = minutes_in(hour, first_minutes)
+  loaded = loaded_heat(transformer, assumed, ambients[hour], minutes)
+  unloaded = unloaded_heat(transformer, start_oil, first_minutes, ambients, hour + 1)
   if hour == 0 {
-    hour_is_bounded(transformer, assumed, assumed, ambients[0], later, first_minutes, loads[0])
-    hottest_heat_is_finite(transformer, assumed, ambients[0])
-    hottest = transformer.hottest_after(assumed, ambients[0])
-    first_end_is_bounded(
+    first_loaded_heat_is_a_bound(
       transformer,
       start_oil,
       first_minutes,
       ambients[0],
+      later,
       loads[0],
       first_end,
-      hottest,
     )
   } else {
     assumed_heat_is_a_bound(
@@ -764,9 +928,24 @@ proof fn assumed_heat_is_a_bound(
       first_end,
       hour - 1,
     )
+    winding_is_never_negative(transformer, first_end, ambients, loads, hour - 1)
     actual = heat_after(transformer, first_end, ambients, loads, hour - 1)
-    hour_is_bounded(transformer, actual, assumed, ambients[hour], later, 60, loads[hour])
+    loaded_heat_is_a_bound(transformer, actual, assumed, ambients[hour], later, loads[hour])
   }
+
+  prove end.winding <= loaded.winding
+  if every at in 0..=hour { loads[at] == 0 } {
+    unloaded_heat_is_a_bound(
+      transformer, start_oil, first_minutes, ambients, loads, first_end, hour,
+    )
+  } else {
+    schedule_leaves_room(transformer, start_oil, first_minutes, ambients, loads, first_end, hour)
+    prove end.oil <= loaded.oil
+  }
+
+  loaded_heat_is_ordered(transformer, assumed, assumed, ambients[hour], ambients[hour], minutes)
+  unloaded_heat_is_ordered(transformer, start_oil, first_minutes, ambients, ambients, hour + 1)
+  max_is_a_bound(end.oil, loaded.oil, unloaded.oil)
 }
 
 // An hour that allows a load leaves room for all the later ones, and one that doesn't keeps it.
@@ -792,6 +971,8 @@ proof fn schedule_leaves_room(
     loads[0],
     first_end,
   )
+  require first_end.winding >= 0.0
+  decreases 2 * hour
 
   spec end = heat_after(transformer, first_end, ambients, loads, hour)
   claim ((hour == 0 or is_within_limits(transformer, end))
@@ -903,10 +1084,189 @@ proof fn winding_is_never_negative(
 
   if hour > 0 {
     winding_is_never_negative(transformer, first_end, ambients, loads, hour - 1)
+    if hour < ambients.size and hour < loads.size {
+      start = heat_after(transformer, first_end, ambients, loads, hour - 1)
+      hour_leaves_no_negative_winding(transformer, start, ambients[hour], loads[hour])
+    }
+  }
+}
+
+proof fn hour_leaves_no_negative_winding(
+  transformer: Transformer,
+  start: Heat,
+  ambient: Ambient,
+  load: Load,
+) {
+  require start.winding >= 0.0
+  claim transformer.after_hour(start, ambient, load).winding >= 0.0
+
+  blend_is_ordered(
+    0.0,
+    start.winding,
+    0.0,
+    0.0 + transformer.settled_rises(load).winding,
+    winding_lag,
+  )
+}
+
+proof fn heat_after_is_ordered(
+  transformer: Transformer,
+  a: Heat,
+  b: Heat,
+  ambients: [Ambient],
+  loads: [Load],
+  hour: Size,
+) {
+  require hour < ambients.size, loads.size == ambients.size, is_no_hotter(a, b)
+  claim is_no_hotter(
+    heat_after(transformer, a, ambients, loads, hour),
+    heat_after(transformer, b, ambients, loads, hour),
+  )
+
+  if hour > 0 {
+    heat_after_is_ordered(transformer, a, b, ambients, loads, hour - 1)
+    lighter_is_cooler(
+      transformer,
+      heat_after(transformer, a, ambients, loads, hour - 1),
+      heat_after(transformer, b, ambients, loads, hour - 1),
+      ambients[hour],
+      loads[hour],
+      loads[hour],
+    )
   }
 }
 
 proof fn oil_within_limits_is_not_over(transformer: Transformer, heat: Heat) {
   require is_within_limits(transformer, heat), heat.winding >= 0.0
   claim heat.oil <= transformer.hot_spot_limit
+}
+
+proof fn heat_left_is_not_over_both(start: Heat, end: Heat, minutes: Minutes) {
+  require is_no_hotter(start, start), is_no_hotter(end, end)
+  require minutes == 60 or (is_under(start, 1000.0) and is_under(end, 2000.0))
+  claim heat_left(start, end, minutes).oil <= max(start.oil, end.oil)
+  claim heat_left(start, end, minutes).winding <= max(start.winding, end.winding)
+}
+
+proof fn hour_is_not_over_both(
+  transformer: Transformer,
+  start: Heat,
+  ambient: Ambient,
+  load: Load,
+) {
+  spec end = transformer.after_hour(start, ambient, load)
+  spec rises = transformer.settled_rises(load)
+
+  require is_no_hotter(start, start)
+
+  claim end.oil <= max(start.oil, ambient + rises.oil)
+  claim end.winding <= max(start.winding, rises.winding)
+
+  hour_is_ordered(transformer, start, start, ambient, ambient, load)
+  prove 0.0 + rises.winding <= rises.winding
+  prove end.winding <= start.winding or end.winding <= 0.0 + rises.winding
+}
+
+proof fn oil_stays_under(
+  transformer: Transformer,
+  start: Heat,
+  ambient: Ambient,
+  load: Load,
+  minutes: Minutes,
+) {
+  spec end = transformer.after_hour(start, ambient, load)
+  spec left = heat_left(start, end, minutes)
+
+  require is_no_hotter(start, start), minutes == 60 or is_under(start, 1000.0)
+  require start.oil <= transformer.oil_limit, not heads_over_oil_limit(transformer, ambient, load)
+
+  claim end.oil <= transformer.oil_limit and left.oil <= transformer.oil_limit
+  claim is_no_hotter(left, left)
+
+  hour_is_not_over_both(transformer, start, ambient, load)
+  if minutes < 60 { hour_is_finite(transformer, start, ambient, load) }
+  heat_left_is_not_over_both(start, end, minutes)
+}
+
+proof fn top_oil_never_comes(transformer: Transformer, heat: Heat, later: [Ambient]) {
+  require is_no_hotter(heat, heat), heat.oil <= transformer.oil_limit
+  require every ambient in later { not heads_over_oil_limit(transformer, ambient, 0) }
+  claim not comes_to_pass(transformer, :top_oil, heat, later)
+
+  if later.size > 0 {
+    oil_stays_under(transformer, heat, later[0], 0, 60)
+    top_oil_never_comes(transformer, transformer.after_hour(heat, later[0], 0), later[1..])
+  }
+}
+
+proof fn unloaded_oil_stays_under(
+  transformer: Transformer,
+  start_oil: Celsius,
+  first_minutes: Minutes,
+  ambients: [Ambient],
+  hour: Size,
+) {
+  spec heat = unloaded_heat(transformer, start_oil, first_minutes, ambients, hour)
+
+  require hour <= ambients.size, start_oil <= transformer.oil_limit
+  require every ambient in ambients { not heads_over_oil_limit(transformer, ambient, 0) }
+
+  claim is_no_hotter(heat, heat) and heat.oil <= transformer.oil_limit
+
+  if hour > 0 {
+    unloaded_oil_stays_under(transformer, start_oil, first_minutes, ambients, hour - 1)
+    start = unloaded_heat(transformer, start_oil, first_minutes, ambients, hour - 1)
+    oil_stays_under(transformer, start, ambients[hour - 1], 0, minutes_in(hour - 1, first_minutes))
+  }
+}
+
+proof fn loaded_heat_is_capped(
+  transformer: Transformer,
+  start: Heat,
+  ambient: Ambient,
+  minutes: Minutes,
+) {
+  spec hottest_winding = transformer.settled_rises(transformer.max_load).winding
+
+  require start.oil <= start.oil, start.winding <= hottest_winding
+  require minutes == 60 or is_under(start, 1000.0)
+
+  claim loaded_heat(transformer, start, ambient, minutes).oil <= transformer.oil_ceiling()
+  claim loaded_heat(transformer, start, ambient, minutes).winding <= hottest_winding
+
+  hour_is_not_over_both(transformer, start, ambient, transformer.max_load)
+  hottest_oil_is_ordered(transformer, start, start, ambient, ambient, transformer.max_load)
+  if minutes < 60 { hottest_heat_is_finite(transformer, start, ambient) }
+  heat_left_is_not_over_both(
+    transformer.cut_to_ceiling(start),
+    transformer.cut_to_ceiling(transformer.hottest_after(start, ambient)),
+    minutes,
+  )
+}
+
+// A schedule only takes oil to be over the ceiling if it would be with no load.
+proof fn assumed_heat_is_capped(
+  transformer: Transformer,
+  start_oil: Celsius,
+  first_minutes: Minutes,
+  ambients: [Ambient],
+  hour: Size,
+) {
+  spec heat = assumed_heat(transformer, start_oil, first_minutes, ambients, hour)
+  spec unloaded = unloaded_heat(transformer, start_oil, first_minutes, ambients, hour)
+
+  require hour <= ambients.size
+
+  claim heat.oil <= max(transformer.oil_ceiling(), unloaded.oil)
+  claim heat.winding <= transformer.settled_rises(transformer.max_load).winding
+
+  if hour > 0 {
+    assumed_heat_is_capped(transformer, start_oil, first_minutes, ambients, hour - 1)
+    start = assumed_heat(transformer, start_oil, first_minutes, ambients, hour - 1)
+    minutes = minutes_in(hour - 1, first_minutes)
+    loaded_heat_is_capped(transformer, start, ambients[hour - 1], minutes)
+    unloaded_heat_is_ordered(transformer, start_oil, first_minutes, ambients, ambients, hour)
+    loaded = loaded_heat(transformer, start, ambients[hour - 1], minutes)
+    max_is_ordered(loaded.oil, transformer.oil_ceiling(), unloaded.oil, unloaded.oil)
+  }
 }
