@@ -73,12 +73,6 @@ pub proof fn schedule_is_safe(
 
   // A winding that's cooler than its oil is only further from the limit.
   raised = Heat { ..first_end, winding: max(first_end.winding, 0.0) }
-  hour_leaves_no_negative_winding(
-    transformer,
-    transformer.starting_heat(start_oil),
-    ambients[0],
-    loads[0],
-  )
   schedule_leaves_room(transformer, start_oil, first_minutes, ambients, loads, raised, hour)
   heat_after_is_ordered(transformer, first_end, raised, ambients, loads, hour)
   start = transformer.starting_heat(start_oil)
@@ -121,7 +115,6 @@ pub proof fn oil_is_never_over_without_warning(
     unloaded_heat_is_a_bound(
       transformer, start_oil, first_minutes, ambients, loads, first_end, hour,
     )
-    prove not is_too_hot_unloaded(transformer, start_oil, first_minutes, ambients, hour)
   } else {
     schedule_is_safe(transformer, start_oil, first_minutes, ambients, loads, first_end, hour)
     winding_is_never_negative(transformer, first_end, ambients, loads, hour)
@@ -131,11 +124,6 @@ pub proof fn oil_is_never_over_without_warning(
       oil_within_limits_is_not_over(
         transformer,
         transformer.after_hour(start, ambients[0], loads[0]),
-      )
-    } else {
-      oil_within_limits_is_not_over(
-        transformer,
-        heat_after(transformer, first_end, ambients, loads, hour),
       )
     }
   }
@@ -163,7 +151,6 @@ pub proof fn oil_at_its_limit_is_not_over(
   assumed_heat_is_capped(transformer, start_oil, first_minutes, ambients, hour)
   start = assumed_heat(transformer, start_oil, first_minutes, ambients, hour)
   minutes = minutes_in(hour, first_minutes)
-  prove is_held_by_its_limit(transformer, row, start, ambients[hour], ambients[hour + 1..], minutes)
   if row.limit is :top_oil and not heads_over_oil_limit(transformer, ambients[hour], row.load + 1) {
     oil_stays_under(transformer, start, ambients[hour], row.load + 1, minutes)
     end = transformer.after_hour(start, ambients[hour], row.load + 1)
@@ -189,7 +176,6 @@ pub proof fn cooled_oil_is_not_held_back(
     >= transformer.schedule(ceiling, 60, ambients[hour..])[0].load
 
   assumed_heat_is_capped(transformer, start_oil, first_minutes, ambients, hour)
-  prove ambients[hour..][1..] == ambients[hour + 1..]
   allowance_is_ordered(
     transformer,
     assumed_heat(transformer, start_oil, first_minutes, ambients, hour),
@@ -574,10 +560,6 @@ proof fn allowance_is_ordered(
       peak_heat(b, transformer.after_hour(b, hotter, load)),
     )
   }
-
-  prove if load > 0 {
-    transformer.broken_limit(a, cooler, load, cooler_later, minutes) is none
-  }
 }
 
 proof fn hottest_oil_is_ordered(
@@ -601,18 +583,7 @@ proof fn hottest_oil_is_ordered(
     capped_b =
       min(end_b.oil, min(transformer.oil_limit, transformer.hot_spot_limit - end_b.winding))
     prove capped_a <= capped_b
-    max_is_ordered(
-      hottest_oil(transformer, a, cooler, load - 1),
-      hottest_oil(transformer, b, hotter, load - 1),
-      capped_a,
-      capped_b,
-    )
   }
-}
-
-proof fn max_is_ordered(a: F64, b: F64, low: F64, high: F64) {
-  require a <= b, low <= high
-  claim max(a, low) <= max(b, high)
 }
 
 proof fn unloaded_heat_is_ordered(
@@ -636,7 +607,6 @@ proof fn unloaded_heat_is_ordered(
     hour_is_ordered(transformer, a, b, cooler[hour - 1], hotter[hour - 1], 0)
     if hour == 1 {
       hour_is_finite(transformer, a, cooler[0], 0)
-      hour_is_finite(transformer, b, hotter[0], 0)
       heat_left_is_ordered(
         a,
         transformer.after_hour(a, cooler[0], 0),
@@ -677,7 +647,6 @@ proof fn loaded_heat_is_ordered(
   hottest_oil_is_ordered(transformer, a, b, cooler, hotter, transformer.max_load)
   if minutes < 60 {
     hottest_heat_is_finite(transformer, a, cooler)
-    hottest_heat_is_finite(transformer, b, hotter)
     heat_left_is_ordered(
       transformer.cut_to_ceiling(a),
       transformer.cut_to_ceiling(transformer.hottest_after(a, cooler)),
@@ -709,12 +678,6 @@ proof fn assumed_heat_is_ordered(
     minutes = minutes_in(hour - 1, first_minutes)
     loaded_heat_is_ordered(transformer, a, b, cooler[hour - 1], hotter[hour - 1], minutes)
     unloaded_heat_is_ordered(transformer, start_oil, first_minutes, cooler, hotter, hour)
-    max_is_ordered(
-      loaded_heat(transformer, a, cooler[hour - 1], minutes).oil,
-      loaded_heat(transformer, b, hotter[hour - 1], minutes).oil,
-      unloaded_heat(transformer, start_oil, first_minutes, cooler, hour).oil,
-      unloaded_heat(transformer, start_oil, first_minutes, hotter, hour).oil,
-    )
   }
 }
 
@@ -906,8 +869,6 @@ proof fn assumed_heat_is_a_bound(
   assumed = assumed_heat(transformer, start_oil, first_minutes, ambients, hour)
   later = ambients[hour + 1..]
   minutes = minutes_in(hour, first_minutes)
-  loaded = loaded_heat(transformer, assumed, ambients[hour], minutes)
-  unloaded = unloaded_heat(transformer, start_oil, first_minutes, ambients, hour + 1)
   if hour == 0 {
     first_loaded_heat_is_a_bound(
       transformer,
@@ -933,19 +894,16 @@ proof fn assumed_heat_is_a_bound(
     loaded_heat_is_a_bound(transformer, actual, assumed, ambients[hour], later, loads[hour])
   }
 
-  prove end.winding <= loaded.winding
   if every at in 0..=hour { loads[at] == 0 } {
     unloaded_heat_is_a_bound(
       transformer, start_oil, first_minutes, ambients, loads, first_end, hour,
     )
   } else {
     schedule_leaves_room(transformer, start_oil, first_minutes, ambients, loads, first_end, hour)
-    prove end.oil <= loaded.oil
   }
 
   loaded_heat_is_ordered(transformer, assumed, assumed, ambients[hour], ambients[hour], minutes)
   unloaded_heat_is_ordered(transformer, start_oil, first_minutes, ambients, ambients, hour + 1)
-  max_is_a_bound(end.oil, loaded.oil, unloaded.oil)
 }
 
 // An hour that allows a load leaves room for all the later ones, and one that doesn't keeps it.
@@ -1164,7 +1122,6 @@ proof fn hour_is_not_over_both(
 
   hour_is_ordered(transformer, start, start, ambient, ambient, load)
   prove 0.0 + rises.winding <= rises.winding
-  prove end.winding <= start.winding or end.winding <= 0.0 + rises.winding
 }
 
 proof fn oil_stays_under(
@@ -1266,7 +1223,5 @@ proof fn assumed_heat_is_capped(
     minutes = minutes_in(hour - 1, first_minutes)
     loaded_heat_is_capped(transformer, start, ambients[hour - 1], minutes)
     unloaded_heat_is_ordered(transformer, start_oil, first_minutes, ambients, ambients, hour)
-    loaded = loaded_heat(transformer, start, ambients[hour - 1], minutes)
-    max_is_ordered(loaded.oil, transformer.oil_ceiling(), unloaded.oil, unloaded.oil)
   }
 }
