@@ -1,16 +1,14 @@
 # Notes
 
 ## Open questions
-1. **Should a site be allowed air that's cooler than the server's?** The ticket gives
-   `ambient_offset_c` no lower limit, but a negative offset would put the ambient below the forecast,
-   which SPEC.md and rule 1 forbid. We keep the rule, so a negative offset is a bad row, and a cooler
-   site has to be listed with 0. To allow one, SPEC.md would have to change, and give a lower limit.
+None.
 
 ## Rules that must always hold
 1. The ambient temperature used for an hour is never below its forecast or its observation.
 2. At the same starting temperatures, a hotter ambient never gives a larger allowable load.
 3. A transformer that stays within its table never passes its oil or hot-spot limit.
-4. The weather server never receives more requests in any window than its stated limit.
+4. The weather server never receives more requests in any window than its stated limit. That assumes
+   that no request arrives after its timeout.
 5. No request goes out during a back-off that the server asked for. This has three limits, which are
    the back-offs that can't be learned or kept:
    - The reply comes after `--timeout`, or the run is killed before it's recorded.
@@ -85,8 +83,6 @@
 - In a plan, a winding that warms does so at once, and one that cools has a 10-minute time constant.
 - A verdict has the name as the list spells it, or an unknown one as the file first does.
 - A spare or a cap allows for the 48 hours, and for nothing after them.
-- Each request counts against the limit for `--window` plus `--timeout`, since it may arrive late.
-  We assume that none arrives after its timeout, and can't obey a back-off that's sent after it.
 - `Retry-After` counts at any status, and even if the body breaks off. If a reply has several
   readable values, on their own lines or joined by commas, the longest counts.
 - With no readable value, these are a back-off of one window: a 429 or 503, a reply that has a

@@ -34,7 +34,8 @@ table, or its line in another section:
 
 The exit code is 0 if every site has a table, none is too hot and every plan fits, and otherwise 1.
 It's 2 if the run couldn't start, and 3 if the report couldn't be written. Ctrl-C prints a report of
-the sites fetched so far, once any request on its way has ended.
+the sites fetched so far, once any request on its way has ended. A hang-up, as from a dropped
+terminal, ends a run as a kill does, with no report.
 
 ## The list of sites
 A CSV file with these columns, as in examples/sites.csv. Only the last may be left out. Temperatures
@@ -131,6 +132,12 @@ The server asks for a back-off with `Retry-After`, or with status 429 or 503. Th
 back-off carry over to the next run, through `overload/pace.json` in `$XDG_STATE_HOME` or
 `~/.local/state`. Runs that don't share that folder can't allow for each other.
 
+Each request counts against the limit for `--window` plus `--timeout`. **That assumes that no request
+arrives after its timeout,** so a server that stalls and then reads its backlog can get more at once.
+
+Long windows mean long waits between runs. A run begins its requests only once that time has passed
+since the last run ended, however few that one made. With `--window 24h`, that's a day.
+
 No request goes out during a back-off, except for three that can't be learned or kept:
 - The reply comes after `--timeout`, or the run is killed before the back-off is recorded.
 - The wait is unreadable or its headers are lost, and it's longer than the one window that it gets.
@@ -145,6 +152,7 @@ is laid out. Those about temperatures are about the tool's model, which works an
 - It judges the first hour's load as if it were held for 60 minutes. But the later hours gain only
   from the cooling that there was time for.
 - It judges a load cautiously: oil that is cooling counts at the temperature it began the hour with.
+  And part of an hour gets just its even share of that hour's cooling.
 
 Proved, about the figures:
 - An hour's ambient is its hottest reading plus the site's offset, to within 1e-11 of a degree. It's
@@ -160,13 +168,17 @@ Proved, about the figures:
   that allows a load to the last of the 48. Before that hour it may be too hot even with no load.
 - A site is too hot exactly when its oil starts over the ceiling, or it has a table and its oil would
   end an hour over the ceiling with no load. The hour named is the first such.
-- If a site isn't too hot and keeps to its table, its oil is never over the ceiling. Here and in the
-  rule above, oil that settles exactly at the ceiling isn't over it, whatever the rounding.
+- If a site isn't too hot and keeps to its table, its oil is never over the ceiling.
+- Say that the oil starts at or under its limit, and no hour's air alone would take it over. Then
+  whatever minute the run starts in, a row only names `top oil` if one percent more would settle over
+  that limit. Settling exactly at it isn't over.
+- If with no load the oil would begin a later hour at or under the ceiling, that hour allows at least
+  as much as if the run started then with oil at the ceiling, however hot the oil has been.
 - The first hour, and the minutes left of it, come from the run's first reading of the clock.
 - A row is at the maximum load, or else one percent more would pass the limit that it names, in that
   hour or in a later one with no load. That's from the heat that the table assumes the earlier hours
-  left. **It isn't proved that this heat is no more than the limits allow.** REVIEWS.md has two cases
-  in which an hour gets 0% though a load would be safe.
+  left. That oil is never over the ceiling unless it would be with no load. How close it is to what
+  the earlier loads could really leave is only tested.
 - The limiting hour is the first with the lowest load, and MVA is rounded down to the thousandth.
 - The rises that a load heads for are those of the equations above, to a millionth of a degree.
 
@@ -185,6 +197,8 @@ Proved, about plans:
   quickly the winding heats.
 - A plan is over exactly when some hour passes a limit, with a winding that heats at once. The hour
   and limit named are the first.
+- If the oil starts at or under its limit, then whatever minute the run starts in, a plan only passes
+  `top oil` in an hour whose load would settle over that limit.
 - A cap or a spare is the largest that fits, and there's no cap only if 0% fails.
 - From the same starting oil temperature and time, hotter hours, a larger offset or a heavier plan
   never give a larger spare or cap, or make a plan that was over fit.
@@ -213,15 +227,16 @@ Only tested:
 - That the model steps through an hour by the time constants above, and stays within the limits
   and the ceiling between the ends of hours. It's compared with a minute-by-minute version, on random
   transformers that start at any minute.
-- That allowances aren't far lower than they need be, by the same comparison, which misses the two
-  cases in REVIEWS.md. Of 300 realistic transformers that followed their tables from the top of an
-  hour, none could have carried over 4% more of its rating in any hour, if its winding heats at once.
-  A slower winding has more to spare while its oil cools.
+- That allowances aren't far lower than they need be, by the same comparison, from the top of an
+  hour. Of 300 realistic transformers that followed their tables, none could have carried over 4% more
+  of its rating in any hour, if its winding heats at once. A slower winding has more to spare while
+  its oil cools.
 - That plans, spares and caps stay within the limits between the ends of hours, and are no lower than
   they need be if the winding heats at once, against the minute-by-minute version.
 - That a reading plus an offset has no stray digits, and that an offset changes no request.
 - That a planned load is read exactly, that `--spare-hours` reaches the model, and which spare is
   given as the least.
+- That a slip in the offset's heading is refused, and so is an option that's given twice.
 - Reading the CSV files and the server's JSON, the place and time in each request, the report's
   text and the exit code, including runs in which every site has different weather and ratings.
 

@@ -1,5 +1,7 @@
 # Reviews
 
+Bugs 1 to 4 below are fixed, and the owner has settled questions 1 to 6. README.md has the rules.
+
 ## 2027-01-07, at 9605cd4
 Two bugs, both of which allow too little. Nothing that was tried allowed too much.
 
