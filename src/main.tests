@@ -676,7 +676,8 @@ test "an evening peak fits, though it's above the table" with Peers = mild_forec
   })
 }
 
-test "a plan that's over gets its first breach and its cap" with Peers = mild_forecasts(2) {
+test "a plan that's over gets the first limit that it passes, and its cap"
+    with Peers = mild_forecasts(2) {
   with_sites(0, () => {
     write_sites([60.0, 60.0])
     write_plan(plan_rows("B", 17, ["100"]) + plan_rows("A", 17, ["56", "56", "56", "56", "56"]))

@@ -207,8 +207,8 @@ fn Report.plan_lines(self) -> PlanLines {
     site = entry.site
     verdict = entry.verdict else continue
     match verdict {
-      :judged(_, :over(breach, cap)) =>
-        lines.over.push([site.name, over_text(site, breach, cap, @first_hour)])
+      :judged(_, :over(passed, cap)) =>
+        lines.over.push([site.name, over_text(site, passed, cap, @first_hour)])
       :judged(_, :fits(spares)) => lines.fit.push([site.name, fit_text(site, spares, @first_hour)])
       :incomplete(missing) => lines.unchecked.push([site.name, missing_text(missing)])
       :no_table => lines.unchecked.push([site.name, "no table"])
@@ -343,14 +343,14 @@ fn overheating_text(site: Site, overheating: Overheating, first_hour: Moment) ->
 
 fn load_text(site: Site, load: Load) -> Text { "{load}% ({site.mva_at(load)} MVA)" }
 
-fn over_text(site: Site, breach: thermal.Breach, cap: Load?, first_hour: Moment) -> Text {
+fn over_text(site: Site, passed: thermal.PassedLimit, cap: Load?, first_hour: Moment) -> Text {
   remedy = if cap is some(load) {
     "fits if capped at {load_text(site, load)}"
   } else {
     "and no cap is enough"
   }
 
-  "passes {breach.limit.label} in hour {hour_text(first_hour + 1h * breach.hour)}, {remedy}"
+  "passes {passed.limit.label} in hour {hour_text(first_hour + 1h * passed.hour)}, {remedy}"
 }
 
 // The earliest hour wins a tie.

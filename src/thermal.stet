@@ -103,67 +103,67 @@ fn Transformer.after_hour(self, start: Heat, ambient: Ambient, load: Load) -> He
   blend(start, target, Heat { oil: @oil_lag, winding: winding_lag })
 }
 
-fn Transformer.passed_limit(self, heat: Heat) -> Limit? {
+fn Transformer.limit_passed_by(self, heat: Heat) -> Limit? {
   if not (heat.oil <= @oil_limit) { return :top_oil }
   if not (heat.oil <= @hot_spot_limit - heat.winding) { return :hot_spot }
   none
 }
 
-// Returns a limit that this heat would come to pass in the `later` hours with no load.
-fn Transformer.broken_unloaded(self, start: Heat, later: [Ambient]) -> Limit? {
-  claim (result is none) == stays_within_limits(self, start, later)
-  claim if result is some(limit) { comes_to_pass(self, limit, start, later) }
+// Returns a limit that this heat would pass in the `later` hours with no load.
+fn Transformer.limit_passed_later(self, start: Heat, later: [Ambient]) -> Limit? {
+  claim (result is none) == is_within_limits_later(self, start, later)
+  claim if result is some(limit) { is_passed_later(self, limit, start, later) }
 
   var heat = start
   for hour, ambient in later {
-    invariant stays_within_limits(self, start, later)
-      == stays_within_limits(self, heat, later[hour..])
+    invariant is_within_limits_later(self, start, later)
+      == is_within_limits_later(self, heat, later[hour..])
     invariant every limit: Limit {
-      if comes_to_pass(self, limit, heat, later[hour..]) {
-        comes_to_pass(self, limit, start, later)
+      if is_passed_later(self, limit, heat, later[hour..]) {
+        is_passed_later(self, limit, start, later)
       }
     }
 
     heat = @after_hour(heat, ambient, 0)
-    if @passed_limit(heat) is some(limit) { return limit }
+    if @limit_passed_by(heat) is some(limit) { return limit }
   }
 
   none
 }
 
 // Returns a limit that an hour at this load would pass, then or in one of the `later` hours.
-fn Transformer.broken_limit(
+fn Transformer.limit_passed_now_or_later(
   self,
   start: Heat,
   ambient: Ambient,
   load: Load,
-  later: [Ambient] = [],
-  minutes: Minutes = 60,
+  later: [Ambient],
+  minutes: Minutes,
 ) -> Limit? {
   end = @after_hour(start, ambient, load)
-  if @passed_limit(peak_heat(start, end)) is some(limit) { return limit }
+  if @limit_passed_by(peak_heat(start, end)) is some(limit) { return limit }
 
   // In hot enough air the oil goes on warming with no load, so this hour has to leave room for
   // that.
-  @broken_unloaded(heat_left(start, end, minutes), later)
+  @limit_passed_later(heat_left(start, end, minutes), later)
 }
 
-// Returns the largest load that passes no limit, or 0 if there's none.
+// Returns the largest load that passes no limit now or later, or 0 if there's none.
 fn Transformer.allowable_load(
   self,
   start: Heat,
   ambient: Ambient,
-  later: [Ambient] = [],
-  minutes: Minutes = 60,
+  later: [Ambient],
+  minutes: Minutes,
 ) -> Load {
   claim result <= @max_load
-  claim result == 0 or @broken_limit(start, ambient, result, later, minutes) is none
+  claim result == 0 or @limit_passed_now_or_later(start, ambient, result, later, minutes) is none
   claim every load in result + 1..=@max_load {
-    @broken_limit(start, ambient, load, later, minutes) is not none
+    @limit_passed_now_or_later(start, ambient, load, later, minutes) is not none
   }
 
   for load in reverse 1..@max_load + 1 {
-    if @broken_limit(start, ambient, load, later, minutes) is none { return load }
+    if @limit_passed_now_or_later(start, ambient, load, later, minutes) is none { return load }
   }
 
   0
@@ -229,7 +229,7 @@ fn Transformer.allowance(
   load = @allowable_load(start, ambient, later, minutes)
   if load == @max_load { return Allowance { load, limit: :max_load } }
 
-  limit = @broken_limit(start, ambient, load + 1, later, minutes)
+  limit = @limit_passed_now_or_later(start, ambient, load + 1, later, minutes)
     else panic("a larger load passes a limit")
   Allowance { load, limit }
 }

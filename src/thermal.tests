@@ -23,26 +23,31 @@ test "in an hour of overload the winding settles, and the oil only begins to" {
   expect is_near(end.oil, 90.49) and is_near(end.winding, 35.97)
 }
 
+// The load that a whole hour allows, with no later ones to leave room for.
+fn load_alone(start: Heat, ambient: Ambient) -> Load {
+  typical.allowable_load(start, ambient, [], 60)
+}
+
 test "each limit can set the allowable load" {
   cold = Heat { oil: 20.0, winding: 25.0 }
-  expect typical.allowable_load(cold, 20.0) == 150
+  expect load_alone(cold, 20.0) == 150
 
   warm = Heat { oil: 90.0, winding: 25.0 }
-  expect typical.allowable_load(warm, 30.0) == 130
-  expect typical.broken_limit(warm, 30.0, 131) == :hot_spot
+  expect load_alone(warm, 30.0) == 130
+  expect typical.limit_passed_now_or_later(warm, 30.0, 131, [], 60) == :hot_spot
 
   hot = Heat { oil: 109.0, winding: 25.0 }
-  expect typical.allowable_load(hot, 50.0) == 108
-  expect typical.broken_limit(hot, 50.0, 109) == :top_oil
+  expect load_alone(hot, 50.0) == 108
+  expect typical.limit_passed_now_or_later(hot, 50.0, 109, [], 60) == :top_oil
 }
 
 test "oil that is cooling counts at its starting temperature" {
   // 104 + 25 * 1.2 * 1.2 = 140, however cold the air is.
-  expect typical.allowable_load(Heat { oil: 104.0, winding: 25.0 }, -20.0) == 120
+  expect load_alone(Heat { oil: 104.0, winding: 25.0 }, -20.0) == 120
 }
 
 test "oil that starts over its limit allows no load" {
-  expect typical.allowable_load(Heat { oil: 111.0, winding: 25.0 }, 0.0) == 0
+  expect load_alone(Heat { oil: 111.0, winding: 25.0 }, 0.0) == 0
 }
 
 test "every time constant has a lag" { expect 0.0 < oil_lag(each(30, 1440)) < 1.0 }
@@ -99,7 +104,8 @@ test "a load that settles exactly at the oil limit is allowed, and fits as a pla
   transformer = Transformer { ..typical, oil_rise: 65.0, oil_limit: 105.0, oil_lag: oil_lag(45) }
   ambients: List<Ambient> = List.filled(48, 40.0)
   expect loads(transformer, 60.0, ambients).min() == 100
-  expect Conditions { ..mild(), transformer, ambients }.first_breach(List.filled(48, 100)) is none
+  expect Conditions { ..mild(), transformer, ambients }.first_passed_limit(List.filled(48, 100))
+    is none
 }
 
 test "the first of the lowest hours is the one that limits" {
@@ -510,31 +516,33 @@ fn plan_with(first: Size, changed: [Percent]) -> List<Percent> {
 
 test "a plan can peak above the table, since it runs cooler beforehand" {
   expect loads(typical, 60.0, mild_air)[8] == 119
-  expect mild().first_breach(plan_with(8, [132, 132])) is none
-  expect mild().first_breach(plan_with(8, [140, 140, 140])) == Breach { hour: 9, limit: :hot_spot }
+  expect mild().first_passed_limit(plan_with(8, [132, 132])) is none
+  expect mild().first_passed_limit(plan_with(8, [140, 140, 140]))
+    == PassedLimit { hour: 9, limit: :hot_spot }
 }
 
 test "the maximum load is named before the top oil, and that before the hot spot" {
   (load, limit) = each((2_000_000_000, Limit.max_load), (151, Limit.max_load), (150, Limit.top_oil))
-  expect mild(118.0).first_breach(plan_with(0, [load])) == Breach { hour: 0, limit }
+  expect mild(118.0).first_passed_limit(plan_with(0, [load])) == PassedLimit { hour: 0, limit }
 }
 
 test "the last hour of a plan counts too" {
-  expect mild().first_breach(plan_with(47, [150])) == Breach { hour: 47, limit: :hot_spot }
+  expect mild().first_passed_limit(plan_with(47, [150]))
+    == PassedLimit { hour: 47, limit: :hot_spot }
 }
 
 test "a plan gains only from the cooling that the first hour has time for" {
-  expect mild(105.0, 60).first_breach(plan_with(0, [50, 125])) is none
-  expect mild(105.0, 1).first_breach(plan_with(0, [50, 125]))
-    == Breach { hour: 1, limit: :hot_spot }
+  expect mild(105.0, 60).first_passed_limit(plan_with(0, [50, 125])) is none
+  expect mild(105.0, 1).first_passed_limit(plan_with(0, [50, 125]))
+    == PassedLimit { hour: 1, limit: :hot_spot }
 }
 
 // The table allows 90% in the first of these hours, to leave room for the second.
 test "the hour that is named is the one in which the limit is passed" {
   transformer = Transformer { ..typical, oil_limit: 60.0 }
   conditions = Conditions { ..mild(50.0), transformer, ambients: [30.0, 55.0] }
-  expect conditions.first_breach([90, 0]) is none
-  expect conditions.first_breach([100, 0]) == Breach { hour: 1, limit: :top_oil }
+  expect conditions.first_passed_limit([90, 0]) is none
+  expect conditions.first_passed_limit([100, 0]) == PassedLimit { hour: 1, limit: :top_oil }
 }
 
 // By hand: the second hour ends with the oil at 69.0634, and the winding heads for 56.25 above
@@ -543,7 +551,7 @@ test "a winding that warms is taken to heat at once" {
   (hot_spot_limit, is_over) = each((125.313, true), (125.314, false))
   transformer = Transformer { ..typical, hot_spot_limit }
   conditions = Conditions { ..mild(41.0), transformer, ambients: [30.0, 30.0] }
-  expect (conditions.first_breach([0, 150]) is not none) == is_over
+  expect (conditions.first_passed_limit([0, 150]) is not none) == is_over
 }
 
 fn Drawn.conditions(self, first_minutes: Minutes) -> Conditions {
@@ -558,7 +566,7 @@ fn Drawn.conditions(self, first_minutes: Minutes) -> Conditions {
 test "a table with a load in every hour is a plan that fits" (seed: u64, first_minutes: Minutes) {
   drawn = realistic(seed)
   plan: List<Percent> = drawn.schedule(first_minutes).map(allowance => allowance.load)
-  expect plan.has(0) or drawn.conditions(first_minutes).first_breach(plan) is none
+  expect plan.has(0) or drawn.conditions(first_minutes).first_passed_limit(plan) is none
 }
 
 // ## Spares and caps
@@ -587,8 +595,10 @@ test "a plan at the maximum load fits with nothing to spare, and an empty one ha
 }
 
 test "a cap may be the maximum load, or 0%, or there may be none" {
-  expect mild().judge(plan_with(0, [151]), 4) == :over(Breach { hour: 0, limit: :max_load }, 150)
-  expect mild(118.0).judge(plan_with(0, []), 4) == :over(Breach { hour: 0, limit: :top_oil }, none)
+  expect mild().judge(plan_with(0, [151]), 4)
+    == :over(PassedLimit { hour: 0, limit: :max_load }, 150)
+  expect mild(118.0).judge(plan_with(0, []), 4)
+    == :over(PassedLimit { hour: 0, limit: :top_oil }, none)
 
   // With no load the oil heads for 41, and at 1% for 41.0044.
   fragile = Conditions { ..mild(40.0), transformer: Transformer { ..typical, oil_limit: 41.002 } }
@@ -688,23 +698,25 @@ test "so is a steady plan for Mill Lane, however quick its winding" {
 }
 
 // Judges whole hours in the ticket's words, a minute at a time, and shares no code with the model.
-fn slow_breach(drawn: Drawn, plan: [Percent]) -> Breach? {
+fn slow_passed_limit(drawn: Drawn, plan: [Percent]) -> PassedLimit? {
   var running = drawn.start(100)
   for hour, load in plan {
     start_oil = running.oil
     running.winding = max(running.winding, drawn.settled_winding(load))  // It warms at once.
     _ = running.run_hour(drawn.ambients[hour], F64(load))
     oil = max(start_oil, running.oil)
-    if load > drawn.max_load { return Breach { hour, limit: :max_load } }
-    if oil > drawn.oil_limit { return Breach { hour, limit: :top_oil } }
-    if oil + running.winding > drawn.hot_spot_limit { return Breach { hour, limit: :hot_spot } }
+    if load > drawn.max_load { return PassedLimit { hour, limit: :max_load } }
+    if oil > drawn.oil_limit { return PassedLimit { hour, limit: :top_oil } }
+    if oil + running.winding > drawn.hot_spot_limit {
+      return PassedLimit { hour, limit: :hot_spot }
+    }
   }
 
   none
 }
 
 // The seeds are fixed, so that each answer is known to come up, and none is a tie for rounding.
-test "breaches, caps and spares are those of a minute-by-minute transformer" {
+test "passed limits, caps and spares are those of a minute-by-minute transformer" {
   var limits = List<Limit>(), fitting = 0
   for seed in 0..100 {
     drawn = realistic(u64(seed))
@@ -712,19 +724,19 @@ test "breaches, caps and spares are those of a minute-by-minute transformer" {
     plan: List<Percent> = List.filled_by(12, _ => 40 + rng.below(60 + seed))
     hours = 1 + seed % 12
     match drawn.conditions(60).judge(plan, hours) {
-      :over(breach, cap) => {
+      :over(passed, cap) => {
         some(percent) = cap else panic("mild air alone passes no limit")
-        expect slow_breach(drawn, plan) == breach
-        expect slow_breach(drawn, with_cap(plan, percent)) is none
-        expect slow_breach(drawn, with_cap(plan, percent + 1)) is not none
-        limits.push(breach.limit)
+        expect slow_passed_limit(drawn, plan) == passed
+        expect slow_passed_limit(drawn, with_cap(plan, percent)) is none
+        expect slow_passed_limit(drawn, with_cap(plan, percent + 1)) is not none
+        limits.push(passed.limit)
       }
       :fits(spares) => {
         fitting += 1
         expect spares.size == 13 - hours
         for first, spare in spares {
-          expect slow_breach(drawn, with_spare(plan, first, hours, spare)) is none
-          expect slow_breach(drawn, with_spare(plan, first, hours, spare + 1)) is not none
+          expect slow_passed_limit(drawn, with_spare(plan, first, hours, spare)) is none
+          expect slow_passed_limit(drawn, with_spare(plan, first, hours, spare + 1)) is not none
         }
       }
     }

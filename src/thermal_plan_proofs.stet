@@ -128,11 +128,11 @@ pub proof fn planned_oil_at_its_limit_is_not_over(
 ) {
   require plan.size == conditions.ambients.size, 1 <= spare_hours <= plan.size
   require conditions.start_oil <= conditions.transformer.oil_limit
-  claim if conditions.judge(plan, spare_hours) is :over(Breach { hour, limit: :top_oil }, _) {
+  claim if conditions.judge(plan, spare_hours) is :over(PassedLimit { hour, limit: :top_oil }, _) {
     heads_over_oil_limit(conditions.transformer, conditions.ambients[hour], plan[hour])
   }
 
-  if conditions.judge(plan, spare_hours) is :over(Breach { hour, limit: :top_oil }, _) {
+  if conditions.judge(plan, spare_hours) is :over(PassedLimit { hour, limit: :top_oil }, _) {
     planned_oil_stays_under(conditions, plan, hour)
     start = planned_heat(conditions, plan, hour)
     hour_is_not_over_both(conditions.transformer, start, conditions.ambients[hour], plan[hour])
@@ -205,8 +205,8 @@ spec fn limit_passed_in(conditions: Conditions, plan: [Int], hour: Int) -> Limit
   start = planned_heat(conditions, plan, hour)
   end = transformer.after_planned_hour(start, conditions.ambients[hour], plan[hour])
   peak = Heat { oil: max(start.oil, end.oil), winding: end.winding }
-  if is_past(transformer, :top_oil, peak) { return :top_oil }
-  if is_past(transformer, :hot_spot, peak) { return :hot_spot }
+  if is_passed(transformer, :top_oil, peak) { return :top_oil }
+  if is_passed(transformer, :hot_spot, peak) { return :hot_spot }
   none
 }
 
@@ -214,9 +214,9 @@ spec fn plan_fits(conditions: Conditions, plan: [Int]) -> Bool {
   every hour in 0..plan.size { limit_passed_in(conditions, plan, hour) is none }
 }
 
-spec fn is_first_breach(conditions: Conditions, plan: [Int], breach: Breach) -> Bool {
-  limit_passed_in(conditions, plan, breach.hour) == some(breach.limit)
-    and every hour in 0..breach.hour { limit_passed_in(conditions, plan, hour) is none }
+spec fn is_first_passed(conditions: Conditions, plan: [Int], passed: PassedLimit) -> Bool {
+  limit_passed_in(conditions, plan, passed.hour) == some(passed.limit)
+    and every hour in 0..passed.hour { limit_passed_in(conditions, plan, hour) is none }
 }
 
 spec fn plan_with_change(plan: [Int], change: Change, percent: Int) -> [Int] {

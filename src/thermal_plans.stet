@@ -13,7 +13,7 @@ pub data Conditions {
 }
 
 // A limit that a plan passes, and the hour in which it does.
-pub data Breach { hour: Size, limit: Limit }
+pub data PassedLimit { hour: Size, limit: Limit }
 
 // `winding_lag` is the slowest that a winding can be, which is only the safe side while it cools. A
 // table's never warms, since it starts every hour at its hottest. A plan's warms at once.
@@ -24,10 +24,10 @@ fn Transformer.after_planned_hour(self, start: Heat, ambient: Ambient, load: Loa
 
 // `plan` has a load for each hour. Unlike in a table, an hour needn't look ahead, since the later
 // ones are judged from the heat that it leaves.
-fn Conditions.first_breach(self, plan: [Percent]) -> Breach? {
+fn Conditions.first_passed_limit(self, plan: [Percent]) -> PassedLimit? {
   require plan.size == @ambients.size
   claim (result is none) == plan_fits(self, plan)
-  claim if result is some(breach) { is_first_breach(self, plan, breach) }
+  claim if result is some(passed) { is_first_passed(self, plan, passed) }
 
   transformer = @transformer
   var heat = transformer.starting_heat(@start_oil)
@@ -35,11 +35,11 @@ fn Conditions.first_breach(self, plan: [Percent]) -> Breach? {
     invariant identical(heat, planned_heat(self, plan, hour))
     invariant every earlier in 0..hour { limit_passed_in(self, plan, earlier) is none }
 
-    if load > transformer.max_load { return Breach { hour, limit: :max_load } }
+    if load > transformer.max_load { return PassedLimit { hour, limit: :max_load } }
 
     end = transformer.after_planned_hour(heat, @ambients[hour], load)
-    if transformer.passed_limit(peak_heat(heat, end)) is some(limit) {
-      return Breach { hour, limit }
+    if transformer.limit_passed_by(peak_heat(heat, end)) is some(limit) {
+      return PassedLimit { hour, limit }
     }
 
     heat = heat_left(heat, end, minutes_in(hour, @first_minutes))
@@ -65,7 +65,7 @@ fn Conditions.largest_fitting(self, plan: [Percent], change: Change) -> Load? {
   require plan.size == @ambients.size
   claim is_edge_of_fitting(self, plan, change, result)
 
-  if @first_breach(changed(plan, change, 0)) is not none { return none }
+  if @first_passed_limit(changed(plan, change, 0)) is not none { return none }
 
   // A larger percentage never cools an hour, so the search can halve its range.
   var fitting: Load = 0, too_much = @transformer.max_load + 1
@@ -80,7 +80,7 @@ fn Conditions.largest_fitting(self, plan: [Percent], change: Change) -> Load? {
       or not plan_fits(self, plan_with_change(plan, change, too_much))
 
     middle = (fitting + too_much) / 2
-    if @first_breach(changed(plan, change, middle)) is none {
+    if @first_passed_limit(changed(plan, change, middle)) is none {
       fitting = middle
     } else {
       too_much = middle
@@ -92,20 +92,22 @@ fn Conditions.largest_fitting(self, plan: [Percent], change: Change) -> Load? {
 
 // A plan that's over has no cap if it would be over even with no load. One that fits has a spare
 // for each hour that is early enough to begin a run of `spare_hours`.
-pub type Judgment = over(Breach, cap: Load?) | fits(spares: List<Load>)
+pub type Judgment = over(PassedLimit, cap: Load?) | fits(spares: List<Load>)
 
 pub fn Conditions.judge(self, plan: [Percent], spare_hours: Size) -> Judgment {
   require plan.size == @ambients.size, 1 <= spare_hours <= plan.size
   claim (result is :fits(_)) == plan_fits(self, plan)
   claim match result {
-    :over(breach, cap) =>
-      is_first_breach(self, plan, breach) and is_edge_of_fitting(self, plan, :cut, cap)
+    :over(passed, cap) =>
+      is_first_passed(self, plan, passed) and is_edge_of_fitting(self, plan, :cut, cap)
     :fits(spares) => spares.size == plan.size - spare_hours + 1 and every first, spare in spares {
       is_edge_of_fitting(self, plan, :added(first, spare_hours), some(spare))
     }
   }
 
-  if @first_breach(plan) is some(breach) { return :over(breach, @largest_fitting(plan, :cut)) }
+  if @first_passed_limit(plan) is some(passed) {
+    return :over(passed, @largest_fitting(plan, :cut))
+  }
 
   :fits(List.filled_by(plan.size - spare_hours + 1, first => {
     @largest_fitting(plan, :added(first, spare_hours)) else panic("it fits with nothing added")

@@ -154,7 +154,7 @@ pub proof fn oil_at_its_limit_is_not_over(
   if row.limit is :top_oil and not heads_over_oil_limit(transformer, ambients[hour], row.load + 1) {
     oil_stays_under(transformer, start, ambients[hour], row.load + 1, minutes)
     end = transformer.after_hour(start, ambients[hour], row.load + 1)
-    top_oil_never_comes(transformer, heat_left(start, end, minutes), ambients[hour + 1..])
+    top_oil_is_not_passed_later(transformer, heat_left(start, end, minutes), ambients[hour + 1..])
   }
 }
 
@@ -234,17 +234,17 @@ spec fn allowed_load(
 }
 
 // With no load, this heat would end each of the `later` hours within the limits.
-spec fn stays_within_limits(transformer: Transformer, heat: Heat, later: [Ambient]) -> Bool {
+spec fn is_within_limits_later(transformer: Transformer, heat: Heat, later: [Ambient]) -> Bool {
   if later.size == 0 { return true }
   next = transformer.after_hour(heat, later[0], 0)
-  is_within_limits(transformer, next) and stays_within_limits(transformer, next, later[1..])
+  is_within_limits(transformer, next) and is_within_limits_later(transformer, next, later[1..])
 }
 
 spec fn is_within_limits(transformer: Transformer, heat: Heat) -> Bool {
   heat.oil <= transformer.oil_limit and heat.oil <= transformer.hot_spot_limit - heat.winding
 }
 
-spec fn is_past(transformer: Transformer, limit: Limit, heat: Heat) -> Bool {
+spec fn is_passed(transformer: Transformer, limit: Limit, heat: Heat) -> Bool {
   match limit {
     :top_oil => not (heat.oil <= transformer.oil_limit)
     :hot_spot => not (heat.oil <= transformer.hot_spot_limit - heat.winding)
@@ -253,7 +253,7 @@ spec fn is_past(transformer: Transformer, limit: Limit, heat: Heat) -> Bool {
 }
 
 // With no load, this heat would end one of the `later` hours past the limit.
-spec fn comes_to_pass(
+spec fn is_passed_later(
   transformer: Transformer,
   limit: Limit,
   heat: Heat,
@@ -261,7 +261,7 @@ spec fn comes_to_pass(
 ) -> Bool {
   if later.size == 0 { return false }
   next = transformer.after_hour(heat, later[0], 0)
-  is_past(transformer, limit, next) or comes_to_pass(transformer, limit, next, later[1..])
+  is_passed(transformer, limit, next) or is_passed_later(transformer, limit, next, later[1..])
 }
 
 // One percent more would pass the limit that an allowance names. Oil that is cooling counts at its
@@ -279,8 +279,10 @@ spec fn is_held_by_its_limit(
   }
 
   end = transformer.after_hour(start, ambient, allowance.load + 1)
-  is_past(transformer, allowance.limit, Heat { oil: max(start.oil, end.oil), winding: end.winding })
-    or comes_to_pass(transformer, allowance.limit, heat_left(start, end, minutes), later)
+  is_passed(transformer, allowance.limit, Heat {
+    oil: max(start.oil, end.oil),
+    winding: end.winding,
+  }) or is_passed_later(transformer, allowance.limit, heat_left(start, end, minutes), later)
 }
 
 // These are the settled rises as README.md gives them, to within rounding.
@@ -411,7 +413,7 @@ spec fn is_no_hotter_air(cooler: [Ambient], hotter: [Ambient]) -> Bool {
   cooler.size == hotter.size and every at in 0..cooler.size { cooler[at] <= hotter[at] }
 }
 
-proof fn cooler_stays_within_limits(
+proof fn cooler_is_within_limits_later(
   transformer: Transformer,
   a: Heat,
   b: Heat,
@@ -419,8 +421,8 @@ proof fn cooler_stays_within_limits(
   hotter: [Ambient],
 ) {
   require is_no_hotter(a, b), is_no_hotter_air(cooler, hotter)
-  claim if stays_within_limits(transformer, b, hotter) {
-    stays_within_limits(transformer, a, cooler)
+  claim if is_within_limits_later(transformer, b, hotter) {
+    is_within_limits_later(transformer, a, cooler)
   }
 
   if cooler.size > 0 {
@@ -439,7 +441,7 @@ proof fn cooler_stays_within_limits(
       cooler_is_within_limits(transformer, next_a, next_b)
     }
 
-    cooler_stays_within_limits(transformer, next_a, next_b, cooler[1..], hotter[1..])
+    cooler_is_within_limits_later(transformer, next_a, next_b, cooler[1..], hotter[1..])
   }
 }
 
@@ -546,7 +548,7 @@ proof fn allowance_is_ordered(
     )
   }
 
-  cooler_stays_within_limits(
+  cooler_is_within_limits_later(
     transformer,
     heat_left(a, transformer.after_hour(a, cooler, load), minutes),
     heat_left(b, transformer.after_hour(b, hotter, load), minutes),
@@ -934,7 +936,7 @@ proof fn schedule_leaves_room(
 
   spec end = heat_after(transformer, first_end, ambients, loads, hour)
   claim ((hour == 0 or is_within_limits(transformer, end))
-      and stays_within_limits(transformer, end, ambients[hour + 1..]))
+      and is_within_limits_later(transformer, end, ambients[hour + 1..]))
     or every at in 0..=hour {
       allowed_load(transformer, start_oil, first_minutes, ambients, at) == 0
     }
@@ -969,7 +971,7 @@ proof fn schedule_leaves_room(
       lighter_is_cooler(transformer, actual, assumed, ambients[hour], loads[hour], allowed)
     }
 
-    cooler_stays_within_limits(
+    cooler_is_within_limits_later(
       transformer,
       end,
       heat_left(
@@ -1145,14 +1147,14 @@ proof fn oil_stays_under(
   heat_left_is_not_over_both(start, end, minutes)
 }
 
-proof fn top_oil_never_comes(transformer: Transformer, heat: Heat, later: [Ambient]) {
+proof fn top_oil_is_not_passed_later(transformer: Transformer, heat: Heat, later: [Ambient]) {
   require is_no_hotter(heat, heat), heat.oil <= transformer.oil_limit
   require every ambient in later { not heads_over_oil_limit(transformer, ambient, 0) }
-  claim not comes_to_pass(transformer, :top_oil, heat, later)
+  claim not is_passed_later(transformer, :top_oil, heat, later)
 
   if later.size > 0 {
     oil_stays_under(transformer, heat, later[0], 0, 60)
-    top_oil_never_comes(transformer, transformer.after_hour(heat, later[0], 0), later[1..])
+    top_oil_is_not_passed_later(transformer, transformer.after_hour(heat, later[0], 0), later[1..])
   }
 }
 
