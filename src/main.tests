@@ -303,7 +303,7 @@ Climates is Peers {
 fn expected_text(site: sites.Site) -> (Text, Text) {
   ambients: List<thermal.Ambient> =
     List.filled_by(48, at => celsius_at(site.latitude, site.longitude, at))
-  allowances = site.transformer().schedule(site.start_oil_c, 60, ambients)
+  allowances = site.conditions(60, ambients).schedule()
   lowest = allowances.map(allowance => allowance.load).min() else panic("there are hours")
 
   var summary = "", title = "", rows = ""
@@ -882,14 +882,7 @@ test "each plan is judged with its own site's weather and ratings"
       if site.name == "Unknown" or site.name == "Gappy" { continue }
       ambients: List<thermal.Ambient> =
         List.filled_by(48, at => celsius_at(site.latitude, site.longitude, at))
-      conditions = thermal.Conditions {
-        transformer: site.transformer(),
-        start_oil: site.start_oil_c,
-        first_minutes: 60,
-        ambients,
-      }
-
-      :fits(spares) = conditions.judge(varied_plan(n), 3) else panic("it fits")
+      :fits(spares) = site.conditions(60, ambients).judge(varied_plan(n), 3) else panic("it fits")
       expect column(run, site.name, "Plan") == varied_plan(n).map(load => "{load}%")
       expect column(run, site.name, "Spare") == spares.map(spare => "{spare}%") + cells(2, "-")
     }

@@ -65,12 +65,11 @@ fn rate(site: Site, hours: [ambient.Hour], first_minutes: Minutes) -> List<Row> 
   // The loads are for the very ambients that the rows show.
   claim every at, row in result {
     row.allowance
-      == site.transformer()
-        .schedule(site.start_oil_c, first_minutes, result.map(shown => shown.celsius))[at]
+      == site.conditions(first_minutes, result.map(shown => shown.celsius)).schedule()[at]
   }
 
   ambients = hours.map(hour => with_offset(hour.celsius, site.offset()))
-  allowances = site.transformer().schedule(site.start_oil_c, first_minutes, ambients)
+  allowances = site.conditions(first_minutes, ambients).schedule()
   List.filled_by(hours.size, at => Row {
     start: hours[at].start,
     celsius: ambients[at],
@@ -82,9 +81,8 @@ fn rate(site: Site, hours: [ambient.Hour], first_minutes: Minutes) -> List<Row> 
 // A site with no table is judged by its starting oil alone.
 fn overheating_of(site: Site, outcome: Outcome, first_minutes: Minutes) -> Overheating? {
   claim result == match outcome {
-    :rated(rows) =>
-      site.transformer().overheating(site.start_oil_c, first_minutes, rows.map(row => row.celsius))
-    else => site.transformer().overheating(site.start_oil_c, first_minutes, [])
+    :rated(rows) => site.conditions(first_minutes, rows.map(row => row.celsius)).overheating()
+    else => site.conditions(first_minutes, []).overheating()
   }
 
   claim (result is some(:at_start))
@@ -92,7 +90,7 @@ fn overheating_of(site: Site, outcome: Outcome, first_minutes: Minutes) -> Overh
 
   ambients: List<Ambient> = if outcome is :rated(rows) { rows.map(row => row.celsius) } else { [] }
 
-  site.transformer().overheating(site.start_oil_c, first_minutes, ambients)
+  site.conditions(first_minutes, ambients).overheating()
 }
 
 fn verdict_of(
@@ -108,26 +106,15 @@ fn verdict_of(
     (:complete(planned), :rated(rows)) => result is :judged(loads, judgment)
       and loads == planned
       and judgment
-        == thermal.Conditions {
-          transformer: site.transformer(),
-          start_oil: site.start_oil_c,
-          first_minutes,
-          ambients: rows.map(row => row.celsius),
-        }.judge(planned, spare_hours)
+        == site.conditions(first_minutes, rows.map(row => row.celsius)).judge(planned, spare_hours)
     (:complete(_), _) => result is :no_table
   }
 
   match (plan, outcome) {
     (:incomplete(missing), _) => :incomplete(missing)
     (:complete(loads), :rated(rows)) => {
-      conditions = thermal.Conditions {
-        transformer: site.transformer(),
-        start_oil: site.start_oil_c,
-        first_minutes,
-        ambients: rows.map(row => row.celsius),
-      }
-
-      :judged(loads, conditions.judge(loads, spare_hours))
+      ambients = rows.map(row => row.celsius)
+      :judged(loads, site.conditions(first_minutes, ambients).judge(loads, spare_hours))
     }
     (:complete(_), _) => :no_table
   }

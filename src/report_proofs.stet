@@ -43,11 +43,8 @@ pub proof fn larger_offset_never_allows_more(
   if rate(cooler, hours, first_minutes) returns more
       and rate(hotter, hours, first_minutes) returns less {
     thermal.hotter_never_allows_more(
-      cooler.transformer(),
-      cooler.start_oil_c,
-      first_minutes,
-      more.map(row => row.celsius),
-      less.map(row => row.celsius),
+      cooler.conditions(first_minutes, more.map(row => row.celsius)),
+      hotter.conditions(first_minutes, less.map(row => row.celsius)),
       hour,
     )
   }
@@ -93,14 +90,8 @@ pub proof fn larger_offset_never_spares_more(
   ambients_are_ordered(hours, cooler.offset(), hotter.offset())
   if rate(cooler, hours, first_minutes) returns cool_rows
       and rate(hotter, hours, first_minutes) returns hot_rows {
-    conditions = thermal.Conditions {
-      transformer: cooler.transformer(),
-      start_oil: cooler.start_oil_c,
-      first_minutes,
-      ambients: cool_rows.map(row => row.celsius),
-    }
-
-    warmed = thermal.Conditions { ..conditions, ambients: hot_rows.map(row => row.celsius) }
+    conditions = cooler.conditions(first_minutes, cool_rows.map(row => row.celsius))
+    warmed = hotter.conditions(first_minutes, hot_rows.map(row => row.celsius))
     thermal.hotter_or_heavier_is_never_better(conditions, warmed, loads, loads, spare_hours, first)
   }
 }

@@ -2,7 +2,7 @@
 import csv
 import unicode
 import ./ambient { Offset }
-import ./thermal { Celsius, LossRatio, OilMinutes, Rise, Transformer }
+import ./thermal { Ambient, Celsius, Conditions, LossRatio, Minutes, OilMinutes, Rise, Transformer }
 
 pub type Mva = Decimal(3)
 type Rating = Mva where 0 < it <= 10_000
@@ -93,6 +93,13 @@ pub fn Site.transformer(self) -> Transformer {
     hot_spot_limit: @hot_spot_limit_c,
     max_load: @max_load_percent,
   }
+}
+
+pub fn Site.conditions(self, first_minutes: Minutes, ambients: [Ambient]) -> Conditions {
+  claim identical(result.transformer, @transformer()) and identical(result.start_oil, @start_oil_c)
+  claim result.first_minutes == first_minutes and identical(result.ambients, ambients)
+
+  Conditions { transformer: @transformer(), start_oil: @start_oil_c, first_minutes, ambients }
 }
 
 // This rounds down, so that it never allows more than the percentage does.

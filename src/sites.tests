@@ -9,8 +9,9 @@ test "each column reaches its place in the model" {
   [site] = parse(header + "\"Mill, North\",51.5,-0.12,0.315,52,26,6,150,105,120,130,61.5\n")
     else panic("there is one site")
   expect site.name == "Mill, North" and site.latitude == 51.5 and site.longitude == -0.12
-  expect site.start_oil_c == 61.5
-  expect site.transformer() == Transformer {
+  conditions = site.conditions(60, [])
+  expect conditions.start_oil == 61.5
+  expect conditions.transformer == Transformer {
     oil_rise: 52.0,
     winding_rise: 26.0,
     loss_ratio: 6.0,

@@ -57,10 +57,6 @@ fn blend(a: Heat, b: Heat, share: Heat) -> Heat {
 // How much of an hour is still to come. Only a run's first hour can have less than all of it.
 pub type Minutes = Int where 0 <= it <= 60
 
-fn minutes_in(hour: Int, first_minutes: Minutes) -> Minutes {
-  if hour == 0 { first_minutes } else { 60 }
-}
-
 // Returns the most heat that these minutes can leave, if a whole hour leads from `start` to `end`.
 // Cooling is quickest at first, so they give at least their share of it.
 fn heat_left(start: Heat, end: Heat, minutes: Minutes) -> Heat {
@@ -208,11 +204,6 @@ fn Transformer.assumed_after(
   Heat { ..loaded, oil: max(loaded.oil, unloaded.oil) }
 }
 
-// Only the oil is measured, so the winding is taken to be as hot as it's ever allowed to get.
-fn Transformer.starting_heat(self, oil: Celsius) -> Heat {
-  Heat { oil, winding: @settled_rises(@max_load).winding }
-}
-
 // `limit` is what keeps the load from being any larger.
 pub data Allowance { load: Load, limit: Limit }
 
@@ -234,44 +225,48 @@ fn Transformer.allowance(
   Allowance { load, limit }
 }
 
+// A transformer and the hours ahead of it. This is all that its table, its warning and the judgment
+// of a plan depend on, apart from the plan's own loads.
+pub data Conditions {
+  transformer: Transformer,
+  start_oil: Celsius,      // the top oil when the run starts
+  first_minutes: Minutes,  // how much of the first hour is left then
+  ambients: [Ambient],     // one for each hour
+}
+
+fn Conditions.minutes_in(self, hour: Int) -> Minutes {
+  if hour == 0 { @first_minutes } else { 60 }
+}
+
+// Only the oil is measured, so the winding is taken to be as hot as it's ever allowed to get.
+fn Conditions.starting_heat(self) -> Heat {
+  Heat { oil: @start_oil, winding: @transformer.settled_rises(@transformer.max_load).winding }
+}
+
 // Returns an allowance for each hour. Each holds even if the earlier ones were used in full.
-// `start_oil` is the oil when `first_minutes` of the first hour are left.
-pub fn Transformer.schedule(
-  self,
-  start_oil: Celsius,
-  first_minutes: Minutes,
-  ambients: [Ambient],
-) -> List<Allowance> {
-  claim result.size == ambients.size
-  claim every hour in 0..ambients.size {
-    result[hour].load == @allowable_load(
-      assumed_heat(self, start_oil, first_minutes, ambients, hour),
-      ambients[hour],
-      ambients[hour + 1..],
-      minutes_in(hour, first_minutes),
-    )
-  }
-
-  claim every hour in 0..ambients.size {
+pub fn Conditions.schedule(self) -> List<Allowance> {
+  claim result.size == @ambients.size
+  claim every hour in 0..@ambients.size { result[hour].load == allowed_load(self, hour) }
+  claim every hour in 0..@ambients.size {
     is_held_by_its_limit(
-      self,
+      @transformer,
       result[hour],
-      assumed_heat(self, start_oil, first_minutes, ambients, hour),
-      ambients[hour],
-      ambients[hour + 1..],
-      minutes_in(hour, first_minutes),
+      assumed_heat(self, hour),
+      @ambients[hour],
+      @ambients[hour + 1..],
+      @minutes_in(hour),
     )
   }
 
-  var heat = @starting_heat(start_oil), unloaded = heat, allowances = List<Allowance>()
-  for hour, ambient in ambients {
-    invariant identical(heat, assumed_heat(self, start_oil, first_minutes, ambients, hour))
-    invariant identical(unloaded, unloaded_heat(self, start_oil, first_minutes, ambients, hour))
+  var heat = @starting_heat(), unloaded = heat, allowances = List<Allowance>()
+  for hour, ambient in @ambients {
+    invariant identical(heat, assumed_heat(self, hour))
+    invariant identical(unloaded, unloaded_heat(self, hour))
 
-    minutes = minutes_in(hour, first_minutes)
-    allowances.push(@allowance(heat, ambient, ambients[hour + 1..], minutes))
-    unloaded = heat_left(unloaded, @after_hour(unloaded, ambient, 0), minutes)
-    heat = @assumed_after(heat, ambient, minutes, unloaded)
+    minutes = @minutes_in(hour)
+    allowances.push(@transformer.allowance(heat, ambient, @ambients[hour + 1..], minutes))
+    unloaded = heat_left(unloaded, @transformer.after_hour(unloaded, ambient, 0), minutes)
+    heat = @transformer.assumed_after(heat, ambient, minutes, unloaded)
   }
 
   allowances
@@ -281,45 +276,36 @@ pub fn Transformer.schedule(
 pub type Overheating = at_start | with_no_load(hour: Size)
 
 // Says whether the oil starts over its ceiling, or else the first hour that it would end over it
-// with no load. The parameters are those of `schedule`.
-pub fn Transformer.overheating(
-  self,
-  start_oil: Celsius,
-  first_minutes: Minutes,
-  ambients: [Ambient],
-) -> Overheating? {
-  claim (result is some(:at_start)) == is_over_ceiling(self, start_oil)
+// with no load.
+pub fn Conditions.overheating(self) -> Overheating? {
+  claim (result is some(:at_start)) == is_over_ceiling(@transformer, @start_oil)
   claim if result is some(:with_no_load(first)) {
-    first < ambients.size
-      and is_too_hot_unloaded(self, start_oil, first_minutes, ambients, first)
-      and is_over_ceiling(self, ambients[first] + @settled_rises(0).oil)
-      and every hour in 0..first {
-        not is_too_hot_unloaded(self, start_oil, first_minutes, ambients, hour)
-      }
+    first < @ambients.size
+      and is_too_hot_unloaded(self, first)
+      and is_over_ceiling(@transformer, @ambients[first] + @transformer.settled_rises(0).oil)
+      and every hour in 0..first { not is_too_hot_unloaded(self, hour) }
   }
 
   claim if result is none {
-    every hour in 0..ambients.size {
-      not is_too_hot_unloaded(self, start_oil, first_minutes, ambients, hour)
-    }
+    every hour in 0..@ambients.size { not is_too_hot_unloaded(self, hour) }
   }
 
-  ceiling = @oil_ceiling()
-  if start_oil > ceiling { return :at_start }
+  ceiling = @transformer.oil_ceiling()
+  if @start_oil > ceiling { return :at_start }
 
-  var heat = @starting_heat(start_oil)
-  for hour, ambient in ambients {
-    invariant identical(heat, unloaded_heat(self, start_oil, first_minutes, ambients, hour))
+  var heat = @starting_heat()
+  for hour, ambient in @ambients {
+    invariant identical(heat, unloaded_heat(self, hour))
     invariant heat.oil <= ceiling
 
-    proof unloaded_heat_is_ordered(self, start_oil, first_minutes, ambients, ambients, hour)
-    proof hour_is_not_over_both(self, heat, ambient, 0)
+    proof unloaded_heat_is_ordered(self, self, hour)
+    proof hour_is_not_over_both(@transformer, heat, ambient, 0)
     proof heat_left_is_not_over_both(
       heat,
-      @after_hour(heat, ambient, 0),
-      minutes_in(hour, first_minutes),
+      @transformer.after_hour(heat, ambient, 0),
+      @minutes_in(hour),
     )
-    heat = heat_left(heat, @after_hour(heat, ambient, 0), minutes_in(hour, first_minutes))
+    heat = heat_left(heat, @transformer.after_hour(heat, ambient, 0), @minutes_in(hour))
     if heat.oil > ceiling { return :with_no_load(hour) }
   }
 

@@ -54,8 +54,17 @@ test "every time constant has a lag" { expect 0.0 < oil_lag(each(30, 1440)) < 1.
 
 // ## Schedules
 
+fn Transformer.starting(
+  self,
+  start_oil: Celsius,
+  ambients: [Ambient],
+  first_minutes: Minutes = 60,
+) -> Conditions {
+  Conditions { transformer: self, start_oil, first_minutes, ambients }
+}
+
 fn loads(transformer: Transformer, start_oil: Celsius, ambients: [Ambient]) -> List<Load> {
-  transformer.schedule(start_oil, 60, ambients).map(allowance => allowance.load)
+  transformer.starting(start_oil, ambients).schedule().map(allowance => allowance.load)
 }
 
 // At 30 degrees the hot spot settles at 41 + 69 * load * load, which is 140 at 119.8%.
@@ -84,19 +93,20 @@ test "no load is allowed before an hour that is too hot whatever was carried" {
 // leaves the winding 45.6 degrees to rise in. Half an hour leaves it 40.8, and no time 36.
 test "the second hour gains only from the cooling that the first has time for" {
   (minutes, load) = each((60, 135), (30, 127), (0, 119))
-  expect typical.schedule(104.0, minutes, [-20.0, -20.0])[1].load == load
+  expect typical.starting(104.0, [-20.0, -20.0], minutes).schedule()[1].load == load
 }
 
 test "oil that starts exactly at its limit keeps its allowance, whichever minute is left" {
   (oil_limit, load) = each((95.0, 110), (100.0, 115))
-  allowances = Transformer { ..typical, oil_limit }.schedule(oil_limit, each(0..61), mild_air)
+  allowances =
+    Transformer { ..typical, oil_limit }.starting(oil_limit, mild_air, each(0..61)).schedule()
   expect allowances.map(allowance => allowance.load) == List.filled(48, load)
 }
 
 // With no load, eight minutes cool the oil from 112 to under 109.4.
 test "oil that has cooled is allowed a load where the hot spot's limit is the ceiling too" {
   transformer = Transformer { ..typical, oil_limit: 140.0, hot_spot_limit: 110.0 }
-  expect transformer.schedule(112.0, 8, mild_air)[1].load > 0
+  expect transformer.starting(112.0, mild_air, 8).schedule()[1].load > 0
 }
 
 // At 100% the oil heads for 40 + 65.
@@ -216,8 +226,13 @@ fn Drawn.transformer(self) -> Transformer {
   }
 }
 
-fn Drawn.schedule(self, first_minutes: Minutes = 60) -> List<Allowance> {
-  @transformer().schedule(@start_oil, first_minutes, @ambients)
+fn Drawn.conditions(self, first_minutes: Minutes = 60) -> Conditions {
+  Conditions {
+    transformer: @transformer(),
+    start_oil: @start_oil,
+    first_minutes,
+    ambients: @ambients,
+  }
 }
 
 // Follows README.md's equations a minute at a time, and shares no code with the model.
@@ -254,7 +269,7 @@ data Use {
 fn expect_within_limits(drawn: Drawn, use: Use) {
   var running = drawn.start(use.winding_share, F64(use.winding_minutes)), was_allowed_load = false
   first_whole_hour = if use.first_minute == 0 { 0 } else { 1 }
-  for at, allowance in drawn.schedule(60 - use.first_minute) {
+  for at, allowance in drawn.conditions(60 - use.first_minute).schedule() {
     was_allowed_load = was_allowed_load or allowance.load > 0
     unused = use.unused.map(shares => shares[at]) else 0
     first_minute = if at == 0 { use.first_minute } else { 0 }
@@ -301,13 +316,13 @@ test "oil that settles exactly at the ceiling isn't over it" {
   transformer = Transformer { ..low_limit, oil_lag: oil_lag(each(30, 40, 180)) }
   start_oil = each(30.0, 50.0)
   minutes = each(0..61)
-  expect transformer.overheating(start_oil, minutes, List.filled(48, 39.0)) is none
-  expect transformer.overheating(start_oil, minutes, List.filled(48, 39.001))
+  expect transformer.starting(start_oil, List.filled(48, 39.0), minutes).overheating() is none
+  expect transformer.starting(start_oil, List.filled(48, 39.001), minutes).overheating()
     is some(:with_no_load(_))
 }
 
 test "the first hour warms the oil in full, however little of it is left" {
-  expect low_limit.overheating(49.0, each(0, 1, 60), [45.0, 20.0]) == :with_no_load(0)
+  expect low_limit.starting(49.0, [45.0, 20.0], each(0, 1, 60)).overheating() == :with_no_load(0)
 }
 
 // With no load the oil peaks at 46.8, and 65% holds it at 50 in air at 20.
@@ -317,11 +332,8 @@ test "the cool hour after a short hot spell allows as much as the next" {
 }
 
 test "the last hour counts too" {
-  expect low_limit.overheating(49.0, 60, List.filled(47, 38.0) + [45.0]) == :with_no_load(47)
-}
-
-fn Drawn.overheating(self, first_minutes: Minutes) -> Overheating? {
-  @transformer().overheating(@start_oil, first_minutes, @ambients)
+  expect low_limit.starting(49.0, List.filled(47, 38.0) + [45.0], 60).overheating()
+    == :with_no_load(47)
 }
 
 fn Drawn.ceiling(self) -> F64 { min(@oil_limit, @hot_spot_limit) }
@@ -351,7 +363,7 @@ test "the warning is the one that a minute-by-minute transformer with no load wo
       if expected is none and running.oil > drawn.ceiling() { expected = :with_no_load(hour) }
     }
 
-    expect drawn.overheating(60) == expected
+    expect drawn.conditions(60).overheating() == expected
     answers.push(expected)
   }
 
@@ -361,11 +373,11 @@ test "the warning is the one that a minute-by-minute transformer with no load wo
 
 // Unlike `expect_within_limits`, this excuses no minute, even before the first load.
 fn expect_warning_or_cool_oil(drawn: Drawn, use: Use) {
-  if drawn.overheating(60 - use.first_minute) is not none { return }
+  if drawn.conditions(60 - use.first_minute).overheating() is not none { return }
 
   var running = drawn.start(use.winding_share, F64(use.winding_minutes))
   expect running.oil <= drawn.ceiling()
-  for at, allowance in drawn.schedule(60 - use.first_minute) {
+  for at, allowance in drawn.conditions(60 - use.first_minute).schedule() {
     unused = use.unused.map(shares => shares[at]) else 0
     first_minute = if at == 0 { use.first_minute } else { 0 }
     for _ in first_minute..60 {
@@ -444,7 +456,7 @@ fn expect_no_room_to_spare(drawn: Drawn) {
   leftover = 0.0025 * drawn.start(100).winding
 
   var running = drawn.start(0, instant_minutes), unloaded = drawn.start(0)
-  for at, allowance in drawn.schedule() {
+  for at, allowance in drawn.conditions().schedule() {
     ambient = drawn.ambients[at]
     peaks = running.peaks_if(ambient, F64(allowance.load + 1), drawn.ambients[at + 1..])
     expect match allowance.limit {
@@ -479,7 +491,7 @@ test "and where the air alone comes near the ceiling" {
 // Returns the most percent that any hour had to spare, when the table was followed exactly.
 fn most_to_spare(drawn: Drawn) -> Int {
   var running = drawn.start(0, instant_minutes), most = 0
-  for at, allowance in drawn.schedule() {
+  for at, allowance in drawn.conditions().schedule() {
     for load in allowance.load + 1..drawn.max_load + 1 {
       peaks = running.peaks_if(drawn.ambients[at], F64(load))
       if peaks.oil > drawn.oil_limit or peaks.hot_spot > drawn.hot_spot_limit { break }
@@ -554,18 +566,9 @@ test "a winding that warms is taken to heat at once" {
   expect (conditions.first_passed_limit([0, 150]) is not none) == is_over
 }
 
-fn Drawn.conditions(self, first_minutes: Minutes) -> Conditions {
-  Conditions {
-    transformer: @transformer(),
-    start_oil: @start_oil,
-    first_minutes,
-    ambients: @ambients,
-  }
-}
-
 test "a table with a load in every hour is a plan that fits" (seed: u64, first_minutes: Minutes) {
   drawn = realistic(seed)
-  plan: List<Percent> = drawn.schedule(first_minutes).map(allowance => allowance.load)
+  plan: List<Percent> = drawn.conditions(first_minutes).schedule().map(allowance => allowance.load)
   expect plan.has(0) or drawn.conditions(first_minutes).first_passed_limit(plan) is none
 }
 

@@ -150,20 +150,13 @@ spec fn hottest_end(transformer: Transformer, start: Heat, ambient: Ambient, loa
 // This hour of the loads can lead to its heat in `ends`. The first is as for `schedule_is_safe`,
 // since its winding starts at its hottest.
 spec fn can_end_hour(conditions: Conditions, loads: [Load], ends: [Heat], hour: Int) -> Bool {
-  transformer = conditions.transformer
   if hour < 0 or hour >= min(loads.size, min(ends.size, conditions.ambients.size)) { return false }
-  ambient = conditions.ambients[hour]
-  if hour > 0 {
-    return is_no_hotter(ends[hour], hottest_end(transformer, ends[hour - 1], ambient, loads[hour]))
-  }
+  if hour == 0 { return can_end_first_hour(conditions, loads[0], ends[0]) }
 
-  can_end_first_hour(
-    transformer,
-    conditions.start_oil,
-    conditions.first_minutes,
-    ambient,
-    loads[0],
-    ends[0],
+  ambient = conditions.ambients[hour]
+  is_no_hotter(
+    ends[hour],
+    hottest_end(conditions.transformer, ends[hour - 1], ambient, loads[hour]),
   )
 }
 
@@ -172,7 +165,7 @@ spec fn can_end_hour(conditions: Conditions, loads: [Load], ends: [Heat], hour: 
 spec fn ends_hour_safely(conditions: Conditions, loads: [Load], ends: [Heat], hour: Int) -> Bool {
   transformer = conditions.transformer
   if hour < 0 or hour >= min(loads.size, min(ends.size, conditions.ambients.size)) { return false }
-  start = if hour == 0 { transformer.starting_heat(conditions.start_oil) } else { ends[hour - 1] }
+  start = if hour == 0 { conditions.starting_heat() } else { ends[hour - 1] }
   end = hottest_end(transformer, start, conditions.ambients[hour], loads[hour])
   loads[hour] <= transformer.max_load
     and is_within_limits(transformer, end)
@@ -183,7 +176,7 @@ spec fn ends_hour_safely(conditions: Conditions, loads: [Load], ends: [Heat], ho
 spec fn planned_heat(conditions: Conditions, plan: [Int], hour: Int) -> Heat {
   transformer = conditions.transformer
   if hour <= 0 or hour > plan.size or hour > conditions.ambients.size {
-    return transformer.starting_heat(conditions.start_oil)
+    return conditions.starting_heat()
   }
 
   start = planned_heat(conditions, plan, hour - 1)
@@ -192,7 +185,7 @@ spec fn planned_heat(conditions: Conditions, plan: [Int], hour: Int) -> Heat {
   heat_left(
     start,
     transformer.after_planned_hour(start, conditions.ambients[hour - 1], load),
-    minutes_in(hour - 1, conditions.first_minutes),
+    conditions.minutes_in(hour - 1),
   )
 }
 
@@ -442,15 +435,7 @@ proof fn planned_heat_is_a_bound(
   if hour == 0 {
     planned_hour_is_finite(transformer, assumed, ambients[0], plan[0])
     bound = transformer.after_planned_hour(assumed, ambients[0], plan[0])
-    first_end_is_bounded(
-      transformer,
-      conditions.start_oil,
-      conditions.first_minutes,
-      ambients[0],
-      loads[0],
-      ends[0],
-      bound,
-    )
+    first_end_is_bounded(conditions, loads[0], ends[0], bound)
   }
 }
 
@@ -498,6 +483,6 @@ proof fn planned_oil_stays_under(conditions: Conditions, plan: [Int], hour: Size
     planned_hour_is_ordered(transformer, start, start, ambient, ambient, load, load)
     if hour == 1 { planned_hour_is_finite(transformer, start, ambient, load) }
     end = transformer.after_planned_hour(start, ambient, load)
-    heat_left_is_not_over_both(start, end, minutes_in(hour - 1, conditions.first_minutes))
+    heat_left_is_not_over_both(start, end, conditions.minutes_in(hour - 1))
   }
 }

@@ -4,14 +4,6 @@ part of thermal
 // A planned percentage of the nameplate rating. Unlike a Load, it may be far more than is safe.
 pub type Percent = Size
 
-// All that decides whether a plan fits, apart from its loads. The fields are as for `schedule`.
-pub data Conditions {
-  transformer: Transformer,
-  start_oil: Celsius,
-  first_minutes: Minutes,
-  ambients: [Ambient],
-}
-
 // A limit that a plan passes, and the hour in which it does.
 pub data PassedLimit { hour: Size, limit: Limit }
 
@@ -30,7 +22,7 @@ fn Conditions.first_passed_limit(self, plan: [Percent]) -> PassedLimit? {
   claim if result is some(passed) { is_first_passed(self, plan, passed) }
 
   transformer = @transformer
-  var heat = transformer.starting_heat(@start_oil)
+  var heat = @starting_heat()
   for hour, load in plan {
     invariant identical(heat, planned_heat(self, plan, hour))
     invariant every earlier in 0..hour { limit_passed_in(self, plan, earlier) is none }
@@ -42,7 +34,7 @@ fn Conditions.first_passed_limit(self, plan: [Percent]) -> PassedLimit? {
       return PassedLimit { hour, limit }
     }
 
-    heat = heat_left(heat, end, minutes_in(hour, @first_minutes))
+    heat = heat_left(heat, end, @minutes_in(hour))
   }
 
   none

@@ -3,29 +3,20 @@ part of thermal
 
 // At the same starting temperatures, a hotter ambient never gives a larger allowable load, in that
 // hour or in any other.
-pub proof fn hotter_never_allows_more(
-  transformer: Transformer,
-  start_oil: Celsius,
-  first_minutes: Minutes,
-  cooler: [Ambient],
-  hotter: [Ambient],
-  hour: Size,
-) {
-  require hour < cooler.size, cooler.size == hotter.size
-  require every at in 0..cooler.size { cooler[at] <= hotter[at] }
-  claim transformer.schedule(start_oil, first_minutes, hotter)[hour].load
-    <= transformer.schedule(start_oil, first_minutes, cooler)[hour].load
+pub proof fn hotter_never_allows_more(cooler: Conditions, hotter: Conditions, hour: Size) {
+  require hour < cooler.ambients.size, differ_by_hotter_air(cooler, hotter)
+  claim hotter.schedule()[hour].load <= cooler.schedule()[hour].load
 
-  assumed_heat_is_ordered(transformer, start_oil, first_minutes, cooler, hotter, hour)
+  assumed_heat_is_ordered(cooler, hotter, hour)
   allowance_is_ordered(
-    transformer,
-    assumed_heat(transformer, start_oil, first_minutes, cooler, hour),
-    assumed_heat(transformer, start_oil, first_minutes, hotter, hour),
-    cooler[hour],
-    hotter[hour],
-    cooler[hour + 1..],
-    hotter[hour + 1..],
-    minutes_in(hour, first_minutes),
+    cooler.transformer,
+    assumed_heat(cooler, hour),
+    assumed_heat(hotter, hour),
+    cooler.ambients[hour],
+    hotter.ambients[hour],
+    cooler.ambients[hour + 1..],
+    hotter.ambients[hour + 1..],
+    cooler.minutes_in(hour),
   )
 }
 
@@ -35,91 +26,66 @@ pub proof fn hotter_never_allows_more(
 //
 // The first hour may be too short for a winding that started too hot to cool. So that one is judged
 // by where a whole hour would end, and the rest go on from `first_end`, where it really ends.
-pub proof fn schedule_is_safe(
-  transformer: Transformer,
-  start_oil: Celsius,
-  first_minutes: Minutes,
-  ambients: [Ambient],
-  loads: [Load],
-  first_end: Heat,
-  hour: Size,
-) {
+pub proof fn schedule_is_safe(conditions: Conditions, loads: [Load], first_end: Heat, hour: Size) {
+  spec transformer = conditions.transformer
+  spec ambients = conditions.ambients
+
   require hour < ambients.size, loads.size == ambients.size
-  require every at in 0..loads.size {
-    loads[at] <= transformer.schedule(start_oil, first_minutes, ambients)[at].load
-  }
+  require every at in 0..loads.size { loads[at] <= conditions.schedule()[at].load }
 
-  require can_end_first_hour(
-    transformer,
-    start_oil,
-    first_minutes,
-    ambients[0],
-    loads[0],
-    first_end,
-  )
+  require can_end_first_hour(conditions, loads[0], first_end)
+
   claim if hour > 0 {
-    is_within_limits(transformer, heat_after(transformer, first_end, ambients, loads, hour))
-      or every at in 0..=hour {
-        transformer.schedule(start_oil, first_minutes, ambients)[at].load == 0
-      }
+    is_within_limits(transformer, heat_after(conditions, loads, first_end, hour))
+      or every at in 0..=hour { conditions.schedule()[at].load == 0 }
   }
 
-  claim if transformer.schedule(start_oil, first_minutes, ambients)[0].load > 0 {
+  claim if conditions.schedule()[0].load > 0 {
     is_within_limits(
       transformer,
-      transformer.after_hour(transformer.starting_heat(start_oil), ambients[0], loads[0]),
+      transformer.after_hour(conditions.starting_heat(), ambients[0], loads[0]),
     )
   }
 
   // A winding that's cooler than its oil is only further from the limit.
   raised = Heat { ..first_end, winding: max(first_end.winding, 0.0) }
-  schedule_leaves_room(transformer, start_oil, first_minutes, ambients, loads, raised, hour)
-  heat_after_is_ordered(transformer, first_end, raised, ambients, loads, hour)
-  start = transformer.starting_heat(start_oil)
-  allowed = allowed_load(transformer, start_oil, first_minutes, ambients, 0)
+  schedule_leaves_room(conditions, loads, raised, hour)
+  heat_after_is_ordered(conditions, loads, first_end, raised, hour)
+  start = conditions.starting_heat()
+  allowed = allowed_load(conditions, 0)
   lighter_is_cooler(transformer, start, start, ambients[0], loads[0], allowed)
 }
 
 // A transformer that gets no warning, and keeps within its schedule, starts with its oil at or
 // under the ceiling and ends every hour so, whether or not it has been allowed any load yet.
 pub proof fn oil_is_never_over_without_warning(
-  transformer: Transformer,
-  start_oil: Celsius,
-  first_minutes: Minutes,
-  ambients: [Ambient],
+  conditions: Conditions,
   loads: [Load],
   first_end: Heat,
   hour: Size,
 ) {
-  require hour < ambients.size, loads.size == ambients.size
-  require transformer.overheating(start_oil, first_minutes, ambients) is none
-  require every at in 0..loads.size {
-    loads[at] <= transformer.schedule(start_oil, first_minutes, ambients)[at].load
-  }
+  spec transformer = conditions.transformer
+  spec ambients = conditions.ambients
 
-  require can_end_first_hour(
-    transformer,
-    start_oil,
-    first_minutes,
-    ambients[0],
-    loads[0],
-    first_end,
-  )
+  require hour < ambients.size, loads.size == ambients.size
+  require conditions.overheating() is none
+  require every at in 0..loads.size { loads[at] <= conditions.schedule()[at].load }
+
+  require can_end_first_hour(conditions, loads[0], first_end)
   require first_end.winding >= 0.0
 
-  spec oil = heat_after(transformer, first_end, ambients, loads, hour).oil
-  claim start_oil <= transformer.oil_limit and start_oil <= transformer.hot_spot_limit
+  spec oil = heat_after(conditions, loads, first_end, hour).oil
+  claim conditions.start_oil <= transformer.oil_limit
+    and conditions.start_oil <= transformer.hot_spot_limit
   claim oil <= transformer.oil_limit and oil <= transformer.hot_spot_limit
 
   if every at in 0..=hour { loads[at] == 0 } {
-    unloaded_heat_is_a_bound(
-      transformer, start_oil, first_minutes, ambients, loads, first_end, hour,
-    )
+    unloaded_heat_is_a_bound(conditions, loads, first_end, hour)
   } else {
-    schedule_is_safe(transformer, start_oil, first_minutes, ambients, loads, first_end, hour)
-    winding_is_never_negative(transformer, first_end, ambients, loads, hour)
+    schedule_is_safe(conditions, loads, first_end, hour)
+    winding_is_never_negative(conditions, loads, first_end, hour)
     if hour == 0 {
-      start = transformer.starting_heat(start_oil)
+      start = conditions.starting_heat()
       hour_leaves_no_negative_winding(transformer, start, ambients[0], loads[0])
       oil_within_limits_is_not_over(
         transformer,
@@ -132,25 +98,22 @@ pub proof fn oil_is_never_over_without_warning(
 // Say that the oil starts at or under its limit, and the air alone can't take it over. Then
 // whatever minute the run starts in, the top oil never holds back a load that would settle within
 // the limit.
-pub proof fn oil_at_its_limit_is_not_over(
-  transformer: Transformer,
-  start_oil: Celsius,
-  first_minutes: Minutes,
-  ambients: [Ambient],
-  hour: Size,
-) {
-  require hour < ambients.size, start_oil <= transformer.oil_limit
+pub proof fn oil_at_its_limit_is_not_over(conditions: Conditions, hour: Size) {
+  spec transformer = conditions.transformer
+  spec ambients = conditions.ambients
+
+  require hour < ambients.size, conditions.start_oil <= transformer.oil_limit
   require every ambient in ambients { not heads_over_oil_limit(transformer, ambient, 0) }
 
-  spec row = transformer.schedule(start_oil, first_minutes, ambients)[hour]
+  spec row = conditions.schedule()[hour]
   claim if row.limit is :top_oil {
     heads_over_oil_limit(transformer, ambients[hour], row.load + 1)
   }
 
-  unloaded_oil_stays_under(transformer, start_oil, first_minutes, ambients, hour)
-  assumed_heat_is_capped(transformer, start_oil, first_minutes, ambients, hour)
-  start = assumed_heat(transformer, start_oil, first_minutes, ambients, hour)
-  minutes = minutes_in(hour, first_minutes)
+  unloaded_oil_stays_under(conditions, hour)
+  assumed_heat_is_capped(conditions, hour)
+  start = assumed_heat(conditions, hour)
+  minutes = conditions.minutes_in(hour)
   if row.limit is :top_oil and not heads_over_oil_limit(transformer, ambients[hour], row.load + 1) {
     oil_stays_under(transformer, start, ambients[hour], row.load + 1, minutes)
     end = transformer.after_hour(start, ambients[hour], row.load + 1)
@@ -160,30 +123,32 @@ pub proof fn oil_at_its_limit_is_not_over(
 
 // If with no load the oil would begin a later hour at or under the ceiling, then however hot it has
 // been, that hour allows at least as much as if the run started then, with oil at the ceiling.
-pub proof fn cooled_oil_is_not_held_back(
-  transformer: Transformer,
-  start_oil: Celsius,
-  first_minutes: Minutes,
-  ambients: [Ambient],
-  hour: Size,
-) {
+pub proof fn cooled_oil_is_not_held_back(conditions: Conditions, hour: Size) {
+  spec transformer = conditions.transformer
+  spec ambients = conditions.ambients
   spec ceiling = min(transformer.oil_limit, transformer.hot_spot_limit)
 
   require 0 < hour < ambients.size
-  require unloaded_heat(transformer, start_oil, first_minutes, ambients, hour).oil <= ceiling
+  require unloaded_heat(conditions, hour).oil <= ceiling
 
-  claim transformer.schedule(start_oil, first_minutes, ambients)[hour].load
-    >= transformer.schedule(ceiling, 60, ambients[hour..])[0].load
+  spec restarted = Conditions {
+    transformer,
+    start_oil: ceiling,
+    first_minutes: 60,
+    ambients: ambients[hour..],
+  }
 
-  assumed_heat_is_capped(transformer, start_oil, first_minutes, ambients, hour)
+  claim conditions.schedule()[hour].load >= restarted.schedule()[0].load
+
+  assumed_heat_is_capped(conditions, hour)
   allowance_is_ordered(
     transformer,
-    assumed_heat(transformer, start_oil, first_minutes, ambients, hour),
-    transformer.starting_heat(ceiling),
+    assumed_heat(conditions, hour),
+    restarted.starting_heat(),
     ambients[hour],
-    ambients[hour..][0],
+    restarted.ambients[0],
     ambients[hour + 1..],
-    ambients[hour..][1..],
+    restarted.ambients[1..],
     60,
   )
 }
@@ -194,19 +159,13 @@ spec fn heads_over_oil_limit(transformer: Transformer, ambient: Ambient, load: I
 
 // After part of an hour, a temperature that is rising is short of where the whole hour would take
 // it, and one that is falling has gone at least that share of the way.
-spec fn can_end_first_hour(
-  transformer: Transformer,
-  start_oil: Celsius,
-  minutes: Minutes,
-  ambient: Ambient,
-  load: Load,
-  heat: Heat,
-) -> Bool {
-  start = transformer.starting_heat(start_oil)
-  end = transformer.after_hour(start, ambient, load)
-  share = F64(minutes) / 60.0
+spec fn can_end_first_hour(conditions: Conditions, load: Load, heat: Heat) -> Bool {
+  if conditions.ambients.size == 0 { return false }
+  start = conditions.starting_heat()
+  end = conditions.transformer.after_hour(start, conditions.ambients[0], load)
+  share = F64(conditions.first_minutes) / 60.0
   is_no_hotter(heat, end)
-    or (minutes < 60
+    or (conditions.first_minutes < 60
       and (heat.oil <= end.oil or has_fallen_by(share, start.oil, end.oil, heat.oil))
       and (heat.winding <= end.winding
         or has_fallen_by(share, start.winding, end.winding, heat.winding)))
@@ -217,19 +176,14 @@ spec fn has_fallen_by(share: F64, start: F64, end: F64, now: F64) -> Bool {
 }
 
 // The load that a schedule allows in an hour.
-spec fn allowed_load(
-  transformer: Transformer,
-  start_oil: Celsius,
-  first_minutes: Minutes,
-  ambients: [Ambient],
-  hour: Int,
-) -> Load {
+spec fn allowed_load(conditions: Conditions, hour: Int) -> Load {
+  ambients = conditions.ambients
   if hour < 0 or hour >= ambients.size { return 0 }
-  transformer.allowable_load(
-    assumed_heat(transformer, start_oil, first_minutes, ambients, hour),
+  conditions.transformer.allowable_load(
+    assumed_heat(conditions, hour),
     ambients[hour],
     ambients[hour + 1..],
-    minutes_in(hour, first_minutes),
+    conditions.minutes_in(hour),
   )
 }
 
@@ -294,35 +248,23 @@ spec fn follows_loading_guide(transformer: Transformer, load: Load, rises: Heat)
 }
 
 // The heat at the end of an hour, after carrying these loads.
-spec fn heat_after(
-  transformer: Transformer,
-  first_end: Heat,
-  ambients: [Ambient],
-  loads: [Load],
-  hour: Int,
-) -> Heat {
-  if hour <= 0 or hour >= ambients.size or hour >= loads.size { return first_end }
-  transformer.after_hour(
-    heat_after(transformer, first_end, ambients, loads, hour - 1),
-    ambients[hour],
+spec fn heat_after(conditions: Conditions, loads: [Load], first_end: Heat, hour: Int) -> Heat {
+  if hour <= 0 or hour >= conditions.ambients.size or hour >= loads.size { return first_end }
+  conditions.transformer.after_hour(
+    heat_after(conditions, loads, first_end, hour - 1),
+    conditions.ambients[hour],
     loads[hour],
   )
 }
 
 // The heat at the start of an hour, after carrying no load at all.
-spec fn unloaded_heat(
-  transformer: Transformer,
-  start_oil: Celsius,
-  first_minutes: Minutes,
-  ambients: [Ambient],
-  hour: Int,
-) -> Heat {
-  if hour <= 0 or hour > ambients.size { return transformer.starting_heat(start_oil) }
-  start = unloaded_heat(transformer, start_oil, first_minutes, ambients, hour - 1)
+spec fn unloaded_heat(conditions: Conditions, hour: Int) -> Heat {
+  if hour <= 0 or hour > conditions.ambients.size { return conditions.starting_heat() }
+  start = unloaded_heat(conditions, hour - 1)
   heat_left(
     start,
-    transformer.after_hour(start, ambients[hour - 1], 0),
-    minutes_in(hour - 1, first_minutes),
+    conditions.transformer.after_hour(start, conditions.ambients[hour - 1], 0),
+    conditions.minutes_in(hour - 1),
   )
 }
 
@@ -331,32 +273,20 @@ spec fn is_over_ceiling(transformer: Transformer, oil: F64) -> Bool {
 }
 
 // With no load from the start, the oil ends this hour over the ceiling.
-spec fn is_too_hot_unloaded(
-  transformer: Transformer,
-  start_oil: Celsius,
-  first_minutes: Minutes,
-  ambients: [Ambient],
-  hour: Int,
-) -> Bool {
-  if hour < 0 or hour >= ambients.size { return false }
-  end = unloaded_heat(transformer, start_oil, first_minutes, ambients, hour + 1)
-  is_over_ceiling(transformer, end.oil)
+spec fn is_too_hot_unloaded(conditions: Conditions, hour: Int) -> Bool {
+  if hour < 0 or hour >= conditions.ambients.size { return false }
+  end = unloaded_heat(conditions, hour + 1)
+  is_over_ceiling(conditions.transformer, end.oil)
 }
 
 // The heat that a schedule assumes at the start of an hour.
-spec fn assumed_heat(
-  transformer: Transformer,
-  start_oil: Celsius,
-  first_minutes: Minutes,
-  ambients: [Ambient],
-  hour: Int,
-) -> Heat {
-  if hour <= 0 or hour > ambients.size { return transformer.starting_heat(start_oil) }
-  transformer.assumed_after(
-    assumed_heat(transformer, start_oil, first_minutes, ambients, hour - 1),
-    ambients[hour - 1],
-    minutes_in(hour - 1, first_minutes),
-    unloaded_heat(transformer, start_oil, first_minutes, ambients, hour),
+spec fn assumed_heat(conditions: Conditions, hour: Int) -> Heat {
+  if hour <= 0 or hour > conditions.ambients.size { return conditions.starting_heat() }
+  conditions.transformer.assumed_after(
+    assumed_heat(conditions, hour - 1),
+    conditions.ambients[hour - 1],
+    conditions.minutes_in(hour - 1),
+    unloaded_heat(conditions, hour),
   )
 }
 
@@ -500,25 +430,20 @@ proof fn heat_left_is_ordered(start: Heat, a: Heat, b: Heat, minutes: Minutes) {
   }
 }
 
-proof fn first_end_is_bounded(
-  transformer: Transformer,
-  start_oil: Celsius,
-  minutes: Minutes,
-  ambient: Ambient,
-  load: Load,
-  first_end: Heat,
-  bound: Heat,
-) {
-  spec start = transformer.starting_heat(start_oil)
+proof fn first_end_is_bounded(conditions: Conditions, load: Load, first_end: Heat, bound: Heat) {
+  spec transformer = conditions.transformer
+  spec ambients = conditions.ambients
+  spec start = conditions.starting_heat()
 
-  require can_end_first_hour(transformer, start_oil, minutes, ambient, load, first_end)
-  require is_no_hotter(transformer.after_hour(start, ambient, load), bound), is_under(bound, 2000.0)
+  require can_end_first_hour(conditions, load, first_end)
+  require is_no_hotter(transformer.after_hour(start, ambients[0], load), bound),
+    is_under(bound, 2000.0)
 
-  claim is_no_hotter(first_end, heat_left(start, bound, minutes))
+  claim is_no_hotter(first_end, heat_left(start, bound, conditions.first_minutes))
 
-  hour_is_finite(transformer, start, ambient, load)
-  end = transformer.after_hour(start, ambient, load)
-  heat_left_is_ordered(start, end, bound, minutes)
+  hour_is_finite(transformer, start, ambients[0], load)
+  end = transformer.after_hour(start, ambients[0], load)
+  heat_left_is_ordered(start, end, bound, conditions.first_minutes)
 }
 
 proof fn allowance_is_ordered(
@@ -588,32 +513,25 @@ proof fn hottest_oil_is_ordered(
   }
 }
 
-proof fn unloaded_heat_is_ordered(
-  transformer: Transformer,
-  start_oil: Celsius,
-  first_minutes: Minutes,
-  cooler: [Ambient],
-  hotter: [Ambient],
-  hour: Size,
-) {
-  require hour <= cooler.size, is_no_hotter_air(cooler, hotter)
-  claim is_no_hotter(
-    unloaded_heat(transformer, start_oil, first_minutes, cooler, hour),
-    unloaded_heat(transformer, start_oil, first_minutes, hotter, hour),
-  )
+proof fn unloaded_heat_is_ordered(cooler: Conditions, hotter: Conditions, hour: Size) {
+  spec transformer = cooler.transformer
+
+  require hour <= cooler.ambients.size, differ_by_hotter_air(cooler, hotter)
+
+  claim is_no_hotter(unloaded_heat(cooler, hour), unloaded_heat(hotter, hour))
 
   if hour > 0 {
-    unloaded_heat_is_ordered(transformer, start_oil, first_minutes, cooler, hotter, hour - 1)
-    a = unloaded_heat(transformer, start_oil, first_minutes, cooler, hour - 1)
-    b = unloaded_heat(transformer, start_oil, first_minutes, hotter, hour - 1)
-    hour_is_ordered(transformer, a, b, cooler[hour - 1], hotter[hour - 1], 0)
+    unloaded_heat_is_ordered(cooler, hotter, hour - 1)
+    a = unloaded_heat(cooler, hour - 1)
+    b = unloaded_heat(hotter, hour - 1)
+    hour_is_ordered(transformer, a, b, cooler.ambients[hour - 1], hotter.ambients[hour - 1], 0)
     if hour == 1 {
-      hour_is_finite(transformer, a, cooler[0], 0)
+      hour_is_finite(transformer, a, cooler.ambients[0], 0)
       heat_left_is_ordered(
         a,
-        transformer.after_hour(a, cooler[0], 0),
-        transformer.after_hour(b, hotter[0], 0),
-        first_minutes,
+        transformer.after_hour(a, cooler.ambients[0], 0),
+        transformer.after_hour(b, hotter.ambients[0], 0),
+        cooler.first_minutes,
       )
     }
   }
@@ -658,28 +576,24 @@ proof fn loaded_heat_is_ordered(
   }
 }
 
-proof fn assumed_heat_is_ordered(
-  transformer: Transformer,
-  start_oil: Celsius,
-  first_minutes: Minutes,
-  cooler: [Ambient],
-  hotter: [Ambient],
-  hour: Size,
-) {
-  require hour <= cooler.size, cooler.size == hotter.size
-  require every at in 0..cooler.size { cooler[at] <= hotter[at] }
-  claim has_no_hotter_oil(
-    assumed_heat(transformer, start_oil, first_minutes, cooler, hour),
-    assumed_heat(transformer, start_oil, first_minutes, hotter, hour),
-  )
+proof fn assumed_heat_is_ordered(cooler: Conditions, hotter: Conditions, hour: Size) {
+  require hour <= cooler.ambients.size, differ_by_hotter_air(cooler, hotter)
+  claim has_no_hotter_oil(assumed_heat(cooler, hour), assumed_heat(hotter, hour))
 
   if hour > 0 {
-    assumed_heat_is_ordered(transformer, start_oil, first_minutes, cooler, hotter, hour - 1)
-    a = assumed_heat(transformer, start_oil, first_minutes, cooler, hour - 1)
-    b = assumed_heat(transformer, start_oil, first_minutes, hotter, hour - 1)
-    minutes = minutes_in(hour - 1, first_minutes)
-    loaded_heat_is_ordered(transformer, a, b, cooler[hour - 1], hotter[hour - 1], minutes)
-    unloaded_heat_is_ordered(transformer, start_oil, first_minutes, cooler, hotter, hour)
+    assumed_heat_is_ordered(cooler, hotter, hour - 1)
+    a = assumed_heat(cooler, hour - 1)
+    b = assumed_heat(hotter, hour - 1)
+    minutes = cooler.minutes_in(hour - 1)
+    loaded_heat_is_ordered(
+      cooler.transformer,
+      a,
+      b,
+      cooler.ambients[hour - 1],
+      hotter.ambients[hour - 1],
+      minutes,
+    )
+    unloaded_heat_is_ordered(cooler, hotter, hour)
   }
 }
 
@@ -804,170 +718,127 @@ proof fn loaded_heat_is_a_bound(
 }
 
 // The same, for the first hour.
-proof fn first_loaded_heat_is_a_bound(
-  transformer: Transformer,
-  start_oil: Celsius,
-  minutes: Minutes,
-  ambient: Ambient,
-  later: [Ambient],
-  load: Load,
-  first_end: Heat,
-) {
-  spec start = transformer.starting_heat(start_oil)
-  spec allowed = transformer.allowable_load(start, ambient, later, minutes)
-  spec bound = loaded_heat(transformer, start, ambient, minutes)
+proof fn first_loaded_heat_is_a_bound(conditions: Conditions, load: Load, first_end: Heat) {
+  spec transformer = conditions.transformer
+  spec ambients = conditions.ambients
+  spec start = conditions.starting_heat()
+  spec allowed =
+    transformer.allowable_load(start, ambients[0], ambients[1..], conditions.first_minutes)
+  spec bound = loaded_heat(transformer, start, ambients[0], conditions.first_minutes)
 
   require load <= allowed
-  require can_end_first_hour(transformer, start_oil, minutes, ambient, load, first_end)
+  require can_end_first_hour(conditions, load, first_end)
 
   claim first_end.winding <= bound.winding
   claim if allowed > 0 { first_end.oil <= bound.oil }
 
-  hour_is_bounded(transformer, start, start, ambient, later, minutes, load)
-  hottest_heat_is_finite(transformer, start, ambient)
-  hottest = transformer.hottest_after(start, ambient)
-  first_end_is_bounded(transformer, start_oil, minutes, ambient, load, first_end, hottest)
+  hour_is_bounded(
+    transformer,
+    start,
+    start,
+    ambients[0],
+    ambients[1..],
+    conditions.first_minutes,
+    load,
+  )
+  hottest_heat_is_finite(transformer, start, ambients[0])
+  hottest = transformer.hottest_after(start, ambients[0])
+  first_end_is_bounded(conditions, load, first_end, hottest)
   if allowed > 0 {
-    fullest = transformer.after_hour(start, ambient, allowed)
-    lighter_is_cooler(transformer, start, start, ambient, load, allowed)
-    hour_leaves_no_negative_winding(transformer, start, ambient, allowed)
+    fullest = transformer.after_hour(start, ambients[0], allowed)
+    lighter_is_cooler(transformer, start, start, ambients[0], load, allowed)
+    hour_leaves_no_negative_winding(transformer, start, ambients[0], allowed)
     oil_within_limits_is_not_over(transformer, peak_heat(start, fullest))
     cut = transformer.cut_to_ceiling(hottest)
-    share = F64(minutes) / 60.0
+    share = F64(conditions.first_minutes) / 60.0
     partway_is_ordered(start.oil, transformer.cut_to_ceiling(start).oil, cut.oil, cut.oil, share)
-    first_end_is_bounded(transformer, start_oil, minutes, ambient, load, first_end, cut)
+    first_end_is_bounded(conditions, load, first_end, cut)
   }
 }
 
 // An hour ends no hotter than the next is assumed to start.
 proof fn assumed_heat_is_a_bound(
-  transformer: Transformer,
-  start_oil: Celsius,
-  first_minutes: Minutes,
-  ambients: [Ambient],
+  conditions: Conditions,
   loads: [Load],
   first_end: Heat,
   hour: Size,
 ) {
-  require hour < ambients.size, loads.size == ambients.size
-  require every at in 0..loads.size {
-    loads[at] <= allowed_load(transformer, start_oil, first_minutes, ambients, at)
-  }
+  spec ambients = conditions.ambients
 
-  require can_end_first_hour(
-    transformer,
-    start_oil,
-    first_minutes,
-    ambients[0],
-    loads[0],
-    first_end,
-  )
+  require hour < ambients.size, loads.size == ambients.size
+  require every at in 0..loads.size { loads[at] <= allowed_load(conditions, at) }
+
+  require can_end_first_hour(conditions, loads[0], first_end)
   require first_end.winding >= 0.0
   decreases 2 * hour + 1
 
-  spec end = heat_after(transformer, first_end, ambients, loads, hour)
-  claim is_no_hotter(end, assumed_heat(transformer, start_oil, first_minutes, ambients, hour + 1))
+  spec end = heat_after(conditions, loads, first_end, hour)
+  claim is_no_hotter(end, assumed_heat(conditions, hour + 1))
 
-  assumed = assumed_heat(transformer, start_oil, first_minutes, ambients, hour)
+  assumed = assumed_heat(conditions, hour)
   later = ambients[hour + 1..]
-  minutes = minutes_in(hour, first_minutes)
+  minutes = conditions.minutes_in(hour)
   if hour == 0 {
-    first_loaded_heat_is_a_bound(
-      transformer,
-      start_oil,
-      first_minutes,
-      ambients[0],
-      later,
-      loads[0],
-      first_end,
-    )
+    first_loaded_heat_is_a_bound(conditions, loads[0], first_end)
   } else {
-    assumed_heat_is_a_bound(
-      transformer,
-      start_oil,
-      first_minutes,
-      ambients,
-      loads,
-      first_end,
-      hour - 1,
+    assumed_heat_is_a_bound(conditions, loads, first_end, hour - 1)
+    winding_is_never_negative(conditions, loads, first_end, hour - 1)
+    actual = heat_after(conditions, loads, first_end, hour - 1)
+    loaded_heat_is_a_bound(
+      conditions.transformer,
+      actual,
+      assumed,
+      ambients[hour],
+      later,
+      loads[hour],
     )
-    winding_is_never_negative(transformer, first_end, ambients, loads, hour - 1)
-    actual = heat_after(transformer, first_end, ambients, loads, hour - 1)
-    loaded_heat_is_a_bound(transformer, actual, assumed, ambients[hour], later, loads[hour])
   }
 
   if every at in 0..=hour { loads[at] == 0 } {
-    unloaded_heat_is_a_bound(
-      transformer, start_oil, first_minutes, ambients, loads, first_end, hour,
-    )
+    unloaded_heat_is_a_bound(conditions, loads, first_end, hour)
   } else {
-    schedule_leaves_room(transformer, start_oil, first_minutes, ambients, loads, first_end, hour)
+    schedule_leaves_room(conditions, loads, first_end, hour)
   }
 
-  loaded_heat_is_ordered(transformer, assumed, assumed, ambients[hour], ambients[hour], minutes)
-  unloaded_heat_is_ordered(transformer, start_oil, first_minutes, ambients, ambients, hour + 1)
+  loaded_heat_is_ordered(
+    conditions.transformer,
+    assumed,
+    assumed,
+    ambients[hour],
+    ambients[hour],
+    minutes,
+  )
+  unloaded_heat_is_ordered(conditions, conditions, hour + 1)
 }
 
 // An hour that allows a load leaves room for all the later ones, and one that doesn't keeps it.
-proof fn schedule_leaves_room(
-  transformer: Transformer,
-  start_oil: Celsius,
-  first_minutes: Minutes,
-  ambients: [Ambient],
-  loads: [Load],
-  first_end: Heat,
-  hour: Size,
-) {
-  require hour < ambients.size, loads.size == ambients.size
-  require every at in 0..loads.size {
-    loads[at] <= allowed_load(transformer, start_oil, first_minutes, ambients, at)
-  }
+proof fn schedule_leaves_room(conditions: Conditions, loads: [Load], first_end: Heat, hour: Size) {
+  spec transformer = conditions.transformer
+  spec ambients = conditions.ambients
 
-  require can_end_first_hour(
-    transformer,
-    start_oil,
-    first_minutes,
-    ambients[0],
-    loads[0],
-    first_end,
-  )
+  require hour < ambients.size, loads.size == ambients.size
+  require every at in 0..loads.size { loads[at] <= allowed_load(conditions, at) }
+
+  require can_end_first_hour(conditions, loads[0], first_end)
   require first_end.winding >= 0.0
   decreases 2 * hour
 
-  spec end = heat_after(transformer, first_end, ambients, loads, hour)
+  spec end = heat_after(conditions, loads, first_end, hour)
   claim ((hour == 0 or is_within_limits(transformer, end))
       and is_within_limits_later(transformer, end, ambients[hour + 1..]))
-    or every at in 0..=hour {
-      allowed_load(transformer, start_oil, first_minutes, ambients, at) == 0
-    }
+    or every at in 0..=hour { allowed_load(conditions, at) == 0 }
 
-  allowed = allowed_load(transformer, start_oil, first_minutes, ambients, hour)
+  allowed = allowed_load(conditions, hour)
   if allowed > 0 {
-    assumed = assumed_heat(transformer, start_oil, first_minutes, ambients, hour)
+    assumed = assumed_heat(conditions, hour)
     if hour == 0 {
       lighter_is_cooler(transformer, assumed, assumed, ambients[0], loads[0], allowed)
       hour_is_finite(transformer, assumed, ambients[0], allowed)
       fullest = transformer.after_hour(assumed, ambients[0], allowed)
-      first_end_is_bounded(
-        transformer,
-        start_oil,
-        first_minutes,
-        ambients[0],
-        loads[0],
-        first_end,
-        fullest,
-      )
+      first_end_is_bounded(conditions, loads[0], first_end, fullest)
     } else {
-      assumed_heat_is_a_bound(
-        transformer,
-        start_oil,
-        first_minutes,
-        ambients,
-        loads,
-        first_end,
-        hour - 1,
-      )
-      actual = heat_after(transformer, first_end, ambients, loads, hour - 1)
+      assumed_heat_is_a_bound(conditions, loads, first_end, hour - 1)
+      actual = heat_after(conditions, loads, first_end, hour - 1)
       lighter_is_cooler(transformer, actual, assumed, ambients[hour], loads[hour], allowed)
     }
 
@@ -977,76 +848,65 @@ proof fn schedule_leaves_room(
       heat_left(
         assumed,
         transformer.after_hour(assumed, ambients[hour], allowed),
-        minutes_in(hour, first_minutes),
+        conditions.minutes_in(hour),
       ),
       ambients[hour + 1..],
       ambients[hour + 1..],
     )
   } else if hour > 0 {
-    schedule_leaves_room(
-      transformer,
-      start_oil,
-      first_minutes,
-      ambients,
-      loads,
-      first_end,
-      hour - 1,
-    )
+    schedule_leaves_room(conditions, loads, first_end, hour - 1)
   }
 }
 
 proof fn unloaded_heat_is_a_bound(
-  transformer: Transformer,
-  start_oil: Celsius,
-  first_minutes: Minutes,
-  ambients: [Ambient],
+  conditions: Conditions,
   loads: [Load],
   first_end: Heat,
   hour: Size,
 ) {
+  spec transformer = conditions.transformer
+  spec ambients = conditions.ambients
+
   require hour < ambients.size, loads.size == ambients.size
   require every at in 0..=hour { loads[at] == 0 }
-  require can_end_first_hour(transformer, start_oil, first_minutes, ambients[0], 0, first_end)
+  require can_end_first_hour(conditions, 0, first_end)
+
   claim is_no_hotter(
-    heat_after(transformer, first_end, ambients, loads, hour),
-    unloaded_heat(transformer, start_oil, first_minutes, ambients, hour + 1),
+    heat_after(conditions, loads, first_end, hour),
+    unloaded_heat(conditions, hour + 1),
   )
 
-  start = unloaded_heat(transformer, start_oil, first_minutes, ambients, hour)
+  start = unloaded_heat(conditions, hour)
   if hour == 0 {
     hour_is_finite(transformer, start, ambients[0], 0)
     end = transformer.after_hour(start, ambients[0], 0)
-    first_end_is_bounded(transformer, start_oil, first_minutes, ambients[0], 0, first_end, end)
+    first_end_is_bounded(conditions, 0, first_end, end)
   } else {
-    unloaded_heat_is_a_bound(
-      transformer,
-      start_oil,
-      first_minutes,
-      ambients,
-      loads,
-      first_end,
-      hour - 1,
-    )
-    actual = heat_after(transformer, first_end, ambients, loads, hour - 1)
+    unloaded_heat_is_a_bound(conditions, loads, first_end, hour - 1)
+    actual = heat_after(conditions, loads, first_end, hour - 1)
     lighter_is_cooler(transformer, actual, start, ambients[hour], 0, 0)
   }
 }
 
 proof fn winding_is_never_negative(
-  transformer: Transformer,
-  first_end: Heat,
-  ambients: [Ambient],
+  conditions: Conditions,
   loads: [Load],
+  first_end: Heat,
   hour: Size,
 ) {
   require first_end.winding >= 0.0
-  claim heat_after(transformer, first_end, ambients, loads, hour).winding >= 0.0
+  claim heat_after(conditions, loads, first_end, hour).winding >= 0.0
 
   if hour > 0 {
-    winding_is_never_negative(transformer, first_end, ambients, loads, hour - 1)
-    if hour < ambients.size and hour < loads.size {
-      start = heat_after(transformer, first_end, ambients, loads, hour - 1)
-      hour_leaves_no_negative_winding(transformer, start, ambients[hour], loads[hour])
+    winding_is_never_negative(conditions, loads, first_end, hour - 1)
+    if hour < conditions.ambients.size and hour < loads.size {
+      start = heat_after(conditions, loads, first_end, hour - 1)
+      hour_leaves_no_negative_winding(
+        conditions.transformer,
+        start,
+        conditions.ambients[hour],
+        loads[hour],
+      )
     }
   }
 }
@@ -1070,25 +930,24 @@ proof fn hour_leaves_no_negative_winding(
 }
 
 proof fn heat_after_is_ordered(
-  transformer: Transformer,
+  conditions: Conditions,
+  loads: [Load],
   a: Heat,
   b: Heat,
-  ambients: [Ambient],
-  loads: [Load],
   hour: Size,
 ) {
+  spec ambients = conditions.ambients
+
   require hour < ambients.size, loads.size == ambients.size, is_no_hotter(a, b)
-  claim is_no_hotter(
-    heat_after(transformer, a, ambients, loads, hour),
-    heat_after(transformer, b, ambients, loads, hour),
-  )
+
+  claim is_no_hotter(heat_after(conditions, loads, a, hour), heat_after(conditions, loads, b, hour))
 
   if hour > 0 {
-    heat_after_is_ordered(transformer, a, b, ambients, loads, hour - 1)
+    heat_after_is_ordered(conditions, loads, a, b, hour - 1)
     lighter_is_cooler(
-      transformer,
-      heat_after(transformer, a, ambients, loads, hour - 1),
-      heat_after(transformer, b, ambients, loads, hour - 1),
+      conditions.transformer,
+      heat_after(conditions, loads, a, hour - 1),
+      heat_after(conditions, loads, b, hour - 1),
       ambients[hour],
       loads[hour],
       loads[hour],
@@ -1158,24 +1017,20 @@ proof fn top_oil_is_not_passed_later(transformer: Transformer, heat: Heat, later
   }
 }
 
-proof fn unloaded_oil_stays_under(
-  transformer: Transformer,
-  start_oil: Celsius,
-  first_minutes: Minutes,
-  ambients: [Ambient],
-  hour: Size,
-) {
-  spec heat = unloaded_heat(transformer, start_oil, first_minutes, ambients, hour)
+proof fn unloaded_oil_stays_under(conditions: Conditions, hour: Size) {
+  spec transformer = conditions.transformer
+  spec ambients = conditions.ambients
+  spec heat = unloaded_heat(conditions, hour)
 
-  require hour <= ambients.size, start_oil <= transformer.oil_limit
+  require hour <= ambients.size, conditions.start_oil <= transformer.oil_limit
   require every ambient in ambients { not heads_over_oil_limit(transformer, ambient, 0) }
 
   claim is_no_hotter(heat, heat) and heat.oil <= transformer.oil_limit
 
   if hour > 0 {
-    unloaded_oil_stays_under(transformer, start_oil, first_minutes, ambients, hour - 1)
-    start = unloaded_heat(transformer, start_oil, first_minutes, ambients, hour - 1)
-    oil_stays_under(transformer, start, ambients[hour - 1], 0, minutes_in(hour - 1, first_minutes))
+    unloaded_oil_stays_under(conditions, hour - 1)
+    start = unloaded_heat(conditions, hour - 1)
+    oil_stays_under(transformer, start, ambients[hour - 1], 0, conditions.minutes_in(hour - 1))
   }
 }
 
@@ -1204,26 +1059,21 @@ proof fn loaded_heat_is_capped(
 }
 
 // A schedule only takes oil to be over the ceiling if it would be with no load.
-proof fn assumed_heat_is_capped(
-  transformer: Transformer,
-  start_oil: Celsius,
-  first_minutes: Minutes,
-  ambients: [Ambient],
-  hour: Size,
-) {
-  spec heat = assumed_heat(transformer, start_oil, first_minutes, ambients, hour)
-  spec unloaded = unloaded_heat(transformer, start_oil, first_minutes, ambients, hour)
+proof fn assumed_heat_is_capped(conditions: Conditions, hour: Size) {
+  spec transformer = conditions.transformer
+  spec heat = assumed_heat(conditions, hour)
+  spec unloaded = unloaded_heat(conditions, hour)
 
-  require hour <= ambients.size
+  require hour <= conditions.ambients.size
 
   claim heat.oil <= max(transformer.oil_ceiling(), unloaded.oil)
   claim heat.winding <= transformer.settled_rises(transformer.max_load).winding
 
   if hour > 0 {
-    assumed_heat_is_capped(transformer, start_oil, first_minutes, ambients, hour - 1)
-    start = assumed_heat(transformer, start_oil, first_minutes, ambients, hour - 1)
-    minutes = minutes_in(hour - 1, first_minutes)
-    loaded_heat_is_capped(transformer, start, ambients[hour - 1], minutes)
-    unloaded_heat_is_ordered(transformer, start_oil, first_minutes, ambients, ambients, hour)
+    assumed_heat_is_capped(conditions, hour - 1)
+    start = assumed_heat(conditions, hour - 1)
+    minutes = conditions.minutes_in(hour - 1)
+    loaded_heat_is_capped(transformer, start, conditions.ambients[hour - 1], minutes)
+    unloaded_heat_is_ordered(conditions, conditions, hour)
   }
 }
