@@ -174,34 +174,31 @@ fn Transformer.hottest_after(self, start: Heat, ambient: Ambient) -> Heat {
   claim identical(result.oil, hottest_oil(self, start, ambient, @max_load))
   claim identical(result.winding, @after_hour(start, ambient, @max_load).winding)
 
-  var oil = @after_hour(start, ambient, 0).oil
+  ceiling = @oil_ceiling()
+  var oil = min(@after_hour(start, ambient, 0).oil, ceiling)
   for load in 1..@max_load + 1 {
     invariant identical(oil, hottest_oil(self, start, ambient, load - 1))
 
     end = @after_hour(start, ambient, load)
-    oil = max(oil, min(end.oil, min(@oil_limit, @hot_spot_limit - end.winding)))
+    oil = max(oil, min(end.oil, min(ceiling, @hot_spot_limit - end.winding)))
   }
 
   Heat { oil, winding: @after_hour(start, ambient, @max_load).winding }
 }
 
-fn Transformer.cut_to_ceiling(self, heat: Heat) -> Heat {
-  Heat { ..heat, oil: min(heat.oil, @oil_ceiling()) }
-}
-
-// Returns the heat that a schedule assumes these minutes to leave. `unloaded` is what they would
-// leave with no load since the run began. No other oil can be over the ceiling, since a load is
-// only allowed if it starts within the limits, and leaves room for every later hour.
+// Returns the heat that a schedule assumes these minutes to leave. A transformer that has carried
+// a load is within its limits throughout, since a load has to leave room for every later hour. One
+// that hasn't may be hotter, and ends with `unloaded_oil`.
 fn Transformer.assumed_after(
   self,
   start: Heat,
   ambient: Ambient,
   minutes: Minutes,
-  unloaded: Heat,
+  unloaded_oil: F64,
 ) -> Heat {
-  end = @hottest_after(start, ambient)
-  loaded = heat_left(@cut_to_ceiling(start), @cut_to_ceiling(end), minutes)
-  Heat { ..loaded, oil: max(loaded.oil, unloaded.oil) }
+  loaded_start = Heat { ..start, oil: min(start.oil, @oil_ceiling()) }
+  loaded = heat_left(loaded_start, @hottest_after(start, ambient), minutes)
+  Heat { ..loaded, oil: max(loaded.oil, unloaded_oil) }
 }
 
 // `limit` is what keeps the load from being any larger.
@@ -243,6 +240,22 @@ fn Conditions.starting_heat(self) -> Heat {
   Heat { oil: @start_oil, winding: @transformer.settled_rises(@transformer.max_load).winding }
 }
 
+// Returns the oil at the end of each hour, with no load from the start.
+fn Conditions.unloaded_oil(self) -> List<F64> {
+  claim result.size == @ambients.size
+  claim every hour, oil in result { identical(oil, unloaded_heat(self, hour + 1).oil) }
+
+  var heat = @starting_heat(), oils = List<F64>()
+  for hour, ambient in @ambients {
+    invariant identical(heat, unloaded_heat(self, hour))
+
+    heat = heat_left(heat, @transformer.after_hour(heat, ambient, 0), @minutes_in(hour))
+    oils.push(heat.oil)
+  }
+
+  oils
+}
+
 // Returns an allowance for each hour. Each holds even if the earlier ones were used in full.
 pub fn Conditions.schedule(self) -> List<Allowance> {
   claim result.size == @ambients.size
@@ -258,15 +271,14 @@ pub fn Conditions.schedule(self) -> List<Allowance> {
     )
   }
 
-  var heat = @starting_heat(), unloaded = heat, allowances = List<Allowance>()
+  unloaded_oil = @unloaded_oil()
+  var heat = @starting_heat(), allowances = List<Allowance>()
   for hour, ambient in @ambients {
     invariant identical(heat, assumed_heat(self, hour))
-    invariant identical(unloaded, unloaded_heat(self, hour))
 
     minutes = @minutes_in(hour)
     allowances.push(@transformer.allowance(heat, ambient, @ambients[hour + 1..], minutes))
-    unloaded = heat_left(unloaded, @transformer.after_hour(unloaded, ambient, 0), minutes)
-    heat = @transformer.assumed_after(heat, ambient, minutes, unloaded)
+    heat = @transformer.assumed_after(heat, ambient, minutes, unloaded_oil[hour])
   }
 
   allowances
@@ -293,23 +305,9 @@ pub fn Conditions.overheating(self) -> Overheating? {
   ceiling = @transformer.oil_ceiling()
   if @start_oil > ceiling { return :at_start }
 
-  var heat = @starting_heat()
-  for hour, ambient in @ambients {
-    invariant identical(heat, unloaded_heat(self, hour))
-    invariant heat.oil <= ceiling
-
-    proof unloaded_heat_is_ordered(self, self, hour)
-    proof hour_is_not_over_both(@transformer, heat, ambient, 0)
-    proof heat_left_is_not_over_both(
-      heat,
-      @transformer.after_hour(heat, ambient, 0),
-      @minutes_in(hour),
-    )
-    heat = heat_left(heat, @transformer.after_hour(heat, ambient, 0), @minutes_in(hour))
-    if heat.oil > ceiling { return :with_no_load(hour) }
-  }
-
-  none
+  first_over = try @unloaded_oil().find_where(oil => oil > ceiling)
+  proof only_hot_air_overheats(self, first_over)
+  :with_no_load(first_over)
 }
 
 // Returns the position of the lowest allowance, which is one that can be held through every hour.

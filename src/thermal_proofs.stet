@@ -286,17 +286,17 @@ spec fn assumed_heat(conditions: Conditions, hour: Int) -> Heat {
     assumed_heat(conditions, hour - 1),
     conditions.ambients[hour - 1],
     conditions.minutes_in(hour - 1),
-    unloaded_heat(conditions, hour),
+    unloaded_heat(conditions, hour).oil,
   )
 }
 
 // The oil of `hottest_after`, counting only the loads up to `load`.
 spec fn hottest_oil(transformer: Transformer, start: Heat, ambient: Ambient, load: Load) -> F64 {
   end = transformer.after_hour(start, ambient, load)
-  if load == 0 { return end.oil }
+  if load == 0 { return min(end.oil, transformer.oil_ceiling()) }
   max(
     hottest_oil(transformer, start, ambient, load - 1),
-    min(end.oil, min(transformer.oil_limit, transformer.hot_spot_limit - end.winding)),
+    min(end.oil, min(transformer.oil_ceiling(), transformer.hot_spot_limit - end.winding)),
   )
 }
 
@@ -506,9 +506,9 @@ proof fn hottest_oil_is_ordered(
     end_a = transformer.after_hour(a, cooler, load)
     end_b = transformer.after_hour(b, hotter, load)
     capped_a =
-      min(end_a.oil, min(transformer.oil_limit, transformer.hot_spot_limit - end_a.winding))
+      min(end_a.oil, min(transformer.oil_ceiling(), transformer.hot_spot_limit - end_a.winding))
     capped_b =
-      min(end_b.oil, min(transformer.oil_limit, transformer.hot_spot_limit - end_b.winding))
+      min(end_b.oil, min(transformer.oil_ceiling(), transformer.hot_spot_limit - end_b.winding))
     prove capped_a <= capped_b
   }
 }
@@ -537,6 +537,10 @@ proof fn unloaded_heat_is_ordered(cooler: Conditions, hotter: Conditions, hour: 
   }
 }
 
+spec fn cut_to_ceiling(transformer: Transformer, heat: Heat) -> Heat {
+  Heat { ..heat, oil: min(heat.oil, transformer.oil_ceiling()) }
+}
+
 // The heat that `assumed_after` takes a load to leave.
 spec fn loaded_heat(
   transformer: Transformer,
@@ -545,7 +549,7 @@ spec fn loaded_heat(
   minutes: Minutes,
 ) -> Heat {
   end = transformer.hottest_after(start, ambient)
-  heat_left(transformer.cut_to_ceiling(start), transformer.cut_to_ceiling(end), minutes)
+  heat_left(cut_to_ceiling(transformer, start), end, minutes)
 }
 
 proof fn loaded_heat_is_ordered(
@@ -568,9 +572,9 @@ proof fn loaded_heat_is_ordered(
   if minutes < 60 {
     hottest_heat_is_finite(transformer, a, cooler)
     heat_left_is_ordered(
-      transformer.cut_to_ceiling(a),
-      transformer.cut_to_ceiling(transformer.hottest_after(a, cooler)),
-      transformer.cut_to_ceiling(transformer.hottest_after(b, hotter)),
+      cut_to_ceiling(transformer, a),
+      transformer.hottest_after(a, cooler),
+      transformer.hottest_after(b, hotter),
       minutes,
     )
   }
@@ -643,7 +647,7 @@ proof fn hottest_oil_is_a_bound(
 ) {
   require is_no_hotter(start, start), load <= up_to
   require load == 0 or is_within_limits(transformer, transformer.after_hour(start, ambient, load))
-  claim transformer.after_hour(start, ambient, load).oil
+  claim min(transformer.after_hour(start, ambient, load).oil, transformer.oil_ceiling())
     <= hottest_oil(transformer, start, ambient, up_to)
 
   // Without these steps the search is long, and doesn't always end in a proof.
@@ -659,9 +663,9 @@ proof fn hottest_oil_is_a_bound(
     )
     lighter_is_cooler(transformer, start, start, ambient, load, up_to)
     top = transformer.after_hour(start, ambient, up_to)
-    capped = min(top.oil, min(transformer.oil_limit, transformer.hot_spot_limit - top.winding))
+    capped = min(top.oil, min(transformer.oil_ceiling(), transformer.hot_spot_limit - top.winding))
     below = hottest_oil(transformer, start, ambient, up_to - 1)
-    max_is_a_bound(end.oil, below, capped)
+    max_is_a_bound(min(end.oil, transformer.oil_ceiling()), below, capped)
   }
 }
 
@@ -670,7 +674,7 @@ proof fn max_is_a_bound(low: F64, a: F64, b: F64) {
   claim low <= max(a, b)
 }
 
-// An hour that keeps within its allowance ends no hotter than the next one is assumed to start.
+// Up to the ceiling, an hour that keeps within its allowance ends no hotter than `hottest_after`.
 proof fn hour_is_bounded(
   transformer: Transformer,
   actual: Heat,
@@ -683,7 +687,7 @@ proof fn hour_is_bounded(
   require is_no_hotter(actual, assumed)
   require load <= transformer.allowable_load(assumed, ambient, later, minutes)
   claim is_no_hotter(
-    transformer.after_hour(actual, ambient, load),
+    cut_to_ceiling(transformer, transformer.after_hour(actual, ambient, load)),
     transformer.hottest_after(assumed, ambient),
   )
 
@@ -743,16 +747,24 @@ proof fn first_loaded_heat_is_a_bound(conditions: Conditions, load: Load, first_
   )
   hottest_heat_is_finite(transformer, start, ambients[0])
   hottest = transformer.hottest_after(start, ambients[0])
-  first_end_is_bounded(conditions, load, first_end, hottest)
+  end = transformer.after_hour(start, ambients[0], load)
+  hour_is_finite(transformer, start, ambients[0], load)
+  lighter_is_cooler(transformer, start, start, ambients[0], load, transformer.max_load)
+  first_end_is_bounded(conditions, load, first_end, Heat { ..hottest, oil: end.oil })
   if allowed > 0 {
     fullest = transformer.after_hour(start, ambients[0], allowed)
     lighter_is_cooler(transformer, start, start, ambients[0], load, allowed)
     hour_leaves_no_negative_winding(transformer, start, ambients[0], allowed)
     oil_within_limits_is_not_over(transformer, peak_heat(start, fullest))
-    cut = transformer.cut_to_ceiling(hottest)
     share = F64(conditions.first_minutes) / 60.0
-    partway_is_ordered(start.oil, transformer.cut_to_ceiling(start).oil, cut.oil, cut.oil, share)
-    first_end_is_bounded(conditions, load, first_end, cut)
+    partway_is_ordered(
+      start.oil,
+      cut_to_ceiling(transformer, start).oil,
+      hottest.oil,
+      hottest.oil,
+      share,
+    )
+    first_end_is_bounded(conditions, load, first_end, hottest)
   }
 }
 
@@ -1034,6 +1046,19 @@ proof fn unloaded_oil_stays_under(conditions: Conditions, hour: Size) {
   }
 }
 
+proof fn hottest_oil_is_capped(
+  transformer: Transformer,
+  start: Heat,
+  ambient: Ambient,
+  load: Load,
+) {
+  require is_no_hotter(start, start)
+  claim hottest_oil(transformer, start, ambient, load) <= transformer.oil_ceiling()
+
+  hour_is_ordered(transformer, start, start, ambient, ambient, load)
+  if load > 0 { hottest_oil_is_capped(transformer, start, ambient, load - 1) }
+}
+
 proof fn loaded_heat_is_capped(
   transformer: Transformer,
   start: Heat,
@@ -1049,11 +1074,11 @@ proof fn loaded_heat_is_capped(
   claim loaded_heat(transformer, start, ambient, minutes).winding <= hottest_winding
 
   hour_is_not_over_both(transformer, start, ambient, transformer.max_load)
-  hottest_oil_is_ordered(transformer, start, start, ambient, ambient, transformer.max_load)
+  hottest_oil_is_capped(transformer, start, ambient, transformer.max_load)
   if minutes < 60 { hottest_heat_is_finite(transformer, start, ambient) }
   heat_left_is_not_over_both(
-    transformer.cut_to_ceiling(start),
-    transformer.cut_to_ceiling(transformer.hottest_after(start, ambient)),
+    cut_to_ceiling(transformer, start),
+    transformer.hottest_after(start, ambient),
     minutes,
   )
 }
@@ -1076,4 +1101,20 @@ proof fn assumed_heat_is_capped(conditions: Conditions, hour: Size) {
     loaded_heat_is_capped(transformer, start, conditions.ambients[hour - 1], minutes)
     unloaded_heat_is_ordered(conditions, conditions, hour)
   }
+}
+
+// With no load, oil first passes its ceiling in an hour whose air would hold it over that.
+proof fn only_hot_air_overheats(conditions: Conditions, hour: Size) {
+  spec transformer = conditions.transformer
+
+  require hour < conditions.ambients.size, is_too_hot_unloaded(conditions, hour)
+  require not is_over_ceiling(transformer, unloaded_heat(conditions, hour).oil)
+
+  claim is_over_ceiling(transformer, conditions.ambients[hour] + transformer.settled_rises(0).oil)
+
+  unloaded_heat_is_ordered(conditions, conditions, hour)
+  start = unloaded_heat(conditions, hour)
+  hour_is_not_over_both(transformer, start, conditions.ambients[hour], 0)
+  end = transformer.after_hour(start, conditions.ambients[hour], 0)
+  heat_left_is_not_over_both(start, end, conditions.minutes_in(hour))
 }
