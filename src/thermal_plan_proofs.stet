@@ -276,8 +276,8 @@ proof fn planned_hour_is_finite(
   ambient: Ambient,
   load: Load,
 ) {
-  require is_under(start, 1000.0)
-  claim is_under(transformer.after_planned_hour(start, ambient, load), 2000.0)
+  require is_bounded(start, 1000.0)
+  claim is_bounded(transformer.after_planned_hour(start, ambient, load), 2000.0)
 }
 
 proof fn planned_heat_is_ordered(
@@ -472,7 +472,7 @@ proof fn planned_oil_stays_under(conditions: Conditions, plan: [Int], hour: Size
   require conditions.start_oil <= transformer.oil_limit
   require every earlier in 0..hour { limit_passed_in(conditions, plan, earlier) is none }
 
-  claim is_no_hotter(heat, heat) and heat.oil <= transformer.oil_limit
+  claim has_no_nan(heat) and heat.oil <= transformer.oil_limit
 
   if hour > 0 {
     planned_oil_stays_under(conditions, plan, hour - 1)
@@ -480,7 +480,7 @@ proof fn planned_oil_stays_under(conditions: Conditions, plan: [Int], hour: Size
     start = planned_heat(conditions, plan, hour - 1)
     ambient = conditions.ambients[hour - 1]
     load = plan[hour - 1]
-    planned_hour_is_ordered(transformer, start, start, ambient, ambient, load, load)
+    hour_leaves_no_nan(transformer, start, ambient, load)
     if hour == 1 { planned_hour_is_finite(transformer, start, ambient, load) }
     end = transformer.after_planned_hour(start, ambient, load)
     heat_left_is_not_over_both(start, end, conditions.minutes_in(hour - 1))

@@ -339,6 +339,14 @@ proof fn hour_is_ordered(
   blend_is_ordered(a.winding, b.winding, 0.0 + rises.winding, 0.0 + rises.winding, winding_lag)
 }
 
+proof fn hour_leaves_no_nan(transformer: Transformer, start: Heat, ambient: Ambient, load: Load) {
+  require has_no_nan(start)
+  claim has_no_nan(transformer.after_hour(start, ambient, load))
+
+  // Only a NaN fails to be "no hotter" than itself.
+  hour_is_ordered(transformer, start, start, ambient, ambient, load)
+}
+
 spec fn is_no_hotter_air(cooler: [Ambient], hotter: [Ambient]) -> Bool {
   cooler.size == hotter.size and every at in 0..cooler.size { cooler[at] <= hotter[at] }
 }
@@ -375,15 +383,16 @@ proof fn cooler_is_within_limits_later(
   }
 }
 
-// Part of an hour may be none of it, and none of an infinite heat isn't a number. So the lemmas
-// about the first hour need bounds.
-spec fn is_under(heat: Heat, bound: F64) -> Bool {
+// Part of an hour may be none of it, and zero times an infinite heat is NaN. So the lemmas about
+// the first hour need its heats to be bounded, above and below. Any bounds that real heats meet
+// would do.
+spec fn is_bounded(heat: Heat, bound: F64) -> Bool {
   -bound <= heat.oil <= bound and -bound <= heat.winding <= bound
 }
 
 proof fn hour_is_finite(transformer: Transformer, start: Heat, ambient: Ambient, load: Load) {
-  require is_under(start, 1000.0)
-  claim is_under(transformer.after_hour(start, ambient, load), 2000.0)
+  require is_bounded(start, 1000.0)
+  claim is_bounded(transformer.after_hour(start, ambient, load), 2000.0)
 }
 
 proof fn hottest_oil_is_finite(
@@ -392,7 +401,7 @@ proof fn hottest_oil_is_finite(
   ambient: Ambient,
   load: Load,
 ) {
-  require is_under(start, 1000.0)
+  require is_bounded(start, 1000.0)
   claim -2000.0 <= hottest_oil(transformer, start, ambient, load) <= 2000.0
 
   hour_is_finite(transformer, start, ambient, load)
@@ -400,8 +409,8 @@ proof fn hottest_oil_is_finite(
 }
 
 proof fn hottest_heat_is_finite(transformer: Transformer, start: Heat, ambient: Ambient) {
-  require is_under(start, 1000.0)
-  claim is_under(transformer.hottest_after(start, ambient), 2000.0)
+  require is_bounded(start, 1000.0)
+  claim is_bounded(transformer.hottest_after(start, ambient), 2000.0)
 
   hour_is_finite(transformer, start, ambient, transformer.max_load)
   hottest_oil_is_finite(transformer, start, ambient, transformer.max_load)
@@ -416,7 +425,10 @@ proof fn partway_is_ordered(a: F64, b: F64, low: F64, high: F64, share: F64) {
 }
 
 proof fn heat_left_is_ordered(start: Heat, a: Heat, b: Heat, minutes: Minutes) {
-  require is_under(start, 1000.0), is_under(a, 2000.0), is_under(b, 2000.0), is_no_hotter(a, b)
+  require is_bounded(start, 1000.0),
+    is_bounded(a, 2000.0),
+    is_bounded(b, 2000.0),
+    is_no_hotter(a, b)
   claim is_no_hotter(heat_left(start, a, minutes), heat_left(start, b, minutes))
   claim if a.winding == b.winding {
     heat_left(start, a, minutes).winding == heat_left(start, b, minutes).winding
@@ -437,7 +449,7 @@ proof fn first_end_is_bounded(conditions: Conditions, load: Load, first_end: Hea
 
   require can_end_first_hour(conditions, load, first_end)
   require is_no_hotter(transformer.after_hour(start, ambients[0], load), bound),
-    is_under(bound, 2000.0)
+    is_bounded(bound, 2000.0)
 
   claim is_no_hotter(first_end, heat_left(start, bound, conditions.first_minutes))
 
@@ -457,7 +469,7 @@ proof fn allowance_is_ordered(
   minutes: Minutes,
 ) {
   require is_no_hotter(a, b), cooler <= hotter, is_no_hotter_air(cooler_later, hotter_later)
-  require minutes == 60 or (identical(a, b) and is_under(a, 1000.0))
+  require minutes == 60 or (identical(a, b) and is_bounded(a, 1000.0))
   claim transformer.allowable_load(b, hotter, hotter_later, minutes)
     <= transformer.allowable_load(a, cooler, cooler_later, minutes)
 
@@ -537,6 +549,14 @@ proof fn unloaded_heat_is_ordered(cooler: Conditions, hotter: Conditions, hour: 
   }
 }
 
+proof fn unloaded_heat_has_no_nan(conditions: Conditions, hour: Size) {
+  require hour <= conditions.ambients.size
+  claim has_no_nan(unloaded_heat(conditions, hour))
+
+  // Only a NaN fails to be "no hotter" than itself.
+  unloaded_heat_is_ordered(conditions, conditions, hour)
+}
+
 spec fn cut_to_ceiling(transformer: Transformer, heat: Heat) -> Heat {
   Heat { ..heat, oil: min(heat.oil, transformer.oil_ceiling()) }
 }
@@ -561,7 +581,7 @@ proof fn loaded_heat_is_ordered(
   minutes: Minutes,
 ) {
   require has_no_hotter_oil(a, b), cooler <= hotter
-  require minutes == 60 or (identical(a, b) and is_under(a, 1000.0))
+  require minutes == 60 or (identical(a, b) and is_bounded(a, 1000.0))
   claim has_no_hotter_oil(
     loaded_heat(transformer, a, cooler, minutes),
     loaded_heat(transformer, b, hotter, minutes),
@@ -602,6 +622,9 @@ proof fn assumed_heat_is_ordered(cooler: Conditions, hotter: Conditions, hour: S
 }
 
 spec fn is_no_hotter(a: Heat, b: Heat) -> Bool { a.oil <= b.oil and a.winding <= b.winding }
+
+// No heat of the program's is NaN, but its type allows that, and then every comparison is false.
+spec fn has_no_nan(heat: Heat) -> Bool { not heat.oil.is_nan() and not heat.winding.is_nan() }
 
 proof fn cooler_is_within_limits(transformer: Transformer, a: Heat, b: Heat) {
   require is_no_hotter(a, b), is_within_limits(transformer, b)
@@ -645,14 +668,14 @@ proof fn hottest_oil_is_a_bound(
   load: Load,
   up_to: Load,
 ) {
-  require is_no_hotter(start, start), load <= up_to
+  require has_no_nan(start), load <= up_to
   require load == 0 or is_within_limits(transformer, transformer.after_hour(start, ambient, load))
   claim min(transformer.after_hour(start, ambient, load).oil, transformer.oil_ceiling())
     <= hottest_oil(transformer, start, ambient, up_to)
 
   // Without these steps the search is long, and doesn't always end in a proof.
   end = transformer.after_hour(start, ambient, load)
-  lighter_is_cooler(transformer, start, start, ambient, load, load)
+  hour_leaves_no_nan(transformer, start, ambient, load)
   if up_to > 0 {
     hottest_oil_is_a_bound(
       transformer,
@@ -670,7 +693,7 @@ proof fn hottest_oil_is_a_bound(
 }
 
 proof fn max_is_a_bound(low: F64, a: F64, b: F64) {
-  require a <= a, b <= b, low <= a or low <= b
+  require not a.is_nan(), not b.is_nan(), low <= a or low <= b
   claim low <= max(a, b)
 }
 
@@ -723,151 +746,136 @@ proof fn loaded_heat_is_a_bound(
 
 // The same, for the first hour.
 proof fn first_loaded_heat_is_a_bound(conditions: Conditions, load: Load, first_end: Heat) {
-  spec transformer = conditions.transformer
-  spec ambients = conditions.ambients
-  spec start = conditions.starting_heat()
-  spec allowed =
-    transformer.allowable_load(start, ambients[0], ambients[1..], conditions.first_minutes)
-  spec bound = loaded_heat(transformer, start, ambients[0], conditions.first_minutes)
+  require can_end_first_hour(conditions, load, first_end), load <= allowed_load(conditions, 0)
 
-  require load <= allowed
-  require can_end_first_hour(conditions, load, first_end)
+  spec transformer = conditions.transformer
+  spec start = conditions.starting_heat()
+  spec ambient = conditions.ambients[0]
+  spec minutes = conditions.first_minutes
+  spec allowed = allowed_load(conditions, 0)
+  spec bound = loaded_heat(transformer, start, ambient, minutes)
 
   claim first_end.winding <= bound.winding
   claim if allowed > 0 { first_end.oil <= bound.oil }
 
-  hour_is_bounded(
-    transformer,
-    start,
-    start,
-    ambients[0],
-    ambients[1..],
-    conditions.first_minutes,
-    load,
-  )
-  hottest_heat_is_finite(transformer, start, ambients[0])
-  hottest = transformer.hottest_after(start, ambients[0])
-  end = transformer.after_hour(start, ambients[0], load)
-  hour_is_finite(transformer, start, ambients[0], load)
-  lighter_is_cooler(transformer, start, start, ambients[0], load, transformer.max_load)
+  hour_is_bounded(transformer, start, start, ambient, conditions.ambients[1..], minutes, load)
+  hottest_heat_is_finite(transformer, start, ambient)
+  hottest = transformer.hottest_after(start, ambient)
+  end = transformer.after_hour(start, ambient, load)
+  hour_is_finite(transformer, start, ambient, load)
+  lighter_is_cooler(transformer, start, start, ambient, load, transformer.max_load)
   first_end_is_bounded(conditions, load, first_end, Heat { ..hottest, oil: end.oil })
   if allowed > 0 {
-    fullest = transformer.after_hour(start, ambients[0], allowed)
-    lighter_is_cooler(transformer, start, start, ambients[0], load, allowed)
-    hour_leaves_no_negative_winding(transformer, start, ambients[0], allowed)
+    fullest = transformer.after_hour(start, ambient, allowed)
+    lighter_is_cooler(transformer, start, start, ambient, load, allowed)
+    hour_leaves_no_negative_winding(transformer, start, ambient, allowed)
     oil_within_limits_is_not_over(transformer, peak_heat(start, fullest))
-    share = F64(conditions.first_minutes) / 60.0
-    partway_is_ordered(
-      start.oil,
-      cut_to_ceiling(transformer, start).oil,
-      hottest.oil,
-      hottest.oil,
-      share,
-    )
+    cut = cut_to_ceiling(transformer, start)
+    partway_is_ordered(start.oil, cut.oil, hottest.oil, hottest.oil, F64(minutes) / 60.0)
     first_end_is_bounded(conditions, load, first_end, hottest)
   }
 }
 
-// An hour ends no hotter than the next is assumed to start.
-proof fn assumed_heat_is_a_bound(
-  conditions: Conditions,
-  loads: [Load],
-  first_end: Heat,
-  hour: Size,
-) {
-  spec ambients = conditions.ambients
+spec fn keeps_to_schedule(conditions: Conditions, loads: [Load], first_end: Heat) -> Bool {
+  0 < loads.size
+    and loads.size == conditions.ambients.size
+    and (every at in 0..loads.size { loads[at] <= allowed_load(conditions, at) })
+    and can_end_first_hour(conditions, loads[0], first_end)
+    and first_end.winding >= 0.0
+}
 
-  require hour < ambients.size, loads.size == ambients.size
-  require every at in 0..loads.size { loads[at] <= allowed_load(conditions, at) }
+// The hour ends no hotter than the next is assumed to start.
+spec fn ends_as_assumed(conditions: Conditions, loads: [Load], first_end: Heat, hour: Int) -> Bool {
+  is_no_hotter(heat_after(conditions, loads, first_end, hour), assumed_heat(conditions, hour + 1))
+}
 
-  require can_end_first_hour(conditions, loads[0], first_end)
-  require first_end.winding >= 0.0
-  decreases 2 * hour + 1
+// The hour ends within the limits, and with no more load so would all the later ones. That's only
+// asked once a load has been allowed.
+spec fn leaves_room(conditions: Conditions, loads: [Load], first_end: Heat, hour: Int) -> Bool {
+  if hour < 0 or hour >= conditions.ambients.size { return false }
+  end = heat_after(conditions, loads, first_end, hour)
+  ((hour == 0 or is_within_limits(conditions.transformer, end))
+      and is_within_limits_later(conditions.transformer, end, conditions.ambients[hour + 1..]))
+    or every at in 0..=hour { allowed_load(conditions, at) == 0 }
+}
 
-  spec end = heat_after(conditions, loads, first_end, hour)
-  claim is_no_hotter(end, assumed_heat(conditions, hour + 1))
+// Each of these two facts needs the other, so they're carried from hour to hour together.
+proof fn schedule_leaves_room(conditions: Conditions, loads: [Load], first_end: Heat, hour: Size) {
+  require hour < loads.size, keeps_to_schedule(conditions, loads, first_end)
+  claim leaves_room(conditions, loads, first_end, hour)
+  claim ends_as_assumed(conditions, loads, first_end, hour)
 
-  assumed = assumed_heat(conditions, hour)
-  later = ambients[hour + 1..]
-  minutes = conditions.minutes_in(hour)
-  if hour == 0 {
-    first_loaded_heat_is_a_bound(conditions, loads[0], first_end)
-  } else {
-    assumed_heat_is_a_bound(conditions, loads, first_end, hour - 1)
-    winding_is_never_negative(conditions, loads, first_end, hour - 1)
-    actual = heat_after(conditions, loads, first_end, hour - 1)
-    loaded_heat_is_a_bound(
-      conditions.transformer,
-      actual,
-      assumed,
-      ambients[hour],
-      later,
-      loads[hour],
-    )
-  }
-
-  if every at in 0..=hour { loads[at] == 0 } {
-    unloaded_heat_is_a_bound(conditions, loads, first_end, hour)
-  } else {
-    schedule_leaves_room(conditions, loads, first_end, hour)
-  }
-
-  loaded_heat_is_ordered(
-    conditions.transformer,
-    assumed,
-    assumed,
-    ambients[hour],
-    ambients[hour],
-    minutes,
-  )
-  unloaded_heat_is_ordered(conditions, conditions, hour + 1)
+  if hour > 0 { schedule_leaves_room(conditions, loads, first_end, hour - 1) }
+  hour_leaves_room(conditions, loads, first_end, hour)
+  hour_ends_as_assumed(conditions, loads, first_end, hour)
 }
 
 // An hour that allows a load leaves room for all the later ones, and one that doesn't keeps it.
-proof fn schedule_leaves_room(conditions: Conditions, loads: [Load], first_end: Heat, hour: Size) {
+proof fn hour_leaves_room(conditions: Conditions, loads: [Load], first_end: Heat, hour: Size) {
   spec transformer = conditions.transformer
   spec ambients = conditions.ambients
 
-  require hour < ambients.size, loads.size == ambients.size
-  require every at in 0..loads.size { loads[at] <= allowed_load(conditions, at) }
+  require hour < loads.size, keeps_to_schedule(conditions, loads, first_end)
+  require hour == 0 or leaves_room(conditions, loads, first_end, hour - 1)
+  require hour == 0 or ends_as_assumed(conditions, loads, first_end, hour - 1)
 
-  require can_end_first_hour(conditions, loads[0], first_end)
-  require first_end.winding >= 0.0
-  decreases 2 * hour
-
-  spec end = heat_after(conditions, loads, first_end, hour)
-  claim ((hour == 0 or is_within_limits(transformer, end))
-      and is_within_limits_later(transformer, end, ambients[hour + 1..]))
-    or every at in 0..=hour { allowed_load(conditions, at) == 0 }
+  claim leaves_room(conditions, loads, first_end, hour)
 
   allowed = allowed_load(conditions, hour)
   if allowed > 0 {
     assumed = assumed_heat(conditions, hour)
+    actual = if hour == 0 { assumed } else { heat_after(conditions, loads, first_end, hour - 1) }
+    lighter_is_cooler(transformer, actual, assumed, ambients[hour], loads[hour], allowed)
+    fullest = transformer.after_hour(assumed, ambients[hour], allowed)
     if hour == 0 {
-      lighter_is_cooler(transformer, assumed, assumed, ambients[0], loads[0], allowed)
       hour_is_finite(transformer, assumed, ambients[0], allowed)
-      fullest = transformer.after_hour(assumed, ambients[0], allowed)
       first_end_is_bounded(conditions, loads[0], first_end, fullest)
-    } else {
-      assumed_heat_is_a_bound(conditions, loads, first_end, hour - 1)
-      actual = heat_after(conditions, loads, first_end, hour - 1)
-      lighter_is_cooler(transformer, actual, assumed, ambients[hour], loads[hour], allowed)
     }
 
-    cooler_is_within_limits_later(
-      transformer,
-      end,
-      heat_left(
-        assumed,
-        transformer.after_hour(assumed, ambients[hour], allowed),
-        conditions.minutes_in(hour),
-      ),
-      ambients[hour + 1..],
-      ambients[hour + 1..],
-    )
-  } else if hour > 0 {
-    schedule_leaves_room(conditions, loads, first_end, hour - 1)
+    end = heat_after(conditions, loads, first_end, hour)
+    bound = heat_left(assumed, fullest, conditions.minutes_in(hour))
+    later = ambients[hour + 1..]
+    cooler_is_within_limits_later(transformer, end, bound, later, later)
   }
+}
+
+// If a load has been carried, the hour ends within the limits, and so no hotter than `loaded_heat`.
+// If none has, it ends no hotter than `unloaded_heat`.
+proof fn hour_ends_as_assumed(conditions: Conditions, loads: [Load], first_end: Heat, hour: Size) {
+  spec transformer = conditions.transformer
+
+  require hour < loads.size, keeps_to_schedule(conditions, loads, first_end)
+  require leaves_room(conditions, loads, first_end, hour)
+  require hour == 0 or ends_as_assumed(conditions, loads, first_end, hour - 1)
+
+  claim ends_as_assumed(conditions, loads, first_end, hour)
+
+  assumed = assumed_heat(conditions, hour)
+  ambient = conditions.ambients[hour]
+  if hour == 0 {
+    first_loaded_heat_is_a_bound(conditions, loads[0], first_end)
+  } else {
+    winding_is_never_negative(conditions, loads, first_end, hour - 1)
+    actual = heat_after(conditions, loads, first_end, hour - 1)
+    later = conditions.ambients[hour + 1..]
+    loaded_heat_is_a_bound(transformer, actual, assumed, ambient, later, loads[hour])
+  }
+
+  if every at in 0..=hour { loads[at] == 0 } {
+    unloaded_heat_is_a_bound(conditions, loads, first_end, hour)
+  }
+
+  // The higher of two oils is only a bound if neither is NaN, and only a NaN fails to be "no
+  // hotter" than itself.
+  loaded_heat_is_ordered(
+    transformer,
+    assumed,
+    assumed,
+    ambient,
+    ambient,
+    conditions.minutes_in(hour),
+  )
+  unloaded_heat_has_no_nan(conditions, hour + 1)
 }
 
 proof fn unloaded_heat_is_a_bound(
@@ -973,8 +981,8 @@ proof fn oil_within_limits_is_not_over(transformer: Transformer, heat: Heat) {
 }
 
 proof fn heat_left_is_not_over_both(start: Heat, end: Heat, minutes: Minutes) {
-  require is_no_hotter(start, start), is_no_hotter(end, end)
-  require minutes == 60 or (is_under(start, 1000.0) and is_under(end, 2000.0))
+  require has_no_nan(start), has_no_nan(end)
+  require minutes == 60 or (is_bounded(start, 1000.0) and is_bounded(end, 2000.0))
   claim heat_left(start, end, minutes).oil <= max(start.oil, end.oil)
   claim heat_left(start, end, minutes).winding <= max(start.winding, end.winding)
 }
@@ -988,12 +996,12 @@ proof fn hour_is_not_over_both(
   spec end = transformer.after_hour(start, ambient, load)
   spec rises = transformer.settled_rises(load)
 
-  require is_no_hotter(start, start)
+  require has_no_nan(start)
 
   claim end.oil <= max(start.oil, ambient + rises.oil)
   claim end.winding <= max(start.winding, rises.winding)
 
-  hour_is_ordered(transformer, start, start, ambient, ambient, load)
+  hour_leaves_no_nan(transformer, start, ambient, load)
   prove 0.0 + rises.winding <= rises.winding
 }
 
@@ -1007,11 +1015,11 @@ proof fn oil_stays_under(
   spec end = transformer.after_hour(start, ambient, load)
   spec left = heat_left(start, end, minutes)
 
-  require is_no_hotter(start, start), minutes == 60 or is_under(start, 1000.0)
+  require has_no_nan(start), minutes == 60 or is_bounded(start, 1000.0)
   require start.oil <= transformer.oil_limit, not heads_over_oil_limit(transformer, ambient, load)
 
   claim end.oil <= transformer.oil_limit and left.oil <= transformer.oil_limit
-  claim is_no_hotter(left, left)
+  claim has_no_nan(left)
 
   hour_is_not_over_both(transformer, start, ambient, load)
   if minutes < 60 { hour_is_finite(transformer, start, ambient, load) }
@@ -1019,7 +1027,7 @@ proof fn oil_stays_under(
 }
 
 proof fn top_oil_is_not_passed_later(transformer: Transformer, heat: Heat, later: [Ambient]) {
-  require is_no_hotter(heat, heat), heat.oil <= transformer.oil_limit
+  require has_no_nan(heat), heat.oil <= transformer.oil_limit
   require every ambient in later { not heads_over_oil_limit(transformer, ambient, 0) }
   claim not is_passed_later(transformer, :top_oil, heat, later)
 
@@ -1037,7 +1045,7 @@ proof fn unloaded_oil_stays_under(conditions: Conditions, hour: Size) {
   require hour <= ambients.size, conditions.start_oil <= transformer.oil_limit
   require every ambient in ambients { not heads_over_oil_limit(transformer, ambient, 0) }
 
-  claim is_no_hotter(heat, heat) and heat.oil <= transformer.oil_limit
+  claim has_no_nan(heat) and heat.oil <= transformer.oil_limit
 
   if hour > 0 {
     unloaded_oil_stays_under(conditions, hour - 1)
@@ -1052,10 +1060,10 @@ proof fn hottest_oil_is_capped(
   ambient: Ambient,
   load: Load,
 ) {
-  require is_no_hotter(start, start)
+  require has_no_nan(start)
   claim hottest_oil(transformer, start, ambient, load) <= transformer.oil_ceiling()
 
-  hour_is_ordered(transformer, start, start, ambient, ambient, load)
+  hour_leaves_no_nan(transformer, start, ambient, load)
   if load > 0 { hottest_oil_is_capped(transformer, start, ambient, load - 1) }
 }
 
@@ -1067,8 +1075,8 @@ proof fn loaded_heat_is_capped(
 ) {
   spec hottest_winding = transformer.settled_rises(transformer.max_load).winding
 
-  require start.oil <= start.oil, start.winding <= hottest_winding
-  require minutes == 60 or is_under(start, 1000.0)
+  require has_no_nan(start), start.winding <= hottest_winding
+  require minutes == 60 or is_bounded(start, 1000.0)
 
   claim loaded_heat(transformer, start, ambient, minutes).oil <= transformer.oil_ceiling()
   claim loaded_heat(transformer, start, ambient, minutes).winding <= hottest_winding
@@ -1099,7 +1107,7 @@ proof fn assumed_heat_is_capped(conditions: Conditions, hour: Size) {
     start = assumed_heat(conditions, hour - 1)
     minutes = conditions.minutes_in(hour - 1)
     loaded_heat_is_capped(transformer, start, conditions.ambients[hour - 1], minutes)
-    unloaded_heat_is_ordered(conditions, conditions, hour)
+    unloaded_heat_has_no_nan(conditions, hour)
   }
 }
 
@@ -1112,7 +1120,7 @@ proof fn only_hot_air_overheats(conditions: Conditions, hour: Size) {
 
   claim is_over_ceiling(transformer, conditions.ambients[hour] + transformer.settled_rises(0).oil)
 
-  unloaded_heat_is_ordered(conditions, conditions, hour)
+  unloaded_heat_has_no_nan(conditions, hour)
   start = unloaded_heat(conditions, hour)
   hour_is_not_over_both(transformer, start, conditions.ambients[hour], 0)
   end = transformer.after_hour(start, conditions.ambients[hour], 0)
