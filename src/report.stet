@@ -1,5 +1,5 @@
 // Works out each site's outcome, and lays out the report that the planners read.
-part report_proofs
+part report_rules
 
 import printf
 import time

@@ -2,7 +2,10 @@
 //
 // The top oil moves slowly toward the ambient plus a rise that follows the losses. The winding's
 // hot spot moves quickly toward a further rise above the oil. Both grow with the load's square.
-part thermal_plans, thermal_plan_proofs, thermal_proofs
+//
+// Plans are in thermal_plans.stet. The two files of rules say what's proved, and lemmas/ says why.
+part thermal_plans, thermal_rules, thermal_plan_rules
+part lemmas/one_hour, lemmas/hotter_air, lemmas/safety, lemmas/oil_limit, lemmas/planned_loads
 
 // A percentage of the nameplate rating. Loading guides go no higher than twice the nameplate.
 pub type Load = Int where 0 <= it <= 200
