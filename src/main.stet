@@ -10,11 +10,10 @@ import settings
 import sockets
 import system
 import tasks
-import time
 import ./plans { Plans }
 import ./report { Report }
+import ./run_start { FirstHour }
 import ./sites
-import ./thermal
 import ./turns
 import ./weather
 
@@ -22,41 +21,39 @@ import ./weather
 claim never uses network except [weather.Server.send_in_turn]
 
 // The fetch is given the waits that the last run left.
-claim before weather.Server.fetch_all(_, _, _, owed, _) {
-  any turns.begin(_, _) returned turn { turn.owed == owed }
+claim before weather.Server.fetch_all(owed: given) {
+  any turns.begin returned turn { turn.owed == given }
 }
 
 // Each back-off is handed to the record for the next run, before any more requests or the report.
-claim before weather.Server.send_in_turn(_, _, _) { are_back_offs_recorded() }
-claim before Report.new(_, _, _, _, _, _) { are_back_offs_recorded() }
+claim before weather.Server.send_in_turn { are_back_offs_recorded() }
+claim before Report.new { are_back_offs_recorded() }
 
 spec fn are_back_offs_recorded() -> Bool {
-  after weather.requested_back_off(_, _, _) returned wait {
-    wait <= 0s or any turns.Turn.record_back_off(_, recorded) returned _ { recorded >= wait }
+  after weather.requested_back_off returned wait {
+    wait <= 0s or any turns.Turn.record_back_off(back_off: recorded) returned _ { recorded >= wait }
   }
 }
 
 // The report is made from what was fetched, for the same sites and hours.
-claim before Report.new(listed, fetched, first_hour, _, _, _) {
-  any weather.Server.fetch_all(_, asked, from_hour, _, _) returned got {
-    identical(asked, listed) and from_hour == first_hour and identical(got, fetched)
+claim before Report.new(sites: listed, fetched: used, first_hour: first) {
+  any weather.Server.fetch_all(sites: asked, first_hour: from_hour) returned got {
+    identical(asked, listed) and from_hour == first.start and identical(got, used)
   }
 }
 
 // The plans are for those sites and hours too.
-claim before Report.new(listed, _, first_hour, _, planned, _) {
-  any Plans.new(_, matched, from_hour) returned got {
-    identical(matched, listed) and from_hour == first_hour and got == planned
+claim before Report.new(sites: listed, first_hour: first, planned: used) {
+  any Plans.new(site_list: matched, first_hour: from_hour) returned got {
+    identical(matched, listed) and from_hour == first.start and got == used
   }
 }
 
-// The first hour and the minutes left of it come from the run's first look at the clock, since a
-// fetch can take hours.
-claim before Report.new(_, _, first_hour, first_minutes, _, _) {
+// The first hour comes from the run's first look at the clock, since a fetch can take hours.
+claim before Report.new(first_hour: first) {
   Clock.now.calls.first() is some(call)
     and call.result is some(started)
-    and first_hour == start_of_hour(started)
-    and first_minutes == minutes_left_in_hour(started)
+    and first == FirstHour.at(started)
 }
 
 // Prints each substation's allowable load for the next 48 hours. Set WEATHER_URL to the server.
@@ -95,15 +92,6 @@ fn Options.terms(self) -> weather.Terms {
 fn weather_server(terms: weather.Terms) -> weather.Server {
   url = settings.url("WEATHER_URL") else fail settings.invalid("WEATHER_URL", "it isn't set")
   weather.Server.new(url, terms)
-}
-
-fn start_of_hour(now: Moment) -> Moment {
-  time.date(now).start_of_day() + 1h * time.time_of_day(now).hour
-}
-
-// This rounds down, so that the oil is never given more time to cool than it has.
-fn minutes_left_in_hour(now: Moment) -> thermal.Minutes {
-  (start_of_hour(now) + 1h - now).seconds() / 60
 }
 
 // Cancels `work` at Ctrl-C or SIGTERM. It may take a timeout to stop, so further signals are
@@ -151,9 +139,8 @@ fn run(options: Options) -> u8 {
   site_list = sites.parse(text) catch e { fail Failure.cannot_start("the list of sites: {e}") }
   plan_rows: List<plans.Row> = if options.plan is some(file) { read_plan(file.path()) } else { [] }
 
-  started = Clock.now()
-  first_hour = start_of_hour(started)
-  planned = Plans.new(plan_rows, site_list, first_hour)
+  first_hour = FirstHour.at(Clock.now())
+  planned = Plans.new(plan_rows, site_list, first_hour.start)
 
   // A fetch can take hours, so whoever runs it should have the chance to mend the plan first.
   for (name, reason) in report.plan_mistakes(site_list, planned) {
@@ -162,11 +149,11 @@ fn run(options: Options) -> u8 {
 
   // This comes after the files, so that they can be checked with no server.
   server = weather_server(options.terms()) catch e { fail Failure.cannot_start("{e}") }
-  fetched = fetch(server, site_list, first_hour, cool_down: options.window + options.timeout)
+  cool_down = options.window + options.timeout
+  fetched = fetch(server, site_list, first_hour.start, cool_down)
 
-  first_minutes = minutes_left_in_hour(started)
   spare_hours = options.spare_hours else default_spare_hours
-  outcome = Report.new(site_list, fetched, first_hour, first_minutes, planned, spare_hours)
+  outcome = Report.new(site_list, fetched, first_hour, planned, spare_hours)
   io.write_stdout(outcome.text()) catch e { fail Failure.output_lost("the report was lost: {e}") }
 
   is_all_well =

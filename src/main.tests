@@ -2,6 +2,7 @@
 // on 2027-03-01 at 09:00 UTC.
 import json
 import tasks
+import time
 import server/scenarios {
   CommandResult, FakeResponse, PeerRequest, Peers, peer_address, run_command, set_peer,
   set_peer_deadline, start_command, wait, write_file,
@@ -87,11 +88,6 @@ test "a run that starts late in an hour doesn't count on that whole hour to cool
     expect report.contains("\n2027-03-01 10:00     30.0  forecast    0%")
     expect report.contains("\n2027-03-01 11:00     30.0  forecast  111%")
   })
-}
-
-test "only whole minutes count as left of an hour" {
-  (gone, left) = each((0s, 60), (1ms, 59), (30m, 30), (59m, 1), (59m + 1ms, 0))
-  expect minutes_left_in_hour(Moment.from_seconds(1_800_000_000) + gone) == left
 }
 
 test "a throttled run rates what it can, and lists the rest"

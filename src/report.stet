@@ -6,6 +6,7 @@ import time
 import unicode
 import ./ambient { Offset, with_offset }
 import ./plans { Plan, Plans }
+import ./run_start { FirstHour }
 import ./sites { Site }
 import ./thermal { Allowance, Ambient, Celsius, Judgment, Load, Minutes, Overheating, Percent }
 import ./weather
@@ -27,17 +28,12 @@ pub type Report {
   stop: weather.Stop?,
 }
 
-fn outcome_of(
-  site: Site,
-  answer: weather.Answer,
-  first_hour: Moment,
-  first_minutes: Minutes,
-) -> Outcome {
+fn outcome_of(site: Site, answer: weather.Answer, first_hour: FirstHour) -> Outcome {
   // A site only gets figures from its own 48 hours, and is called incomplete if it lacks any.
   claim match answer {
-    :readings(readings) => match readings.outlook(first_hour) {
+    :readings(readings) => match readings.outlook(first_hour.start) {
       :complete(hours) =>
-        result is :rated(rows) and identical(rows, rate(site, hours, first_minutes))
+        result is :rated(rows) and identical(rows, rate(site, hours, first_hour.minutes_left))
       :incomplete(missing) => result is :incomplete(listed) and listed == missing
     }
     else => result is :not_fetched(_)
@@ -46,9 +42,9 @@ fn outcome_of(
   match answer {
     :failed(reason) | :refused(reason) => :not_fetched(reason)
     :not_asked => :not_fetched("the run stopped before its turn")
-    :readings(readings) => match readings.outlook(first_hour) {
+    :readings(readings) => match readings.outlook(first_hour.start) {
       :incomplete(missing) => :incomplete(missing)
-      :complete(hours) => :rated(rate(site, hours, first_minutes))
+      :complete(hours) => :rated(rate(site, hours, first_hour.minutes_left))
     }
   }
 }
@@ -120,12 +116,10 @@ fn verdict_of(
   }
 }
 
-// `first_minutes` is how much of the first hour was left when the run started.
 pub fn Report.new(
   sites: [Site],
   fetched: weather.Fetched,
-  first_hour: Moment,
-  first_minutes: Minutes,
+  first_hour: FirstHour,
   planned: Plans,
   spare_hours: Size,
 ) -> Report {
@@ -133,17 +127,15 @@ pub fn Report.new(
   claim result.entries.size == sites.size
   claim every at, entry in result.entries {
     identical(entry.site, sites[at])
-      and identical(
-        entry.outcome,
-        outcome_of(sites[at], fetched.answers[at], first_hour, first_minutes),
-      )
-      and entry.overheating == overheating_of(sites[at], entry.outcome, first_minutes)
+      and identical(entry.outcome, outcome_of(sites[at], fetched.answers[at], first_hour))
+      and entry.overheating == overheating_of(sites[at], entry.outcome, first_hour.minutes_left)
   }
 
   claim result.unknown_names == planned.unknown_names
   claim every at, entry in result.entries {
     if planned.by_site[at] is some(plan) {
-      entry.verdict == some(verdict_of(sites[at], entry.outcome, plan, first_minutes, spare_hours))
+      entry.verdict
+        == some(verdict_of(sites[at], entry.outcome, plan, first_hour.minutes_left, spare_hours))
     } else {
       entry.verdict is none
     }
@@ -151,16 +143,21 @@ pub fn Report.new(
 
   entries = List.filled_by(sites.size, at => {
     site = sites[at]
-    outcome = outcome_of(site, fetched.answers[at], first_hour, first_minutes)
-    overheating = overheating_of(site, outcome, first_minutes)
+    outcome = outcome_of(site, fetched.answers[at], first_hour)
+    overheating = overheating_of(site, outcome, first_hour.minutes_left)
     verdict = planned.by_site[at].map(plan => {
-      verdict_of(site, outcome, plan, first_minutes, spare_hours)
+      verdict_of(site, outcome, plan, first_hour.minutes_left, spare_hours)
     })
 
     Entry { site, outcome, overheating, verdict }
   })
 
-  Report { first_hour, entries, unknown_names: planned.unknown_names, stop: fetched.stop }
+  Report {
+    first_hour: first_hour.start,
+    entries,
+    unknown_names: planned.unknown_names,
+    stop: fetched.stop,
+  }
 }
 
 pub fn Report.has_every_table(self) -> Bool { @entries.all(entry => entry.outcome is :rated(_)) }

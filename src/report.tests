@@ -17,7 +17,7 @@ fn forecast_without(missing: [Int]) -> List<Reading> {
 fn report_of(answers: List<weather.Answer>, stop: weather.Stop? = none) -> Report {
   sites = some_sites(answers.size)
   no_plans = Plans.new([], sites, first_hour)
-  Report.new(sites, weather.Fetched { answers, stop }, first_hour, 60, no_plans, 4)
+  Report.new(sites, weather.Fetched { answers, stop }, FirstHour.at(first_hour), no_plans, 4)
 }
 
 // By hand: the oil has settled at 104 when the hot hour begins. The hot spot then ends it at

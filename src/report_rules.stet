@@ -6,8 +6,7 @@ pub proof fn offset_changes_no_other_site(
   listed: [Site],
   edited: [Site],
   fetched: weather.Fetched,
-  first_hour: Moment,
-  first_minutes: Minutes,
+  first_hour: FirstHour,
   plan_rows: [plans.Row],
   spare_hours: Size,
   at: Size,
@@ -15,12 +14,10 @@ pub proof fn offset_changes_no_other_site(
   require at < listed.size, edited.size == listed.size, fetched.answers.size == listed.size
   require identical(listed[at], edited[at])
 
-  claim if Plans.new(plan_rows, listed, first_hour) returns planned
-      and Plans.new(plan_rows, edited, first_hour) returns replanned
-      and Report.new(listed, fetched, first_hour, first_minutes, planned, spare_hours) returns first
-      and Report.new(
-        edited, fetched, first_hour, first_minutes, replanned, spare_hours,
-      ) returns second {
+  claim if Plans.new(plan_rows, listed, first_hour.start) returns planned
+      and Plans.new(plan_rows, edited, first_hour.start) returns replanned
+      and Report.new(listed, fetched, first_hour, planned, spare_hours) returns first
+      and Report.new(edited, fetched, first_hour, replanned, spare_hours) returns second {
     identical(first.entries[at], second.entries[at])
   }
 }
