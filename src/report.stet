@@ -4,11 +4,13 @@ part report_rules
 import printf
 import time
 import unicode
-import ./ambient { Offset, with_offset }
+import ./ambient { Hour, Offset, with_offset }
 import ./plans { Plan, Plans }
 import ./run_start { FirstHour }
 import ./sites { Site }
-import ./thermal { Allowance, Ambient, Celsius, Judgment, Load, Minutes, Overheating, Percent }
+import ./thermal {
+  Allowance, Ambient, Celsius, Conditions, Judgment, Load, Minutes, Overheating, Percent,
+}
 import ./weather
 
 // `celsius` is the site's ambient, which includes its offset.
@@ -28,12 +30,14 @@ pub type Report {
   stop: weather.Stop?,
 }
 
-fn outcome_of(site: Site, answer: weather.Answer, first_hour: FirstHour) -> Outcome {
-  // A site only gets figures from its own 48 hours, and is called incomplete if it lacks any.
+// What the fetch gave for a site's 48 hours.
+type Air = complete(List<Hour>) | incomplete(missing: List<Moment>) | not_fetched(reason: Text)
+
+fn air_of(answer: weather.Answer, first_hour: Moment) -> Air {
+  // A site is incomplete if it lacks any of its own 48 hours.
   claim match answer {
-    :readings(readings) => match readings.outlook(first_hour.start) {
-      :complete(hours) =>
-        result is :rated(rows) and identical(rows, rate(site, hours, first_hour.minutes_left))
+    :readings(readings) => match readings.outlook(first_hour) {
+      :complete(hours) => result is :complete(given) and identical(given, hours)
       :incomplete(missing) => result is :incomplete(listed) and listed == missing
     }
     else => result is :not_fetched(_)
@@ -42,77 +46,97 @@ fn outcome_of(site: Site, answer: weather.Answer, first_hour: FirstHour) -> Outc
   match answer {
     :failed(reason) | :refused(reason) => :not_fetched(reason)
     :not_asked => :not_fetched("the run stopped before its turn")
-    :readings(readings) => match readings.outlook(first_hour.start) {
+    :readings(readings) => match readings.outlook(first_hour) {
       :incomplete(missing) => :incomplete(missing)
-      :complete(hours) => :rated(rate(site, hours, first_hour.minutes_left))
+      :complete(hours) => :complete(hours)
     }
   }
 }
 
-fn rate(site: Site, hours: [ambient.Hour], first_minutes: Minutes) -> List<Row> {
-  claim result.size == hours.size
-  claim every at, row in result {
-    row.start == hours[at].start
-      and row.source == hours[at].source
-      and row.celsius == with_offset(hours[at].celsius, site.offset())
-      and row.celsius >= hours[at].celsius
-  }
+fn rate(hours: [Hour], conditions: Conditions) -> List<Row> {
+  require hours.size == conditions.ambients.size
 
-  // The loads are for the very ambients that the rows show.
-  claim every at, row in result {
-    row.allowance
-      == site.conditions(first_minutes, result.map(shown => shown.celsius)).schedule()[at]
-  }
-
-  ambients = hours.map(hour => with_offset(hour.celsius, site.offset()))
-  allowances = site.conditions(first_minutes, ambients).schedule()
+  allowances = conditions.schedule()
   List.filled_by(hours.size, at => Row {
     start: hours[at].start,
-    celsius: ambients[at],
+    celsius: conditions.ambients[at],
     source: hours[at].source,
     allowance: allowances[at],
   })
 }
 
-// A site with no table is judged by its starting oil alone.
-fn overheating_of(site: Site, outcome: Outcome, first_minutes: Minutes) -> Overheating? {
-  claim result == match outcome {
-    :rated(rows) => site.conditions(first_minutes, rows.map(row => row.celsius)).overheating()
-    else => site.conditions(first_minutes, []).overheating()
+fn verdict_of(plan: Plan, air: Air, conditions: Conditions, spare_hours: Size) -> Verdict {
+  match (plan, air) {
+    (:incomplete(missing), _) => :incomplete(missing)
+    (:complete(loads), :complete(_)) => :judged(loads, conditions.judge(loads, spare_hours))
+    (:complete(_), _) => :no_table
   }
-
-  claim (result is some(:at_start))
-    == (site.start_oil_c > site.oil_limit_c or site.start_oil_c > site.hot_spot_limit_c)
-
-  ambients: List<Ambient> = if outcome is :rated(rows) { rows.map(row => row.celsius) } else { [] }
-
-  site.conditions(first_minutes, ambients).overheating()
 }
 
-fn verdict_of(
+fn Entry.new(
   site: Site,
-  outcome: Outcome,
-  plan: Plan,
+  air: Air,
+  plan: Plan?,
   first_minutes: Minutes,
   spare_hours: Size,
-) -> Verdict {
-  // A plan is judged only if it's complete, and then by its own site's ratings and table.
-  claim match (plan, outcome) {
-    (:incomplete(missing), _) => result is :incomplete(listed) and listed == missing
-    (:complete(planned), :rated(rows)) => result is :judged(loads, judgment)
-      and loads == planned
-      and judgment
-        == site.conditions(first_minutes, rows.map(row => row.celsius)).judge(planned, spare_hours)
-    (:complete(_), _) => result is :no_table
+) -> Entry {
+  claim identical(result.site, site)
+
+  // A site only gets figures if it has all its hours, and then from those and its own offset.
+  claim match air {
+    :complete(hours) => result.outcome is :rated(rows) and shows_hours(rows, hours, site.offset())
+    :incomplete(missing) => result.outcome is :incomplete(listed) and listed == missing
+    :not_fetched(_) => result.outcome is :not_fetched(_)
   }
 
-  match (plan, outcome) {
-    (:incomplete(missing), _) => :incomplete(missing)
-    (:complete(loads), :rated(rows)) => {
-      ambients = rows.map(row => row.celsius)
-      :judged(loads, site.conditions(first_minutes, ambients).judge(loads, spare_hours))
-    }
-    (:complete(_), _) => :no_table
+  // The loads, the warning and the verdict are for the very ambients that the rows show.
+  claim if result.outcome is :rated(rows) {
+    shown = site.conditions(first_minutes, rows.map(row => row.celsius))
+    (every at, row in rows { row.allowance == shown.schedule()[at] })
+      and result.overheating == shown.overheating()
+      and if plan is some(:complete(loads)) {
+        result.verdict == some(:judged(loads, shown.judge(loads, spare_hours)))
+      }
+  }
+
+  // A site with no table is judged by its starting oil alone, and its plan isn't judged.
+  claim if result.outcome is not :rated(_) {
+    result.overheating == site.conditions(first_minutes, []).overheating()
+      and if plan is some(:complete(_)) { result.verdict is some(:no_table) }
+  }
+
+  claim (result.overheating is some(:at_start))
+    == (site.start_oil_c > site.oil_limit_c or site.start_oil_c > site.hot_spot_limit_c)
+
+  // Every plan gets a verdict, and one with missing hours is never judged.
+  claim (result.verdict is none) == (plan is none)
+  claim if plan is some(:incomplete(missing)) {
+    result.verdict is some(:incomplete(listed)) and listed == missing
+  }
+
+  ambients: List<Ambient> = if air is :complete(hours) {
+    hours.map(hour => with_offset(hour.celsius, site.offset()))
+  } else {
+    []
+  }
+
+  conditions = site.conditions(first_minutes, ambients)
+  outcome: Outcome = match air {
+    :complete(hours) => :rated(rate(hours, conditions))
+    :incomplete(missing) => :incomplete(missing)
+    :not_fetched(reason) => :not_fetched(reason)
+  }
+
+  verdict = plan.map(given => verdict_of(given, air, conditions, spare_hours))
+  Entry { site, outcome, overheating: conditions.overheating(), verdict }
+}
+
+spec fn shows_hours(rows: [Row], hours: [Hour], offset: Offset) -> Bool {
+  rows.size == hours.size and every at, row in rows {
+    row.start == hours[at].start
+      and row.source == hours[at].source
+      and identical(row.celsius, with_offset(hours[at].celsius, offset))
+      and row.celsius >= hours[at].celsius
   }
 }
 
@@ -124,32 +148,21 @@ pub fn Report.new(
   spare_hours: Size,
 ) -> Report {
   require fetched.answers.size == sites.size, planned.by_site.size == sites.size
+  claim result.unknown_names == planned.unknown_names
+
+  // Every site has an entry, which is made from its own answer and its own plan.
   claim result.entries.size == sites.size
   claim every at, entry in result.entries {
-    identical(entry.site, sites[at])
-      and identical(entry.outcome, outcome_of(sites[at], fetched.answers[at], first_hour))
-      and entry.overheating == overheating_of(sites[at], entry.outcome, first_hour.minutes_left)
-  }
-
-  claim result.unknown_names == planned.unknown_names
-  claim every at, entry in result.entries {
-    if planned.by_site[at] is some(plan) {
-      entry.verdict
-        == some(verdict_of(sites[at], entry.outcome, plan, first_hour.minutes_left, spare_hours))
-    } else {
-      entry.verdict is none
-    }
+    air = air_of(fetched.answers[at], first_hour.start)
+    identical(
+      entry,
+      Entry.new(sites[at], air, planned.by_site[at], first_hour.minutes_left, spare_hours),
+    )
   }
 
   entries = List.filled_by(sites.size, at => {
-    site = sites[at]
-    outcome = outcome_of(site, fetched.answers[at], first_hour)
-    overheating = overheating_of(site, outcome, first_hour.minutes_left)
-    verdict = planned.by_site[at].map(plan => {
-      verdict_of(site, outcome, plan, first_hour.minutes_left, spare_hours)
-    })
-
-    Entry { site, outcome, overheating, verdict }
+    air = air_of(fetched.answers[at], first_hour.start)
+    Entry.new(sites[at], air, planned.by_site[at], first_hour.minutes_left, spare_hours)
   })
 
   Report {
