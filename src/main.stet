@@ -156,9 +156,7 @@ fn run(options: Options) -> u8 {
   outcome = Report.new(site_list, fetched, first_hour, planned, spare_hours)
   io.write_stdout(outcome.text()) catch e { fail Failure.output_lost("the report was lost: {e}") }
 
-  is_all_well =
-    outcome.has_every_table() and not outcome.has_hot_site() and outcome.does_every_plan_fit()
-  if is_all_well { 0 } else { 1 }
+  if outcome.is_all_well() { 0 } else { 1 }
 }
 
 fn report_error(exit_code: u8, message: Str) -> u8 {

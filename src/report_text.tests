@@ -25,7 +25,7 @@ fn report_of(answers: List<weather.Answer>, stop: weather.Stop? = none) -> Repor
 test "a site's table has 48 hours, and names the one that limits it" {
   observations: List<Reading> = [Reading { time: first_hour + 30h, celsius: 45.25 }]
   report = report_of([:readings(Readings { forecast: forecast_without([]), observations })])
-  expect report.has_every_table()
+  expect report.is_all_well()
 
   lines = report.text().lines().map(line => "{line}")
   expect lines.size == 9 + 48
@@ -55,7 +55,7 @@ test "sites with no table are listed with their reasons, and get no figures" {
     ],
     stop: :long_back_off(1h),
   )
-  expect not report.has_every_table()
+  expect not report.is_all_well()
   expect report.text() == """
     Allowable load for the 48 hours from 2027-01-15 08:00 UTC
     0 rated, 1 incomplete, 2 not fetched
