@@ -1,6 +1,20 @@
 // Lays out the report that the planners read. This is only tested.
 part of report
 
+// What needs attention comes first, then a line for each site, and then the tables.
+pub fn Report.text(self) -> Text {
+  sections = @sections()
+  var text = "Allowable load for the {ambient.hour_count} hours from {hour_text(@first_hour)} UTC\n"
+  text.add(sections.counts())
+  if @stop is some(stop) { text.add("Stopped early: {stop_text(stop)}\n") }
+  text.add(sections.text())
+  for entry in @entries {
+    if entry.outcome is :rated(rows) { text.add(site_table(entry.site, rows, entry.verdict)) }
+  }
+
+  text
+}
+
 const unknown_name_text = "not in the list of sites"
 
 // Returns each name whose plan can't be checked whatever is fetched, with the reason.
@@ -14,128 +28,137 @@ pub fn plan_mistakes(sites: [Site], planned: Plans) -> List<(Text, Text)> {
   mistakes
 }
 
-// The lines of the section on plans, by verdict.
-data PlanLines { over: List<List<Text>>, unchecked: List<List<Text>>, fit: List<List<Text>> }
+// ## The sections above the tables
 
-fn Report.plan_lines(self) -> PlanLines {
-  var lines = PlanLines { over: [], unchecked: [], fit: [] }
+// The cells of one line.
+type Line = List<Text>
+
+// Each of these lines begins with a name. The last three lists make up the section on plans.
+data Sections {
+  too_hot: List<Line> = [],
+  not_fetched: List<Line> = [],
+  incomplete: List<Line> = [],
+  rated: List<Line> = [],
+  over: List<Line> = [],
+  unchecked: List<Line> = [],
+  fit: List<Line> = [],
+}
+
+fn Report.sections(self) -> Sections {
+  var sections = Sections {}
   for entry in @entries {
-    site = entry.site
-    verdict = entry.verdict else continue
-    match verdict {
-      :judged(_, :over(passed, cap)) =>
-        lines.over.push([site.name, over_text(site, passed, cap, @first_hour)])
-      :judged(_, :fits(spares)) => lines.fit.push([site.name, fit_text(site, spares, @first_hour)])
-      :incomplete(missing) => lines.unchecked.push([site.name, missing_text(missing)])
-      :no_table => lines.unchecked.push([site.name, "no table"])
-    }
+    sections.add_site(entry, @first_hour)
+    if entry.verdict is some(verdict) { sections.add_plan(entry.site, verdict, @first_hour) }
   }
 
-  for name in @unknown_names { lines.unchecked.push([name, unknown_name_text]) }
-  lines
+  for name in @unknown_names { sections.unchecked.push([name, unknown_name_text]) }
+  sections
 }
 
-// What needs attention comes first, then a line for each site, and then the tables.
-pub fn Report.text(self) -> Text {
-  var too_hot = List<List<Text>>(), unfetched = List<List<Text>>(), incomplete = List<List<Text>>()
-  var summary = List<List<Text>>(), tables = ""
-  for entry in @entries {
-    site = entry.site
-    if entry.overheating is some(overheating) {
-      too_hot.push([site.name, overheating_text(site, overheating, @first_hour)])
-    }
-
-    match entry.outcome {
-      :not_fetched(reason) => unfetched.push([site.name, reason])
-      :incomplete(missing) => incomplete.push([site.name, missing_text(missing)])
-      :rated(rows) => {
-        limiting = thermal.limiting_hour(rows.map(row => row.allowance))
-        row = rows[limiting]
-        summary.push([site.name, hour_text(row.start)] + allowance_cells(site, row.allowance))
-        tables.add(site_table(site, rows, limiting, entry.verdict))
-      }
-    }
+fn Sections.add_site(edit self, entry: Entry, first_hour: Moment) {
+  site = entry.site
+  if entry.overheating is some(overheating) {
+    @too_hot.push([site.name, overheating_text(site, overheating, first_hour)])
   }
 
-  PlanLines { over, unchecked, fit } = @plan_lines()
-  verdicts = over + unchecked + fit
-
-  var text = "Allowable load for the {ambient.hour_count} hours from {hour_text(@first_hour)} UTC\n"
-  text.add("{summary.size} rated, {incomplete.size} incomplete, {unfetched.size} not fetched")
-  text.add(if too_hot.is_empty() { "\n" } else { ", {too_hot.size} too hot\n" })
-  if not verdicts.is_empty() {
-    text.add("Plans: {over.size} over, {unchecked.size} unchecked, {fit.size} fit\n")
+  match entry.outcome {
+    :not_fetched(reason) => @not_fetched.push([site.name, reason])
+    :incomplete(missing) => @incomplete.push([site.name, missing_text(missing)])
+    :rated(rows) => @rated.push(summary_line(site, rows[limiting_row(rows)]))
   }
-
-  if @stop is some(stop) { text.add("Stopped early: {stop_text(stop)}\n") }
-  if not too_hot.is_empty() { text.add(section("Too hot", too_hot, [])) }
-  if not unfetched.is_empty() { text.add(section("Not fetched", unfetched, [])) }
-  if not incomplete.is_empty() { text.add(section("Incomplete", incomplete, [])) }
-  if not verdicts.is_empty() { text.add(section("Plans", verdicts, [])) }
-  if not summary.is_empty() {
-    headings: List<Text> = ["Site", "Limiting hour", "Load", "Overload", "MVA", "Limit"]
-    text.add(section("Allowance for all hours", [headings] + summary, [
-      :left,
-      :left,
-      :right,
-      :right,
-      :right,
-    ]))
-  }
-
-  text + tables
 }
 
-fn section(title: Str, rows: [List<Text>], alignments: [unicode.Align]) -> Text {
-  "\n{title}\n{unicode.format_table(rows, alignments)}"
+fn Sections.add_plan(edit self, site: Site, verdict: Verdict, first_hour: Moment) {
+  match verdict {
+    :judged(_, :over(passed, cap)) =>
+      @over.push([site.name, over_text(site, passed, cap, first_hour)])
+    :judged(_, :fits(spares)) => @fit.push([site.name, fit_text(site, spares, first_hour)])
+    :incomplete(missing) => @unchecked.push([site.name, missing_text(missing)])
+    :no_table => @unchecked.push([site.name, "no table"])
+  }
 }
 
-fn site_table(site: Site, rows: [Row], limiting: Size, verdict: Verdict?) -> Text {
-  var lines: List<List<Text>> = [["Hour", "Ambient", "Source", "Load", "Overload", "MVA", "Limit"]]
-  for row in rows {
-    lines.push(
-      [hour_text(row.start), celsius_text(row.celsius), "{row.source}"]
-        + allowance_cells(site, row.allowance)
-    )
+fn Sections.counts(self) -> Text {
+  var text = "{@rated.size} rated, {@incomplete.size} incomplete, {@not_fetched.size} not fetched"
+  text.add(if @too_hot.is_empty() { "\n" } else { ", {@too_hot.size} too hot\n" })
+  if @over.size + @unchecked.size + @fit.size > 0 {
+    text.add("Plans: {@over.size} over, {@unchecked.size} unchecked, {@fit.size} fit\n")
   }
 
+  text
+}
+
+fn Sections.text(self) -> Text {
+  section("Too hot", @too_hot)
+    + section("Not fetched", @not_fetched)
+    + section("Incomplete", @incomplete)
+    + section("Plans", @over + @unchecked + @fit)
+    + summary(@rated)
+}
+
+// A section with no lines is left out.
+fn section(title: Str, lines: [Line], alignments: [unicode.Align] = []) -> Text {
+  if lines.is_empty() { "" } else { "\n{title}\n{unicode.format_table(lines, alignments)}" }
+}
+
+fn summary(lines: List<Line>) -> Text {
+  if lines.is_empty() { return "" }
+
+  headings: Line = ["Site", "Limiting hour", "Load", "Overload", "MVA", "Limit"]
+  section("Allowance for all hours", [headings] + lines, [:left, :left, :right, :right, :right])
+}
+
+fn summary_line(site: Site, lowest: Row) -> Line {
+  Allowance { load, limit } = lowest.allowance
+  [site.name, hour_text(lowest.start)] + load_cells(site, load) + [limit.label]
+}
+
+// ## A site's table
+
+fn limiting_row(rows: [Row]) -> Size { thermal.limiting_hour(rows.map(row => row.allowance)) }
+
+fn site_table(site: Site, rows: [Row], verdict: Verdict?) -> Text {
+  var headings: Line = ["Hour", "Ambient", "Source", "Load", "Overload", "MVA"]
   var alignments: List<unicode.Align> = [:left, :right, :left, :right, :right, :right]
-  if verdict is some(:judged(loads, judgment)) {
-    // These go before the last column, which is the limit.
-    for at, cells in plan_columns(loads, judgment) {
-      edit line = lines[at]
-      for cell in cells { line.insert(line.size - 1, cell) }
-    }
-
-    alignments.extend([:right, :right])
+  if verdict is some(:judged(_, _)) {
+    headings.append(["Plan", "Spare"])
+    alignments.append([:right, :right])
   }
 
-  lines[limiting + 1].push("<- limiting hour")
+  headings.push("Limit")
 
+  limiting = limiting_row(rows)
+  var lines: List<Line> = [headings]
+  for hour, row in rows {
+    var line: Line = [hour_text(row.start), celsius_text(row.celsius), "{row.source}"]
+    line.append(load_cells(site, row.allowance.load))
+    if verdict is some(:judged(loads, judgment)) { line.append(plan_cells(loads, judgment, hour)) }
+    line.push(row.allowance.limit.label)
+    if hour == limiting { line.push("<- limiting hour") }
+    lines.push(line)
+  }
+
+  section(table_title(site, rows[limiting]), lines, alignments)
+}
+
+fn table_title(site: Site, lowest: Row) -> Text {
   name = printf.replace_control_chars(site.name)
-  lowest = rows[limiting]
-  title =
-    "{name}: {lowest.allowance.load}% of {site.rating_mva.text().without_trailing_zeros()} MVA"
+  rating = site.rating_mva.text().without_trailing_zeros()
   offset = if site.offset() == 0 { "" } else { ", offset +{site.offset()}" }
-  section("{title}, limited by {hour_text(lowest.start)}{offset}", lines, alignments)
+  "{name}: {lowest.allowance.load}% of {rating} MVA, limited by {hour_text(lowest.start)}{offset}"
 }
 
-// Returns the headings, and then the cells of each hour.
-fn plan_columns(loads: [Percent], judgment: Judgment) -> List<List<Text>> {
-  var lines: List<List<Text>> = [["Plan", "Spare"]]
-  for hour, load in loads {
-    spare: Load? = if judgment is :fits(spares) { spares.get(hour) } else { none }
-    lines.push(["{load}%", if spare is some(percent) { "{percent}%" } else { "-" }])
-  }
-
-  lines
-}
-
-fn allowance_cells(site: Site, allowance: Allowance) -> List<Text> {
-  load = allowance.load
+fn load_cells(site: Site, load: Load) -> Line {
   overload = if load > 100 { "+{load - 100}%" } else { "none" }
-  ["{load}%", overload, site.mva_at(load).text(), allowance.limit.label]
+  ["{load}%", overload, site.mva_at(load).text()]
 }
+
+fn plan_cells(loads: [Percent], judgment: Judgment, hour: Size) -> Line {
+  spare: Load? = if judgment is :fits(spares) { spares.get(hour) } else { none }
+  ["{loads[hour]}%", if spare is some(percent) { "{percent}%" } else { "-" }]
+}
+
+// ## Phrases
 
 fn hour_text(start: Moment) -> Text {
   "{time.date(start)} {time.time_of_day(start).hour.zero_pad(2)}:00"

@@ -96,7 +96,7 @@ test "the ranges that are printed cover just the missing hours" (is_missing: [Bo
 }
 
 test "a load at or under the nameplate is no overload" {
-  cells = allowance_cells(some_sites(1)[0], Allowance { load: each(0, 96, 100), limit: :top_oil })
+  cells = load_cells(some_sites(1)[0], each(0, 96, 100))
   expect cells[1] == "none"
 }
 
