@@ -1,59 +1,16 @@
 // These tests run the real main against a fake weather server, on a simulated machine. Each begins
 // on 2027-03-01 at 09:00 UTC.
-import json
 import tasks
 import time
 import server/scenarios {
-  CommandResult, FakeResponse, PeerRequest, Peers, peer_address, run_command, set_peer,
-  set_peer_deadline, start_command, wait, write_file,
+  CommandResult, Peers, peer_address, run_command, set_peer, set_peer_deadline, start_command, wait,
+  write_file,
 }
-import ./ambient { Reading, Readings, Reported }
+import ./fake_weather { Forecast, Place, Weather, air_at, by_site }
 import ./samples { offset_list, site_list }
 import ./thermal
 
-with scenarios
-
-// The fake holds the server's two rules, so every test here checks them at every request. It allows
-// five requests a minute.
-shared type Weather {
-  arrivals: List<Moment> = [],
-  quiet_until: Moment = Moment.epoch(),
-  back_offs: Map<Int, Duration> = Map(),  // by the number of the request, from 1
-  delay_ms: Int = 0,                      // before each reply
-}
-
-Weather is Peers {
-  fn respond(edit self, request: PeerRequest) -> FakeResponse {
-    @arrivals.push(request.at)
-    expect @arrivals.count(at => request.at - at <= 1m) <= 5
-    expect request.at >= @quiet_until
-
-    if @back_offs.get(@arrivals.size) is some(back_off) {
-      @quiet_until = request.at + back_off
-      return FakeResponse {
-        status: 429,
-        headers: [("retry-after", "{back_off.seconds()}")],
-        delay_ms: @delay_ms,
-      }
-    }
-
-    first_hour = time.parse(request.query.get("from") else "")
-      else return FakeResponse { status: 400 }
-    match request.query.get("latitude") else "" {
-      "20" => FakeResponse { status: 404 }
-      "21" => readings_response(first_hour, 47)
-      else => FakeResponse { ..readings_response(first_hour, 48), delay_ms: @delay_ms }
-    }
-  }
-}
-
-with Peers = Weather {}
-
-fn readings_response(first_hour: Moment, hours: Size) -> FakeResponse {
-  forecast = List.filled_by(hours, at => Reading { time: first_hour + 1h * at, celsius: 30.0 })
-  observations: List<Reading> = [Reading { time: first_hour + 5m, celsius: 32.5 }]
-  FakeResponse { body: json.encode(Readings { forecast, observations }) }
-}
+with scenarios, Peers = Weather {}
 
 fn with_sites(count: Int, scene: fn()) {
   variables: [Str] = ["WEATHER_URL={peer_address("weather")}", "XDG_STATE_HOME=state"]
@@ -68,7 +25,8 @@ fn with_sites(count: Int, scene: fn()) {
 
 const command = "sites.csv --limit 5"
 
-test "the tables begin with the hour that the run starts in" {
+test "the tables begin with the hour that the run starts in"
+    with Peers = Weather { observed: 32.5 } {
   with_sites(2, () => {
     wait(59m)
     run = run_command(command)
@@ -91,10 +49,13 @@ test "a run that starts late in an hour doesn't count on that whole hour to cool
 }
 
 test "a throttled run rates what it can, and lists the rest"
-    with Peers = Weather { back_offs: Map.of_pairs([(3, 5m)]) } {
+    with Peers = Weather {
+      forecasts: by_site(List.filled(20, air_at(30.0)) + [[], air_at(30.0, 47)]),
+      back_offs: Map.of_pairs([(3, 5m)]),
+    } {
   with_sites(23, () => {
     run = run_command(command)
-    expect run.exit_code == 1 and Peers.arrivals.size == 24
+    expect run.exit_code == 1 and Peers.requests.size == 24
     expect run.stdout.contains("21 rated, 1 incomplete, 1 not fetched\n")
     expect run.stdout.contains("Not fetched\nSite 20  the server answered with status 404\n")
     expect run.stdout.contains("Incomplete\nSite 21  1 hour missing: 2027-03-03 08:00\n")
@@ -131,7 +92,7 @@ test "a second Ctrl-C doesn't lose the report, and a silent server holds it up f
       process.signal(:int)
     }
 
-    expect process.wait_for_exit(9s) == 1 and Peers.arrivals.size == 1
+    expect process.wait_for_exit(9s) == 1 and Peers.requests.size == 1
     expect process.stdout().contains("0 rated, 0 incomplete, 2 not fetched\nStopped early")
   })
 }
@@ -148,7 +109,7 @@ test "a mistake in the input is refused before any request" {
         "sites.csv --limit 5 --window 0s",
       )
     )
-    expect run.exit_code == 2 and run.stdout == "" and Peers.arrivals.is_empty()
+    expect run.exit_code == 2 and run.stdout == "" and Peers.requests.is_empty()
   })
 }
 
@@ -168,7 +129,7 @@ test "an option that's given twice is refused by name, before any request" {
     write_file("north.csv", "name,time,load_mva\n" + plan_rows("Site 0", 9, ["58", "58", "58"]))
     write_file("south.csv", "name,time,load_mva\n" + plan_rows("Site 0"))
     expect_refusal(run_command("sites.csv {arguments}"), "{option} was given twice")
-    expect Peers.arrivals.is_empty()
+    expect Peers.requests.is_empty()
   })
 }
 
@@ -226,7 +187,7 @@ test "a slip in the offset's heading is refused before any request" {
     write_file("sites.csv", offset_list([cells]).replace("ambient_offset_c", headings))
     run = run_command(command)
     expect_refusal(run, slip)
-    expect run.stderr.replace(slip, "").contains("ambient_offset_c") and Peers.arrivals.is_empty()
+    expect run.stderr.replace(slip, "").contains("ambient_offset_c") and Peers.requests.is_empty()
   })
 }
 
@@ -274,25 +235,21 @@ fn celsius_at(latitude: F64, longitude: F64, hour: Int) -> F64 {
   latitude * 3.0 + longitude + (F64(hour) + latitude * 5.0 + longitude * 2.0) % 24.0
 }
 
-shared type Climates { is_failing: [Bool; 7], asked: Size = 0 }
+// Unknown gets a 404, and Gappy lacks its last hour.
+fn varied_weather(failures: List<Int>) -> Weather {
+  var forecasts = Map<Place, Forecast>()
+  for site in sites.parse(varied_sites) {
+    hours = match site.name {
+      "Unknown" => 0
+      "Gappy" => 47
+      else => 48
+    }
 
-Climates is Peers {
-  fn respond(edit self, request: PeerRequest) -> FakeResponse {
-    @asked += 1
-    if @is_failing.get(@asked - 1) == true { return FakeResponse { status: 500 } }
-
-    first_hour = time.parse(request.query.get("from") else "") else panic("there is a time")
-    latitude = (request.query.get("latitude") else "").to_float() else panic("there is a place")
-    longitude = (request.query.get("longitude") else "").to_float() else panic("there is a place")
-    if latitude == 9.0 { return FakeResponse { status: 404 } }
-
-    forecast = List.filled_by(if latitude == 8.0 { 47 } else { 48 }, at => Reading {
-      time: first_hour + 1h * at,
-      celsius: celsius_at(latitude, longitude, at),
-    })
-
-    FakeResponse { body: json.encode(Readings { forecast, observations: [] }) }
+    place = Place { latitude: "{site.latitude}", longitude: "{site.longitude}" }
+    forecasts[place] = List.filled_by(hours, at => celsius_at(site.latitude, site.longitude, at))
   }
+
+  Weather { forecasts, failures }
 }
 
 // Returns a site's line in the summary and its table, with one space between columns.
@@ -323,7 +280,7 @@ fn expected_text(site: sites.Site) -> (Text, Text) {
 
 test "each table has its own site's weather and ratings, whichever requests fail" (
   is_failing: [Bool; 7],
-) with Peers = Climates { is_failing } {
+) with Peers = varied_weather([1, 2, 3, 4, 5, 6, 7].filter(n => is_failing[n - 1])) {
   with_sites(0, () => {
     write_file("sites.csv", varied_sites)
     run = run_command(command)
@@ -342,24 +299,6 @@ test "each table has its own site's weather and ratings, whichever requests fail
 
 // ## Hot oil
 
-// The site at latitude n gets the nth of these forecasts, or a 404 if that is empty.
-shared type Forecasts { by_site: List<List<Reported?>> }
-
-Forecasts is Peers {
-  fn respond(edit self, request: PeerRequest) -> FakeResponse {
-    first_hour = time.parse(request.query.get("from") else "") else panic("there is a time")
-    latitude = (request.query.get("latitude") else "").to_int() else panic("there is a place")
-    hours = @by_site[latitude]
-    if hours.is_empty() { return FakeResponse { status: 404 } }
-
-    forecast =
-      List.filled_by(hours.size, at => Reading { time: first_hour + 1h * at, celsius: hours[at] })
-    FakeResponse { body: json.encode(Readings { forecast, observations: [] }) }
-  }
-}
-
-fn air_at(celsius: Reported, hours: Size = 48) -> List<Reported?> { List.filled(hours, celsius) }
-
 // Lists sites from A on, with Mill Lane's ratings unless other limits are given.
 fn write_sites(start_oils: [F64], oil_limit: F64 = 110.0, hot_spot_limit: F64 = 140.0) {
   var text: Text = samples.header
@@ -377,8 +316,7 @@ fn warnings(run: CommandResult) -> Text {
   rest.cut_text("\nAllowance for all hours\n").0
 }
 
-test "a site whose oil starts over its limit is listed first, and keeps its table"
-    with Peers = Forecasts { by_site: [air_at(30.0), air_at(30.0)] } {
+test "a site whose oil starts over its limit is listed first, and keeps its table" {
   with_sites(0, () => {
     write_sites([60.0, 118.0])
     run = run_command(command)
@@ -394,8 +332,7 @@ test "a site whose oil starts over its limit is listed first, and keeps its tabl
   })
 }
 
-test "neither oil at the ceiling nor the winding's assumed heat is too hot"
-    with Peers = Forecasts { by_site: [air_at(30.0), air_at(30.0)] } {
+test "neither oil at the ceiling nor the winding's assumed heat is too hot" {
   with_sites(0, () => {
     write_sites([110.0, 100.0])
     run = run_command(command)
@@ -404,7 +341,7 @@ test "neither oil at the ceiling nor the winding's assumed heat is too hot"
 }
 
 test "a site with no table can be too hot, and is then in both sections"
-    with Peers = Forecasts { by_site: [[], air_at(30.0, 47), air_at(30.0, 47)] } {
+    with Peers = Weather { forecasts: by_site([[], air_at(30.0, 47), air_at(30.0, 47)]) } {
   with_sites(0, () => {
     write_sites([118.25, 111.0, 60.0])
     run = run_command(command)
@@ -426,8 +363,7 @@ test "a site with no table can be too hot, and is then in both sections"
   })
 }
 
-test "a run that stops early warns of a hot site that it didn't reach"
-    with Peers = Forecasts { by_site: [air_at(30.0), air_at(30.0)] } {
+test "a run that stops early warns of a hot site that it didn't reach" {
   with_sites(0, () => {
     write_sites([60.0, 110.001])
     process = start_command("sites.csv --limit 1")
@@ -446,8 +382,7 @@ test "a run that stops early warns of a hot site that it didn't reach"
   })
 }
 
-test "the ceiling is the hot spot's limit if that is the lower"
-    with Peers = Forecasts { by_site: [air_at(30.0)] } {
+test "the ceiling is the hot spot's limit if that is the lower" {
   with_sites(0, () => {
     write_sites([112.0], oil_limit: 140.0, hot_spot_limit: 110.0)
     run = run_command(command)
@@ -458,7 +393,7 @@ test "the ceiling is the hot spot's limit if that is the lower"
 
 // With no load, the oil ends hour 22:00 at 49.4 and hour 23:00 at 51.3.
 test "a site that the air alone would overheat is listed, with the first such hour"
-    with Peers = Forecasts { by_site: [air_at(20.0, 10) + air_at(45.0, 38)] } {
+    with Peers = Weather { forecasts: by_site([air_at(20.0, 10) + air_at(45.0, 38)]) } {
   with_sites(0, () => {
     write_sites([30.0], oil_limit: 50.0)
     run = run_command(command)
@@ -474,7 +409,9 @@ test "a site that the air alone would overheat is listed, with the first such ho
 
 // With no load, the oil peaks at 46.8.
 test "a short hot spell isn't too hot, though it allows no load"
-    with Peers = Forecasts { by_site: [air_at(20.0, 10) + air_at(45.0, 3) + air_at(20.0, 35)] } {
+    with Peers = Weather {
+      forecasts: by_site([air_at(20.0, 10) + air_at(45.0, 3) + air_at(20.0, 35)]),
+    } {
   with_sites(0, () => {
     write_sites([30.0], oil_limit: 50.0)
     run = run_command(command)
@@ -484,7 +421,7 @@ test "a short hot spell isn't too hot, though it allows no load"
 }
 
 test "hot air is no reason for a site with no table, or for one whose oil starts too hot"
-    with Peers = Forecasts { by_site: [air_at(45.0, 47), air_at(45.0)] } {
+    with Peers = Weather { forecasts: by_site([air_at(45.0, 47), air_at(45.0)]) } {
   with_sites(0, () => {
     write_sites([30.0, 51.0], oil_limit: 50.0)
     expect warnings(run_command(command)) == """
@@ -503,7 +440,9 @@ test "hot air is no reason for a site with no table, or for one whose oil starts
 // By hand: an hour at 20 cools the oil from 49 to 43.9, and the next at 45 leaves it at 47.3. After
 // one minute's cooling, that hour leaves it at 50.9.
 test "the warning counts only on the cooling that the first hour has time for"
-    with Peers = Forecasts { by_site: [air_at(20.0, 1) + air_at(45.0, 1) + air_at(20.0, 46)] } {
+    with Peers = Weather {
+      forecasts: by_site([air_at(20.0, 1) + air_at(45.0, 1) + air_at(20.0, 46)]),
+    } {
   (gone, is_listed) = each((0m, false), (59m, true))
   with_sites(0, () => {
     write_sites([49.0], oil_limit: 50.0)
@@ -528,8 +467,7 @@ test "a run that can't start gives no warning" {
   })
 }
 
-test "the minutes left are those at the start of the run, however long the fetch takes"
-    with Peers = Forecasts { by_site: [air_at(30.0), air_at(30.0)] } {
+test "the minutes left are those at the start of the run, however long the fetch takes" {
   with_sites(0, () => {
     write_sites([115.0, 115.0])
     wait(59m)
@@ -541,8 +479,7 @@ test "the minutes left are those at the start of the run, however long the fetch
   })
 }
 
-test "oil that starts exactly at its limit gets the same table in any minute"
-    with Peers = mild_forecasts(2) {
+test "oil that starts exactly at its limit gets the same table in any minute" {
   gone = each(0m, 43m + 30s, 51m + 30s, 52m + 30s, 59m + 30s)
   with_sites(0, () => {
     write_file(
@@ -561,8 +498,7 @@ test "oil that starts exactly at its limit gets the same table in any minute"
 }
 
 // With no load, the oil is at 85, 104 and 114 by 10:00.
-test "oil that starts over its limit is allowed a load once it has cooled"
-    with Peers = mild_forecasts(1) {
+test "oil that starts over its limit is allowed a load once it has cooled" {
   (oil_limit, start_oil, gone, least) =
     each((100.0, 101.0, 5m, 115), (110.0, 115.0, 30m, 109), (110.0, 118.0, 50m, 0))
   with_sites(0, () => {
@@ -578,10 +514,6 @@ test "oil that starts over its limit is allowed a load once it has cooled"
 // ## Plans
 
 const plan_command = "sites.csv --limit 5 --plan plan.csv"
-
-fn mild_forecasts(count: Size) -> Forecasts {
-  Forecasts { by_site: List.filled(count, air_at(30.0)) }
-}
 
 // A row of 28 MVA for each hour from 09:00, but for these loads from hour `first` of the day.
 fn plan_rows(name: Str, first: Int = 9, loads: [Str] = []) -> Text {
@@ -611,7 +543,7 @@ fn column(run: CommandResult, name: Str, heading: Str) -> List<Text> {
 
 fn cells(count: Size, text: Text) -> List<Text> { List.filled(count, text) }
 
-test "a steady plan fits" with Peers = mild_forecasts(1) {
+test "a steady plan fits" {
   with_sites(0, () => {
     write_sites([60.0])
     write_plan(plan_rows("A"))
@@ -632,7 +564,7 @@ test "a steady plan fits" with Peers = mild_forecasts(1) {
   })
 }
 
-test "--spare-hours sets how long a spare lasts" with Peers = mild_forecasts(1) {
+test "--spare-hours sets how long a spare lasts" {
   with_sites(0, () => {
     write_sites([60.0])
     write_plan(plan_rows("A"))
@@ -657,7 +589,7 @@ test "a wrong option for plans is refused before anything else is looked at" {
   })
 }
 
-test "an evening peak fits, though it's above the table" with Peers = mild_forecasts(1) {
+test "an evening peak fits, though it's above the table" {
   with_sites(0, () => {
     write_sites([60.0])
     write_plan(plan_rows("A", 17, ["52.8", "52.8"]))
@@ -672,8 +604,7 @@ test "an evening peak fits, though it's above the table" with Peers = mild_forec
   })
 }
 
-test "a plan that's over gets the first limit that it passes, and its cap"
-    with Peers = mild_forecasts(2) {
+test "a plan that's over gets the first limit that it passes, and its cap" {
   with_sites(0, () => {
     write_sites([60.0, 60.0])
     write_plan(plan_rows("B", 17, ["100"]) + plan_rows("A", 17, ["56", "56", "56", "56", "56"]))
@@ -692,7 +623,7 @@ test "a plan that's over gets the first limit that it passes, and its cap"
   })
 }
 
-test "no cap is enough for oil that starts too hot" with Peers = mild_forecasts(1) {
+test "no cap is enough for oil that starts too hot" {
   with_sites(0, () => {
     write_sites([118.0])
     write_plan(plan_rows("A"))
@@ -711,8 +642,7 @@ test "no cap is enough for oil that starts too hot" with Peers = mild_forecasts(
   })
 }
 
-test "a plan counts only on the cooling that the first hour has time for"
-    with Peers = mild_forecasts(1) {
+test "a plan counts only on the cooling that the first hour has time for" {
   (gone, line) = each(
     (0m, "fits, least spare 4% (1.600 MVA) from 2027-03-01 09:00"),
     (59m, "passes hot spot in hour 2027-03-01 10:00, fits if capped at 118% (47.200 MVA)"),
@@ -725,7 +655,7 @@ test "a plan counts only on the cooling that the first hour has time for"
   })
 }
 
-test "an hour's planned load is its highest row, rounded up" with Peers = mild_forecasts(1) {
+test "an hour's planned load is its highest row, rounded up" {
   with_sites(0, () => {
     write_sites([60.0])
     write_plan(
@@ -753,7 +683,7 @@ fn rows_in_india(peak: Str) -> Text {
     .join("")
 }
 
-test "a peak that lasts into an hour can take that hour over" with Peers = mild_forecasts(1) {
+test "a peak that lasts into an hour can take that hour over" {
   with_sites(0, () => {
     write_sites([60.0])
     write_plan(rows_in_india("52.8"))
@@ -766,7 +696,7 @@ test "a peak that lasts into an hour can take that hour over" with Peers = mild_
   })
 }
 
-test "an hour's spare allows for a peak that lasts into it" with Peers = mild_forecasts(1) {
+test "an hour's spare allows for a peak that lasts into it" {
   with_sites(0, () => {
     write_sites([60.0])
     write_plan(rows_in_india("50"))
@@ -779,8 +709,7 @@ test "an hour's spare allows for a peak that lasts into it" with Peers = mild_fo
 
 fn half_past(rows: Str) -> Text { rows.replace(":00:00", ":30:00") }
 
-test "a load lasts into the first hour too, but not into one with a load at its very start"
-    with Peers = mild_forecasts(2) {
+test "a load lasts into the first hour too, but not into one with a load at its very start" {
   with_sites(0, () => {
     write_sites([60.0, 60.0])
     peaks = "A,2027-03-01T08:30:00Z,48\nB,2027-03-01T12:30:00Z,48\n"
@@ -791,7 +720,7 @@ test "a load lasts into the first hour too, but not into one with a load at its 
   })
 }
 
-test "a load that lasts into an hour doesn't fill it" with Peers = mild_forecasts(1) {
+test "a load that lasts into an hour doesn't fill it" {
   with_sites(0, () => {
     write_sites([60.0])
     write_plan(half_past(plan_rows("A")).replace("A,2027-03-01T12:30:00.000Z,28\n", ""))
@@ -811,12 +740,12 @@ fn write_mixed_plans() {
   )
 }
 
-fn forecasts_without_c() -> Forecasts {
-  Forecasts { by_site: [air_at(30.0), air_at(30.0), [], air_at(30.0), air_at(30.0)] }
+fn weather_without_c() -> Weather {
+  Weather { forecasts: by_site([air_at(30.0), air_at(30.0), []]) }
 }
 
 test "plans that are over come first, then the unchecked, and then those that fit"
-    with Peers = forecasts_without_c() {
+    with Peers = weather_without_c() {
   with_sites(0, () => {
     write_mixed_plans()
     run = run_command(plan_command)
@@ -839,7 +768,7 @@ test "plans that are over come first, then the unchecked, and then those that fi
 }
 
 test "a plan changes no figure, and no table but those that were checked"
-    with Peers = forecasts_without_c() {
+    with Peers = weather_without_c() {
   with_sites(0, () => {
     write_mixed_plans()
     plain = run_command(command)
@@ -861,7 +790,7 @@ test "a plan changes no figure, and no table but those that were checked"
 fn varied_plan(n: Int) -> List<thermal.Percent> { List.filled_by(48, at => 40 + (at * 7 + n) % 50) }
 
 test "each plan is judged with its own site's weather and ratings"
-    with Peers = Climates { is_failing: [true, false, false, true, false, false, false] } {
+    with Peers = varied_weather(failures: [1, 4]) {
   listed = sites.parse(varied_sites)
   var rows = ""
   for n, site in reverse listed {
@@ -892,16 +821,16 @@ test "mistakes in the plan are on standard error before any request" {
     write_mixed_plans()
     process = start_command(plan_command)
     wait(30s)
-    expect Peers.arrivals.size == 5 and process.stderr().starts_with("""
+    expect Peers.requests.size == 5 and process.stderr().starts_with("""
       the plan for B can't be checked: 1 hour missing: 2027-03-03 08:00
       the plan for "Mil Lane" can't be checked: not in the list of sites
       an earlier run
       """)
-    expect process.wait_for_exit(1m) == 1 and Peers.arrivals.size == 10
+    expect process.wait_for_exit(1m) == 1 and Peers.requests.size == 10
   })
 }
 
-test "an unchecked plan is enough to make the exit code 1" with Peers = mild_forecasts(1) {
+test "an unchecked plan is enough to make the exit code 1" {
   with_sites(0, () => {
     write_sites([60.0])
     write_plan(each(plan_rows("A") + plan_rows("a"), plan_rows("A", 20, [""])))
@@ -910,7 +839,7 @@ test "an unchecked plan is enough to make the exit code 1" with Peers = mild_for
 }
 
 test "missing hours are given before the lack of a table, even in a run that stops early"
-    with Peers = Forecasts { by_site: [air_at(30.0, 47), air_at(30.0), air_at(30.0)] } {
+    with Peers = Weather { forecasts: by_site([air_at(30.0, 47), air_at(30.0), air_at(30.0)]) } {
   with_sites(0, () => {
     write_sites([60.0, 60.0, 60.0])
     write_plan(plan_rows("A") + plan_rows("B", 10, ["", ""]) + plan_rows("C"))
@@ -943,7 +872,7 @@ test "a bad row in the plan is refused by its line, before any request" {
   with_sites(1, () => {
     write_plan("Site 0,2027-03-01T09:00:00Z,28\nSite 0,{row}\n")
     run = run_command(plan_command)
-    expect run.exit_code == 2 and run.stdout == "" and Peers.arrivals.is_empty()
+    expect run.exit_code == 2 and run.stdout == "" and Peers.requests.is_empty()
     expect run.stderr.starts_with("overload: the plan: ") and run.stderr.contains("line 3")
   })
 }
@@ -952,7 +881,7 @@ test "so is a plan that's unreadable or has no rows" {
   with_sites(1, () => {
     write_plan("")
     run = run_command("{command} --plan {each("plan.csv", "absent.csv")}")
-    expect run.exit_code == 2 and run.stdout == "" and Peers.arrivals.is_empty()
+    expect run.exit_code == 2 and run.stdout == "" and Peers.requests.is_empty()
   })
 }
 
@@ -962,7 +891,7 @@ fn heading_of(run: CommandResult, name: Str) -> Text {
   run.stdout.lines().first_where(line => line.starts_with("{name}: ")) else panic("it has a table")
 }
 
-test "an offset warms its own site's air, and no other's" with Peers = mild_forecasts(3) {
+test "an offset warms its own site's air, and no other's" {
   with_sites(0, () => {
     write_sites([60.0, 60.0, 60.0])
     plain = run_command(command)
@@ -982,20 +911,7 @@ test "an offset warms its own site's air, and no other's" with Peers = mild_fore
   })
 }
 
-// Every forecast is 30, and there's one observation. It keeps each request's query.
-shared type Observed { queries: List<Map<Text, Text>> = [] }
-
-Observed is Peers {
-  fn respond(edit self, request: PeerRequest) -> FakeResponse {
-    @queries.push(request.query)
-    first_hour = time.parse(request.query.get("from") else "") else panic("there is a time")
-    forecast = List.filled_by(48, at => Reading { time: first_hour + 1h * at, celsius: 30.0 })
-    observations: List<Reading> = [Reading { time: first_hour + 20m, celsius: 33.5 }]
-    FakeResponse { body: json.encode(Readings { forecast, observations }) }
-  }
-}
-
-test "an offset is added to an observation too" with Peers = Observed {} {
+test "an offset is added to an observation too" with Peers = Weather { observed: 33.5 } {
   with_sites(0, () => {
     write_file("sites.csv", offset_list(["8"]))
     rows = table_of(run_command(command), "A")
@@ -1004,18 +920,19 @@ test "an offset is added to an observation too" with Peers = Observed {} {
   })
 }
 
-test "an offset changes no request" with Peers = Observed {} {
+test "an offset changes no request" with Peers = Weather { observed: 33.5 } {
   with_sites(0, () => {
     for offset in ["", "8"] {
       write_file("sites.csv", offset_list([offset]))
       expect run_command(command).exit_code == 0
     }
 
-    expect Peers.queries is [plain, warmed] and plain == warmed
+    expect Peers.requests is [plain, warmed] and plain.query == warmed.query
   })
 }
 
-test "an ambient is shown with no stray digits" with Peers = Forecasts { by_site: [air_at(30.1)] } {
+test "an ambient is shown with no stray digits"
+    with Peers = Weather { forecasts: by_site([air_at(30.1)]) } {
   with_sites(0, () => {
     write_file("sites.csv", offset_list(["2.2"]))
     run = run_command(command)
@@ -1025,8 +942,8 @@ test "an ambient is shown with no stray digits" with Peers = Forecasts { by_site
 }
 
 test "a sum over 70 is used as it is, and an offset fills no gap"
-    with Peers = Forecasts {
-      by_site: [air_at(45.0), air_at(30.0, 3) + [none] + air_at(30.0, 44)],
+    with Peers = Weather {
+      forecasts: by_site([air_at(45.0), air_at(30.0, 3) + [none] + air_at(30.0, 44)]),
     } {
   with_sites(0, () => {
     write_file("sites.csv", offset_list(["30", "8"]))
@@ -1043,7 +960,7 @@ test "a sum over 70 is used as it is, and an offset fills no gap"
   })
 }
 
-test "an offset can make a site too hot" with Peers = mild_forecasts(2) {
+test "an offset can make a site too hot" {
   with_sites(0, () => {
     write_file("sites.csv", offset_list(["8", ""]).replace(",110,140,150,60,", ",45,140,150,40,"))
     run = run_command(command)
@@ -1057,7 +974,7 @@ test "an offset can make a site too hot" with Peers = mild_forecasts(2) {
   })
 }
 
-test "an offset can take a plan over" with Peers = mild_forecasts(2) {
+test "an offset can take a plan over" {
   with_sites(0, () => {
     write_file("sites.csv", offset_list(["8", ""]))
     write_plan(plan_rows("A", 17, ["52.8", "52.8"]) + plan_rows("B", 17, ["52.8", "52.8"]))
@@ -1090,7 +1007,7 @@ test "a back-off outlasts a run that is killed"
     wait(5s)
     process.signal(:kill)
     expect process.wait_for_exit(1s) is not none
-    expect run_command(command).exit_code == 0 and Peers.arrivals.size == 6
+    expect run_command(command).exit_code == 0 and Peers.requests.size == 6
   })
 }
 
@@ -1121,7 +1038,7 @@ test "whenever a run is interrupted, every reply is used, and every back-off is 
     process.signal(if is_term { :term } else { :int })
     expect process.wait_for_exit(10s) == 1
 
-    rated = min(Peers.arrivals.size, throttled - 1)
+    rated = min(Peers.requests.size, throttled - 1)
     expect process.stdout()
       .contains("\n{rated} rated, 0 incomplete, {3 - rated} not fetched\nStopped early")
     expect run_command(command).exit_code == 0
@@ -1134,7 +1051,7 @@ test "a back-off that ended one run keeps the next from asking"
     expect run_command(command).stdout.contains("1 rated, 0 incomplete, 3 not fetched\nStopped")
     wait(30m)
     expect run_command(command).stdout.contains("0 rated, 0 incomplete, 4 not fetched\nStopped")
-    expect Peers.arrivals.size == 2
+    expect Peers.requests.size == 2
   })
 }
 
@@ -1165,7 +1082,7 @@ test "a damaged record isn't taken for no record" {
   with_sites(1, () => {
     write_file("state/overload/pace.json", "\{")
     run = run_command(command)
-    expect run.exit_code == 2 and run.stderr.contains("is damaged") and Peers.arrivals.is_empty()
+    expect run.exit_code == 2 and run.stderr.contains("is damaged") and Peers.requests.is_empty()
   })
 }
 

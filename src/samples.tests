@@ -20,7 +20,7 @@ pub fn offset_list(offsets: [Str]) -> Text {
 pub fn site_list(count: Int) -> Text {
   var text: Text = header
   for n in 0..count {
-    text.add("Site {n},{n},-3.5,40,55,25,4,180,110,140,150,60\n")
+    text.add("Site {n},{n},-3.18,40,55,25,4,180,110,140,150,60\n")
   }
 
   text

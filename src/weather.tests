@@ -66,7 +66,7 @@ fn Run.fetched_count(self) -> Int { @answers.count(answer => answer is :readings
 test "a site is asked for by its place and hours" {
   run = fetch(1, script: _ => good_reply())
   expect run.arrivals[0].request.starts_with(
-    "GET /hourly?latitude=0&longitude=-3.5&from=2027-01-15T08%3A00%3A00.000Z HTTP/1.1"
+    "GET /hourly?latitude=0&longitude=-3.18&from=2027-01-15T08%3A00%3A00.000Z HTTP/1.1"
   )
   forecast: List<ambient.Reading> = [ambient.Reading { time: first_hour, celsius: 31.5 }]
   expect run.answers == [:readings(Readings { forecast, observations: [] })]
