@@ -7,27 +7,24 @@ import server/scenarios {
   write_file,
 }
 import ./fake_weather { Forecast, Place, Weather, air_at, by_site }
-import ./samples { offset_list, site_list }
+import ./samples { Cells, list_of, mill_lane, offset_list, plan_header, plan_rows, site_list }
 import ./thermal
 
 with scenarios, Peers = Weather {}
 
-fn with_sites(count: Int, scene: fn()) {
+// Runs `scene` on a machine that has this sites.csv, and knows the server's address.
+fn with_list(list: Str, scene: fn()) {
   variables: [Str] = ["WEATHER_URL={peer_address("weather")}", "XDG_STATE_HOME=state"]
-  scenarios.run(
-    main,
-    autostart: false,
-    settings: variables,
-    files: [("sites.csv", site_list(count))],
-    scene,
-  )
+  scenarios.run(main, autostart: false, settings: variables, files: [("sites.csv", list)], scene)
 }
+
+fn with_sites(rows: [Cells], scene: fn()) { with_list(list_of(rows), scene) }
 
 const command = "sites.csv --limit 5"
 
 test "the tables begin with the hour that the run starts in"
     with Peers = Weather { observed: 32.5 } {
-  with_sites(2, () => {
+  with_list(site_list(2), () => {
     wait(59m)
     run = run_command(command)
     expect run.exit_code == 0 and run.stderr == ""
@@ -39,8 +36,7 @@ test "the tables begin with the hour that the run starts in"
 
 // Without load the oil takes about 12 minutes to cool from 115 to its limit of 110.
 test "a run that starts late in an hour doesn't count on that whole hour to cool the oil" {
-  with_sites(1, () => {
-    write_file("sites.csv", site_list(1).replace(",150,60", ",150,115"))
+  with_sites([Cells { start_oil: "115" }], () => {
     wait(59m)
     report = run_command(command).stdout
     expect report.contains("\n2027-03-01 10:00     30.0  forecast    0%")
@@ -53,7 +49,7 @@ test "a throttled run rates what it can, and lists the rest"
       forecasts: by_site(List.filled(20, air_at(30.0)) + [[], air_at(30.0, 47)]),
       back_offs: Map.of_pairs([(3, 5m)]),
     } {
-  with_sites(23, () => {
+  with_list(site_list(23), () => {
     run = run_command(command)
     expect run.exit_code == 1 and Peers.requests.size == 24
     expect run.stdout.contains("21 rated, 1 incomplete, 1 not fetched\n")
@@ -65,7 +61,7 @@ test "a throttled run rates what it can, and lists the rest"
 }
 
 test "when the server is down, every site is listed as not fetched" {
-  with_sites(2, () => {
+  with_list(site_list(2), () => {
     set_peer("weather", :status(500))
     run = run_command(command)
     expect run.exit_code == 1 and run.stdout.contains("0 rated, 0 incomplete, 2 not fetched")
@@ -73,7 +69,7 @@ test "when the server is down, every site is listed as not fetched" {
 }
 
 test "an interrupted run reports the sites that it has reached" {
-  with_sites(8, () => {
+  with_list(site_list(8), () => {
     process = start_command(command)
     wait(30s)
     process.signal(each(:int, :term))
@@ -85,7 +81,7 @@ test "an interrupted run reports the sites that it has reached" {
 
 test "a second Ctrl-C doesn't lose the report, and a silent server holds it up for one timeout"
     with Peers = Weather { delay_ms: 3_600_000 } {
-  with_sites(2, () => {
+  with_list(site_list(2), () => {
     process = start_command(command)
     for _ in 0..2 {
       wait(1s)
@@ -98,8 +94,8 @@ test "a second Ctrl-C doesn't lose the report, and a silent server holds it up f
 }
 
 test "a mistake in the input is refused before any request" {
-  with_sites(1, () => {
-    write_file("bad.csv", site_list(1).replace(",40,", ",-40,"))
+  with_list(site_list(1), () => {
+    write_file("bad.csv", list_of([Cells { rating_mva: "-40" }]))
     run = run_command(
       each(
         "bad.csv --limit 5",
@@ -125,9 +121,9 @@ test "an option that's given twice is refused by name, before any request" {
     ("--limit 5 --max-back-off 1m --max-back-off 1h", "--max-back-off"),
     ("--limit 5 --plan north.csv --spare-hours 4 --spare-hours 1", "--spare-hours"),
   )
-  with_sites(1, () => {
-    write_file("north.csv", "name,time,load_mva\n" + plan_rows("Site 0", 9, ["58", "58", "58"]))
-    write_file("south.csv", "name,time,load_mva\n" + plan_rows("Site 0"))
+  with_list(site_list(1), () => {
+    write_file("north.csv", plan_header + plan_rows("Site 0", 9, ["58", "58", "58"]))
+    write_file("south.csv", plan_header + plan_rows("Site 0"))
     expect_refusal(run_command("sites.csv {arguments}"), "{option} was given twice")
     expect Peers.requests.is_empty()
   })
@@ -154,7 +150,7 @@ test "a bad list is reported ahead of a bad plan, and both ahead of the server's
   without_server(() => {
     write_plan("Site 0,2027-03-01T09:00:00Z,high\n")
     expect_refusal(run_command(plan_command), "sites.csv")
-    write_file("sites.csv", site_list(1).replace(",40,", ",-40,"))
+    write_file("sites.csv", list_of([Cells { rating_mva: "-40" }]))
     expect_refusal(run_command(plan_command), "rating_mva")
     write_file("sites.csv", offset_list(["8"]))
     expect_refusal(run_command(plan_command), "load_mva")
@@ -183,8 +179,7 @@ test "a slip in the offset's heading is refused before any request" {
     ("note,ambient_ofset", "walled yard,8", "ambient_ofset"),
     ("OFFSET", "8", "OFFSET"),
   )
-  with_sites(0, () => {
-    write_file("sites.csv", offset_list([cells]).replace("ambient_offset_c", headings))
+  with_list(offset_list([cells], headings), () => {
     run = run_command(command)
     expect_refusal(run, slip)
     expect run.stderr.replace(slip, "").contains("ambient_offset_c") and Peers.requests.is_empty()
@@ -195,7 +190,7 @@ test "other unknown columns are ignored, as all are beside the offset's own" {
   (headings, cells) =
     each(("utc_offset,ambient_offset_c", "1,8"), ("note", "ambient offset not surveyed"))
   without_server(() => {
-    write_file("sites.csv", offset_list([cells]).replace("ambient_offset_c", headings))
+    write_file("sites.csv", offset_list([cells], headings))
     expect_refusal(run_command(command), "WEATHER_URL")
   })
 }
@@ -209,7 +204,7 @@ test "a name that an edited list has lost is reported with no server" {
 }
 
 test "a report that can't be written is a failure" {
-  with_sites(1, () => {
+  with_list(site_list(1), () => {
     process = start_command(command)
     process.close_output()
     expect process.wait_for_exit(1m) == 3
@@ -221,6 +216,7 @@ test "a report that can't be written is a failure" {
 // No two have the same value in any rating. Ash and Birch share a latitude, Birch and Cedar a
 // longitude, and Ash and Fir a place.
 const varied_sites = samples.header + """
+
   Ash,1,2,40,55,25,4,180,110,140,150,60
   Birch,1,3,25,52,26,6,150,105,120,130,72.5
   Unknown,9,9,31,50,24,3,100,104,131,135,50
@@ -281,8 +277,7 @@ fn expected_text(site: sites.Site) -> (Text, Text) {
 test "each table has its own site's weather and ratings, whichever requests fail" (
   is_failing: [Bool; 7],
 ) with Peers = varied_weather([1, 2, 3, 4, 5, 6, 7].filter(n => is_failing[n - 1])) {
-  with_sites(0, () => {
-    write_file("sites.csv", varied_sites)
+  with_list(varied_sites, () => {
     run = run_command(command)
     text = run.stdout.lines().map(line => line.words().list().join(" ")).join("\n")
     expect run.exit_code == 1 and text.contains("5 rated, 1 incomplete, 1 not fetched")
@@ -299,17 +294,6 @@ test "each table has its own site's weather and ratings, whichever requests fail
 
 // ## Hot oil
 
-// Lists sites from A on, with Mill Lane's ratings unless other limits are given.
-fn write_sites(start_oils: [F64], oil_limit: F64 = 110.0, hot_spot_limit: F64 = 140.0) {
-  var text: Text = samples.header
-  for at, start_oil in start_oils {
-    name = ["A", "B", "C", "D", "E"][at]
-    text.add("{name},{at},-3.18,40,55,25,4,180,{oil_limit},{hot_spot_limit},150,{start_oil}\n")
-  }
-
-  write_file("sites.csv", text)
-}
-
 // The report from its line of counts to the summary, or to its end if there are no tables.
 fn warnings(run: CommandResult) -> Text {
   (_, some(rest)) = run.stdout.cut('\n') else panic("there is a title")
@@ -317,8 +301,7 @@ fn warnings(run: CommandResult) -> Text {
 }
 
 test "a site whose oil starts over its limit is listed first, and keeps its table" {
-  with_sites(0, () => {
-    write_sites([60.0, 118.0])
+  with_sites([mill_lane, Cells { start_oil: "118" }], () => {
     run = run_command(command)
     expect run.exit_code == 1 and warnings(run) == """
       2 rated, 0 incomplete, 0 not fetched, 1 too hot
@@ -333,8 +316,7 @@ test "a site whose oil starts over its limit is listed first, and keeps its tabl
 }
 
 test "neither oil at the ceiling nor the winding's assumed heat is too hot" {
-  with_sites(0, () => {
-    write_sites([110.0, 100.0])
+  with_sites([Cells { start_oil: "110" }, Cells { start_oil: "100" }], () => {
     run = run_command(command)
     expect run.exit_code == 0 and warnings(run) == "2 rated, 0 incomplete, 0 not fetched\n"
   })
@@ -342,8 +324,7 @@ test "neither oil at the ceiling nor the winding's assumed heat is too hot" {
 
 test "a site with no table can be too hot, and is then in both sections"
     with Peers = Weather { forecasts: by_site([[], air_at(30.0, 47), air_at(30.0, 47)]) } {
-  with_sites(0, () => {
-    write_sites([118.25, 111.0, 60.0])
+  with_sites([Cells { start_oil: "118.25" }, Cells { start_oil: "111" }, mill_lane], () => {
     run = run_command(command)
     expect run.exit_code == 1 and warnings(run) == """
       0 rated, 2 incomplete, 1 not fetched, 2 too hot
@@ -364,8 +345,7 @@ test "a site with no table can be too hot, and is then in both sections"
 }
 
 test "a run that stops early warns of a hot site that it didn't reach" {
-  with_sites(0, () => {
-    write_sites([60.0, 110.001])
+  with_sites([mill_lane, Cells { start_oil: "110.001" }], () => {
     process = start_command("sites.csv --limit 1")
     wait(30s)
     process.signal(:int)
@@ -383,8 +363,7 @@ test "a run that stops early warns of a hot site that it didn't reach" {
 }
 
 test "the ceiling is the hot spot's limit if that is the lower" {
-  with_sites(0, () => {
-    write_sites([112.0], oil_limit: 140.0, hot_spot_limit: 110.0)
+  with_sites([Cells { oil_limit: "140", hot_spot_limit: "110", start_oil: "112" }], () => {
     run = run_command(command)
     expect run.exit_code == 1
     expect run.stdout.contains("\nToo hot\nA  oil starts at 112.0, over 110.0\n\n")
@@ -394,8 +373,7 @@ test "the ceiling is the hot spot's limit if that is the lower" {
 // With no load, the oil ends hour 22:00 at 49.4 and hour 23:00 at 51.3.
 test "a site that the air alone would overheat is listed, with the first such hour"
     with Peers = Weather { forecasts: by_site([air_at(20.0, 10) + air_at(45.0, 38)]) } {
-  with_sites(0, () => {
-    write_sites([30.0], oil_limit: 50.0)
+  with_sites([Cells { oil_limit: "50", start_oil: "30" }], () => {
     run = run_command(command)
     expect run.exit_code == 1 and warnings(run) == """
       1 rated, 0 incomplete, 0 not fetched, 1 too hot
@@ -412,8 +390,7 @@ test "a short hot spell isn't too hot, though it allows no load"
     with Peers = Weather {
       forecasts: by_site([air_at(20.0, 10) + air_at(45.0, 3) + air_at(20.0, 35)]),
     } {
-  with_sites(0, () => {
-    write_sites([30.0], oil_limit: 50.0)
+  with_sites([Cells { oil_limit: "50", start_oil: "30" }], () => {
     run = run_command(command)
     expect run.exit_code == 0 and warnings(run) == "1 rated, 0 incomplete, 0 not fetched\n"
     expect run.stdout.contains("forecast    0%")
@@ -422,8 +399,8 @@ test "a short hot spell isn't too hot, though it allows no load"
 
 test "hot air is no reason for a site with no table, or for one whose oil starts too hot"
     with Peers = Weather { forecasts: by_site([air_at(45.0, 47), air_at(45.0)]) } {
-  with_sites(0, () => {
-    write_sites([30.0, 51.0], oil_limit: 50.0)
+  rows = [Cells { oil_limit: "50", start_oil: "30" }, Cells { oil_limit: "50", start_oil: "51" }]
+  with_sites(rows, () => {
     expect warnings(run_command(command)) == """
       1 rated, 1 incomplete, 0 not fetched, 1 too hot
 
@@ -444,8 +421,7 @@ test "the warning counts only on the cooling that the first hour has time for"
       forecasts: by_site([air_at(20.0, 1) + air_at(45.0, 1) + air_at(20.0, 46)]),
     } {
   (gone, is_listed) = each((0m, false), (59m, true))
-  with_sites(0, () => {
-    write_sites([49.0], oil_limit: 50.0)
+  with_sites([Cells { oil_limit: "50", start_oil: "49" }], () => {
     wait(gone)
     report = run_command(command).stdout
     expect report.contains("A  with no load, oil passes 50.0 in hour 2027-03-01 10:00") == is_listed
@@ -453,8 +429,7 @@ test "the warning counts only on the cooling that the first hour has time for"
 }
 
 test "a run that can't start gives no warning" {
-  with_sites(0, () => {
-    write_sites([118.0])
+  with_sites([Cells { start_oil: "118" }], () => {
     (arguments, mistake) = each(
       ("sites.csv", "--limit"),
       ("sites.csv --limit 0", "--limit"),
@@ -468,8 +443,7 @@ test "a run that can't start gives no warning" {
 }
 
 test "the minutes left are those at the start of the run, however long the fetch takes" {
-  with_sites(0, () => {
-    write_sites([115.0, 115.0])
+  with_sites([Cells { start_oil: "115" }, Cells { start_oil: "115" }], () => {
     wait(59m)
     report = run_command("sites.csv --limit 1").stdout
     expect time.time_of_day(Clock.now()).hour == 10
@@ -481,14 +455,8 @@ test "the minutes left are those at the start of the run, however long the fetch
 
 test "oil that starts exactly at its limit gets the same table in any minute" {
   gone = each(0m, 43m + 30s, 51m + 30s, 52m + 30s, 59m + 30s)
-  with_sites(0, () => {
-    write_file(
-      "sites.csv",
-      samples.header + """
-        A,0,-3.18,40,55,25,4,180,95,140,150,95
-        B,1,-3.18,40,55,25,4,180,100,140,150,100
-        """,
-    )
+  at_limits = ["95", "100"].map(limit => Cells { oil_limit: limit, start_oil: limit })
+  with_sites(at_limits, () => {
     wait(gone)
     run = run_command(command)
     expect column(run, "A", "Load") == cells(48, "110%")
@@ -500,9 +468,8 @@ test "oil that starts exactly at its limit gets the same table in any minute" {
 // With no load, the oil is at 85, 104 and 114 by 10:00.
 test "oil that starts over its limit is allowed a load once it has cooled" {
   (oil_limit, start_oil, gone, least) =
-    each((100.0, 101.0, 5m, 115), (110.0, 115.0, 30m, 109), (110.0, 118.0, 50m, 0))
-  with_sites(0, () => {
-    write_sites([start_oil], oil_limit)
+    each(("100", "101", 5m, 115), ("110", "115", 30m, 109), ("110", "118", 50m, 0))
+  with_sites([Cells { oil_limit, start_oil }], () => {
     wait(gone)
     run = run_command(command)
     loads = column(run, "A", "Load").filter_map(cell => cell.trim_suffix("%").to_int())
@@ -515,17 +482,7 @@ test "oil that starts over its limit is allowed a load once it has cooled" {
 
 const plan_command = "sites.csv --limit 5 --plan plan.csv"
 
-// A row of 28 MVA for each hour from 09:00, but for these loads from hour `first` of the day.
-fn plan_rows(name: Str, first: Int = 9, loads: [Str] = []) -> Text {
-  nine = time.parse("2027-03-01T09:00:00Z") else panic("it's a time")
-  List
-    .filled_by(48, at => {
-      "{name},{time.format(nine + 1h * at)},{loads.get(9 + at - first) else "28"}\n"
-    })
-    .join("")
-}
-
-fn write_plan(rows: Str) { write_file("plan.csv", "name,time,load_mva\n{rows}") }
+fn write_plan(rows: Str) { write_file("plan.csv", plan_header + rows) }
 
 // A site's table, from its headings on.
 fn table_of(run: CommandResult, name: Str) -> List<Text> {
@@ -544,8 +501,7 @@ fn column(run: CommandResult, name: Str, heading: Str) -> List<Text> {
 fn cells(count: Size, text: Text) -> List<Text> { List.filled(count, text) }
 
 test "a steady plan fits" {
-  with_sites(0, () => {
-    write_sites([60.0])
+  with_sites([mill_lane], () => {
     write_plan(plan_rows("A"))
     run = run_command(plan_command)
     expect run.exit_code == 0 and run.stderr == "" and warnings(run) == """
@@ -565,8 +521,7 @@ test "a steady plan fits" {
 }
 
 test "--spare-hours sets how long a spare lasts" {
-  with_sites(0, () => {
-    write_sites([60.0])
+  with_sites([mill_lane], () => {
     write_plan(plan_rows("A"))
     short = run_command("{plan_command} --spare-hours 1")
     expect column(short, "A", "Spare") == cells(3, "80%") + cells(45, "79%")
@@ -590,8 +545,7 @@ test "a wrong option for plans is refused before anything else is looked at" {
 }
 
 test "an evening peak fits, though it's above the table" {
-  with_sites(0, () => {
-    write_sites([60.0])
+  with_sites([mill_lane], () => {
     write_plan(plan_rows("A", 17, ["52.8", "52.8"]))
     run = run_command(plan_command)
     expect run.exit_code == 0
@@ -605,8 +559,7 @@ test "an evening peak fits, though it's above the table" {
 }
 
 test "a plan that's over gets the first limit that it passes, and its cap" {
-  with_sites(0, () => {
-    write_sites([60.0, 60.0])
+  with_sites([mill_lane, mill_lane], () => {
     write_plan(plan_rows("B", 17, ["100"]) + plan_rows("A", 17, ["56", "56", "56", "56", "56"]))
     run = run_command(plan_command)
     expect run.exit_code == 1 and warnings(run) == """
@@ -624,8 +577,7 @@ test "a plan that's over gets the first limit that it passes, and its cap" {
 }
 
 test "no cap is enough for oil that starts too hot" {
-  with_sites(0, () => {
-    write_sites([118.0])
+  with_sites([Cells { start_oil: "118" }], () => {
     write_plan(plan_rows("A"))
     run = run_command(plan_command)
     expect run.exit_code == 1 and warnings(run) == """
@@ -647,8 +599,7 @@ test "a plan counts only on the cooling that the first hour has time for" {
     (0m, "fits, least spare 4% (1.600 MVA) from 2027-03-01 09:00"),
     (59m, "passes hot spot in hour 2027-03-01 10:00, fits if capped at 118% (47.200 MVA)"),
   )
-  with_sites(0, () => {
-    write_sites([105.0])
+  with_sites([Cells { start_oil: "105" }], () => {
     write_plan(plan_rows("A", 9, ["20", "50"]))
     wait(gone)
     expect run_command(plan_command).stdout.contains("\nPlans\nA  {line}\n")
@@ -656,8 +607,7 @@ test "a plan counts only on the cooling that the first hour has time for" {
 }
 
 test "an hour's planned load is its highest row, rounded up" {
-  with_sites(0, () => {
-    write_sites([60.0])
+  with_sites([mill_lane], () => {
     write_plan(
       plan_rows("A") + """
         A,2027-03-01T12:30:00Z,35.2
@@ -684,8 +634,7 @@ fn rows_in_india(peak: Str) -> Text {
 }
 
 test "a peak that lasts into an hour can take that hour over" {
-  with_sites(0, () => {
-    write_sites([60.0])
+  with_sites([mill_lane], () => {
     write_plan(rows_in_india("52.8"))
     run = run_command("{plan_command} --spare-hours 1")
     expect column(run, "A", "Plan") == cells(15, "70%") + cells(3, "132%") + cells(30, "70%")
@@ -697,8 +646,7 @@ test "a peak that lasts into an hour can take that hour over" {
 }
 
 test "an hour's spare allows for a peak that lasts into it" {
-  with_sites(0, () => {
-    write_sites([60.0])
+  with_sites([mill_lane], () => {
     write_plan(rows_in_india("50"))
     run = run_command("{plan_command} --spare-hours 1")
     expect column(run, "A", "Plan") == cells(15, "70%") + cells(3, "125%") + cells(30, "70%")
@@ -707,13 +655,10 @@ test "an hour's spare allows for a peak that lasts into it" {
   })
 }
 
-fn half_past(rows: Str) -> Text { rows.replace(":00:00", ":30:00") }
-
 test "a load lasts into the first hour too, but not into one with a load at its very start" {
-  with_sites(0, () => {
-    write_sites([60.0, 60.0])
+  with_sites([mill_lane, mill_lane], () => {
     peaks = "A,2027-03-01T08:30:00Z,48\nB,2027-03-01T12:30:00Z,48\n"
-    write_plan(half_past(plan_rows("A")) + plan_rows("B") + peaks)
+    write_plan(plan_rows("A", past: 30m) + plan_rows("B") + peaks)
     run = run_command("{plan_command} --spare-hours 1")
     expect column(run, "A", "Plan") == cells(1, "120%") + cells(47, "70%")
     expect column(run, "B", "Plan") == cells(3, "70%") + cells(1, "120%") + cells(44, "70%")
@@ -721,16 +666,15 @@ test "a load lasts into the first hour too, but not into one with a load at its 
 }
 
 test "a load that lasts into an hour doesn't fill it" {
-  with_sites(0, () => {
-    write_sites([60.0])
-    write_plan(half_past(plan_rows("A")).replace("A,2027-03-01T12:30:00.000Z,28\n", ""))
+  with_sites([mill_lane], () => {
+    write_plan(plan_rows("A", past: 30m).replace("A,2027-03-01T12:30:00.000Z,28\n", ""))
     run = run_command("{plan_command} --spare-hours 1")
     expect run.stdout.contains("\nPlans\nA  1 hour missing: 2027-03-01 12:00\n")
   })
 }
 
+// These are for five sites, of which D has none.
 fn write_mixed_plans() {
-  write_sites([60.0, 60.0, 60.0, 60.0, 60.0])
   write_plan(
     plan_rows("Mil Lane")
       + plan_rows("A")
@@ -746,7 +690,7 @@ fn weather_without_c() -> Weather {
 
 test "plans that are over come first, then the unchecked, and then those that fit"
     with Peers = weather_without_c() {
-  with_sites(0, () => {
+  with_sites([mill_lane; 5], () => {
     write_mixed_plans()
     run = run_command(plan_command)
     expect run.exit_code == 1 and warnings(run) == """
@@ -769,7 +713,7 @@ test "plans that are over come first, then the unchecked, and then those that fi
 
 test "a plan changes no figure, and no table but those that were checked"
     with Peers = weather_without_c() {
-  with_sites(0, () => {
+  with_sites([mill_lane; 5], () => {
     write_mixed_plans()
     plain = run_command(command)
     planned = run_command(plan_command)
@@ -798,8 +742,7 @@ test "each plan is judged with its own site's weather and ratings"
     rows.add(plan_rows(site.name, 9, loads.map(load => load[..])))
   }
 
-  with_sites(0, () => {
-    write_file("sites.csv", varied_sites)
+  with_list(varied_sites, () => {
     write_plan(rows)
     run = run_command("{plan_command} --spare-hours 3")
     expect run.stdout.contains("\nPlans: 0 over, 2 unchecked, 5 fit\n")
@@ -816,7 +759,7 @@ test "each plan is judged with its own site's weather and ratings"
 
 // The first run leaves the second a minute to wait.
 test "mistakes in the plan are on standard error before any request" {
-  with_sites(5, () => {
+  with_sites([mill_lane; 5], () => {
     expect run_command(command).exit_code == 0
     write_mixed_plans()
     process = start_command(plan_command)
@@ -831,8 +774,7 @@ test "mistakes in the plan are on standard error before any request" {
 }
 
 test "an unchecked plan is enough to make the exit code 1" {
-  with_sites(0, () => {
-    write_sites([60.0])
+  with_sites([mill_lane], () => {
     write_plan(each(plan_rows("A") + plan_rows("a"), plan_rows("A", 20, [""])))
     expect run_command(plan_command).exit_code == 1
   })
@@ -840,8 +782,7 @@ test "an unchecked plan is enough to make the exit code 1" {
 
 test "missing hours are given before the lack of a table, even in a run that stops early"
     with Peers = Weather { forecasts: by_site([air_at(30.0, 47), air_at(30.0), air_at(30.0)]) } {
-  with_sites(0, () => {
-    write_sites([60.0, 60.0, 60.0])
+  with_sites([mill_lane; 3], () => {
     write_plan(plan_rows("A") + plan_rows("B", 10, ["", ""]) + plan_rows("C"))
     process = start_command("sites.csv --limit 1 --plan plan.csv")
     wait(30s)
@@ -869,7 +810,7 @@ test "missing hours are given before the lack of a table, even in a run that sto
 
 test "a bad row in the plan is refused by its line, before any request" {
   row = each("2027-03-01T10:00:00Z,-1", "2027-03-01T10:00:00Z,high", "2027-03-01 10:00,28")
-  with_sites(1, () => {
+  with_list(site_list(1), () => {
     write_plan("Site 0,2027-03-01T09:00:00Z,28\nSite 0,{row}\n")
     run = run_command(plan_command)
     expect run.exit_code == 2 and run.stdout == "" and Peers.requests.is_empty()
@@ -878,7 +819,7 @@ test "a bad row in the plan is refused by its line, before any request" {
 }
 
 test "so is a plan that's unreadable or has no rows" {
-  with_sites(1, () => {
+  with_list(site_list(1), () => {
     write_plan("")
     run = run_command("{command} --plan {each("plan.csv", "absent.csv")}")
     expect run.exit_code == 2 and run.stdout == "" and Peers.requests.is_empty()
@@ -892,8 +833,7 @@ fn heading_of(run: CommandResult, name: Str) -> Text {
 }
 
 test "an offset warms its own site's air, and no other's" {
-  with_sites(0, () => {
-    write_sites([60.0, 60.0, 60.0])
+  with_sites([mill_lane; 3], () => {
     plain = run_command(command)
     write_file("sites.csv", offset_list(["8", "", "0"]))
     run = run_command(command)
@@ -912,8 +852,7 @@ test "an offset warms its own site's air, and no other's" {
 }
 
 test "an offset is added to an observation too" with Peers = Weather { observed: 33.5 } {
-  with_sites(0, () => {
-    write_file("sites.csv", offset_list(["8"]))
+  with_list(offset_list(["8"]), () => {
     rows = table_of(run_command(command), "A")
     expect rows[1].starts_with("2027-03-01 09:00     41.5  observed  148%")
     expect rows[2].starts_with("2027-03-01 10:00     38.0  forecast  131%")
@@ -921,20 +860,17 @@ test "an offset is added to an observation too" with Peers = Weather { observed:
 }
 
 test "an offset changes no request" with Peers = Weather { observed: 33.5 } {
-  with_sites(0, () => {
-    for offset in ["", "8"] {
-      write_file("sites.csv", offset_list([offset]))
-      expect run_command(command).exit_code == 0
-    }
-
+  with_list(offset_list([""]), () => {
+    expect run_command(command).exit_code == 0
+    write_file("sites.csv", offset_list(["8"]))
+    expect run_command(command).exit_code == 0
     expect Peers.requests is [plain, warmed] and plain.query == warmed.query
   })
 }
 
 test "an ambient is shown with no stray digits"
     with Peers = Weather { forecasts: by_site([air_at(30.1)]) } {
-  with_sites(0, () => {
-    write_file("sites.csv", offset_list(["2.2"]))
+  with_list(offset_list(["2.2"]), () => {
     run = run_command(command)
     expect column(run, "A", "Ambient") == cells(48, "32.3")
     expect heading_of(run, "A").ends_with(":00, offset +2.2")
@@ -945,8 +881,7 @@ test "a sum over 70 is used as it is, and an offset fills no gap"
     with Peers = Weather {
       forecasts: by_site([air_at(45.0), air_at(30.0, 3) + [none] + air_at(30.0, 44)]),
     } {
-  with_sites(0, () => {
-    write_file("sites.csv", offset_list(["30", "8"]))
+  with_list(offset_list(["30", "8"]), () => {
     run = run_command(command)
     expect column(run, "A", "Ambient") == cells(48, "75.0")
     expect column(run, "A", "Load") == ["139%", "115%", "86%"] + cells(45, "73%")
@@ -961,8 +896,8 @@ test "a sum over 70 is used as it is, and an offset fills no gap"
 }
 
 test "an offset can make a site too hot" {
-  with_sites(0, () => {
-    write_file("sites.csv", offset_list(["8", ""]).replace(",110,140,150,60,", ",45,140,150,40,"))
+  fragile = Cells { oil_limit: "45", start_oil: "40" }
+  with_sites([Cells { ..fragile, offset: "8" }, fragile], () => {
     run = run_command(command)
     expect run.exit_code == 1 and warnings(run) == """
       2 rated, 0 incomplete, 0 not fetched, 1 too hot
@@ -975,8 +910,7 @@ test "an offset can make a site too hot" {
 }
 
 test "an offset can take a plan over" {
-  with_sites(0, () => {
-    write_file("sites.csv", offset_list(["8", ""]))
+  with_list(offset_list(["8", ""]), () => {
     write_plan(plan_rows("A", 17, ["52.8", "52.8"]) + plan_rows("B", 17, ["52.8", "52.8"]))
     run = run_command(plan_command)
     expect run.exit_code == 1 and warnings(run) == """
@@ -994,7 +928,7 @@ test "an offset can take a plan over" {
 // ## One run after another
 
 test "a second run leaves room for the first one's requests" {
-  with_sites(4, () => {
+  with_list(site_list(4), () => {
     expect run_command(command).exit_code == 0
     expect run_command(command).exit_code == 0
   })
@@ -1002,7 +936,7 @@ test "a second run leaves room for the first one's requests" {
 
 test "a back-off outlasts a run that is killed"
     with Peers = Weather { back_offs: Map.of_pairs([(2, 10m)]) } {
-  with_sites(4, () => {
+  with_list(site_list(4), () => {
     process = start_command(command)
     wait(5s)
     process.signal(:kill)
@@ -1013,7 +947,7 @@ test "a back-off outlasts a run that is killed"
 
 test "a back-off that is on its way at Ctrl-C is kept by the next run"
     with Peers = Weather { back_offs: Map.of_pairs([(1, 10m)]), delay_ms: 8_000 } {
-  with_sites(2, () => {
+  with_list(site_list(2), () => {
     process = start_command(command)
     wait(1s)
     process.signal(:int)
@@ -1032,7 +966,7 @@ test "whenever a run is interrupted, every reply is used, and every back-off is 
   throttled: RequestNumber,
   is_term: Bool,
 ) with Peers = Weather { back_offs: Map.of_pairs([(throttled, 10m)]), delay_ms } {
-  with_sites(3, () => {
+  with_list(site_list(3), () => {
     process = start_command(command)
     wait(1ms * signal_ms)
     process.signal(if is_term { :term } else { :int })
@@ -1047,7 +981,7 @@ test "whenever a run is interrupted, every reply is used, and every back-off is 
 
 test "a back-off that ended one run keeps the next from asking"
     with Peers = Weather { back_offs: Map.of_pairs([(2, each(1h, forever))]) } {
-  with_sites(4, () => {
+  with_list(site_list(4), () => {
     expect run_command(command).stdout.contains("1 rated, 0 incomplete, 3 not fetched\nStopped")
     wait(30m)
     expect run_command(command).stdout.contains("0 rated, 0 incomplete, 4 not fetched\nStopped")
@@ -1071,7 +1005,7 @@ test "without XDG_STATE_HOME, runs allow for each other through the home folder"
 }
 
 test "of two runs at once, one is refused" {
-  with_sites(7, () => {
+  with_list(site_list(7), () => {
     runs = tasks.map_index(2, _ => run_command(command))
     expect runs.map(run => run.exit_code).sorted() == [0, 2]
     expect runs.any(run => run.stderr.contains("another run"))
@@ -1079,7 +1013,7 @@ test "of two runs at once, one is refused" {
 }
 
 test "a damaged record isn't taken for no record" {
-  with_sites(1, () => {
+  with_list(site_list(1), () => {
     write_file("state/overload/pace.json", "\{")
     run = run_command(command)
     expect run.exit_code == 2 and run.stderr.contains("is damaged") and Peers.requests.is_empty()
@@ -1087,7 +1021,7 @@ test "a damaged record isn't taken for no record" {
 }
 
 test "whatever fails in one run, the limit holds and the next run works" {
-  with_sites(6, () => {
+  with_list(site_list(6), () => {
     set_peer_deadline("weather", 10s)
     _ = simulate(() => run_command(command))
     expect run_command(command).exit_code == 0

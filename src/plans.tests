@@ -1,6 +1,5 @@
-import ./samples { some_sites }
+import ./samples { first_hour, plan_header, plan_rows, some_sites }
 
-const header = "name,time,load_mva\n"
 const good_row = "A,2027-03-01T09:00:00Z,28\n"
 
 fn refusal(text: Str) -> Text {
@@ -9,7 +8,7 @@ fn refusal(text: Str) -> Text {
 }
 
 fn only_row(line: Str) -> Row {
-  [row] = parse(header + line) else panic("there is one row")
+  [row] = parse(plan_header + line) else panic("there is one row")
   row
 }
 
@@ -55,23 +54,23 @@ test "a bad load is refused by its line and column" {
     "1.00000x",
     "1e",
   )
-  expect refusal(header + good_row + "A,1999-01-01T00:00:00Z,{load}\n")
+  expect refusal(plan_header + good_row + "A,1999-01-01T00:00:00Z,{load}\n")
     == "load_mva: must be a number from 0 to 20,000, on line 3"
 }
 
 test "a time needs its zone, even beside an empty load" {
   bad = each("2027-03-01 10:00", "2027-03-01T10:00:00", "2027-03-01 10:00:00 UTC", "")
-  message = refusal(header + good_row + "A,{bad},{each("28", "")}\n")
+  message = refusal(plan_header + good_row + "A,{bad},{each("28", "")}\n")
   expect message.starts_with("time: ") and message.contains("line 3")
 }
 
 test "a blank name, a short row and an open quote are refused by their line" {
   row = each(" ,2027-03-01T09:00:00Z,28", "A,2027-03-01T09:00:00Z", "\"A,2027-03-01T09:00:00Z,28")
-  expect refusal(header + good_row + row).contains("line 3")
+  expect refusal(plan_header + good_row + row).contains("line 3")
 }
 
 test "a file needs its columns and a row, but the row needs no load" {
-  expect refusal(header + each("", "\n", ",,\n")) == "it has no rows"
+  expect refusal(plan_header + each("", "\n", ",,\n")) == "it has no rows"
   expect refusal("") != "accepted"
   expect refusal("name,time,load\n" + good_row).contains("load_mva")
   expect only_row("A,2027-03-01T09:00:00Z,").load_mva is none
@@ -79,15 +78,8 @@ test "a file needs its columns and a row, but the row needs no load" {
 
 // ## Each site's hours
 
-const first_hour = Moment.from_seconds(1_803_891_600)  // 2027-03-01 09:00
-
-// Rows of 28 MVA, which is 70% of a sample site, for the first `hours`.
-fn steady_rows(name: Str, hours: Size = 48) -> Text {
-  List.filled_by(hours, at => "{name},{time.format(first_hour + 1h * at)},28\n").join("")
-}
-
-fn plans_of(rows: Str, site_count: Int = 1) -> Plans {
-  Plans.new(parse(header + rows), some_sites(site_count), first_hour)
+fn plans_of(rows: Str, site_count: Size = 1) -> Plans {
+  Plans.new(parse(plan_header + rows), some_sites(site_count), first_hour)
 }
 
 test "the highest row wins in an hour that has one at its start, and other hours' are ignored" {
@@ -102,13 +94,14 @@ test "the highest row wins in an hour that has one at its start, and other hours
     Site 0,9999-12-31T23:59:59Z,500
 
     """
-  rows = each(steady_rows("Site 0") + others, others + steady_rows("Site 0"))
+  rows = each(plan_rows("Site 0") + others, others + plan_rows("Site 0"))
   expected: List<Percent> = [75, 80] + List.filled(45, 70) + [50_000]
   expect plans_of(rows).by_site == [:complete(expected)]
 }
 
 test "a load of 0 fills its hour, and an empty one doesn't" {
-  rows = steady_rows("Site 0", 46) + "Site 0,2027-03-03T07:00:00Z,0\nSite 0,2027-03-03T08:00:00Z,\n"
+  rows =
+    plan_rows("Site 0", hours: 46) + "Site 0,2027-03-03T07:00:00Z,0\nSite 0,2027-03-03T08:00:00Z,\n"
   expect plans_of(rows).by_site == [:incomplete([first_hour + 47h])]
 }
 
@@ -123,7 +116,7 @@ test "the highest of the last loads in the hour before counts, unless one is at 
     (["08:30:00Z,48", "09:00:00.000001Z,0"], 120),
     (["08:30:00Z,48", "09:00:00Z,0"], 70),
   )
-  half_past = steady_rows("Site 0").replace(":00:00", ":30:00")
+  half_past = plan_rows("Site 0", past: 30m)
   plans = plans_of(half_past + rows.map(row => "Site 0,2027-03-01T{row}\n").join(""))
   expected: List<Percent> = [first] + List.filled(47, 70)
   expect plans.by_site == [:complete(expected)]
@@ -152,7 +145,7 @@ fn slow_plan(rows: [DrawnRow]) -> Plan {
 test "an hour has the highest load that's on in it, and is missing with none of its own" (
   rows: [DrawnRow; 12],
 ) {
-  var text = steady_rows("Site 0").lines()[3..].join("\n")
+  var text = plan_rows("Site 0").lines()[3..].join("\n")
   for row in rows {
     load = if row.mva is some(mva) { "{mva}" } else { "" }
     text.add("\nSite 0,{time.format(first_hour + 15m * row.quarter)},{load}")
@@ -169,7 +162,7 @@ test "a name whose rows are all ignored has a plan with every hour missing" {
 
 test "names match as in the list, and an unknown one is given once, as it's first spelled" {
   names = ["Zed ", "SITE 0", "Site\u{a0}0", "Zed", " Site 0\u{200e}", "Ash"]
-  plans = plans_of(names.map(name => steady_rows(name, 47)).join("") + steady_rows("Site 0 "))
+  plans = plans_of(names.map(name => plan_rows(name, hours: 47)).join("") + plan_rows("Site 0 "))
   expect plans.by_site == [:complete(List.filled(48, 70))]
   expect plans.unknown_names == ["Zed ", "SITE 0", "Ash"]
 }

@@ -1,4 +1,4 @@
-import ./samples { header, offset_list, site_list }
+import ./samples { Cells, header, list_of, mill_lane, offset_list, site_list }
 
 fn refusal(text: Str) -> Text {
   _ = parse(text) catch e { return "{e}" }
@@ -6,7 +6,7 @@ fn refusal(text: Str) -> Text {
 }
 
 test "each column reaches its place in the model" {
-  [site] = parse(header + "\"Mill, North\",51.5,-0.12,0.315,52,26,6,150,105,120,130,61.5\n")
+  [site] = parse(header + "\n\"Mill, North\",51.5,-0.12,0.315,52,26,6,150,105,120,130,61.5\n")
     else panic("there is one site")
   expect site.name == "Mill, North" and site.latitude == 51.5 and site.longitude == -0.12
   conditions = site.conditions(60, [])
@@ -25,8 +25,7 @@ test "each column reaches its place in the model" {
 }
 
 test "a bad cell is refused by its line and column" {
-  message =
-    refusal(site_list(1) + "Mill,1,1,40,55,25,4,180,{each("", "hot", "NaN", "900")},140,150,60\n")
+  message = refusal(list_of([mill_lane, Cells { oil_limit: each("", "hot", "NaN", "900") }]))
   expect message.contains("oil_limit_c") and message.contains("line 3")
 }
 
@@ -107,15 +106,17 @@ test "beside the offset's own column, any other is ignored" (heading: Heading) {
 }
 
 test "each heading that may be the offset's is named" {
-  list = offset_list(["1,8"]).replace("ambient_offset_c", "utc_offset, ambient_offset_c")
+  list = offset_list(["1,8"], heading: "utc_offset, ambient_offset_c")
   expect refusal(list)
     == "the offset's heading has to be exactly ambient_offset_c, "
       + `and not utc_offset or " ambient_offset_c"`
 }
 
+fn named(names: [Str]) -> Text { list_of(names.map(name => Cells { name })) }
+
 test "an empty list and a repeated name are refused" {
-  expect refusal(header) == "it lists no sites"
-  expect refusal(site_list(2).replace("Site 1", "Site 0")) == `more than one site is named "Site 0"`
+  expect refusal(list_of([])) == "it lists no sites"
+  expect refusal(named(["Site 0", "Site 0"])) == `more than one site is named "Site 0"`
 }
 
 test "names that the report would print alike are refused" {
@@ -125,10 +126,9 @@ test "names that the report would print alike are refused" {
     ("Mill Lane", "Mill Lane\u{200e}"),
     ("Caf\u{e9}", "Cafe\u{301}"),
   )
-  list = site_list(2).replace("Site 0", first).replace("Site 1", second)
-  expect refusal(list).starts_with("more than one site is named")
+  expect refusal(named([first, second])).starts_with("more than one site is named")
 }
 
 test "names that differ in case or by an accent are different" {
-  expect refusal(site_list(2).replace("Site 1", each("SITE 0", "Sit\u{e9} 0"))) == "accepted"
+  expect refusal(named(["Site 0", each("SITE 0", "Sit\u{e9} 0")])) == "accepted"
 }

@@ -31,7 +31,7 @@ fn good_reply() -> List<Step> { reply(200, body: one_reading) }
 
 // `script` is given the number of each request, from 0, and says how to respond to it.
 fn fetch(
-  site_count: Int,
+  site_count: Size,
   terms: Terms = three_a_minute,
   dials: List<fake_net.ConnectOutcome> = [],
   script: fn(Int) -> List<Step>,
