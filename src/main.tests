@@ -96,16 +96,14 @@ test "a second Ctrl-C doesn't lose the report, and a silent server holds it up f
 test "a mistake in the input is refused before any request" {
   with_list(site_list(1), () => {
     write_file("bad.csv", list_of([Cells { rating_mva: "-40" }]))
-    run = run_command(
-      each(
-        "bad.csv --limit 5",
-        "absent.csv --limit 5",
-        "sites.csv",
-        "sites.csv --limit 0",
-        "sites.csv --limit 5 --window 0s",
-      )
+    (arguments, mistake) = each(
+      ("bad.csv --limit 5", "rating_mva"),
+      ("absent.csv --limit 5", "absent.csv"),
+      ("sites.csv", "--limit"),
+      ("sites.csv --limit 0", "--limit"),
+      ("sites.csv --limit 5 --window 0s", "--window"),
     )
-    expect run.exit_code == 2 and run.stdout == "" and Peers.requests.is_empty()
+    expect_refusal(run_command(arguments), mistake)
   })
 }
 
@@ -125,7 +123,6 @@ test "an option that's given twice is refused by name, before any request" {
     write_file("north.csv", plan_header + plan_rows("Site 0", 9, ["58", "58", "58"]))
     write_file("south.csv", plan_header + plan_rows("Site 0"))
     expect_refusal(run_command("sites.csv {arguments}"), "{option} was given twice")
-    expect Peers.requests.is_empty()
   })
 }
 
@@ -135,8 +132,10 @@ fn without_server(scene: fn()) {
   scenarios.run(main, autostart: false, settings: variables, scene)
 }
 
+// The run named the mistake, and stopped before any request.
 fn expect_refusal(run: CommandResult, mistake: Str) {
   expect run.exit_code == 2 and run.stdout == "" and run.stderr.contains(mistake)
+  expect Peers.requests.is_empty()
 }
 
 test "the server's address is required" {
@@ -154,6 +153,35 @@ test "a bad list is reported ahead of a bad plan, and both ahead of the server's
     expect_refusal(run_command(plan_command), "rating_mva")
     write_file("sites.csv", offset_list(["8"]))
     expect_refusal(run_command(plan_command), "load_mva")
+  })
+}
+
+test "a list's mistakes are reported with no server" {
+  (list, mistake) = each(
+    (list_of([]), "it lists no sites"),
+    (list_of([mill_lane]) + "B,51.45,-3.16,25\n", "line 3"),
+    (
+      list_of([Cells { name: "Mill Lane" }, Cells { name: "Mill\u{a0}Lane" }]),
+      "more than one site is named",
+    ),
+  )
+  without_server(() => {
+    write_file("sites.csv", list)
+    expect_refusal(run_command(command), mistake)
+  })
+}
+
+test "a plan's mistakes are reported with no server, unless the list has one" {
+  (site, rows, mistake) = each(
+    (mill_lane, "", "it has no rows"),
+    (mill_lane, "A,2027-03-01T09:00:00,28\n", "must be a time with a zone"),
+    (mill_lane, "a,2027-03-01T09:00:00Z,28\n", "not in the list of sites"),
+    (Cells { oil_minutes: "29" }, "A,2027-03-01T09:00:00Z,high\n", "oil_minutes"),
+  )
+  without_server(() => {
+    write_file("sites.csv", list_of([site]))
+    write_plan(rows)
+    expect_refusal(run_command(plan_command), mistake)
   })
 }
 
@@ -182,7 +210,7 @@ test "a slip in the offset's heading is refused before any request" {
   with_list(offset_list([cells], headings), () => {
     run = run_command(command)
     expect_refusal(run, slip)
-    expect run.stderr.replace(slip, "").contains("ambient_offset_c") and Peers.requests.is_empty()
+    expect run.stderr.replace(slip, "").contains("ambient_offset_c")
   })
 }
 
@@ -437,7 +465,7 @@ test "a run that can't start gives no warning" {
       ("--limit 5", "SITES"),
     )
     run = run_command(arguments)
-    expect run.exit_code == 2 and run.stdout == "" and run.stderr.contains(mistake)
+    expect_refusal(run, mistake)
     expect not run.stderr.contains("oil starts")
   })
 }
@@ -539,8 +567,7 @@ test "a wrong option for plans is refused before anything else is looked at" {
     ("--plan", "--plan"),
   )
   scenarios.run(main, autostart: false, () => {
-    run = run_command("{command} {arguments}")
-    expect run.exit_code == 2 and run.stdout == "" and run.stderr.contains(mistake)
+    expect_refusal(run_command("{command} {arguments}"), mistake)
   })
 }
 
@@ -813,16 +840,16 @@ test "a bad row in the plan is refused by its line, before any request" {
   with_list(site_list(1), () => {
     write_plan("Site 0,2027-03-01T09:00:00Z,28\nSite 0,{row}\n")
     run = run_command(plan_command)
-    expect run.exit_code == 2 and run.stdout == "" and Peers.requests.is_empty()
-    expect run.stderr.starts_with("overload: the plan: ") and run.stderr.contains("line 3")
+    expect_refusal(run, "line 3")
+    expect run.stderr.starts_with("overload: the plan: ")
   })
 }
 
-test "so is a plan that's unreadable or has no rows" {
+test "a plan that's unreadable or has no rows is refused before any request" {
   with_list(site_list(1), () => {
     write_plan("")
-    run = run_command("{command} --plan {each("plan.csv", "absent.csv")}")
-    expect run.exit_code == 2 and run.stdout == "" and Peers.requests.is_empty()
+    (file, mistake) = each(("plan.csv", "it has no rows"), ("absent.csv", "absent.csv"))
+    expect_refusal(run_command("{command} --plan {file}"), mistake)
   })
 }
 
@@ -1015,8 +1042,7 @@ test "of two runs at once, one is refused" {
 test "a damaged record isn't taken for no record" {
   with_list(site_list(1), () => {
     write_file("state/overload/pace.json", "\{")
-    run = run_command(command)
-    expect run.exit_code == 2 and run.stderr.contains("is damaged") and Peers.requests.is_empty()
+    expect_refusal(run_command(command), "is damaged")
   })
 }
 

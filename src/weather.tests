@@ -114,7 +114,7 @@ test "an observation whose temperature is absent or in doubt isn't passed over" 
     and reason.contains("celsius")
 }
 
-test "nor is a forecast's" {
+test "a forecast whose temperature is absent isn't passed over" {
   expect answers_to(one_reading.replace("celsius", "temp")) is [:refused(reason)]
     and reason.contains("forecast[0]")
 }
