@@ -2,7 +2,7 @@
 import json
 import time
 import server/scenarios { FakeResponse, PeerRequest, Peers }
-import ./ambient { Reading, Readings, Reported }
+import /src/ambient { Reading, Readings, Reported }
 
 // The temperatures from the first hour on. A place whose forecast is empty gets a 404.
 pub type Forecast = List<Reported?>
