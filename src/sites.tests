@@ -89,7 +89,9 @@ fn Heading.added_to(self, list: Str, cell: Str) -> Text {
   }
 }
 
-test "any other heading is refused if it speaks of an ambient or an offset" (heading: Heading) {
+test "a heading that speaks of an ambient or an offset is refused unless it's exact" (
+  heading: Heading,
+) {
   if heading.spelled() == "ambient_offset_c" { return }
 
   list = heading.added_to(site_list(1), "8")

@@ -123,56 +123,6 @@ test "the first of the lowest hours is the one that limits" {
   expect limiting_hour(allowances) == 1
 }
 
-// Generated transformers are mostly too odd to carry any load, so these vary a real one.
-data Case {
-  start_oil: StartOil,
-  oil_minutes: OilMinutes,
-  has_low_oil_limit: Bool,
-  hours: [Hour; 12],
-}
-
-data Hour { ambient: Mild, warming: Warming, held_back: Load }
-type StartOil = F64 where 20.0 <= it <= 100.0
-type Mild = F64 where -30.0 <= it <= 50.0
-type Warming = F64 where 0.0 <= it <= 20.0
-
-fn Case.transformer(self) -> Transformer {
-  oil_limit = if @has_low_oil_limit { 100.0 } else { 110.0 }
-  Transformer { ..typical, oil_lag: oil_lag(@oil_minutes), oil_limit }
-}
-
-fn Case.ambients(self) -> List<Ambient> { @hours.map(hour => hour.ambient) }
-
-test "hotter hours never raise any hour's allowance" (case: Case) {
-  cooler = loads(case.transformer(), case.start_oil, case.ambients())
-  warmed: List<Ambient> = case.hours.map(hour => hour.ambient + hour.warming)
-  for hour, load in loads(case.transformer(), case.start_oil, warmed) {
-    expect load <= cooler[hour]
-  }
-}
-
-// This integrates the loading guide's equations a minute at a time, and shares no code with the
-// model. It looks inside each hour, where the model only looks at the ends.
-test "within its schedule, a transformer is under its limits at every minute" (
-  case: Case,
-  is_fully_used: Bool,
-  is_winding_quick: Bool,
-) {
-  transformer = case.transformer()
-  winding_minutes = if is_winding_quick { 4.0 } else { 10.0 }
-  var oil: F64 = case.start_oil, winding = 25.0
-  for at, allowed in loads(transformer, case.start_oil, case.ambients()) {
-    hour = case.hours[at]
-    load = F64(if is_fully_used { allowed } else { max(allowed - hour.held_back, 0) }) / 100.0
-    oil_target = hour.ambient + 55.0 * (1.0 + 4.0 * load * load) / 5.0
-    for _ in 0..60 {
-      oil += (oil_target - oil) * (1.0 - (-1.0 / F64(case.oil_minutes)).exp())
-      winding += (25.0 * load * load - winding) * (1.0 - (-1.0 / winding_minutes).exp())
-      expect oil <= transformer.oil_limit + 1e-9 and oil + winding <= 140.0 + 1e-9
-    }
-  }
-}
-
 // ## Drawn transformers
 
 // A transformer and its weather. These can be anything that the program accepts.
@@ -214,6 +164,49 @@ fn realistic(seed: u64) -> Drawn {
   }
 }
 
+const mill_lane = Drawn {
+  oil_rise: 55.0,
+  winding_rise: 25.0,
+  loss_ratio: 4.0,
+  oil_minutes: 180,
+  oil_limit: 110.0,
+  hot_spot_limit: 140.0,
+  max_load: 150,
+  start_oil: 60.0,
+  ambients: [30.0; 12],
+}
+
+// Each end of the range comes up one time in ten.
+fn between(edit rng: random.Rng, low: F64, high: F64) -> F64 {
+  match rng.below(10) {
+    0 => low
+    1 => high
+    else => low + (high - low) * rng.float()
+  }
+}
+
+// Mill Lane with any time constant, in air that can jump from one hour to the next. Its oil starts
+// within its limit, and the air alone can't take it over.
+fn in_changeable_air(seed: u64) -> Drawn {
+  var rng = random.new(seed), ambients: [Ambient; 12] = [0.0; 12]
+  for edit ambient in ambients { ambient = between(edit rng, -30.0, 50.0) }
+  Drawn {
+    ..mill_lane,
+    oil_minutes: between(edit rng, 30.0, 1440.0).to_int() else panic("it's a number"),
+    oil_limit: if rng.below(2) == 0 { 100.0 } else { 110.0 },
+    start_oil: between(edit rng, 20.0, 100.0),
+    ambients,
+  }
+}
+
+type Warming = F64 where 0.0 <= it <= 20.0
+
+fn Drawn.warmed(self, warming: [Warming; 12]) -> Drawn {
+  var warmer = copy self
+  for hour, degrees in warming { warmer.ambients[hour] += degrees }
+  warmer
+}
+
 fn Drawn.transformer(self) -> Transformer {
   Transformer {
     oil_rise: @oil_rise,
@@ -233,6 +226,10 @@ fn Drawn.conditions(self, first_minutes: Minutes = 60) -> Conditions {
     first_minutes,
     ambients: @ambients,
   }
+}
+
+fn Drawn.allowed_loads(self, first_minutes: Minutes = 60) -> List<Percent> {
+  @conditions(first_minutes).schedule().map(allowance => allowance.load)
 }
 
 // Follows README.md's equations a minute at a time, and shares no code with the model.
@@ -266,24 +263,60 @@ data Use {
   unused: [Share; 12]?,
 }
 
-fn expect_within_limits(drawn: Drawn, use: Use) {
-  var running = drawn.start(use.winding_share, F64(use.winding_minutes)), was_allowed_load = false
-  first_whole_hour = if use.first_minute == 0 { 0 } else { 1 }
-  for at, allowance in drawn.conditions(60 - use.first_minute).schedule() {
-    was_allowed_load = was_allowed_load or allowance.load > 0
-    unused = use.unused.map(shares => shares[at]) else 0
-    first_minute = if at == 0 { use.first_minute } else { 0 }
-    for _ in first_minute..60 {
-      before = running.hot_spot()
-      running.run_minute(drawn.ambients[at], F64(allowance.load * (100 - unused)) / 100.0)
+fn Use.first_minutes(self) -> Minutes { 60 - @first_minute }
 
-      // No table can help a transformer that is too hot without having carried anything, or undo
-      // at once a hot spot that was over its limit when the run began.
-      if not was_allowed_load { continue }
-      is_still_cooling = at <= first_whole_hour and running.hot_spot() < before
-      expect running.oil <= drawn.oil_limit + 1e-9
-      expect running.hot_spot() <= drawn.hot_spot_limit + 1e-9 or is_still_cooling
+// One minute of a transformer's life. `oil` and `hot_spot` are at its end.
+data Step { hour: Size, oil_before: F64, oil: F64, hot_spot: F64, is_still_cooling: Bool }
+
+// Returns each minute of carrying these loads, less what's left unused.
+fn Drawn.follow(self, loads: [Percent], use: Use) -> List<Step> {
+  var running = @start(use.winding_share, F64(use.winding_minutes)), steps = List<Step>()
+  first_whole_hour = if use.first_minute == 0 { 0 } else { 1 }
+  for hour, load in loads {
+    unused = use.unused.map(shares => shares[hour]) else 0
+    first_minute = if hour == 0 { use.first_minute } else { 0 }
+    for _ in first_minute..60 {
+      (oil_before, hot_spot_before) = (running.oil, running.hot_spot())
+      running.run_minute(@ambients[hour], F64(load * (100 - unused)) / 100.0)
+      hot_spot = running.hot_spot()
+      is_still_cooling = hour <= first_whole_hour and hot_spot < hot_spot_before
+      steps.push(Step { hour, oil_before, oil: running.oil, hot_spot, is_still_cooling })
     }
+  }
+
+  steps
+}
+
+// No load can undo at once a hot spot that was over its limit when the run began.
+fn Drawn.expect_within_limits(self, step: Step) {
+  expect step.oil <= @oil_limit + 1e-9
+  expect step.hot_spot <= @hot_spot_limit + 1e-9 or step.is_still_cooling
+}
+
+test "hotter hours never raise any hour's allowance" (seed: u64, warming: [Warming; 12]) {
+  drawn = in_changeable_air(seed)
+  cooler = drawn.allowed_loads()
+  for hour, load in drawn.warmed(warming).allowed_loads() { expect load <= cooler[hour] }
+}
+
+// The winding starts at about its nameplate rise, so no minute has any excuse.
+test "a transformer that starts within its limits and keeps to its table never leaves them" (
+  seed: u64,
+  use: Use,
+) {
+  drawn = in_changeable_air(seed)
+  allowed = drawn.allowed_loads(use.first_minutes())
+  for step in drawn.follow(allowed, Use { ..use, winding_share: 45 }) {
+    expect step.oil <= drawn.oil_limit + 1e-9 and step.hot_spot <= drawn.hot_spot_limit + 1e-9
+  }
+}
+
+// No table can help a transformer that is too hot without having carried anything.
+fn expect_safe_table(drawn: Drawn, use: Use) {
+  allowed = drawn.allowed_loads(use.first_minutes())
+  first_loaded = allowed.find_where(load => load > 0) else return
+  for step in drawn.follow(allowed, use) {
+    if step.hour >= first_loaded { drawn.expect_within_limits(step) }
   }
 }
 
@@ -291,20 +324,25 @@ test "any transformer within its schedule is under its limits at every minute" (
   drawn: Drawn,
   use: Use,
 ) {
-  expect_within_limits(drawn, use)
+  expect_safe_table(drawn, use)
 }
 
-test "so is a realistic one" (seed: u64, use: Use) { expect_within_limits(realistic(seed), use) }
+test "a realistic transformer within its schedule is under its limits at every minute" (
+  seed: u64,
+  use: Use,
+) {
+  expect_safe_table(realistic(seed), use)
+}
 
 type NearLimit = F64 where -15.0 <= it <= 15.0
 
-test "so is a realistic one whose oil starts near its limit" (
+test "oil that starts near its limit is within the limits from its first load on" (
   seed: u64,
   over_limit: NearLimit,
   use: Use,
 ) {
   drawn = realistic(seed)
-  expect_within_limits(Drawn { ..drawn, start_oil: drawn.oil_limit + over_limit }, use)
+  expect_safe_table(Drawn { ..drawn, start_oil: drawn.oil_limit + over_limit }, use)
 }
 
 // ## Too hot with no load
@@ -331,7 +369,7 @@ test "the cool hour after a short hot spell allows as much as the next" {
   expect loads(low_limit, 30.0, ambients)[10..15] == [0, 0, 0, 65, 65]
 }
 
-test "the last hour counts too" {
+test "oil that only passes its ceiling in the last hour gets a warning" {
   expect low_limit.starting(49.0, List.filled(47, 38.0) + [45.0], 60).overheating()
     == :with_no_load(47)
 }
@@ -371,19 +409,13 @@ test "the warning is the one that a minute-by-minute transformer with no load wo
   for hour in 0..12 { expect answers.has(:with_no_load(hour)) }
 }
 
-// Unlike `expect_within_limits`, this excuses no minute, even before the first load.
+// Unlike `expect_safe_table`, this excuses no minute, even before the first load.
 fn expect_warning_or_cool_oil(drawn: Drawn, use: Use) {
-  if drawn.conditions(60 - use.first_minute).overheating() is not none { return }
+  if drawn.conditions(use.first_minutes()).overheating() is not none { return }
 
-  var running = drawn.start(use.winding_share, F64(use.winding_minutes))
-  expect running.oil <= drawn.ceiling()
-  for at, allowance in drawn.conditions(60 - use.first_minute).schedule() {
-    unused = use.unused.map(shares => shares[at]) else 0
-    first_minute = if at == 0 { use.first_minute } else { 0 }
-    for _ in first_minute..60 {
-      running.run_minute(drawn.ambients[at], F64(allowance.load * (100 - unused)) / 100.0)
-      expect running.oil <= drawn.ceiling() + 1e-9
-    }
+  expect drawn.start_oil <= drawn.ceiling()
+  for step in drawn.follow(drawn.allowed_loads(use.first_minutes()), use) {
+    expect step.oil <= drawn.ceiling() + 1e-9
   }
 }
 
@@ -394,12 +426,18 @@ test "with no warning, oil within its schedule is under the ceiling at every min
   expect_warning_or_cool_oil(drawn, use)
 }
 
-test "and so it is where the air alone comes near the ceiling" (seed: u64, use: Use) {
+test "with no warning, oil stays under a ceiling that the air alone comes near" (
+  seed: u64,
+  use: Use,
+) {
   expect_warning_or_cool_oil(with_low_ceiling(seed), use)
 }
 
-test "there too, a load is only allowed if the limits hold from then on" (seed: u64, use: Use) {
-  expect_within_limits(with_low_ceiling(seed), use)
+test "near a low ceiling, a load is only allowed if the limits hold from then on" (
+  seed: u64,
+  use: Use,
+) {
+  expect_safe_table(with_low_ceiling(seed), use)
 }
 
 // ## No lower than need be
@@ -479,12 +517,12 @@ test "after the fullest earlier hours, one percent more reaches the limit that a
   expect_no_room_to_spare(drawn)
 }
 
-test "and so it does on a realistic transformer" (seed: u64) {
+test "on a realistic transformer, one percent more reaches the limit that a row names" (seed: u64) {
   expect_no_room_to_spare(realistic(seed))
 }
 
 // The seeds are fixed, so that a hot spell is known to come up.
-test "and where the air alone comes near the ceiling" {
+test "near a low ceiling, one percent more reaches the limit that a row names" {
   for seed in 0..200 { expect_no_room_to_spare(with_low_ceiling(u64(seed))) }
 }
 
@@ -538,7 +576,7 @@ test "the maximum load is named before the top oil, and that before the hot spot
   expect mild(118.0).first_passed_limit(plan_with(0, [load])) == PassedLimit { hour: 0, limit }
 }
 
-test "the last hour of a plan counts too" {
+test "a plan that only passes a limit in its last hour is over" {
   expect mild().first_passed_limit(plan_with(47, [150]))
     == PassedLimit { hour: 47, limit: :hot_spot }
 }
@@ -550,7 +588,7 @@ test "a plan gains only from the cooling that the first hour has time for" {
 }
 
 // The table allows 90% in the first of these hours, to leave room for the second.
-test "the hour that is named is the one in which the limit is passed" {
+test "a plan's verdict names the hour in which the limit is passed" {
   transformer = Transformer { ..typical, oil_limit: 60.0 }
   conditions = Conditions { ..mild(50.0), transformer, ambients: [30.0, 55.0] }
   expect conditions.first_passed_limit([90, 0]) is none
@@ -568,7 +606,7 @@ test "a winding that warms is taken to heat at once" {
 
 test "a table with a load in every hour is a plan that fits" (seed: u64, first_minutes: Minutes) {
   drawn = realistic(seed)
-  plan: List<Percent> = drawn.conditions(first_minutes).schedule().map(allowance => allowance.load)
+  plan = drawn.allowed_loads(first_minutes)
   expect plan.has(0) or drawn.conditions(first_minutes).first_passed_limit(plan) is none
 }
 
@@ -637,25 +675,15 @@ fn safe_plans(conditions: Conditions, plan: DrawnPlan) -> List<List<Percent>> {
 
 fn Drawn.settled_winding(self, load: Percent) -> F64 { @winding_rise * (F64(load) / 100.0).powi(2) }
 
-fn expect_safe_at_every_minute(drawn: Drawn, plan: DrawnPlan, use: Use) {
-  first_whole_hour = if use.first_minute == 0 { 0 } else { 1 }
-  for safe_plan in safe_plans(drawn.conditions(60 - use.first_minute), plan) {
-    var running = drawn.start(use.winding_share, F64(use.winding_minutes))
-    for at, load in safe_plan {
-      expect load <= drawn.max_load
+fn expect_safe_plans(drawn: Drawn, plan: DrawnPlan, use: Use) {
+  for safe_plan in safe_plans(drawn.conditions(use.first_minutes()), plan) {
+    expect safe_plan.all(load => load <= drawn.max_load)
 
-      // The quickest winding takes up the load before the oil has had time to cool.
-      expect running.oil + drawn.settled_winding(load) <= drawn.hot_spot_limit + 1e-9
-
-      unused = use.unused.map(shares => shares[at]) else 0
-      first_minute = if at == 0 { use.first_minute } else { 0 }
-      for _ in first_minute..60 {
-        before = running.hot_spot()
-        running.run_minute(drawn.ambients[at], F64(load * (100 - unused)) / 100.0)
-        is_still_cooling = at <= first_whole_hour and running.hot_spot() < before
-        expect running.oil <= drawn.oil_limit + 1e-9
-        expect running.hot_spot() <= drawn.hot_spot_limit + 1e-9 or is_still_cooling
-      }
+    // The quickest winding takes up a load before the oil has had time to cool.
+    quickest = safe_plan.map(load => drawn.settled_winding(load))
+    for step in drawn.follow(safe_plan, use) {
+      drawn.expect_within_limits(step)
+      expect step.oil_before + quickest[step.hour] <= drawn.hot_spot_limit + 1e-9
     }
   }
 }
@@ -665,10 +693,10 @@ test "with a spare added or cut to its cap, a plan is under the limits at every 
   plan: DrawnPlan,
   use: Use,
 ) {
-  expect_safe_at_every_minute(drawn, plan, use)
+  expect_safe_plans(drawn, plan, use)
 }
 
-test "so is a plan for a realistic transformer, even near a limit" (
+test "a realistic transformer's spares and caps are safe at every minute, even near a limit" (
   seed: u64,
   over_limit: NearLimit,
   plan: DrawnPlan,
@@ -676,36 +704,25 @@ test "so is a plan for a realistic transformer, even near a limit" (
 ) {
   drawn = realistic(seed)
   for start in [drawn, Drawn { ..drawn, start_oil: drawn.oil_limit + over_limit }] {
-    expect_safe_at_every_minute(start, plan, use)
-    expect_safe_at_every_minute(start, plan, Use { ..use, winding_minutes: 10 })
+    expect_safe_plans(start, plan, use)
+    expect_safe_plans(start, plan, Use { ..use, winding_minutes: 10 })
   }
 }
 
 // A spare of 80% in the fourth hour would take a 4-minute winding to 140.09.
-test "so is a steady plan for Mill Lane, however quick its winding" {
-  mill_lane = Drawn {
-    oil_rise: 55.0,
-    winding_rise: 25.0,
-    loss_ratio: 4.0,
-    oil_minutes: 180,
-    oil_limit: 110.0,
-    hot_spot_limit: 140.0,
-    max_load: 150,
-    start_oil: 60.0,
-    ambients: [30.0; 12],
-  }
-
+test "Mill Lane's spares on a steady plan are safe at every minute, however quick its winding" {
   plan = DrawnPlan { peak: 70, shares: [100; 12], spare_hours: 1 }
   use = Use { first_minute: 0, winding_share: 100, winding_minutes: each(1..11), unused: none }
-  expect_safe_at_every_minute(mill_lane, plan, use)
+  expect_safe_plans(mill_lane, plan, use)
 }
 
-// Judges whole hours in the ticket's words, a minute at a time, and shares no code with the model.
+// Judges whole hours a minute at a time, and shares no code with the model. As README.md says, the
+// winding warms at once, and oil that is cooling counts at the temperature it began the hour with.
 fn slow_passed_limit(drawn: Drawn, plan: [Percent]) -> PassedLimit? {
   var running = drawn.start(100)
   for hour, load in plan {
     start_oil = running.oil
-    running.winding = max(running.winding, drawn.settled_winding(load))  // It warms at once.
+    running.winding = max(running.winding, drawn.settled_winding(load))
     _ = running.run_hour(drawn.ambients[hour], F64(load))
     oil = max(start_oil, running.oil)
     if load > drawn.max_load { return PassedLimit { hour, limit: :max_load } }
@@ -748,23 +765,19 @@ test "passed limits, caps and spares are those of a minute-by-minute transformer
   expect fitting >= 30 and Limit.all.all(limit => limits.has(limit))
 }
 
+type Added = Int where 0 <= it <= 10
+
 test "hotter air and a heavier plan never give a better judgment" (
-  case: Case,
+  seed: u64,
+  warming: [Warming; 12],
   plan: DrawnPlan,
+  added: [Added; 12],
   first_minutes: Minutes,
 ) {
-  cooler = Conditions {
-    transformer: case.transformer(),
-    start_oil: case.start_oil,
-    first_minutes,
-    ambients: case.ambients(),
-  }
-
-  warmed: List<Ambient> = case.hours.map(hour => hour.ambient + hour.warming)
-  heavier: List<Percent> =
-    List.filled_by(12, at => plan.loads()[at] + case.hours[at].held_back / 20)
-  better = cooler.judge(plan.loads(), plan.spare_hours)
-  worse = Conditions { ..cooler, ambients: warmed }.judge(heavier, plan.spare_hours)
+  drawn = in_changeable_air(seed)
+  heavier: List<Percent> = List.filled_by(12, at => plan.loads()[at] + added[at])
+  better = drawn.conditions(first_minutes).judge(plan.loads(), plan.spare_hours)
+  worse = drawn.warmed(warming).conditions(first_minutes).judge(heavier, plan.spare_hours)
   match (better, worse) {
     (:fits(more), :fits(less)) => for at, spare in less { expect spare <= more[at] }
     (:over(_, higher), :over(_, lower)) => expect (lower else -1) <= (higher else -1)

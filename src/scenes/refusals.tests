@@ -122,7 +122,7 @@ test "a slip in the offset's heading is refused before any request" {
   })
 }
 
-test "other unknown columns are ignored, as all are beside the offset's own" {
+test "an unknown column is ignored unless it may be a slip for a missing offset's" {
   (headings, cells) =
     each(("utc_offset,ambient_offset_c", "1,8"), ("note", "ambient offset not surveyed"))
   without_server(() => {
