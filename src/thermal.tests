@@ -1,4 +1,6 @@
-import random
+import ./slow_transformer {
+  Drawn, NearLimit, Peaks, Running, Use, Warming, in_changeable_air, realistic, with_low_ceiling,
+}
 
 const typical = Transformer {
   oil_rise: 55.0,
@@ -9,6 +11,8 @@ const typical = Transformer {
   hot_spot_limit: 140.0,
   max_load: 150,
 }
+
+const mild_air: List<Ambient> = List.filled(48, 30.0)
 
 fn is_near(a: F64, b: F64) -> Bool { (a - b).abs() < 0.01 }
 
@@ -110,12 +114,9 @@ test "oil that has cooled is allowed a load where the hot spot's limit is the ce
 }
 
 // At 100% the oil heads for 40 + 65.
-test "a load that settles exactly at the oil limit is allowed, and fits as a plan" {
+test "a load that settles exactly at the oil limit is allowed" {
   transformer = Transformer { ..typical, oil_rise: 65.0, oil_limit: 105.0, oil_lag: oil_lag(45) }
-  ambients: List<Ambient> = List.filled(48, 40.0)
-  expect loads(transformer, 60.0, ambients).min() == 100
-  expect Conditions { ..mild(), transformer, ambients }.first_passed_limit(List.filled(48, 100))
-    is none
+  expect loads(transformer, 60.0, List.filled(48, 40.0)).min() == 100
 }
 
 test "the first of the lowest hours is the one that limits" {
@@ -124,174 +125,6 @@ test "the first of the lowest hours is the one that limits" {
 }
 
 // ## Drawn transformers
-
-// A transformer and its weather. These can be anything that the program accepts.
-data Drawn {
-  oil_rise: Rise,
-  winding_rise: Rise,
-  loss_ratio: LossRatio,
-  oil_minutes: OilMinutes,
-  oil_limit: Celsius,
-  hot_spot_limit: Celsius,
-  max_load: Load,
-  start_oil: Celsius,
-  ambients: [Ambient; 12],
-}
-
-type Share = Int where 0 <= it <= 100
-
-// Most `Drawn` values can carry no load or any load, so this draws from real nameplates instead.
-// The air moves by up to 4 degrees an hour.
-fn realistic(seed: u64) -> Drawn {
-  var rng = random.new(seed)
-  var air = -10.0 + 50.0 * rng.float(), ambients: [Ambient; 12] = [0.0; 12]
-  for edit ambient in ambients {
-    air = (air + 8.0 * rng.float() - 4.0).clamp(-30.0, 50.0)
-    ambient = air
-  }
-
-  oil_limit = 95.0 + 20.0 * rng.float()
-  Drawn {
-    oil_rise: 40.0 + 25.0 * rng.float(),
-    winding_rise: 15.0 + 20.0 * rng.float(),
-    loss_ratio: 2.0 + 8.0 * rng.float(),
-    oil_minutes: 60 + rng.below(241),
-    oil_limit,
-    hot_spot_limit: oil_limit + 15.0 + 35.0 * rng.float(),
-    max_load: 120 + rng.below(81),
-    start_oil: 30.0 + 50.0 * rng.float(),
-    ambients,
-  }
-}
-
-const mill_lane = Drawn {
-  oil_rise: 55.0,
-  winding_rise: 25.0,
-  loss_ratio: 4.0,
-  oil_minutes: 180,
-  oil_limit: 110.0,
-  hot_spot_limit: 140.0,
-  max_load: 150,
-  start_oil: 60.0,
-  ambients: [30.0; 12],
-}
-
-// Each end of the range comes up one time in ten.
-fn between(edit rng: random.Rng, low: F64, high: F64) -> F64 {
-  match rng.below(10) {
-    0 => low
-    1 => high
-    else => low + (high - low) * rng.float()
-  }
-}
-
-// Mill Lane with any time constant, in air that can jump from one hour to the next. Its oil starts
-// within its limit, and the air alone can't take it over.
-fn in_changeable_air(seed: u64) -> Drawn {
-  var rng = random.new(seed), ambients: [Ambient; 12] = [0.0; 12]
-  for edit ambient in ambients { ambient = between(edit rng, -30.0, 50.0) }
-  Drawn {
-    ..mill_lane,
-    oil_minutes: between(edit rng, 30.0, 1440.0).to_int() else panic("it's a number"),
-    oil_limit: if rng.below(2) == 0 { 100.0 } else { 110.0 },
-    start_oil: between(edit rng, 20.0, 100.0),
-    ambients,
-  }
-}
-
-type Warming = F64 where 0.0 <= it <= 20.0
-
-fn Drawn.warmed(self, warming: [Warming; 12]) -> Drawn {
-  var warmer = copy self
-  for hour, degrees in warming { warmer.ambients[hour] += degrees }
-  warmer
-}
-
-fn Drawn.transformer(self) -> Transformer {
-  Transformer {
-    oil_rise: @oil_rise,
-    winding_rise: @winding_rise,
-    loss_ratio: @loss_ratio,
-    oil_lag: oil_lag(@oil_minutes),
-    oil_limit: @oil_limit,
-    hot_spot_limit: @hot_spot_limit,
-    max_load: @max_load,
-  }
-}
-
-fn Drawn.conditions(self, first_minutes: Minutes = 60) -> Conditions {
-  Conditions {
-    transformer: @transformer(),
-    start_oil: @start_oil,
-    first_minutes,
-    ambients: @ambients,
-  }
-}
-
-fn Drawn.allowed_loads(self, first_minutes: Minutes = 60) -> List<Percent> {
-  @conditions(first_minutes).schedule().map(allowance => allowance.load)
-}
-
-// Follows README.md's equations a minute at a time, and shares no code with the model.
-data Running { ratings: Drawn, oil: F64, winding: F64, winding_minutes: F64 }
-
-// The winding starts at this share of its rise at the maximum load.
-fn Drawn.start(self, winding_share: Share, winding_minutes: F64 = 10.0) -> Running {
-  most = @winding_rise * (F64(@max_load) / 100.0).powi(2)
-  winding = most * F64(winding_share) / 100.0
-  Running { ratings: self, oil: @start_oil, winding, winding_minutes }
-}
-
-fn Running.hot_spot(self) -> F64 { @oil + @winding }
-
-fn Running.run_minute(edit self, ambient: F64, percent: F64) {
-  squared = (percent / 100.0).powi(2)
-  losses = (1.0 + @ratings.loss_ratio * squared) / (1.0 + @ratings.loss_ratio)
-  oil_step = 1.0 - (-1.0 / F64(@ratings.oil_minutes)).exp()
-  @oil += (ambient + @ratings.oil_rise * losses - @oil) * oil_step
-  @winding += (@ratings.winding_rise * squared - @winding) * (1.0 - (-1.0 / @winding_minutes).exp())
-}
-
-type WindingMinutes = Int where 1 <= it <= 10
-type Minute = Int where 0 <= it <= 59
-
-// When and how a transformer starts, and how much of each hour's allowance is left unused.
-data Use {
-  first_minute: Minute,
-  winding_share: Share,
-  winding_minutes: WindingMinutes,
-  unused: [Share; 12]?,
-}
-
-fn Use.first_minutes(self) -> Minutes { 60 - @first_minute }
-
-// One minute of a transformer's life. `oil` and `hot_spot` are at its end.
-data Step { hour: Size, oil_before: F64, oil: F64, hot_spot: F64, is_still_cooling: Bool }
-
-// Returns each minute of carrying these loads, less what's left unused.
-fn Drawn.follow(self, loads: [Percent], use: Use) -> List<Step> {
-  var running = @start(use.winding_share, F64(use.winding_minutes)), steps = List<Step>()
-  first_whole_hour = if use.first_minute == 0 { 0 } else { 1 }
-  for hour, load in loads {
-    unused = use.unused.map(shares => shares[hour]) else 0
-    first_minute = if hour == 0 { use.first_minute } else { 0 }
-    for _ in first_minute..60 {
-      (oil_before, hot_spot_before) = (running.oil, running.hot_spot())
-      running.run_minute(@ambients[hour], F64(load * (100 - unused)) / 100.0)
-      hot_spot = running.hot_spot()
-      is_still_cooling = hour <= first_whole_hour and hot_spot < hot_spot_before
-      steps.push(Step { hour, oil_before, oil: running.oil, hot_spot, is_still_cooling })
-    }
-  }
-
-  steps
-}
-
-// No load can undo at once a hot spot that was over its limit when the run began.
-fn Drawn.expect_within_limits(self, step: Step) {
-  expect step.oil <= @oil_limit + 1e-9
-  expect step.hot_spot <= @hot_spot_limit + 1e-9 or step.is_still_cooling
-}
 
 test "hotter hours never raise any hour's allowance" (seed: u64, warming: [Warming; 12]) {
   drawn = in_changeable_air(seed)
@@ -334,8 +167,6 @@ test "a realistic transformer within its schedule is under its limits at every m
   expect_safe_table(realistic(seed), use)
 }
 
-type NearLimit = F64 where -15.0 <= it <= 15.0
-
 test "oil that starts near its limit is within the limits from its first load on" (
   seed: u64,
   over_limit: NearLimit,
@@ -372,21 +203,6 @@ test "the cool hour after a short hot spell allows as much as the next" {
 test "oil that only passes its ceiling in the last hour gets a warning" {
   expect low_limit.starting(49.0, List.filled(47, 38.0) + [45.0], 60).overheating()
     == :with_no_load(47)
-}
-
-fn Drawn.ceiling(self) -> F64 { min(@oil_limit, @hot_spot_limit) }
-
-// A realistic transformer, but with one limit so low that the air alone may take its oil there.
-fn with_low_ceiling(seed: u64) -> Drawn {
-  drawn = realistic(seed)
-  var rng = random.new(seed +% 1)
-  ceiling = drawn.ambients[0] + 5.0 + 15.0 * rng.float()
-  start_oil = ceiling + 1.0 - 10.0 * rng.float()
-  if rng.below(2) == 0 {
-    Drawn { ..drawn, start_oil, oil_limit: ceiling }
-  } else {
-    Drawn { ..drawn, start_oil, hot_spot_limit: ceiling }
-  }
 }
 
 // The seeds are fixed, so that each answer is known to come up.
@@ -444,21 +260,6 @@ test "near a low ceiling, a load is only allowed if the limits hold from then on
 
 // A table has to be safe for a winding that heats at once, so that is the one to measure it by.
 const instant_minutes = 0.01
-
-// The highest temperatures that a transformer has been at.
-data Peaks { oil: F64, hot_spot: F64 }
-
-fn Running.run_hour(edit self, ambient: F64, percent: F64) -> Peaks {
-  // The winding takes up the new load before the oil has had time to cool.
-  winding = @ratings.winding_rise * (percent / 100.0).powi(2)
-  var peaks = Peaks { oil: @oil, hot_spot: @oil + winding }
-  for _ in 0..60 {
-    @run_minute(ambient, percent)
-    peaks = Peaks { oil: max(peaks.oil, @oil), hot_spot: max(peaks.hot_spot, @hot_spot()) }
-  }
-
-  peaks
-}
 
 // The peaks of an hour at this load, and of the `later` hours with none.
 fn Running.peaks_if(self, ambient: F64, percent: F64, later: [Ambient] = []) -> Peaks {
@@ -547,240 +348,4 @@ test "a realistic transformer that follows its table has little to spare in any 
   spare = List.filled_by(300, seed => most_to_spare(realistic(u64(seed))))
   expect spare.all(percent => percent <= 4)
   expect spare.count(percent => percent <= 2) >= 295
-}
-
-// ## Plans
-
-const mild_air: List<Ambient> = List.filled(48, 30.0)
-
-fn mild(start_oil: Celsius = 60.0, first_minutes: Minutes = 60) -> Conditions {
-  Conditions { transformer: typical, start_oil, first_minutes, ambients: mild_air }
-}
-
-// 70% in every hour, but for these loads from hour `first`.
-fn plan_with(first: Size, changed: [Percent]) -> List<Percent> {
-  var plan: List<Percent> = List.filled(48, 70)
-  for at, load in changed { plan[first + at] = load }
-  plan
-}
-
-test "a plan can peak above the table, since it runs cooler beforehand" {
-  expect loads(typical, 60.0, mild_air)[8] == 119
-  expect mild().first_passed_limit(plan_with(8, [132, 132])) is none
-  expect mild().first_passed_limit(plan_with(8, [140, 140, 140]))
-    == PassedLimit { hour: 9, limit: :hot_spot }
-}
-
-test "the maximum load is named before the top oil, and that before the hot spot" {
-  (load, limit) = each((2_000_000_000, Limit.max_load), (151, Limit.max_load), (150, Limit.top_oil))
-  expect mild(118.0).first_passed_limit(plan_with(0, [load])) == PassedLimit { hour: 0, limit }
-}
-
-test "a plan that only passes a limit in its last hour is over" {
-  expect mild().first_passed_limit(plan_with(47, [150]))
-    == PassedLimit { hour: 47, limit: :hot_spot }
-}
-
-test "a plan gains only from the cooling that the first hour has time for" {
-  expect mild(105.0, 60).first_passed_limit(plan_with(0, [50, 125])) is none
-  expect mild(105.0, 1).first_passed_limit(plan_with(0, [50, 125]))
-    == PassedLimit { hour: 1, limit: :hot_spot }
-}
-
-// The table allows 90% in the first of these hours, to leave room for the second.
-test "a plan's verdict names the hour in which the limit is passed" {
-  transformer = Transformer { ..typical, oil_limit: 60.0 }
-  conditions = Conditions { ..mild(50.0), transformer, ambients: [30.0, 55.0] }
-  expect conditions.first_passed_limit([90, 0]) is none
-  expect conditions.first_passed_limit([100, 0]) == PassedLimit { hour: 1, limit: :top_oil }
-}
-
-// By hand: the second hour ends with the oil at 69.0634, and the winding heads for 56.25 above
-// that.
-test "a winding that warms is taken to heat at once" {
-  (hot_spot_limit, is_over) = each((125.313, true), (125.314, false))
-  transformer = Transformer { ..typical, hot_spot_limit }
-  conditions = Conditions { ..mild(41.0), transformer, ambients: [30.0, 30.0] }
-  expect (conditions.first_passed_limit([0, 150]) is not none) == is_over
-}
-
-test "a table with a load in every hour is a plan that fits" (seed: u64, first_minutes: Minutes) {
-  drawn = realistic(seed)
-  plan = drawn.allowed_loads(first_minutes)
-  expect plan.has(0) or drawn.conditions(first_minutes).first_passed_limit(plan) is none
-}
-
-// ## Spares and caps
-
-fn spares_of(judgment: Judgment) -> List<Load> {
-  :fits(spares) = judgment else panic("the plan fits")
-  spares
-}
-
-test "a longer spare is smaller, and fewer hours can begin one" {
-  steady = plan_with(0, [])
-  expect spares_of(mild().judge(steady, 1)) == List.filled(3, 80) + List.filled(45, 79)
-  expect spares_of(mild().judge(steady, 4)) == List.filled(45, 57)
-  expect spares_of(mild().judge(steady, 48)) == [49]
-}
-
-test "a spare leaves room for a later peak" {
-  spares = spares_of(mild().judge(plan_with(8, [132, 132]), 4))
-  expect spares[..11] == [57, 57, 45, 34, 25, 13, 5, 5, 5, 7, 52]
-}
-
-test "a plan at the maximum load fits with nothing to spare, and an empty one has it all" {
-  conditions = Conditions { ..mild(), transformer: Transformer { ..typical, max_load: 70 } }
-  (load, spare) = each((70, 0), (0, 70))
-  expect spares_of(conditions.judge(List.filled(48, load), 48)) == [spare]
-}
-
-test "a cap may be the maximum load, or 0%, or there may be none" {
-  expect mild().judge(plan_with(0, [151]), 4)
-    == :over(PassedLimit { hour: 0, limit: :max_load }, 150)
-  expect mild(118.0).judge(plan_with(0, []), 4)
-    == :over(PassedLimit { hour: 0, limit: :top_oil }, none)
-
-  // With no load the oil heads for 41, and at 1% for 41.0044.
-  fragile = Conditions { ..mild(40.0), transformer: Transformer { ..typical, oil_limit: 41.002 } }
-  expect fragile.judge(plan_with(0, []), 4) is :over(_, some(0))
-}
-
-type SpareHours = Int where 1 <= it <= 12
-
-// A plan for a drawn transformer. Each hour is a share of `peak`, so that many plans come near a
-// limit without being far over it.
-data DrawnPlan { peak: Load, shares: [Share; 12], spare_hours: SpareHours }
-
-fn DrawnPlan.loads(self) -> List<Percent> { @shares.map(share => @peak * share / 100) }
-
-fn with_spare(plan: [Percent], first: Int, hours: Int, spare: Int) -> List<Percent> {
-  var raised = copy plan
-  for hour in first..first + hours { raised[hour] += spare }
-  raised
-}
-
-fn with_cap(plan: [Percent], cap: Percent) -> List<Percent> { plan.map(load => min(load, cap)) }
-
-// Each plan that a judgment says is safe: with its cap, or with one of its spares.
-fn safe_plans(conditions: Conditions, plan: DrawnPlan) -> List<List<Percent>> {
-  match conditions.judge(plan.loads(), plan.spare_hours) {
-    :over(_, none) => []
-    :over(_, some(cap)) => [with_cap(plan.loads(), cap)]
-    :fits(spares) => List.filled_by(spares.size, first => {
-      with_spare(plan.loads(), first, plan.spare_hours, spares[first])
-    })
-  }
-}
-
-fn Drawn.settled_winding(self, load: Percent) -> F64 { @winding_rise * (F64(load) / 100.0).powi(2) }
-
-fn expect_safe_plans(drawn: Drawn, plan: DrawnPlan, use: Use) {
-  for safe_plan in safe_plans(drawn.conditions(use.first_minutes()), plan) {
-    expect safe_plan.all(load => load <= drawn.max_load)
-
-    // The quickest winding takes up a load before the oil has had time to cool.
-    quickest = safe_plan.map(load => drawn.settled_winding(load))
-    for step in drawn.follow(safe_plan, use) {
-      drawn.expect_within_limits(step)
-      expect step.oil_before + quickest[step.hour] <= drawn.hot_spot_limit + 1e-9
-    }
-  }
-}
-
-test "with a spare added or cut to its cap, a plan is under the limits at every minute" (
-  drawn: Drawn,
-  plan: DrawnPlan,
-  use: Use,
-) {
-  expect_safe_plans(drawn, plan, use)
-}
-
-test "a realistic transformer's spares and caps are safe at every minute, even near a limit" (
-  seed: u64,
-  over_limit: NearLimit,
-  plan: DrawnPlan,
-  use: Use,
-) {
-  drawn = realistic(seed)
-  for start in [drawn, Drawn { ..drawn, start_oil: drawn.oil_limit + over_limit }] {
-    expect_safe_plans(start, plan, use)
-    expect_safe_plans(start, plan, Use { ..use, winding_minutes: 10 })
-  }
-}
-
-// A spare of 80% in the fourth hour would take a 4-minute winding to 140.09.
-test "Mill Lane's spares on a steady plan are safe at every minute, however quick its winding" {
-  plan = DrawnPlan { peak: 70, shares: [100; 12], spare_hours: 1 }
-  use = Use { first_minute: 0, winding_share: 100, winding_minutes: each(1..11), unused: none }
-  expect_safe_plans(mill_lane, plan, use)
-}
-
-// Judges whole hours a minute at a time, and shares no code with the model. As README.md says, the
-// winding warms at once, and oil that is cooling counts at the temperature it began the hour with.
-fn slow_passed_limit(drawn: Drawn, plan: [Percent]) -> PassedLimit? {
-  var running = drawn.start(100)
-  for hour, load in plan {
-    start_oil = running.oil
-    running.winding = max(running.winding, drawn.settled_winding(load))
-    _ = running.run_hour(drawn.ambients[hour], F64(load))
-    oil = max(start_oil, running.oil)
-    if load > drawn.max_load { return PassedLimit { hour, limit: :max_load } }
-    if oil > drawn.oil_limit { return PassedLimit { hour, limit: :top_oil } }
-    if oil + running.winding > drawn.hot_spot_limit {
-      return PassedLimit { hour, limit: :hot_spot }
-    }
-  }
-
-  none
-}
-
-// The seeds are fixed, so that each answer is known to come up, and none is a tie for rounding.
-test "passed limits, caps and spares are those of a minute-by-minute transformer" {
-  var limits = List<Limit>(), fitting = 0
-  for seed in 0..100 {
-    drawn = realistic(u64(seed))
-    var rng = random.new(u64(1000 + seed))
-    plan: List<Percent> = List.filled_by(12, _ => 40 + rng.below(60 + seed))
-    hours = 1 + seed % 12
-    match drawn.conditions(60).judge(plan, hours) {
-      :over(passed, cap) => {
-        some(percent) = cap else panic("mild air alone passes no limit")
-        expect slow_passed_limit(drawn, plan) == passed
-        expect slow_passed_limit(drawn, with_cap(plan, percent)) is none
-        expect slow_passed_limit(drawn, with_cap(plan, percent + 1)) is not none
-        limits.push(passed.limit)
-      }
-      :fits(spares) => {
-        fitting += 1
-        expect spares.size == 13 - hours
-        for first, spare in spares {
-          expect slow_passed_limit(drawn, with_spare(plan, first, hours, spare)) is none
-          expect slow_passed_limit(drawn, with_spare(plan, first, hours, spare + 1)) is not none
-        }
-      }
-    }
-  }
-
-  expect fitting >= 30 and Limit.all.all(limit => limits.has(limit))
-}
-
-type Added = Int where 0 <= it <= 10
-
-test "hotter air and a heavier plan never give a better judgment" (
-  seed: u64,
-  warming: [Warming; 12],
-  plan: DrawnPlan,
-  added: [Added; 12],
-  first_minutes: Minutes,
-) {
-  drawn = in_changeable_air(seed)
-  heavier: List<Percent> = List.filled_by(12, at => plan.loads()[at] + added[at])
-  better = drawn.conditions(first_minutes).judge(plan.loads(), plan.spare_hours)
-  worse = drawn.warmed(warming).conditions(first_minutes).judge(heavier, plan.spare_hours)
-  match (better, worse) {
-    (:fits(more), :fits(less)) => for at, spare in less { expect spare <= more[at] }
-    (:over(_, higher), :over(_, lower)) => expect (lower else -1) <= (higher else -1)
-    _ => expect worse is :over(_, _)
-  }
 }
