@@ -1,28 +1,63 @@
 # Forecast Overload Allowance
 
-Fetches hourly forecasts and observations for a list of substations, under the weather server's
-request limit, and prints how far each transformer may be loaded in each of the next 48 hours.
-It can also check planned loads, and show what each transformer has to spare.
+This command is for grid planners, who have to decide how hard they can push substation transformers
+through the next two days of heat. It reads a list of substations, fetches each one's forecasts and
+observations under the weather server's request limit, and prints how far its transformer may be
+loaded in each of the next 48 hours. It can also check planned loads, and show what each has to spare.
+
+## Try it
+This example needs Stet and Python 3, but no weather server. It writes a plan for two of the three
+sites in examples/sites.csv, and then runs the tool against a stand-in server with made-up weather.
 
     stet build
-    WEATHER_URL=http://localhost:8080 tmp/main examples/sites.csv --limit 5 > report.txt
+    python3 examples/make_plan.py > tmp/plan.csv
+    python3 examples/with_weather.py tmp/main examples/sites.csv --limit 5 --plan tmp/plan.csv
+
+It prints this, with your own dates and hours. `...` stands for further rows and tables. The exit code
+is 1, because one plan is over.
+
+    Allowable load for the 48 hours from 2027-01-07 18:00 UTC
+    3 rated, 0 incomplete, 0 not fetched
+    Plans: 1 over, 0 unchecked, 1 fit
+
+    Plans
+    Harbour Road  passes hot spot in hour 2027-01-08 02:00, fits if capped at 106% (26.500 MVA)
+    Mill Lane     fits, least spare 4% (1.600 MVA) from 2027-01-09 01:00
+
+    Allowance for all hours
+    Site          Limiting hour     Load  Overload      MVA  Limit
+    Mill Lane     2027-01-09 00:00  114%      +14%   45.600  hot spot
+    Harbour Road  2027-01-09 00:00  102%       +2%   25.500  hot spot
+    North Quarry  2027-01-08 23:00  115%      +15%  103.500  hot spot
+
+    Mill Lane: 114% of 40 MVA, limited by 2027-01-09 00:00
+    Hour              Ambient  Source    Load  Overload     MVA  Plan  Spare  Limit
+    2027-01-07 18:00     29.5  observed  150%      +50%  60.000   80%    47%  maximum load
+    2027-01-07 19:00     29.9  forecast  135%      +35%  54.000   80%    45%  hot spot
+    2027-01-07 20:00     31.8  forecast  127%      +27%  50.800   80%    45%  hot spot
+    ...
+    2027-01-09 00:00     38.8  forecast  114%      +14%  45.600   80%     7%  hot spot      <- limiting hour
+    ...
+
+For a real run, give your server's address and your own list. The plan is optional.
+
+    WEATHER_URL=http://localhost:8080 tmp/main sites.csv --limit 5 > report.txt
 
 `--limit 5` says that the server allows five requests in any `--window`, which is a minute by
 default. At that rate 500 sites take about two hours. `--help` lists the other options. An option
 that's given twice is refused, even with the same value.
 
-The report lists the sites that are too hot, weren't fetched or are incomplete, then each site's
-allowance for all 48 hours, and then each site's table:
+## Reading the report
+The report first lists the sites that are too hot, weren't fetched or are incomplete, and the verdict
+on each plan. Then it gives each site's allowance for all 48 hours, and then each site's table.
 
-    Mill Lane: 113% of 40 MVA, limited by 2027-01-08 14:00
-    Hour              Ambient  Source    Load  Overload     MVA  Limit
-    2027-01-07 08:00     33.5  observed  150%      +50%  60.000  maximum load
-    2027-01-07 09:00     32.2  forecast  134%      +34%  53.600  hot spot
-    ...
-    2027-01-08 14:00     40.5  forecast  113%      +13%  45.200  hot spot  <- limiting hour
+Times are UTC. The first hour is what's left of the one that the run starts in, even if the fetch ends
+hours later. An hour's ambient is its hottest forecast or observation. If any hour has neither, the
+site is incomplete, and gets no table.
 
-Times are UTC, and the first hour is what's left of the one that the run starts in. Each hour's load
-is allowed even if the earlier hours' were used in full, so the lowest can be held throughout.
+`Load` is a percentage of the rating, and `Limit` is what keeps it from being higher. `MVA` is
+rounded down to the thousandth, and the limiting hour is the first with the lowest load. Each hour's
+load is allowed even if the earlier hours' were used in full, so the lowest can be held throughout.
 
 A site's oil ceiling is the lower of its oil and hot-spot limits. It's too hot if its oil starts over
 that, or if it has a table and its oil would end an hour over that even with no load. It keeps its
@@ -32,14 +67,17 @@ table, or its line in another section:
     Mill Lane     oil starts at 118.0, over 110.0
     Harbour Road  with no load, oil passes 50.0 in hour 2027-01-07 23:00
 
+**Oil that cools to its ceiling just before the second hour can still have 0% in that hour.** Part of
+an hour is given only its even share of that hour's cooling, which is less than it really gets.
+
 The exit code is 0 if every site has a table, none is too hot and every plan fits, and otherwise 1.
 It's 2 if the run couldn't start, and 3 if the report couldn't be written. Ctrl-C prints a report of
 the sites fetched so far, once any request on its way has ended. A hang-up, as from a dropped
 terminal, ends a run as a kill does, with no report.
 
 ## The list of sites
-A CSV file with these columns, as in examples/sites.csv. Only the last may be left out. Temperatures
-are in °C.
+The list is a CSV file with these columns, as in examples/sites.csv. Only the last may be left out.
+Temperatures are in °C.
 
 | Column | Meaning |
 |-|-|
@@ -72,15 +110,23 @@ List a cooler site with 0.
 To check an edited list or plan with no server, run without `WEATHER_URL`. A bad file is reported
 first, so if the error is about `WEATHER_URL`, the files could be read.
 
+## The thermal model
 At a load K, where 1 is the nameplate, the oil heads for `ambient + oil_rise × (1 + R·K²) / (1 + R)`,
 where R is the loss ratio. The hot spot heads for `winding_rise × K²` above the oil, with a time
 constant of 10 minutes. These are the loading guides' equations with the exponents for directed oil
 flow. For other cooling they overstate the settled rises above 100%, and understate them below it.
 **So a figure under 100% can be a little high for a naturally cooled transformer.**
 
+The model works an hour at a time, and is cautious where it has to guess:
+- It takes the winding to start as hot as the maximum load would make it. If that puts the hot spot
+  over its limit, it takes some minutes to cool, which may run into the second hour.
+- It judges the first hour's load as if it were held for 60 minutes. But the later hours gain only
+  from the cooling that there was time for.
+- When it judges a load, oil that is cooling counts at the temperature it began the hour with.
+
 ## Planned loads
 A table assumes a transformer at its limit all day, and a real one runs cooler. `--plan FILE` checks
-the loads that you expect, from the heat that they would leave:
+the loads that you expect, from the heat that they would leave. The file has these columns:
 
     name,time,load_mva
     Mill Lane,2027-03-01T09:00:00Z,28
@@ -110,11 +156,8 @@ the file gets a verdict, above the summary:
 **Each spare is for use alone.** Two spares can't both be taken, even in hours that don't overlap,
 since the heat of one lingers into the other. To take more, put it in the plan and run again.
 
-A checked site's table has two more columns. `Spare` is `-` where the plan is over, or where the
-length would run past the 48 hours:
-
-    Hour              Ambient  Source    Load  Overload     MVA  Plan  Spare  Limit
-    2027-03-01 17:00     30.0  forecast  119%      +19%  47.600  132%     5%  hot spot
+A checked site's table has the two columns `Plan` and `Spare`. `Spare` is `-` where the plan is over,
+or where the length would run past the 48 hours.
 
 A plan takes a warming winding to heat at once. So like a table, it's safe for any winding whose time
 constant is 10 minutes or less.
@@ -135,109 +178,87 @@ back-off carry over to the next run, through `overload/pace.json` in `$XDG_STATE
 Each request counts against the limit for `--window` plus `--timeout`. **That assumes that no request
 arrives after its timeout,** so a server that stalls and then reads its backlog can get more at once.
 
-Long windows mean long waits between runs. A run begins its requests only once that time has passed
-since the last run ended, however few that one made. With `--window 24h`, that's a day.
+A run makes its first request only once `--window` plus `--timeout` has passed since the last run
+ended, however few requests that one made. After a run that was killed, it waits for all of that time.
+**The wait uses the new run's `--window` and `--timeout`, and not the last run's.** So with
+`--window 24h` it's a day, and a run with a shorter window than the last one's waits only for its own.
 
 No request goes out during a back-off, except for three that can't be learned or kept:
 - The reply comes after `--timeout`, or the run is killed before the back-off is recorded.
 - The wait is unreadable or its headers are lost, and it's longer than the one window that it gets.
 - pace.json can't be saved. The run warns and obeys the back-off, but the next one may not.
 
-## What's proved, and what's only tested
-The proofs about figures and plans start from the numbers that were read, and stop before the report
-is laid out. Those about temperatures are about the tool's model, which works an hour at a time:
-- It covers the end of each hour. The minutes between are only tested.
-- It takes the winding to start as hot as the maximum load would make it. If that puts the hot spot
-  over its limit, it takes some minutes to cool, which may run into the second hour.
-- It judges the first hour's load as if it were held for 60 minutes. But the later hours gain only
-  from the cooling that there was time for.
-- It judges a load cautiously: oil that is cooling counts at the temperature it began the hour with.
-  And part of an hour gets just its even share of that hour's cooling.
+## What you can rely on
+"Proved" means that the compiler has checked a rule for every input. The proofs about figures and
+plans start from the numbers that were read, and stop before the report is laid out. Those about
+temperatures are about the model above, at the end of each hour. Its settled rises are proved to be
+those of the equations, to a millionth of a degree.
 
-Proved, about the figures:
-- An hour's ambient is its hottest reading plus the site's offset, to within 1e-11 of a degree. It's
-  never below a forecast or an observation for that hour.
-- A site that was fetched is incomplete exactly when one of its 48 hours has no reading. It then
-  gets no figures, and the hours that are listed are just the missing ones.
-- Every site has an entry. Any figures in it come from its own ratings, and from the reply to a
-  request for that site.
-- From the same starting oil temperature and time, hotter hours never give a larger load in any hour,
-  and nor does a larger offset.
-- With the same replies, a site's offset changes no other site's figures, warning or verdict.
-- A transformer that keeps to its table stays within its oil and hot-spot limits, from the first hour
-  that allows a load to the last of the 48. Before that hour it may be too hot even with no load.
-- A site is too hot exactly when its oil starts over the ceiling, or it has a table and its oil would
-  end an hour over the ceiling with no load. The hour named is the first such.
-- If a site isn't too hot and keeps to its table, its oil is never over the ceiling.
-- Say that the oil starts at or under its limit, and no hour's air alone would take it over. Then
-  whatever minute the run starts in, a row only names `top oil` if one percent more would settle over
-  that limit. Settling exactly at it isn't over.
-- If with no load the oil would begin a later hour at or under the ceiling, that hour allows at least
-  as much as if the run started then with oil at the ceiling, however hot the oil has been.
-- The first hour, and the minutes left of it, come from the run's first reading of the clock.
-- A row is at the maximum load, or else one percent more would pass the limit that it names, in that
-  hour or in a later one with no load. That's from the heat that the table assumes the earlier hours
-  left. That oil is never over the ceiling unless it would be with no load. How close it is to what
-  the earlier loads could really leave is only tested.
-- The limiting hour is the first with the lowest load, and MVA is rounded down to the thousandth.
-- The rises that a load heads for are those of the equations above, to a millionth of a degree.
+**A table is safe to follow.** It's proved that a transformer that keeps to its table stays within
+its oil and hot-spot limits, from the first hour that allows a load. Before that hour it may be too
+hot even with no load. The sites under `Too hot` are exactly those described above, and for any
+other site with a table, the oil is never over the ceiling. That a table also suits a winding
+quicker than 10 minutes is only tested.
 
-Proved, about plans:
-- A site's plan comes from all the rows with its name and no others, and every name in the file is
-  either a site's or listed as unknown. Which names count as the same is only tested.
-- An hour's planned load is its highest row, or the load that lasts into it if that's higher, rounded
-  up to a whole percent. So it's never below a load that's on in any part of the hour, apart from one
-  given for over an hour before the 48 begin.
-- A plan is incomplete exactly when one of its 48 hours has no load of its own, and the hours listed
-  are just the missing ones.
-- A plan is judged exactly when it's complete and its site has a table, and then by that site's
-  ratings, starting oil and ambients.
-- A plan that fits is safe, even with any one spare added, and so is a plan cut to its cap. Those
-  loads, or any lighter ones, keep to the maximum load and to the oil and hot-spot limits, however
-  quickly the winding heats.
-- A plan is over exactly when some hour passes a limit, with a winding that heats at once. The hour
-  and limit named are the first.
-- If the oil starts at or under its limit, then whatever minute the run starts in, a plan only passes
-  `top oil` in an hour whose load would settle over that limit.
-- A cap or a spare is the largest that fits, and there's no cap only if 0% fails.
-- From the same starting oil temperature and time, hotter hours, a larger offset or a heavier plan
-  never give a larger spare or cap, or make a plan that was over fit.
+**A plan that fits is safe to follow,** with any one spare added, and so is a plan cut to its cap.
+That's proved for those loads and any lighter ones, however quickly the winding heats. So is that a
+verdict of over names the first limit that's passed, and that each cap or spare is the largest that
+fits. An hour is never judged lighter than a load that's on in it, apart from one given for over an
+hour before the 48 begin.
 
-Proved, about requests:
-- Only one function reaches the network, and it waits for a turn from the rate limiter before its
-  one call. That the HTTP client makes just one request of that call is only tested.
-- A reply's back-off is the longest wait that was read from it. If none was, it's one window after a
-  429 or 503. That an unreadable wait or lost headers also get a window is only tested.
-- After each reply, the limiter is paused for that back-off before the next request. The back-off is
-  also handed to the record for the next run, before the next request or the report.
-- Before the first request, the limiter is paused for the waits worked out from the last run's record.
-  A back-off that's handed to the record extends it, and never shortens it.
+**Hotter weather never allows more.** It's proved that an ambient is the hour's hottest reading plus
+the site's offset, to within 1e-11 of a degree, and never below a reading. From the same starting
+oil and time, hotter hours, a larger offset or a heavier plan never give a larger load, spare or
+cap, or make a plan that was over fit.
 
-The record is what pace.json holds. These proofs stop at the calls to the limiter and at the record in
-memory, and say nothing of when a request arrives.
+**Nothing is filled in, lost or mixed up.** It's proved that a fetched site or a plan is incomplete
+exactly when it lacks an hour, and then gets no figures. Every site has an entry, made from its own
+ratings, reply and plan rows alone, and every name in a plan is a site's or is listed as unknown.
+Which names count as the same is only tested.
 
-Only tested:
-- That the server's limit and back-offs are really kept: against a scripted server, across runs that
-  are interrupted, are killed or overlap, and with 600 sites on a real socket. That includes reading
-  the waits from a reply's headers, and saving the record. If that save fails, the run warns and
-  goes on.
-- That every site is asked for, and asked for again after a failure.
-- That each of a site's columns, its offset included, reaches its place in the model, that the
-  options reach the limiter, and that the first hour and its minutes are worked out correctly.
-- That the model steps through an hour by the time constants above, and stays within the limits
-  and the ceiling between the ends of hours. It's compared with a minute-by-minute version, on random
-  transformers that start at any minute.
-- That allowances aren't far lower than they need be, by the same comparison, from the top of an
-  hour. Of 300 realistic transformers that followed their tables, none could have carried over 4% more
-  of its rating in any hour, if its winding heats at once. A slower winding has more to spare while
-  its oil cools.
-- That plans, spares and caps stay within the limits between the ends of hours, and are no lower than
-  they need be if the winding heats at once, against the minute-by-minute version.
-- That a reading plus an offset has no stray digits, and that an offset changes no request.
-- That a planned load is read exactly, that `--spare-hours` reaches the model, and which spare is
-  given as the least.
-- That a slip in the offset's heading is refused, and so is an option that's given twice.
-- Reading the CSV files and the server's JSON, the place and time in each request, the report's
-  text and the exit code, including runs in which every site has different weather and ratings.
+**A row is held back only by the limit that it names.** It's proved that a row is at the maximum
+load, or one percent more would pass that limit, then or in a later hour with no load. That's from
+the heat that the table assumes the earlier hours left, whose oil is never over the ceiling unless
+it would be with no load. So however hot it has been, oil that would have cooled to the ceiling by a
+later hour gets at least what a run that started there would. And if the oil starts at or under its
+limit and the air alone can't take it over, `top oil` only holds back a load that would settle over
+that limit.
 
-Checked at run time: the range of each number as it's read, and that each reading has a `celsius`.
+How close the assumed heat is to the real heat is only tested. Of 300 realistic transformers that
+followed their tables from the top of an hour, none could have carried over 4% more of its rating in
+any hour, if its winding heats at once. A slower one has more to spare while its oil cools.
+
+**That the server's limit and back-offs are really kept is only tested,** against a scripted server,
+across runs that are interrupted, are killed or overlap, and with 600 sites on a real socket. The
+proofs stop at the calls to the rate limiter and at the record for the next run in memory, and say
+nothing of when a request arrives. They show that each call to the HTTP client waits for a turn, and
+that the limiter is first paused for the last run's waits and for every back-off, which is also
+handed to the record. Reading the waits from a reply, the window for one that's unreadable or lost,
+saving the record, and that one call makes just one request, are only tested.
+
+These are also only tested:
+- The model follows the time constants above, and tables, plans, spares and caps stay within the limits
+  between the ends of hours. They're compared with a minute-by-minute version, on random transformers
+  that start at any minute. From the top of an hour, it also finds no larger spare or cap.
+- The files, the options and the server's JSON are read correctly, and each value reaches its place.
+  That includes exact planned loads, offsets that leave no stray digits, and the first hour's minutes.
+- A slip in the offset's heading is refused, and so is an option that's given twice.
+- Every site is asked for by its own place and time, whatever its offset, and again after a failure.
+- The report's text and the exit code are right, including which spare is given as the least.
+
+The range of each number is checked as it's read, and so is that each reading has a `celsius`.
+
+## Working on it
+`stet prove` checks the proofs, and `stet test --scripts` runs the tests, including the example above.
+NOTES.md has the rules that must always hold, and the finer ones that this page leaves out.
+
+| In src/ | What's there |
+|-|-|
+| main.stet, run_start.stet | The command, and the hour that it starts in |
+| sites.stet, plans.stet | Reading the two files |
+| weather.stet, turns.stet, ambient.stet | Fetching under the limit, and choosing each hour's ambient |
+| thermal.stet, thermal_plans.stet | The model, for tables and for plans |
+| report.stet, report_text.stet | Each site's outcome, and its layout |
+| The files that end in _rules.stet | The exact words of the larger proved rules. The rest are claims beside their code. |
+| lemmas/ | The steps of those proofs, which needn't be read to trust them |
+| scenes/ | Tests that run the whole command on a simulated machine |
