@@ -239,7 +239,6 @@ proof fn planned_oil_stays_under(conditions: Conditions, plan: [Int], hour: Size
 
   if hour > 0 {
     planned_oil_stays_under(conditions, plan, hour - 1)
-    prove limit_passed_in(conditions, plan, hour - 1) is none
     start = planned_heat(conditions, plan, hour - 1)
     ambient = conditions.ambients[hour - 1]
     load = plan[hour - 1]
