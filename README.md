@@ -191,14 +191,14 @@ No request goes out during a back-off, except for three that can't be learned or
 ## What you can rely on
 "Proved" means that the compiler has checked a rule for every input. The proofs about figures and
 plans start from the numbers that were read, and stop before the report is laid out. Those about
-temperatures are about the model above, at the end of each hour. Its settled rises are proved to be
-those of the equations, to a millionth of a degree.
+temperatures are about the model above, at the end of each hour. The rises that a load heads for are
+proved to be those of the equations, to a millionth of a degree.
 
 **A table is safe to follow.** It's proved that a transformer that keeps to its table stays within
 its oil and hot-spot limits, from the first hour that allows a load. Before that hour it may be too
 hot even with no load. The sites under `Too hot` are exactly those described above, and for any
-other site with a table, the oil is never over the ceiling. That a table also suits a winding
-quicker than 10 minutes is only tested.
+other site that keeps to its table, the oil is never over the ceiling. That a table also suits a
+winding quicker than 10 minutes is only tested.
 
 **A plan that fits is safe to follow,** with any one spare added, and so is a plan cut to its cap.
 That's proved for those loads and any lighter ones, however quickly the winding heats. So is that a
@@ -239,7 +239,8 @@ saving the record, and that one call makes just one request, are only tested.
 These are also only tested:
 - The model follows the time constants above, and tables, plans, spares and caps stay within the limits
   between the ends of hours. They're compared with a minute-by-minute version, on random transformers
-  that start at any minute. From the top of an hour, it also finds no larger spare or cap.
+  that start at any minute. From the top of an hour, and with a winding that heats at once, it also
+  finds no larger spare or cap.
 - The files, the options and the server's JSON are read correctly, and each value reaches its place.
   That includes exact planned loads, offsets that leave no stray digits, and the first hour's minutes.
 - A slip in the offset's heading is refused, and so is an option that's given twice.

@@ -1,5 +1,4 @@
-// Works out each site's table, warning and verdict, which is proved. report_text.stet lays them
-// out.
+// Works out each site's table, warning and verdict. report_text.stet lays them out.
 part report_text, report_rules
 
 import printf
@@ -174,8 +173,8 @@ pub fn Report.new(
   }
 }
 
-// Says whether every site has a table, none is too hot and every plan fits. The exit code follows
-// it.
+// The exit code is 0 only if this holds: every site has a table, none is too hot and every plan
+// fits.
 pub fn Report.is_all_well(self) -> Bool {
   @unknown_names.is_empty() and @entries.all(entry => {
     entry.outcome is :rated(_)
